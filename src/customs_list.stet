@@ -1,0 +1,88 @@
+// The numbered list of everything that the orchestra takes on tour.
+import csv
+import ./names { Name }
+
+pub type Number = Int where it >= 1
+pub type Kilograms = Decimal(3)
+pub type Money = Decimal(2)
+
+pub data Item { description: Name, weight: Kilograms, value: Money }
+  where weight >= 0 and value >= 0
+
+pub type Items = Map<Number, Item>
+
+// Says which case each item is in. An item that's missing is loose.
+pub type Packing = Map<Number, Name>
+
+pub data Totals { count: Size = 0, weight: Kilograms = 0, value: Money = 0 }
+
+pub fn totals(items: Items, numbers: [Number]) -> Totals {
+  Totals {
+    count: numbers.size,
+    weight: numbers.sum(number => items[number].weight),
+    value: numbers.sum(number => items[number].value),
+  }
+}
+
+// Nothing is negative, so if the whole list can be added up then so can any part of it.
+pub fn can_be_totaled(items: Items) -> Bool {
+  var weight: Kilograms = 0, value: Money = 0
+  for _, item in items {
+    weight = weight.checked_add(item.weight) else return false
+    value = value.checked_add(item.value) else return false
+  }
+
+  true
+}
+
+pub fn weight_text(weight: Kilograms) -> Text { weight.text().with_commas() }
+
+pub fn value_text(value: Money) -> Text { value.text().with_commas() }
+
+data Row { number: Number, description: Text, weight: Kilograms, value: Money, case: Text? }
+Row is csv.Csv
+
+pub data BadList { reason: Text }
+
+// Reads the list from CSV, with the cases that its items start in.
+pub fn read_csv(text: Str) -> (Items, Packing) {
+  var items = Items(), packing = Packing(), cases = List<Name>()
+  for row in read_rows(text).sorted_by(row => row.number) {
+    if items.has(row.number) { fail BadList { reason: "item {row.number} is listed twice" } }
+    items[row.number] = row.item()
+    if row.case is some(typed) {
+      name = names.read(typed) else fail row.problem("a case whose name can't be printed")
+      case = names.as_known(name, cases)
+      cases.push_unique(case)
+      packing[row.number] = case
+    }
+  }
+
+  if items.is_empty() { fail BadList { reason: "it has no items" } }
+  if not can_be_totaled(items) { fail BadList { reason: "its totals are too large" } }
+  (items, packing)
+}
+
+fn read_rows(text: Str) -> List<Row> {
+  {
+    var reader = csv.named_reader(text, ','), rows = List<Row>()
+    reader.rename_columns(name => name.trim().lower_ascii())
+    options = csv.RecordOptions { allow_missing: ["case"], trim_cells: true }
+    while reader.next() {
+      // A spreadsheet often exports rows of empty cells.
+      if not reader.row.all(cell => cell.is_blank()) { rows.push(reader.decode<Row>(options)) }
+    }
+
+    rows
+  } catch e {
+    fail BadList { reason: "{e}" }
+  }
+}
+
+fn Row.item(self) -> Item {
+  description = names.read(@description) else fail @problem("no description that can be printed")
+  if @weight < 0 or @value < 0 { fail @problem("a negative weight or value") }
+  Item { description, weight: @weight, value: @value }
+}
+
+fn Row.problem(self, what: Str) -> BadList { BadList { reason: "item {@number} has {what}" } }

@@ -1,0 +1,45 @@
+const header = "number,description,weight,value,case\n"
+
+fn refusal(rows: Str) -> Text {
+  _ = read_csv("{header}{rows}") catch e { return e.reason }
+  "accepted"
+}
+
+test "a list is read in the order of its numbers, with its cases" {
+  rows = "7,Harp,37,34000,\n2,\"Viola, 1912\",0.61,10.5,Strings\n,,,,\n3,Bow,0.06,900, STRINGS\n"
+  (items, packing) = read_csv("{header}{rows}")
+  expect items.keys() == [2, 3, 7]
+  expect items[2] == Item { description: "Viola, 1912", weight: 0.61, value: 10.5 }
+  expect packing == Map.of_pairs([(2, "Strings"), (3, "Strings")])
+}
+
+test "headings may have capitals, and the cases may be left out" {
+  (items, packing) = read_csv("\u{feff}Number, Value,Weight,Description\r\n1,5,2,Stool\r\n")
+  expect items[1] == Item { description: "Stool", weight: 2, value: 5 } and packing.is_empty()
+}
+
+test "a list with a mistake is refused" {
+  expect refusal("") == "it has no items"
+  expect refusal("1,Harp,1,1,\n1,Horn,1,1,\n") == "item 1 is listed twice"
+  expect refusal("1,Harp,-1,1,\n") == "item 1 has a negative weight or value"
+  expect refusal("1,Harp,1,-1,\n") == "item 1 has a negative weight or value"
+  expect refusal("1,\x1b[2J,1,1,\n") == "item 1 has no description that can be printed"
+  expect refusal("1,Harp,1,1,\x1b\n") == "item 1 has a case whose name can't be printed"
+  expect refusal("1,Harp,1,90000000000000000,\n2,Horn,1,90000000000000000,\n")
+    == "its totals are too large"
+}
+
+test "a cell that isn't a fit number is refused, and never rounded" {
+  for row in ["0,Harp,1,1,", "1a,Harp,1,1,", "1,Harp,0.0005,1,", "1,Harp,1,0.005,", "1,Harp,,1,"] {
+    expect refusal(row).contains("line 2")
+  }
+}
+
+test "totals are exact" {
+  (items, _) = read_csv("{header}1,A,0.1,0.1,\n2,B,0.2,0.2,\n3,C,1000,1000,\n")
+  expect totals(items, [1, 2]) == Totals { count: 2, weight: 0.3, value: 0.3 }
+  expect totals(items, []) == Totals {}
+  expect weight_text(1234.5) == "1,234.500" and value_text(1234.5) == "1,234.50"
+}
+
+test "no text makes the reader panic" (rows: Text) { _ = refusal(rows) }

@@ -1,0 +1,50 @@
+// crossings LIST
+//
+// Shows an orchestra's customs list on the terminal.
+import cli
+import io
+import screen_io { ScreenIo }
+import terminal
+import extra/term_ui as ui
+import ./app { App }
+import ./customs_list
+import ./view
+
+// Shows an orchestra's customs list.
+data Options { list: cli.File }
+
+Options is cli.Cli { list as "LIST" }
+
+// How long the program has to finish after a signal such as SIGTERM.
+const time_to_stop = 5s
+
+// Takes over the terminal, runs the view until it ends, and then puts the terminal back.
+fn run_on_screen(edit app: App) -> ui.Ending {
+  (ending, received) = terminal.full_screen(time_to_stop, screen => with ScreenIo = screen.io() {
+    ui.run(edit app, (edit draft, edit provider) => with ui.View = edit provider {
+      view.show(edit draft)
+    })
+  })
+
+  // If a signal stopped the program, it exits by that signal once main has returned.
+  if received is some(signal) { Signals.exit_with_signal(signal) }
+  ending
+}
+
+fn main() -> u8 {
+  options = cli.read<Options>("crossings") catch e { return cli.report(e) }
+  text = io.read_text(options.list.path()) catch e { return io.report(1, "crossings: {e}") }
+  (items, packing) = customs_list.read_csv(text) catch e {
+    return io.report(1, "crossings: the list can't be used: {e.reason}")
+  }
+
+  var app = App { items, packing }
+  ending = run_on_screen(edit app) catch e {
+    return io.report(1, "crossings: can't use the terminal: {e}")
+  }
+
+  match ending {
+    :quit => 0
+    :interrupted => 130  // as a shell reports Ctrl-C
+  }
+}
