@@ -11,6 +11,9 @@ pub data Item { description: Name, weight: Kilograms, value: Money }
 
 pub type Items = Map<Number, Item>
 
+// Every item starts the tour in the home country.
+pub data CustomsList { holder: Name, home: Name, currency: Name, items: Items }
+
 // Says which case each item is in. An item that's missing is loose.
 pub type Packing = Map<Number, Name>
 

@@ -1,0 +1,32 @@
+import ./samples { crossing }
+
+fn in_france() -> Ledger {
+  var ledger = Ledger.new(samples.list_and_packing().0)
+  ledger.record(crossing("UK", "France", [[1, 2], [4]]))
+  ledger
+}
+
+test "an item is where its last crossing took it, or else at home" {
+  var ledger = in_france()
+  ledger.record(crossing("France", "Spain", [[2]]))
+  expect ledger.country_of(1) == "France" and ledger.last_entry(1) == 0
+  expect ledger.country_of(2) == "Spain" and ledger.last_entry(2) == 1
+  expect ledger.country_of(3) == "UK" and ledger.last_entry(3) is none
+}
+
+test "an item can't leave a country that it isn't in, or leave one twice" {
+  var ledger = in_france()
+  expect ledger.record(crossing("France", "Spain", [[1, 3]])) fails :elsewhere(3, "UK")
+  expect ledger.record(crossing("UK", "France", [[3], [4]])) fails :elsewhere(4, "France")
+  expect ledger.crossings == in_france().crossings
+}
+
+test "an item can't be in two vehicles" {
+  expect in_france().refusal(crossing("France", "UK", [[1], [2], [4, 1]])) == :in_two_vehicles(1)
+}
+
+test "a crossing needs two countries and something from the list" {
+  expect in_france().refusal(crossing("France", "France", [[1]])) == :same_country
+  expect in_france().refusal(crossing("France", "UK", [])) == :nothing_declared
+  expect in_france().refusal(crossing("UK", "France", [[6]])) == :not_listed(6)
+}

@@ -1,0 +1,35 @@
+// A small tour that the tests of several modules start from.
+import time
+import ./customs_list { CustomsList, Number, Packing }
+import ./ledger { Border, Crossing, Declaration, Vehicle }
+import ./names { Name }
+
+pub const list_csv = """
+  number,description,weight,value,case
+  1,Violin,0.45,185000,Strings
+  2,Viola,0.61,32000,Strings
+  3,Cello,2.9,96000,Strings
+  4,Horn,2.6,9800,Brass
+  5,Trumpet,1.1,3400,Brass
+  7,Scores,31.25,2100.50,
+  """
+
+pub fn list_and_packing() -> (CustomsList, Packing) {
+  (items, packing) = customs_list.read_csv(list_csv) catch _ { panic("the sample is valid") }
+  (CustomsList { holder: "Tyne Sinfonia", home: "UK", currency: "GBP", items }, packing)
+}
+
+pub fn border(from: Name, to: Name, day: Int = 1) -> Border {
+  Border { date: time.Date.of(2027, 3, day) else panic("March has that day"), from, to }
+}
+
+// Makes a crossing with a truck for each load.
+pub fn crossing(from: Name, to: Name, loads: [List<Number>]) -> Crossing {
+  var declarations = List<Declaration>()
+  for at, load in loads {
+    vehicle = Vehicle { name: "Truck {at + 1}", mode: :truck }
+    declarations.push(Declaration { vehicle, items: Set.of(load) })
+  }
+
+  Crossing { border: border(from, to), declarations }
+}
