@@ -1,0 +1,122 @@
+// The form for the next crossing: its border, its vehicles, and what goes in each.
+import ./customs_list { Items, Number, Packing }
+import ./ledger { Border, Crossing, Declaration, Mode, Vehicle }
+import ./names { Name }
+
+// An item that doesn't simply go with its case. With no vehicle, it stays behind.
+pub data Exception { vehicle: Name? = none, note: Name? = none }
+
+pub type Form {
+  pub border: Border? = none,
+  pub readonly vehicles: Map<Name, Mode> = Map(),
+  // The vehicle that each loaded case is in.
+  pub readonly loads: Map<Name, Name> = Map(),
+  pub readonly exceptions: Map<Number, Exception> = Map(),
+}
+  claim every _, vehicle in @loads { @vehicles.has(vehicle) }
+  claim every _, exception in @exceptions {
+    if exception.vehicle is some(vehicle) { @vehicles.has(vehicle) }
+  }
+
+pub fn Form.new() -> Form { Form {} }
+
+// Clears the form for the next crossing, which likely has the same vehicles.
+pub fn Form.start_next(edit self) {
+  @border = none
+  @loads.clear()
+  @exceptions.clear()
+}
+
+// A vehicle that's already on the form keeps its load, and gets the new mode.
+pub fn Form.add_vehicle(edit self, vehicle: Vehicle) {
+  @vehicles[names.as_known(vehicle.name, @vehicles.keys())] = vehicle.mode
+}
+
+pub fn Form.remove_vehicle(edit self, name: Name) {
+  @loads.retain((_, vehicle) => vehicle != name)
+  @exceptions.retain((_, exception) => exception.vehicle != some(name))
+  @vehicles.retain((vehicle, _) => vehicle != name)
+}
+
+pub fn Form.load(edit self, case: Name, vehicle: Name) {
+  require @vehicles.has(vehicle)
+
+  @loads[case] = vehicle
+}
+
+pub fn Form.unload(edit self, case: Name) { @loads.retain((loaded, _) => loaded != case) }
+
+pub fn Form.set_exception(edit self, number: Number, exception: Exception) {
+  require if exception.vehicle is some(vehicle) { @vehicles.has(vehicle) }
+
+  @exceptions[number] = exception
+}
+
+pub fn Form.clear_exception(edit self, number: Number) { _ = @exceptions.swap_remove(number) }
+
+// Returns the vehicle that an item's case is loaded in, if any.
+fn Form.vehicle_of_case(self, packing: Packing, number: Number) -> Name? {
+  @loads.get(try packing.get(number))
+}
+
+// Returns the vehicle that an item travels in, or none if it doesn't travel.
+pub fn Form.vehicle_of(self, packing: Packing, number: Number) -> Name? {
+  if @exceptions.get(number) is some(exception) {
+    exception.vehicle
+  } else {
+    @vehicle_of_case(packing, number)
+  }
+}
+
+// Returns what the form puts in one vehicle. An item that travels apart from its case is loose.
+pub fn Form.declaration(self, items: Items, packing: Packing, vehicle: Vehicle) -> Declaration {
+  claim result.vehicle == vehicle
+  claim every number: Number {
+    result.items.has(number)
+      == (items.has(number) and @vehicle_of(packing, number) == some(vehicle.name))
+  }
+
+  var aboard = Set<Number>(), cased = Packing()
+  for number, _ in items {
+    if @vehicle_of(packing, number) != some(vehicle.name) { continue }
+    aboard.add(number)
+    if @vehicle_of_case(packing, number) == some(vehicle.name) { cased[number] = packing[number] }
+  }
+
+  Declaration { vehicle, items: aboard, packing: cased }
+}
+
+// Returns a declaration for each vehicle that has something in it.
+pub fn Form.declarations(self, items: Items, packing: Packing) -> List<Declaration> {
+  // Nothing is declared in a vehicle that it wasn't put in.
+  claim every declaration in result {
+    every number in declaration.items {
+      @vehicle_of(packing, number) == some(declaration.vehicle.name)
+    }
+  }
+
+  // Nothing that was loaded goes undeclared.
+  claim every number, _ in items {
+    if @vehicle_of(packing, number) is not none {
+      result.any(declaration => declaration.items.has(number))
+    }
+  }
+
+  var declarations = List<Declaration>()
+  for name, mode in @vehicles {
+    invariant every number, _ in items {
+      if @vehicle_of(packing, number) is some(vehicle) and not _rest.has(vehicle) {
+        declarations.any(declaration => declaration.items.has(number))
+      }
+    }
+
+    declaration = @declaration(items, packing, Vehicle { name, mode })
+    if not declaration.items.is_empty() { declarations.push(declaration) }
+  }
+
+  declarations
+}
+
+pub fn Form.notes(self) -> Map<Number, Name> {
+  Map.of_pairs(@exceptions.filter_map((number, exception) => (number, try exception.note)))
+}

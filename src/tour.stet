@@ -1,0 +1,78 @@
+// A whole tour: its completed crossings, how things are packed now, and the form being filled in.
+import ./customs_list { CustomsList, Number, Packing }
+import ./form { Form }
+import ./ledger { Crossing, Ledger, Refusal, continues }
+import ./names { Name }
+import ./ranges { Range }
+
+pub type Tour { pub readonly ledger: Ledger, pub readonly packing: Packing, pub form: Form }
+  // **Completed is final.** Nothing that's done to a tour changes an earlier declaration.
+  claim every method { continues(@ledger, old @ledger) }
+
+pub fn Tour.new(list: CustomsList, packing: Packing) -> Tour {
+  Tour { ledger: Ledger.new(list), packing, form: Form.new() }
+}
+
+// Returns every number in these ranges, and fails at the first that isn't on the list.
+pub fn Tour.listed(self, typed: [Range]) -> List<Number> {
+  var numbers = Set<Number>()
+  for range in typed {
+    for number in range.first..=range.last {
+      if not @ledger.list.items.has(number) { fail Refusal.not_listed(number) }
+      numbers.add(number)
+    }
+  }
+
+  numbers.keys()
+}
+
+// Returns the cases that have something in them.
+pub fn Tour.cases(self) -> List<Name> { Set.of(@packing.values()).keys() }
+
+// Moves items into a case, or leaves them loose.
+pub fn Tour.repack(edit self, numbers: [Number], case: Name?) {
+  claim identical(@ledger, old @ledger)
+
+  if case is some(typed) {
+    name = names.as_known(typed, @cases())
+    for number in numbers { @packing[number] = name }
+  } else {
+    for number in numbers { _ = @packing.swap_remove(number) }
+  }
+
+  // An emptied case leaves the screen, so it mustn't stay loaded where nobody can see it.
+  in_use = Set.of(@packing.values())
+  for loaded in @form.loads.keys() {
+    if not in_use.has(loaded) { @form.unload(loaded) }
+  }
+}
+
+// Returns the crossing that the form describes, once it has a border.
+pub fn Tour.planned(self) -> Crossing? {
+  Crossing {
+    border: try @form.border,
+    declarations: @form.declarations(@ledger.list.items, @packing),
+    notes: @form.notes(),
+  }
+}
+
+// Records the crossing on the form, and starts the next form.
+pub fn Tour.complete(edit self) {
+  require @form.border is not none
+
+  // Exactly the items that were put in a vehicle cross the border, and the others stay put.
+  claim if succeeds and old @form.border is some(border) {
+    every number, _ in @ledger.list.items {
+      if (old @form).vehicle_of(old @packing, number) is none {
+        @ledger.country_of(number) == (old @ledger).country_of(number)
+      } else {
+        (old @ledger).country_of(number) == border.from and @ledger.country_of(number) == border.to
+      }
+    }
+  }
+
+  claim if fails { identical(self, old self) }
+
+  @ledger.record(@planned() else panic("the form has a border"))
+  @form.start_next()
+}

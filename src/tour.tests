@@ -1,0 +1,92 @@
+import ./form { Exception }
+import ./ledger { Declaration, Vehicle }
+import ./samples { border }
+
+const truck = Vehicle { name: "Truck", mode: :truck }
+const flight = Vehicle { name: "AF 1281", mode: :air }
+
+// The strings are in the truck and the brass in the flight, bound for France.
+fn loaded() -> Tour {
+  (list, packing) = samples.list_and_packing()
+  var tour = Tour.new(list, packing)
+  tour.form.border = border("UK", "France")
+  tour.form.add_vehicle(truck)
+  tour.form.add_vehicle(flight)
+  tour.form.load("Strings", "Truck")
+  tour.form.load("Brass", "AF 1281")
+  tour
+}
+
+fn declared(tour: Tour) -> List<(Text, List<Number>)> {
+  crossing = tour.planned() else return []
+  crossing.declarations.map(declaration => ("{declaration.vehicle.name}", declaration.items.keys()))
+}
+
+test "items go with their cases, and a case is in one vehicle" {
+  var tour = loaded()
+  expect declared(tour) == [("Truck", [1, 2, 3]), ("AF 1281", [4, 5])]
+  tour.form.load("Brass", "Truck")
+  expect declared(tour) == [("Truck", [1, 2, 3, 4, 5])]
+}
+
+test "an exception sends an item apart from its case, or leaves it behind" {
+  var tour = loaded()
+  tour.form.set_exception(1, Exception { vehicle: "AF 1281" })
+  tour.form.set_exception(5, Exception { note: "being mended" })
+  tour.form.set_exception(7, Exception { vehicle: "Truck" })
+  tour.complete()
+  expect tour.ledger.crossings[0].declarations == [
+    Declaration {
+      vehicle: truck,
+      items: Set.of([2, 3, 7]),
+      packing: Map.of_pairs([(2, "Strings"), (3, "Strings")]),
+    },
+    Declaration { vehicle: flight, items: Set.of([1, 4]), packing: Map.of_pairs([(4, "Brass")]) },
+  ]
+  expect tour.ledger.crossings[0].notes == Map.of_pairs([(5, "being mended")])
+  expect tour.form.vehicles.size == 2
+    and tour.form.loads.is_empty()
+    and tour.form.exceptions.is_empty()
+}
+
+test "a case can't take along an item that was left in another country" {
+  var tour = loaded()
+  tour.form.set_exception(5, Exception {})
+  tour.complete()
+  tour.form.border = border("France", "Spain")
+  tour.form.load("Brass", "Truck")
+  expect tour.complete() fails :elsewhere(5, "UK")
+  tour.repack([5], none)
+  tour.complete()
+  expect tour.ledger.country_of(4) == "Spain" and tour.ledger.country_of(5) == "UK"
+}
+
+test "repacking changes the form, and not a completed crossing" {
+  var tour = loaded()
+  tour.repack([3, 7], "BRASS")
+  expect declared(tour) == [("Truck", [1, 2]), ("AF 1281", [3, 4, 5, 7])]
+  tour.complete()
+  completed = tour.ledger.crossings
+  tour.repack([1, 4], "Spare")
+  expect tour.ledger.crossings == completed
+}
+
+test "a case that's emptied and used again isn't still loaded" {
+  var tour = loaded()
+  tour.repack([4, 5], none)
+  tour.repack([7], "Brass")
+  expect declared(tour) == [("Truck", [1, 2, 3])]
+}
+
+test "removing a vehicle takes its cases and exceptions off the form" {
+  var tour = loaded()
+  tour.form.set_exception(1, Exception { vehicle: "AF 1281" })
+  tour.form.remove_vehicle("AF 1281")
+  tour.form.add_vehicle(flight)
+  expect declared(tour) == [("Truck", [1, 2, 3])]
+}
+
+test "a typed range has to be wholly on the list" {
+  expect loaded().listed([Range { first: 2, last: 4 }, Range { first: 3, last: 3 }]) == [2, 3, 4]
+  expect loaded().listed([Range { first: 1, last: Int.max_value() }]) fails :not_listed(6)
+}
