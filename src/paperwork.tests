@@ -1,0 +1,100 @@
+import ./customs_list { Item, Items }
+import ./ledger { Crossing }
+import ./samples { border, crossing }
+
+fn sample_ledger() -> Ledger { Ledger.new(samples.list_and_packing().0) }
+
+test "a declaration has its vehicle's ranges, totals, cases and items" {
+  flight = Declaration {
+    vehicle: Vehicle { name: "AF 1281", mode: :air },
+    items: Set.of([7, 4, 1, 2, 3]),
+    packing: Map.of_pairs([(1, "Strings"), (3, "Strings"), (4, "Brass")]),
+  }
+
+  var ledger = sample_ledger(), first = crossing("UK", "France", [[5]])
+  first.declarations.push(flight)
+  ledger.record(first)
+  page = declaration_page(ledger, 0, 1)
+  expect page.file_name == "001-2-air.txt"
+  expect page.text == """
+    CUSTOMS DECLARATION 1.2
+
+    Holder   Tyne Sinfonia
+    Date     2027-03-01
+    From     UK
+    To       France
+    Vehicle  AF 1281 (by air)
+
+    Items    1-4, 7
+    Total    5 items, 37.810 kg, GBP 324,900.50
+
+    Case     Strings: 1, 3
+    Loose    2, 7
+    Case     Brass: 4
+
+    No.  Description      kg         GBP
+      1  Violin        0.450  185,000.00
+      2  Viola         0.610   32,000.00
+      3  Cello         2.900   96,000.00
+      4  Horn          2.600    9,800.00
+      7  Scores       31.250    2,100.50
+
+    Signed   ______________________________
+
+    """
+}
+
+test "ranges that fill several lines are all there" {
+  var items = Items(), numbers = List<Number>(), expected = List<Text>()
+  for number in 1..=600 {
+    items[number] = Item { description: "Stand", weight: 1, value: 1 }
+  }
+
+  for first in 1..600 by 3 {
+    numbers.extend([first, first + 1])
+    expected.push("{first}-{first + 1}")
+  }
+
+  var ledger = Ledger.new(CustomsList { ..samples.list_and_packing().0, items })
+  ledger.record(crossing("UK", "France", [numbers]))
+  text = declaration_page(ledger, 0, 0).text
+  printed = (text.cut_text("\nItems").1 else "").cut_text("\nTotal").0
+  expect printed.words().list().join(" ") == expected.join(", ")
+  expect text.lines().all(line => line.size < 80)
+}
+
+test "the list of items abroad says where each was left, and why" {
+  var ledger = sample_ledger()
+  expect abroad_text(ledger).ends_with("None. Every item was last recorded in UK.\n")
+  ledger.record(crossing("UK", "France", [[1, 4, 5]]))
+  ledger.record(Crossing {
+    ..crossing("France", "Spain", [[1]]),
+    border: border("France", "Spain", 4),
+    notes: Map.of_pairs([(5, "being mended")]),
+  })
+
+  expect abroad_text(ledger) == """
+    ITEMS STILL ABROAD
+    Tyne Sinfonia, after 2 crossings
+
+    LEFT BEHIND IN France
+    Entered  crossing 1, UK to France, 2027-03-01
+    Not on   crossing 2, France to Spain, 2027-03-04
+    Items    4-5
+    Total    2 items, 3.700 kg, GBP 13,200.00
+    Note     5: being mended
+
+    No.  Description     kg       GBP
+      4  Horn         2.600  9,800.00
+      5  Trumpet      1.100  3,400.00
+
+    IN Spain
+    Entered  crossing 2, France to Spain, 2027-03-04
+    Items    1
+    Total    1 item, 0.450 kg, GBP 185,000.00
+
+    No.  Description     kg         GBP
+      1  Violin       0.450  185,000.00
+
+    """
+}
