@@ -1,4 +1,5 @@
 // The form for the next crossing: its border, its vehicles, and what goes in each.
+import json { Json }
 import ./customs_list { Items, Number, Packing }
 import ./ledger { Border, Crossing, Declaration, Mode, Vehicle }
 import ./names { Name }
@@ -17,6 +18,8 @@ pub type Form {
   claim every _, exception in @exceptions {
     if exception.vehicle is some(vehicle) { @vehicles.has(vehicle) }
   }
+
+pub Form is Json
 
 pub fn Form.new() -> Form { Form {} }
 

@@ -3,6 +3,7 @@ import time
 import ./customs_list { CustomsList, Number, Packing }
 import ./ledger { Border, Crossing, Declaration, Vehicle }
 import ./names { Name }
+import ./tour { Tour }
 
 pub const list_csv = """
   number,description,weight,value,case
@@ -32,4 +33,9 @@ pub fn crossing(from: Name, to: Name, loads: [List<Number>]) -> Crossing {
   }
 
   Crossing { border: border(from, to), declarations }
+}
+
+pub fn new_tour() -> Tour {
+  (list, packing) = list_and_packing()
+  Tour.new(list, packing)
 }

@@ -1,4 +1,5 @@
 // A whole tour: its completed crossings, how things are packed now, and the form being filled in.
+import json { Json }
 import ./customs_list { CustomsList, Number, Packing }
 import ./form { Form }
 import ./ledger { Crossing, Ledger, Refusal, continues }
@@ -75,4 +76,39 @@ pub fn Tour.complete(edit self) {
 
   @ledger.record(@planned() else panic("the form has a border"))
   @form.start_next()
+}
+
+data Saved { list: CustomsList, crossings: List<Crossing>, packing: Packing, form: Form }
+Saved is Json { is_saved = true }
+
+pub data Damaged { reason: Text }
+
+pub fn Tour.to_json(self) -> Text {
+  json.encode(Saved {
+    list: @ledger.list,
+    crossings: @ledger.crossings,
+    packing: @packing,
+    form: @form,
+  })
+}
+
+// The file may have been edited by hand, so its crossings are recorded again, under the same rules.
+pub fn Tour.from_json(bytes: [u8]) -> Tour {
+  saved = json.decode_saved<Saved>(bytes) catch e { fail Damaged { reason: "{e}" } }
+  if not customs_list.can_be_totaled(saved.list.items) {
+    fail Damaged { reason: "the list's totals are too large" }
+  }
+
+  for number in saved.packing.keys() + saved.form.exceptions.keys() {
+    if not saved.list.items.has(number) { fail Damaged { reason: "item {number} isn't listed" } }
+  }
+
+  var ledger = Ledger.new(saved.list)
+  for at, crossing in saved.crossings {
+    ledger.record(crossing) catch refusal {
+      fail Damaged { reason: "crossing {at + 1}: {refusal.message()}" }
+    }
+  }
+
+  Tour { ledger, packing: saved.packing, form: saved.form }
 }

@@ -7,8 +7,7 @@ const flight = Vehicle { name: "AF 1281", mode: :air }
 
 // The strings are in the truck and the brass in the flight, bound for France.
 fn loaded() -> Tour {
-  (list, packing) = samples.list_and_packing()
-  var tour = Tour.new(list, packing)
+  var tour = samples.new_tour()
   tour.form.border = border("UK", "France")
   tour.form.add_vehicle(truck)
   tour.form.add_vehicle(flight)
@@ -89,4 +88,34 @@ test "removing a vehicle takes its cases and exceptions off the form" {
 test "a typed range has to be wholly on the list" {
   expect loaded().listed([Range { first: 2, last: 4 }, Range { first: 3, last: 3 }]) == [2, 3, 4]
   expect loaded().listed([Range { first: 1, last: Int.max_value() }]) fails :not_listed(6)
+}
+
+test "a tour reads back as it was saved, with its half-filled form" {
+  var tour = loaded()
+  tour.form.set_exception(5, Exception { note: "being mended" })
+  tour.complete()
+  tour.repack([5, 7], "Spare")
+  tour.form.border = border("France", "Spain")
+  tour.form.load("Brass", "Truck")
+  tour.form.set_exception(1, Exception { vehicle: "AF 1281" })
+  expect Tour.from_json(tour.to_json()).to_json() == tour.to_json()
+  expect declared(Tour.from_json(tour.to_json())) == [("Truck", [4]), ("AF 1281", [1])]
+}
+
+test "a saved tour that was edited to break a rule is refused" {
+  var tour = loaded()
+  tour.complete()
+  tour.form.load("Brass", "Truck")
+  (before, after) = each(
+    (`"from":"UK"`, `"from":"Spain"`),
+    (`"items":[4,5]`, `"items":[3,4,5]`),
+    (`"items":[4,5]`, `"items":[4,5,6]`),
+    (`"Brass":"Truck"`, `"Brass":"Van"`),
+    (`[5,"Brass"]`, `[6,"Brass"]`),
+    (`96000.00`, `92233720368547758.07`),
+    (`96000.00`, `-1`),
+    (`"holder"`, `"newer":1,"holder"`),
+  )
+
+  expect Tour.from_json(tour.to_json().replace(before, after)) fails Damaged { .. }
 }

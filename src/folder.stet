@@ -1,0 +1,77 @@
+// A tour's folder. tour.json is the record, and the pages beside it are written from that, so any
+// that a crash leaves out can be written later.
+import io
+import ./ledger { Ledger }
+import ./paperwork { Page }
+import ./tour { Tour }
+
+pub data FolderError { message: Text }
+
+// A tour that's already in the folder is left alone.
+pub fn create(folder: Path, tour: Tour) {
+  io.make_folders(folder) catch e { fail failure("can't make the folder", e) }
+  io.save_new("{folder}/tour.json", tour.to_json()) catch e {
+    if e.reason is :exists {
+      fail FolderError { message: "that folder already has a tour" }
+    }
+
+    fail failure("can't save the tour", e)
+  }
+}
+
+// Two copies of the program would overwrite each other's crossings, so take this before loading.
+pub fn lock(folder: Path) -> io.Lock {
+  io.lock("{folder}/", 0s) catch e {
+    if e.reason is :busy {
+      fail FolderError { message: "that tour is open in another window" }
+    }
+
+    fail failure("can't open the tour", e)
+  }
+}
+
+pub fn load(folder: Path) -> Tour {
+  bytes = io.read("{folder}/tour.json") catch e { fail failure("can't open the tour", e) }
+  Tour.from_json(bytes) catch e {
+    fail FolderError { message: "tour.json is damaged: {e.reason}" }
+  }
+}
+
+pub fn save(folder: Path, tour: Tour) {
+  io.save("{folder}/tour.json", tour.to_json()) catch e { fail failure("can't save the tour", e) }
+}
+
+// Writes the list of items abroad, and any missing declarations from this crossing on. One that's
+// already there is never replaced, but it's reported if it isn't what the record says.
+pub fn write_pages(folder: Path, ledger: Ledger, first_crossing: Size) {
+  var altered = List<Text>()
+  {
+    io.make_folders("{folder}/declarations")
+    for at in first_crossing..ledger.crossings.size {
+      for vehicle_at in 0..ledger.crossings[at].declarations.size {
+        page = paperwork.declaration_page(ledger, at, vehicle_at)
+        if not write_once("{folder}/declarations", page) { altered.push(page.file_name) }
+      }
+    }
+
+    io.save("{folder}/still-abroad.txt", paperwork.abroad_text(ledger))
+  } catch e {
+    fail failure("can't write the pages", e)
+  }
+
+  if altered.first() is some(name) {
+    fail FolderError { message: "declarations/{name} differs from the record, so move it away" }
+  }
+}
+
+// Returns whether the file now holds the page.
+fn write_once(folder: Path, page: Page) -> Bool {
+  path: Path = "{folder}/{page.file_name}"
+  if io.exists(path) { return io.read(path) == page.text.bytes }
+  io.save_new(path, page.text)
+  true
+}
+
+fn failure(action: Str, cause: io.Error) -> FolderError {
+  FolderError { message: "{action}: {cause.unquoted()}" }
+}
