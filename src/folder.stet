@@ -3,19 +3,16 @@
 import io
 import ./ledger { Ledger }
 import ./paperwork { Page }
+import ./problem { Problem }
 import ./tour { Tour }
-
-pub data FolderError { message: Text }
 
 // A tour that's already in the folder is left alone.
 pub fn create(folder: Path, tour: Tour) {
-  io.make_folders(folder) catch e { fail failure("can't make the folder", e) }
+  io.make_folders(folder) catch e { fail Problem.of_file("can't make the folder", e) }
   io.save_new("{folder}/tour.json", tour.to_json()) catch e {
-    if e.reason is :exists {
-      fail FolderError { message: "that folder already has a tour" }
-    }
+    if e.reason is :exists { fail Problem { message: "that folder already has a tour" } }
 
-    fail failure("can't save the tour", e)
+    fail Problem.of_file("can't save the tour", e)
   }
 }
 
@@ -23,22 +20,22 @@ pub fn create(folder: Path, tour: Tour) {
 pub fn lock(folder: Path) -> io.Lock {
   io.lock("{folder}/", 0s) catch e {
     if e.reason is :busy {
-      fail FolderError { message: "that tour is open in another window" }
+      fail Problem { message: "that tour is open in another window" }
     }
 
-    fail failure("can't open the tour", e)
+    fail Problem.of_file("can't open the tour", e)
   }
 }
 
 pub fn load(folder: Path) -> Tour {
-  bytes = io.read("{folder}/tour.json") catch e { fail failure("can't open the tour", e) }
-  Tour.from_json(bytes) catch e {
-    fail FolderError { message: "tour.json is damaged: {e.reason}" }
-  }
+  bytes = io.read("{folder}/tour.json") catch e { fail Problem.of_file("can't open the tour", e) }
+  Tour.from_json(bytes) catch e { fail Problem { message: "tour.json is damaged: {e.reason}" } }
 }
 
 pub fn save(folder: Path, tour: Tour) {
-  io.save("{folder}/tour.json", tour.to_json()) catch e { fail failure("can't save the tour", e) }
+  io.save("{folder}/tour.json", tour.to_json()) catch e {
+    fail Problem.of_file("can't save the tour", e)
+  }
 }
 
 // Writes the list of items abroad, and any missing declarations from this crossing on. One that's
@@ -56,11 +53,11 @@ pub fn write_pages(folder: Path, ledger: Ledger, first_crossing: Size) {
 
     io.save("{folder}/still-abroad.txt", paperwork.abroad_text(ledger))
   } catch e {
-    fail failure("can't write the pages", e)
+    fail Problem.of_file("can't write the pages", e)
   }
 
   if altered.first() is some(name) {
-    fail FolderError { message: "declarations/{name} differs from the record, so move it away" }
+    fail Problem { message: "declarations/{name} differs from the record, so move it away" }
   }
 }
 
@@ -70,8 +67,4 @@ fn write_once(folder: Path, page: Page) -> Bool {
   if io.exists(path) { return io.read(path) == page.text.bytes }
   io.save_new(path, page.text)
   true
-}
-
-fn failure(action: Str, cause: io.Error) -> FolderError {
-  FolderError { message: "{action}: {cause.unquoted()}" }
 }

@@ -19,7 +19,7 @@ fn tour_in_france() -> Tour {
 
 test "a new tour doesn't replace one that's there" {
   create("tour", tour_in_france())
-  expect create("tour", samples.new_tour()) fails FolderError {
+  expect create("tour", samples.new_tour()) fails Problem {
     message: "that folder already has a tour",
   }
 
@@ -43,7 +43,7 @@ test "a declaration that's lost is written again as it was, even after repacking
 test "a declaration that differs is reported and kept, and the others are still written" {
   io.make_folders("tour/declarations")
   io.save(first_page, "stamped")
-  expect write_pages("tour", tour_in_france().ledger, 0) fails FolderError {
+  expect write_pages("tour", tour_in_france().ledger, 0) fails Problem {
     message: "declarations/001-1-truck.txt differs from the record, so move it away",
   }
 

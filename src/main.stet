@@ -1,50 +1,92 @@
-// crossings LIST
-//
-// Shows an orchestra's customs list on the terminal.
+// crossings new FOLDER --list FILE --holder NAME --home COUNTRY --currency CODE
+// crossings open FOLDER
 import cli
 import io
 import screen_io { ScreenIo }
+import system
 import terminal
 import extra/term_ui as ui
 import ./app { App }
-import ./customs_list
+import ./customs_list { CustomsList }
+import ./folder
+import ./names { Name }
+import ./paperwork
+import ./problem { Problem }
+import ./tour { Tour }
 import ./view
 
-// Shows an orchestra's customs list.
-data Options { list: cli.File }
+// Records which of an orchestra's instruments and cases cross each border.
+type Command =
+  | new(folder: cli.File, NewTour)  // start a tour from its customs list
+  | open(folder: cli.File)          // fill in the tour's crossings
 
-Options is cli.Cli { list as "LIST" }
+data NewTour {
+  list: cli.File,  // CSV with the columns number, description, weight, value and case
+  holder: Name,    // who is named on the declarations
+  home: Name,      // the country where everything starts
+  currency: Name,  // of the values on the list
+}
+
+Command is cli.Cli
+
+NewTour is cli.Cli {
+  list as "--list FILE",
+  holder as "--holder NAME",
+  home as "--home COUNTRY",
+  currency as "--currency CODE"
+}
 
 // How long the program has to finish after a signal such as SIGTERM.
 const time_to_stop = 5s
 
-// Takes over the terminal, runs the view until it ends, and then puts the terminal back.
-fn run_on_screen(edit app: App) -> ui.Ending {
+fn start_tour(path: Path, options: NewTour) -> u8 {
+  text = io.read_text(options.list.path()) catch e {
+    fail Problem.of_file("can't read the list", e)
+  }
+
+  (items, packing) = customs_list.read_csv(text) catch e {
+    fail Problem { message: "the list can't be used: {e.reason}" }
+  }
+
+  list = CustomsList {
+    holder: names.tidy(options.holder),
+    home: names.tidy(options.home),
+    currency: names.tidy(options.currency),
+    items,
+  }
+
+  folder.create(path, Tour.new(list, packing))
+  Console.print("The tour starts in {list.home} with {paperwork.totals_text(list, items.keys())}.")
+  0
+}
+
+fn open_tour(path: Path) -> u8 {
+  _lock = folder.lock(path)
+  var app = App.new(path, folder.load(path))
   (ending, received) = terminal.full_screen(time_to_stop, screen => with ScreenIo = screen.io() {
     ui.run(edit app, (edit draft, edit provider) => with ui.View = edit provider {
       view.show(edit draft)
     })
-  })
+  }) catch e {
+    fail Problem { message: "can't use the terminal: {e}" }
+  }
 
   // If a signal stopped the program, it exits by that signal once main has returned.
   if received is some(signal) { Signals.exit_with_signal(signal) }
-  ending
-}
-
-fn main() -> u8 {
-  options = cli.read<Options>("crossings") catch e { return cli.report(e) }
-  text = io.read_text(options.list.path()) catch e { return io.report(1, "crossings: {e}") }
-  (items, packing) = customs_list.read_csv(text) catch e {
-    return io.report(1, "crossings: the list can't be used: {e.reason}")
-  }
-
-  var app = App { items, packing }
-  ending = run_on_screen(edit app) catch e {
-    return io.report(1, "crossings: can't use the terminal: {e}")
-  }
-
   match ending {
     :quit => 0
     :interrupted => 130  // as a shell reports Ctrl-C
+  }
+}
+
+fn main() -> u8 {
+  command = cli.read<Command>("crossings") catch e { return cli.report(e) }
+  {
+    match command {
+      :new(place, options) => start_tour(place.path(), options)
+      :open(place) => open_tour(place.path())
+    }
+  } catch e {
+    io.report(1, "crossings: {system.unquoted_line(e.message)}")
   }
 }

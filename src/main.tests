@@ -1,44 +1,91 @@
-// These tests run the real main on a fake terminal. Time is simulated, so waiting takes no time.
-import sockets { FakeSignals }
-import system { FakeDisk, FakeEnv, FakeLog, FakeStdin, FakeStdout }
-import unix { FakeTerminal }
+// These tests run the real main on a simulated machine.
+import extra/tui
+import server/scenarios {
+  CommandResult, HostProcess, becomes_true, read_file, run_command, start_command, write_file,
+}
+import ./samples
 
-fn disk_with_list() -> FakeDisk {
-  var disk = FakeDisk.new()
-  disk.files["list.csv"] = copy "number,description,weight,value\n1,Harp,37,34000\n".bytes
-  disk
+const new_command = "new tour --list list.csv --holder Sinfonia --home UK --currency GBP"
+
+fn screen(process: HostProcess) -> Text {
+  var pane = tui.Pane.new(80, 24, 0)
+  _ = pane.push(process.terminal_output().bytes)
+  pane.frame(0).text()
 }
 
-with Env = FakeEnv { vars: Map(), arguments: ["list.csv"] },
-  Fs, Disk = disk_with_list(),
-  Log = FakeLog.new(),
-  Signals = FakeSignals.new(),
-  Stdin = FakeStdin { input: [], stays_open: true },
-  Stdout, Console = FakeStdout.new(),
-  Terminal = FakeTerminal.new()
-
-test "q quits, and the terminal is put back" {
-  // If the q were lost, the program would rightly keep running.
-  run_as_written()
-  Stdin.after(2s, "q")
-  expect main() == 0 and Terminal.mode is :normal
-  expect Stdout.out.contains("Harp")
+// Types the keys, and waits for the screen to show the text.
+fn press(process: HostProcess, keys: Str, expected: Str) {
+  process.type_text(keys)
+  expect becomes_true(5s, () => screen(process).contains(expected))
 }
 
-test "Ctrl-C isn't a success" {
-  run_as_written()
-  Stdin.after(1s, "\x03")
-  expect main() == 130
+fn with_new_tour(scene: fn()) {
+  scenarios.run(main, autostart: false, () => {
+    write_file("list.csv", samples.list_csv)
+    expect run_command(new_command) == CommandResult {
+      stdout: "The tour starts in UK with 6 items, 38.910 kg, GBP 328,300.50.\n",
+    }
+
+    scene()
+  })
 }
 
-test "the terminal is put back after SIGTERM" {
-  run_as_written()  // If the signal were lost, the program would rightly keep running.
-  Signals.after(1s, :term)
-  _ = main()
-  expect Terminal.mode is :normal and Signals.exit_signal == :term
+fn open_window() -> HostProcess {
+  process = start_command("open tour", has_terminal: true)
+  press(process, "", "Strings")
+  process
 }
 
-test "it says so if there's no terminal" {
-  Terminal.attached = false
-  expect main() == 1 and Log.lines.any(line => line.contains("can't use the terminal"))
+fn gave_terminal_back(process: HostProcess) -> Bool {
+  process.terminal_output().contains("\x1b[?1049l")
+}
+
+fn refused(message: Str) -> CommandResult {
+  CommandResult { exit_code: 1, stderr: "crossings: {message}\n" }
+}
+
+test "q quits, and Ctrl-C isn't a success" with scenarios {
+  with_new_tour(() => {
+    (key, code) = each(("q", 0), ("\x03", 130))
+    process = open_window()
+    process.type_text(key)
+    expect process.wait_for_exit(5s) == code and gave_terminal_back(process)
+  })
+}
+
+test "a tour isn't started twice, or from a bad list" with scenarios {
+  with_new_tour(() => {
+    expect run_command(new_command) == refused("that folder already has a tour")
+    write_file("list.csv", "{samples.list_csv}\n1,Tuba,9,4000,")
+    expect run_command(new_command.replace("tour", "other"))
+      == refused("the list can't be used: item 1 is listed twice")
+    expect read_file("other/tour.json") is none
+  })
+}
+
+test "a missing or damaged tour is reported and left alone" with scenarios {
+  with_new_tour(() => {
+    expect run_command("open other").stderr.starts_with("crossings: can't open the tour")
+    write_file("tour/tour.json", "shopping list")
+    outcome = run_command("open tour", has_terminal: false)
+    expect outcome.exit_code == 1 and outcome.stderr.starts_with("crossings: tour.json is damaged")
+    expect read_file("tour/tour.json") == "shopping list"
+  })
+}
+
+test "it says so if there's no terminal" with scenarios {
+  with_new_tour(() => {
+    outcome = run_command("open tour")
+    expect outcome.exit_code == 1 and outcome.stderr.contains("can't use the terminal")
+  })
+}
+
+test "a tour is open in one window at a time" with scenarios {
+  with_new_tour(() => {
+    first = open_window()
+    expect run_command("open tour") == refused("that tour is open in another window")
+    first.signal(:term)
+    expect first.wait_for_exit(10s) is not none and gave_terminal_back(first)
+    _ = open_window()
+  })
 }

@@ -11,6 +11,8 @@ fn is_name(text: Str) -> Bool {
 // Returns the name that was typed, without extra spaces, or none if it isn't one.
 pub fn read(typed: Str) -> Name? { Name.of(unicode.words(typed).join(" ")) }
 
+pub fn tidy(name: Name) -> Name { read(name) else panic("a name has a word in it") }
+
 // Returns the known spelling of this name if there is one, so that "france" isn't a second France.
 pub fn as_known(name: Name, known: [Name]) -> Name {
   key = unicode.name_key(name)
@@ -21,3 +23,5 @@ expect read("  Truck \t A ") == "Truck A"
 expect read(" \u{a0}") is none and read("a\x1b[2J") is none
 expect as_known("ÖSTERREICH", ["France", "Österreich"]) == "Österreich"
 expect as_known("Spain", ["France"]) == "Spain"
+
+test "any name can be tidied" (name: Name) { expect tidy(tidy(name)) == tidy(name) }

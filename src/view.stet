@@ -13,20 +13,20 @@ const item_columns = [
 
 // This runs again after every key, so the state changes only inside a handler.
 pub fn show(edit app: App) {
-  numbers = app.items.keys()
+  numbers = app.tour.ledger.list.items.keys()
   app.selected_item = ui.table_list(
     "items",
     item_columns,
     numbers.size,
     app.selected_item,
     (row, column) => {
-      item = app.items[numbers[row]]
+      item = app.tour.ledger.list.items[numbers[row]]
       cell: Text = match column {
         0 => "{numbers[row]}"
         1 => item.description
         2 => weight_text(item.weight)
         3 => value_text(item.value)
-        else => app.packing.get(numbers[row]) else "loose"
+        else => app.tour.packing.get(numbers[row]) else "loose"
       }
 
       ui.label(cell, align: item_columns[column].align)
