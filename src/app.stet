@@ -1,6 +1,8 @@
 // The state of the interface, and what the user can do to it.
+import time
 import ./customs_list { Number }
 import ./folder
+import ./ledger { Border, Mode, Refusal, Vehicle }
 import ./names { Name }
 import ./overview { Overview }
 import ./problem { Problem }
@@ -8,8 +10,16 @@ import ./ranges
 import ./tour { Tour }
 
 // A dialog holds what has been typed into it so far.
-pub type Dialog = | repack(RepackEntry)
+pub type Dialog =
+  | border(BorderEntry)
+  | add_vehicle(VehicleEntry)
+  | drop_vehicle(Choice)
+  | load_rest(Choice)
+  | repack(RepackEntry)
 
+pub data BorderEntry { from: Text, to: Text = "", date: Text = "" }
+pub data VehicleEntry { mode: Mode, name: Text = "" }
+pub data Choice { selected: Size = 0 }
 pub data RepackEntry { numbers: Text, case: Text = "" }
 
 // The state is copied at every key, so its large parts are shared.
@@ -17,6 +27,8 @@ pub type App {
   folder: Path,
   pub readonly tour: Frozen<Tour>,
   pub readonly overview: Frozen<Overview>,
+  pub tab: Size = 0,
+  pub selected_case: Size = 0,
   pub selected_item: Size = 0,
   pub dialog: Dialog? = none,
   // Why the last thing that the user asked for wasn't done.
@@ -37,6 +49,7 @@ fn App.change(edit self, apply: fn(edit Tour) fails Problem) {
 
   @overview = Frozen.of(Overview.new(changed))
   @tour = Frozen.of(changed)
+  @problem.clear()
 }
 
 pub fn App.open(edit self, dialog: Dialog) {
@@ -54,6 +67,10 @@ pub fn App.submit(edit self) {
   dialog = @dialog else return
   {
     match dialog {
+      :border(entry) => @set_border(entry)
+      :add_vehicle(entry) => @add_vehicle(entry)
+      :drop_vehicle(choice) => @drop_vehicle(choice)
+      :load_rest(choice) => @load_rest(choice)
       :repack(entry) => @repack(entry)
     }
 
@@ -61,6 +78,87 @@ pub fn App.submit(edit self) {
   } catch e {
     @problem = e.message
   }
+}
+
+// A new crossing most likely starts where the last one ended.
+pub fn App.border_entry(self) -> BorderEntry {
+  if @tour.form.border is some(border) {
+    return BorderEntry { from: border.from, to: border.to, date: "{border.date}" }
+  }
+
+  BorderEntry { from: @tour.ledger.crossings.last()?.border.to else @tour.ledger.list.home }
+}
+
+fn App.set_border(edit self, entry: BorderEntry) {
+  known = @tour.countries()
+  from = names.as_known(read_name(entry.from, "country that's being left"), known)
+  to = names.as_known(read_name(entry.to, "country that's being entered"), known + [from])
+  if from == to { fail Problem { message: Refusal.same_country.message() } }
+  date = time.Date.parse(entry.date.trim())
+    else fail Problem { message: "Type a real date, as YYYY-MM-DD." }
+  @change((edit tour) => tour.form.border = Border { date, from, to })
+}
+
+fn App.add_vehicle(edit self, entry: VehicleEntry) {
+  vehicle = Vehicle { name: read_name(entry.name, "vehicle's name"), mode: entry.mode }
+  @change((edit tour) => tour.form.add_vehicle(vehicle))
+}
+
+fn App.drop_vehicle(edit self, choice: Choice) {
+  vehicle = @vehicle_at(choice.selected)
+  @change((edit tour) => tour.form.remove_vehicle(vehicle))
+}
+
+// Loads every case that's in the country being left, and isn't in a vehicle yet.
+fn App.load_rest(edit self, choice: Choice) {
+  vehicle = @vehicle_at(choice.selected)
+  from = @border().from
+  waiting =
+    @overview.cases.filter(case => case.countries.has(from) and not @tour.form.loads.has(case.name))
+  @change((edit tour) => for case in waiting { tour.form.load(case.name, vehicle) })
+}
+
+// Puts the selected case in a vehicle, or in none, and goes on to the next case.
+pub fn App.load_and_advance(edit self, vehicle_at: Size?) {
+  if @load_selected(vehicle_at) and @selected_case + 1 < @overview.cases.size {
+    @selected_case += 1
+  }
+}
+
+// Moves the selected case to the next vehicle, and after the last to none.
+pub fn App.cycle_vehicle(edit self) {
+  case = @overview.cases.get(@selected_case) else return
+  vehicles = @tour.form.vehicles.keys()
+  current = vehicles.find_where(vehicle => @tour.form.loads.get(case.name) == some(vehicle))
+  next = if current is some(at) { at + 1 } else { 0 }
+  _ = @load_selected(if next < vehicles.size { next } else { none })
+}
+
+// Returns whether it was done.
+fn App.load_selected(edit self, vehicle_at: Size?) -> Bool {
+  case = copy (@overview.cases.get(@selected_case) else return false).name
+  {
+    if vehicle_at is some(at) {
+      vehicle = @vehicle_at(at)
+      @change((edit tour) => tour.form.load(case, vehicle))
+    } else {
+      @change((edit tour) => tour.form.unload(case))
+    }
+
+    true
+  } catch e {
+    @problem = e.message
+    false
+  }
+}
+
+fn App.border(self) -> Border {
+  @tour.form.border else fail Problem { message: "Enter the border first." }
+}
+
+fn App.vehicle_at(self, at: Size) -> Name {
+  @tour.form.vehicles.keys().get(at)
+    else fail Problem { message: "There's no vehicle {at + 1}. Add a truck or a flight." }
 }
 
 fn App.repack(edit self, entry: RepackEntry) {

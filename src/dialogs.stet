@@ -7,13 +7,17 @@ fn show_dialog(edit app: App) {
   var is_submitted = false, is_canceled = false
   ui.dialog("dialog", dialog_title(dialog), width: :fixed(64), () => {
     is_submitted = match edit dialog {
+      :border(entry) => border_fields(edit entry, app.tour.countries())
+      :add_vehicle(entry) => field("Name", edit entry.name, "its registration or flight number")
+      :drop_vehicle(choice) | :load_rest(choice) =>
+        choose("Vehicle", app.tour.form.vehicles.keys(), edit choice.selected)
       :repack(entry) => repack_fields(edit entry)
     }
 
     if not app.problem.is_empty() { ui.text(app.problem, style: alarm) }
-    is_canceled = ui.is_pressed(:escape, help: "cancel")
+    is_canceled = ui.is_pressed(:escape)
     ui.separator()
-    ui.key_help()
+    key_help("Enter go on, Tab next field, Esc cancel")
   })
 
   app.dialog = dialog
@@ -23,8 +27,20 @@ fn show_dialog(edit app: App) {
 
 fn dialog_title(dialog: Dialog) -> Text {
   match dialog {
+    :border(_) => "Border"
+    :add_vehicle(entry) => if entry.mode is :air { "Add a flight" } else { "Add a truck" }
+    :drop_vehicle(_) => "Drop a vehicle, with its cases and exceptions"
+    :load_rest(_) => "Load all the cases that are waiting"
     :repack(_) => "Repack"
   }
+}
+
+fn border_fields(edit entry: BorderEntry, countries: [Name]) -> Bool {
+  if field("From", edit entry.from, "the country that's being left") { ui.focus("To") }
+  if field("To", edit entry.to, "the country that's being entered") { ui.focus("Date") }
+  is_entered = field("Date", edit entry.date, "YYYY-MM-DD")
+  ui.text("Countries so far: {countries.join(", ")}", style: faint)
+  is_entered
 }
 
 fn repack_fields(edit entry: RepackEntry) -> Bool {
@@ -41,4 +57,15 @@ fn field(title: Str, edit value: Text, hint: Str) -> Bool {
   })
 
   is_entered
+}
+
+// Returns true at Enter.
+fn choose(title: Str, options: [Text], edit selected: Size) -> Bool {
+  ui.row(() => {
+    ui.label(title, style: faint, width: :fixed(11))
+    selected =
+      ui.list(title, options.size, selected, height: :at_most(6), at => ui.label(options[at]))
+  })
+
+  ui.is_pressed(:enter)
 }

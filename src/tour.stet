@@ -30,6 +30,13 @@ pub fn Tour.listed(self, typed: [Range]) -> List<Number> {
 // Returns the cases that have something in them.
 pub fn Tour.cases(self) -> List<Name> { Set.of(@packing.values()).keys() }
 
+// Returns the countries that the tour has been to, starting with home.
+pub fn Tour.countries(self) -> List<Name> {
+  var countries: List<Name> = [@ledger.list.home]
+  for crossing in @ledger.crossings { countries.push_unique(crossing.border.to) }
+  countries
+}
+
 // Moves items into a case, or leaves them loose.
 pub fn Tour.repack(edit self, numbers: [Number], case: Name?) {
   claim identical(@ledger, old @ledger)

@@ -1,9 +1,12 @@
 // What the screen shows, and what each key does. The view runs again after every key, so the state
 // changes only inside a handler.
 import extra/term_ui as ui
-import extra/tui { Style }
-import ./app { App, Dialog, RepackEntry }
+import extra/tui { Run, Style }
+import ./app { App, BorderEntry, Choice, Dialog, RepackEntry, VehicleEntry }
 import ./customs_list { value_text, weight_text }
+import ./names { Name }
+import ./overview { Line, Tone }
+import ./paperwork
 
 part dialogs
 
@@ -19,11 +22,117 @@ const item_columns = [
   ui.TableColumn { title: "Recorded in", width: :weighted(3) },
 ]
 
+const case_columns = [
+  ui.TableColumn { title: "Case" },
+  ui.TableColumn { title: "Items" },
+  ui.TableColumn { title: "kg", width: :fixed(9), align: :right },
+  ui.TableColumn { title: "Recorded in" },
+  ui.TableColumn { title: "Vehicle" },
+]
+
+table Tab  | title: Str | keys: Str {
+  crossing | "Crossing" | "b border, t truck, f flight, d drop vehicle, 1-9/Space load, 0 unload, a load all, r repack"
+  items    | "Items"    | "r repack"
+}
+
 pub fn show(edit app: App) {
-  items_tab(edit app)
-  if ui.is_pressed(:char('q'), help: "quit") { ui.quit() }
-  ui.key_help()
+  ui.row(gap: 2, () => {
+    ui.tabs("tabs", Tab.all.map(tab => tab.title), edit app.tab, takes_focus: false)
+    ui.label(app.tour.ledger.list.holder, style: faint, align: :right, width: :fill)
+  })
+
+  tab = Tab.all[app.tab]
+  match tab {
+    :crossing => crossing_tab(edit app)
+    :items => items_tab(edit app)
+  }
+
+  if app.dialog is none and not app.problem.is_empty() { ui.text(app.problem, style: alarm) }
+  key_help("{tab.keys}, ←→ page, q quit")
+  if ui.is_pressed(:char('q')) { ui.quit() }
   show_dialog(edit app)
+}
+
+// Draws a list such as "r repack, q quit". The library's help has one row, which is too few.
+fn key_help(keys: Str) {
+  var runs = List<Run>()
+  for entry in keys.split_text(", ") {
+    (key, action) = entry.cut(' ')
+
+    // Spaces that don't break keep each key beside its words.
+    words = " {action else ""}".replace(" ", "\u{a0}")
+    runs.push(Run { text: key, style: Style { bold: true } })
+    runs.push(Run { text: "{words}  ", style: faint })
+  }
+
+  ui.styled_text(runs)
+}
+
+fn crossing_tab(edit app: App) {
+  route = if app.tour.form.border is some(border) {
+    paperwork.route(border)
+  } else {
+    "press b to enter the border"
+  }
+
+  ui.panel("Crossing {app.tour.ledger.crossings.size + 1}: {route}", height: :fill, () => {
+    count = app.overview.cases.size
+    app.selected_case = ui.table_list(
+      "cases",
+      case_columns,
+      count,
+      app.selected_case,
+      (row, column) => {
+        ui.label(case_cell(app, row, column), align: case_columns[column].align)
+      },
+    )
+  })
+
+  ui.panel("To declare", height: :percent(42), () => ui.scroll("summary", () => {
+    if app.overview.loads.is_empty() {
+      ui.text("Press t to add a truck, or f to add a flight.", style: faint)
+    }
+
+    show_lines(app.overview.loads)
+  }))
+
+  crossing_keys(edit app)
+}
+
+fn case_cell(app: App, row: Size, column: Size) -> Text {
+  case = app.overview.cases[row]
+  match column {
+    0 => case.name
+    1 => case.numbers
+    2 => weight_text(case.weight)
+    3 => case.countries.join(", ")
+    else => app.tour.form.loads.get(case.name) else "-"
+  }
+}
+
+fn crossing_keys(edit app: App) {
+  if ui.is_pressed(:char('b')) { app.open(:border(app.border_entry())) }
+  if ui.is_pressed(:char('t')) { app.open(:add_vehicle(VehicleEntry { mode: :truck })) }
+  if ui.is_pressed(:char('f')) { app.open(:add_vehicle(VehicleEntry { mode: :air })) }
+  if ui.is_pressed(:char('d')) { app.open(:drop_vehicle(Choice {})) }
+  if ui.is_pressed(:char('a')) { app.open(:load_rest(Choice {})) }
+  if ui.is_pressed(:char('r')) { app.open(:repack(RepackEntry { numbers: "" })) }
+  if ui.is_pressed(:char(' ')) { app.cycle_vehicle() }
+  if ui.is_pressed(:char('0')) { app.load_and_advance(none) }
+  for at, digit in "123456789".char_list() {
+    if ui.is_pressed(:char(digit)) { app.load_and_advance(at) }
+  }
+}
+
+fn show_lines(lines: [Line]) {
+  for line in lines { ui.text(line.text, style: style_of(line.tone)) }
+}
+
+table style_of(tone: Tone) -> Style {
+  :plain   => Style {}
+  :detail  => Style { color: :cyan }
+  :warning => Style { color: :yellow }
+  :error   => alarm
 }
 
 fn items_tab(edit app: App) {
@@ -40,7 +149,7 @@ fn items_tab(edit app: App) {
 
   selected = app.overview.items.get(app.selected_item) else return
   numbers = "{selected.number}"
-  if ui.is_pressed(:char('r'), help: "repack") { app.open(:repack(RepackEntry { numbers })) }
+  if ui.is_pressed(:char('r')) { app.open(:repack(RepackEntry { numbers })) }
 }
 
 fn item_cell(app: App, row: Size, column: Size) -> Text {

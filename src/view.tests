@@ -6,6 +6,7 @@ import ./samples
 with Fs, Disk, FileInfo, FileControl = FakeDisk.new(), Log = FakeLog.new()
 
 const down = "\x1b[B"
+const right = "\x1b[C"
 const escape = "\x1b"
 const erase = "\x15"
 
@@ -25,13 +26,13 @@ fn Window.press(edit self, keys: Str) -> Text {
 
 test "the list shows each item's case and country" {
   var window = Window.new()
-  expect window.press("").contains("1 Violin 0.450 185,000.00 Strings UK")
+  expect window.press(right).contains("1 Violin 0.450 185,000.00 Strings UK")
   expect window.press("").contains("7 Scores 31.250 2,100.50 (loose) UK")
 }
 
 test "items are repacked by their numbers, and that's saved" {
   var window = Window.new()
-  expect window.press("{down}r, 7\rbrass\r").contains("7 Scores 31.250 2,100.50 Brass UK")
+  expect window.press("{right}{down}r, 7\rbrass\r").contains("7 Scores 31.250 2,100.50 Brass UK")
   expect window.press("r{erase}3-4\r\r").contains("3 Cello 2.900 96,000.00 (loose) UK")
   expect folder.load("tour").packing
     == Map.of_pairs([(1, "Strings"), (2, "Brass"), (5, "Brass"), (7, "Brass")])
@@ -39,7 +40,7 @@ test "items are repacked by their numbers, and that's saved" {
 
 test "a mistake keeps the dialog open, and Esc drops it" {
   var window = Window.new()
-  expect window.press("r-7\rBox\r").contains("Item 6 isn't on the customs list.")
+  expect window.press("{right}r-7\rBox\r").contains("Item 6 isn't on the customs list.")
   expect window.press("\tq\r\r").contains("Type item numbers")
   expect not window.press(escape).contains("Type item numbers") and not window.session.has_quit()
   expect window.app.tour.packing == samples.new_tour().packing
@@ -48,8 +49,48 @@ test "a mistake keeps the dialog open, and Esc drops it" {
 test "a change that can't be saved isn't shown as made" {
   var window = Window.new()
   Fs.free_bytes = 0
-  expect window.press("r\rBox\r").contains("Nothing was changed")
+  expect window.press("{right}r\rBox\r").contains("Nothing was changed")
   expect window.app.tour.packing[1] == "Strings"
   Fs.free_bytes = 1 << 20
   expect window.press("\r").contains("185,000.00 Box")
+}
+
+// Enters a crossing to France, with a truck and a flight.
+const to_france = "b\rFrance\r2027-03-01\rtNX21 ORC\rfAF 1281\r"
+
+test "a digit loads a case and goes on to the next" {
+  var window = Window.new()
+  screen = window.press("{to_france}12")
+  expect screen.contains("Crossing 1: UK to France, 2027-03-01")
+  expect screen.contains("Strings 1-3 3.960 UK NX21 ORC")
+    and screen.contains("Brass 4-5 3.700 UK AF 1281")
+  expect screen.contains("[1] NX21 ORC (by truck): 3 items, 3.960 kg, GBP 313,000.00")
+  expect window.press("0").contains("[2] AF 1281 (by air): empty")
+  expect window.press("3").contains("There's no vehicle 3.")
+}
+
+test "Space goes through the vehicles, and then unloads" {
+  var window = Window.new()
+  expect window.press("{to_france} ").contains("3.960 UK NX21 ORC")
+  expect window.press(" ").contains("3.960 UK AF 1281")
+  expect window.press(" ").contains("3.960 UK -")
+}
+
+test "a loads only the cases that are waiting, and d drops a vehicle" {
+  var window = Window.new()
+  screen = window.press("{to_france}1a{down}\r")
+  expect screen.contains("3.960 UK NX21 ORC") and screen.contains("3.700 UK AF 1281")
+  expect not window.press("d\r").contains("NX21 ORC")
+}
+
+test "a border needs two countries and a real date" {
+  (keys, problem) = each(
+    ("b\r\r2027-03-01\r", "Type the country that's being entered"),
+    ("b\r uk\r2027-03-01\r", "between two countries"),
+    ("b{erase}Peru\rPERU\r2027-03-01\r", "between two countries"),
+    ("b\rFrance\r2027-02-29\r", "Type a real date"),
+  )
+
+  var window = Window.new()
+  expect window.press(keys).contains(problem) and window.app.tour.form.border is none
 }

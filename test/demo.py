@@ -5,4 +5,4 @@ from pathlib import Path
 from driver import new_tour, type_keys
 
 new_tour(Path(__file__).resolve().parent.parent / "demo" / "list.csv")
-assert "Vuillaume" in type_keys("")
+type_keys("\x1b[C", "Vuillaume")

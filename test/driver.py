@@ -15,15 +15,18 @@ def new_tour(list_file):
     subprocess.run([PROGRAM, "new", "tour", *options], check=True)
 
 
-def type_keys(keys):
-    """Opens the tour, types the keys and then q, and returns all that was drawn."""
+def type_keys(keys, awaited):
+    """Opens the tour, types the keys, and quits once the awaited text has been drawn."""
     pid, terminal = pty.fork()
     if pid == 0:
         fcntl.ioctl(0, termios.TIOCSWINSZ, struct.pack("HHHH", 24, 80, 0, 0))
         os.execve(PROGRAM, [PROGRAM, "open", "tour"], {**os.environ, "TERM": "xterm-256color"})
 
-    drawn, unsent = b"", (keys + "q").encode()
+    drawn, unsent, has_quit = b"", keys.encode(), False
     while True:
+        if not has_quit and awaited.encode() in drawn:
+            unsent, has_quit = unsent + b"q", True
+
         # Keys are held back until the first screen, which ends with the help for q.
         sending = [terminal] if unsent and b"quit" in drawn else []
         readable, writable, _ = select.select([terminal], sending, [], 120)
@@ -39,6 +42,5 @@ def type_keys(keys):
                 break
             drawn += output
 
-    assert os.waitpid(pid, 0)[1] == 0, f"it failed after drawing {drawn[-2000:]}"
+    assert os.waitpid(pid, 0)[1] == 0 and has_quit, f"it failed after drawing {drawn[-2000:]}"
     os.close(terminal)
-    return drawn.decode()
