@@ -2,6 +2,7 @@
 import time
 import ./customs_list { Number }
 import ./folder
+import ./form { Exception }
 import ./ledger { Border, Mode, Refusal, Vehicle }
 import ./names { Name }
 import ./overview { Overview }
@@ -15,11 +16,13 @@ pub type Dialog =
   | add_vehicle(VehicleEntry)
   | drop_vehicle(Choice)
   | load_rest(Choice)
+  | exception(ExceptionEntry)
   | repack(RepackEntry)
 
 pub data BorderEntry { from: Text, to: Text = "", date: Text = "" }
 pub data VehicleEntry { mode: Mode, name: Text = "" }
 pub data Choice { selected: Size = 0 }
+pub data ExceptionEntry { numbers: Text, choice: Choice = Choice {}, note: Text = "" }
 pub data RepackEntry { numbers: Text, case: Text = "" }
 
 // The state is copied at every key, so its large parts are shared.
@@ -71,6 +74,7 @@ pub fn App.submit(edit self) {
       :add_vehicle(entry) => @add_vehicle(entry)
       :drop_vehicle(choice) => @drop_vehicle(choice)
       :load_rest(choice) => @load_rest(choice)
+      :exception(entry) => @set_exception(entry)
       :repack(entry) => @repack(entry)
     }
 
@@ -159,6 +163,28 @@ fn App.border(self) -> Border {
 fn App.vehicle_at(self, at: Size) -> Name {
   @tour.form.vehicles.keys().get(at)
     else fail Problem { message: "There's no vehicle {at + 1}. Add a truck or a flight." }
+}
+
+// An exception's choices are to stay, to go in each vehicle, and to go with the case after all.
+pub fn App.exception_choices(self) -> List<Text> {
+  var choices: List<Text> = ["not traveling"]
+  for vehicle, _ in @tour.form.vehicles { choices.push("in {vehicle}") }
+  choices + ["with their cases (no exception)"]
+}
+
+fn App.set_exception(edit self, entry: ExceptionEntry) {
+  numbers = @read_numbers(entry.numbers)
+  selected = entry.choice.selected
+  if selected > @tour.form.vehicles.size {
+    return @change((edit tour) => for number in numbers { tour.form.clear_exception(number) })
+  }
+
+  exception = Exception {
+    vehicle: if selected == 0 { none } else { @vehicle_at(selected - 1) },
+    note: read_optional_name(entry.note, "note"),
+  }
+
+  @change((edit tour) => for number in numbers { tour.form.set_exception(number, exception) })
 }
 
 fn App.repack(edit self, entry: RepackEntry) {

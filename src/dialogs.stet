@@ -11,6 +11,7 @@ fn show_dialog(edit app: App) {
       :add_vehicle(entry) => field("Name", edit entry.name, "its registration or flight number")
       :drop_vehicle(choice) | :load_rest(choice) =>
         choose("Vehicle", app.tour.form.vehicles.keys(), edit choice.selected)
+      :exception(entry) => exception_fields(edit entry, app.exception_choices())
       :repack(entry) => repack_fields(edit entry)
     }
 
@@ -31,6 +32,7 @@ fn dialog_title(dialog: Dialog) -> Text {
     :add_vehicle(entry) => if entry.mode is :air { "Add a flight" } else { "Add a truck" }
     :drop_vehicle(_) => "Drop a vehicle, with its cases and exceptions"
     :load_rest(_) => "Load all the cases that are waiting"
+    :exception(_) => "Exception for this crossing"
     :repack(_) => "Repack"
   }
 }
@@ -41,6 +43,12 @@ fn border_fields(edit entry: BorderEntry, countries: [Name]) -> Bool {
   is_entered = field("Date", edit entry.date, "YYYY-MM-DD")
   ui.text("Countries so far: {countries.join(", ")}", style: faint)
   is_entered
+}
+
+fn exception_fields(edit entry: ExceptionEntry, choices: [Text]) -> Bool {
+  if field("Items", edit entry.numbers, "such as 3, 10-12") { ui.focus("Are") }
+  if choose("Are", choices, edit entry.choice.selected) { ui.focus("Note") }
+  field("Note", edit entry.note, "the reason, if you like")
 }
 
 fn repack_fields(edit entry: RepackEntry) -> Bool {

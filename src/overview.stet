@@ -1,5 +1,6 @@
 // What the screen says about a tour. It's worked out once for each change, and not at every key.
 import ./customs_list { Kilograms, Number, totals }
+import ./form { Exception }
 import ./ledger { Vehicle }
 import ./names { Name }
 import ./paperwork
@@ -14,7 +15,16 @@ pub data CaseRow { name: Name, numbers: Text, weight: Kilograms, countries: List
 pub type Tone = plain | detail | warning | error
 pub data Line { tone: Tone, text: Text }
 
-pub data Overview { items: List<ItemRow>, cases: List<CaseRow>, loads: List<Line> }
+pub data Overview {
+  items: List<ItemRow>,
+  cases: List<CaseRow>,
+  loads: List<Line>,
+  exceptions: List<Line>,
+  // What stops the crossing from being completed.
+  errors: List<Line>,
+  // What may be a mistake, but is allowed.
+  warnings: List<Line>,
+}
 
 pub fn Overview.new(tour: Tour) -> Overview {
   items = tour.ledger.list.items.map((number, _) => ItemRow {
@@ -22,7 +32,14 @@ pub fn Overview.new(tour: Tour) -> Overview {
     country: tour.ledger.country_of(number),
   })
 
-  Overview { cases: case_rows(tour, items), loads: load_lines(tour), items }
+  Overview {
+    cases: case_rows(tour, items),
+    loads: load_lines(tour),
+    exceptions: exception_lines(tour),
+    errors: error_lines(tour, items),
+    warnings: warning_lines(tour, items),
+    items,
+  }
 }
 
 fn case_rows(tour: Tour, items: [ItemRow]) -> List<CaseRow> {
@@ -58,3 +75,53 @@ fn load_lines(tour: Tour) -> List<Line> {
 
   lines
 }
+
+fn exception_lines(tour: Tour) -> List<Line> {
+  alike = tour.form.exceptions.keys().sorted().group_by(number => copy tour.form.exceptions[number])
+  alike.map((exception, numbers) => Line {
+    tone: :plain,
+    text: "Exception: {ranges.print(numbers)} {describe(exception)}",
+  })
+}
+
+fn describe(exception: Exception) -> Text {
+  place = if exception.vehicle is some(vehicle) { "in {vehicle}" } else { "not traveling" }
+  if exception.note is some(note) { "{place} ({note})" } else { place }
+}
+
+// The ledger would refuse the first of these items. The screen names them all.
+fn error_lines(tour: Tour, items: [ItemRow]) -> List<Line> {
+  border = tour.form.border else return []
+  misplaced = items.filter(item => is_loaded(tour, item) and item.country != border.from)
+  misplaced.group_by(item => copy item.country).map((country, group) => Line {
+    tone: :error,
+    text: "Can't leave {border.from}, as last recorded in {country}: {print_numbers(group)}",
+  })
+}
+
+fn warning_lines(tour: Tour, items: [ItemRow]) -> List<Line> {
+  border = tour.form.border else return []
+  staying = items.filter(item => not is_loaded(tour, item) and item.country == border.from)
+  early = items.filter(item => {
+    is_loaded(tour, item)
+      and tour.ledger.last_entry(item.number) is some(entry)
+      and tour.ledger.crossings[entry].border.date > border.date
+  })
+
+  var warnings = List<Text>()
+  if not staying.is_empty() {
+    warnings.push("Staying in {border.from}: {print_numbers(staying)}")
+  }
+
+  if not early.is_empty() {
+    warnings.push("Leaving before the date they arrived: {print_numbers(early)}")
+  }
+
+  warnings.map(text => Line { tone: :warning, text })
+}
+
+fn is_loaded(tour: Tour, item: ItemRow) -> Bool {
+  tour.form.vehicle_of(tour.packing, item.number) is not none
+}
+
+fn print_numbers(items: [ItemRow]) -> Text { ranges.print(items.map(item => item.number)) }

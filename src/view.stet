@@ -2,7 +2,7 @@
 // changes only inside a handler.
 import extra/term_ui as ui
 import extra/tui { Run, Style }
-import ./app { App, BorderEntry, Choice, Dialog, RepackEntry, VehicleEntry }
+import ./app { App, BorderEntry, Choice, Dialog, ExceptionEntry, RepackEntry, VehicleEntry }
 import ./customs_list { value_text, weight_text }
 import ./names { Name }
 import ./overview { Line, Tone }
@@ -31,8 +31,8 @@ const case_columns = [
 ]
 
 table Tab  | title: Str | keys: Str {
-  crossing | "Crossing" | "b border, t truck, f flight, d drop vehicle, 1-9/Space load, 0 unload, a load all, r repack"
-  items    | "Items"    | "r repack"
+  crossing | "Crossing" | "b border, t truck, f flight, d drop vehicle, 1-9/Space load, 0 unload, a load all, x exception, r repack"
+  items    | "Items"    | "x exception, r repack"
 }
 
 pub fn show(edit app: App) {
@@ -93,7 +93,10 @@ fn crossing_tab(edit app: App) {
       ui.text("Press t to add a truck, or f to add a flight.", style: faint)
     }
 
+    show_lines(app.overview.errors)
+    show_lines(app.overview.warnings)
     show_lines(app.overview.loads)
+    show_lines(app.overview.exceptions)
   }))
 
   crossing_keys(edit app)
@@ -116,7 +119,7 @@ fn crossing_keys(edit app: App) {
   if ui.is_pressed(:char('f')) { app.open(:add_vehicle(VehicleEntry { mode: :air })) }
   if ui.is_pressed(:char('d')) { app.open(:drop_vehicle(Choice {})) }
   if ui.is_pressed(:char('a')) { app.open(:load_rest(Choice {})) }
-  if ui.is_pressed(:char('r')) { app.open(:repack(RepackEntry { numbers: "" })) }
+  item_keys(edit app, "")
   if ui.is_pressed(:char(' ')) { app.cycle_vehicle() }
   if ui.is_pressed(:char('0')) { app.load_and_advance(none) }
   for at, digit in "123456789".char_list() {
@@ -148,7 +151,12 @@ fn items_tab(edit app: App) {
   )
 
   selected = app.overview.items.get(app.selected_item) else return
-  numbers = "{selected.number}"
+  item_keys(edit app, "{selected.number}")
+}
+
+// The dialogs start with these numbers typed in.
+fn item_keys(edit app: App, numbers: Str) {
+  if ui.is_pressed(:char('x')) { app.open(:exception(ExceptionEntry { numbers })) }
   if ui.is_pressed(:char('r')) { app.open(:repack(RepackEntry { numbers })) }
 }
 

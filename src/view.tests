@@ -94,3 +94,21 @@ test "a border needs two countries and a real date" {
   var window = Window.new()
   expect window.press(keys).contains(problem) and window.app.tour.form.border is none
 }
+
+test "an exception moves items or keeps them back, until it's cleared" {
+  var window = Window.new()
+  screen = window.press("{to_france}11x1 7\r{down}{down}\r\rx5\r\rbeing mended\r")
+  expect screen.contains("Exception: 1, 7 in AF 1281")
+  expect screen.contains("Exception: 5 not traveling (being mended)")
+  expect screen.contains("Staying in UK: 5 ")
+  expect screen.contains("[2] AF 1281 (by air): 2 items, 31.700 kg, GBP 187,100.50")
+
+  cleared = window.press("x1-5\r{down}{down}{down}\r\r")
+  expect cleared.contains("Exception: 7 in AF 1281") and not cleared.contains("Staying")
+}
+
+test "the form names every loaded item that's in another country" {
+  var window = Window.new()
+  screen = window.press("{to_france}12b{erase}Spain\r\r\r")
+  expect screen.contains("Can't leave Spain, as last recorded in UK: 1-5 ")
+}
