@@ -10,6 +10,8 @@ import ./problem { Problem }
 import ./ranges
 import ./tour { Tour }
 
+const no_border = "Press b to enter the border first."
+
 // A dialog holds what has been typed into it so far.
 pub type Dialog =
   | border(BorderEntry)
@@ -18,6 +20,7 @@ pub type Dialog =
   | load_rest(Choice)
   | exception(ExceptionEntry)
   | repack(RepackEntry)
+  | complete
 
 pub data BorderEntry { from: Text, to: Text = "", date: Text = "" }
 pub data VehicleEntry { mode: Mode, name: Text = "" }
@@ -35,7 +38,8 @@ pub type App {
   pub selected_item: Size = 0,
   pub dialog: Dialog? = none,
   // Why the last thing that the user asked for wasn't done.
-  pub problem: Text = "",
+  pub readonly problem: Text = "",
+  pub readonly notice: Text = "",
 }
 
 pub fn App.new(folder: Path, tour: Tour) -> App {
@@ -52,17 +56,19 @@ fn App.change(edit self, apply: fn(edit Tour) fails Problem) {
 
   @overview = Frozen.of(Overview.new(changed))
   @tour = Frozen.of(changed)
-  @problem.clear()
+  @clear_messages()
 }
+
+fn App.clear_messages(edit self) { (@problem, @notice) = ("", "") }
 
 pub fn App.open(edit self, dialog: Dialog) {
   @dialog = dialog
-  @problem.clear()
+  @clear_messages()
 }
 
 pub fn App.close_dialog(edit self) {
   @dialog = none
-  @problem.clear()
+  @clear_messages()
 }
 
 // Acts on the open dialog. If that's refused, it stays open to be corrected.
@@ -76,6 +82,7 @@ pub fn App.submit(edit self) {
       :load_rest(choice) => @load_rest(choice)
       :exception(entry) => @set_exception(entry)
       :repack(entry) => @repack(entry)
+      :complete => return @complete()
     }
 
     @close_dialog()
@@ -156,9 +163,7 @@ fn App.load_selected(edit self, vehicle_at: Size?) -> Bool {
   }
 }
 
-fn App.border(self) -> Border {
-  @tour.form.border else fail Problem { message: "Enter the border first." }
-}
+fn App.border(self) -> Border { @tour.form.border else fail Problem { message: no_border } }
 
 fn App.vehicle_at(self, at: Size) -> Name {
   @tour.form.vehicles.keys().get(at)
@@ -191,6 +196,40 @@ fn App.repack(edit self, entry: RepackEntry) {
   numbers = @read_numbers(entry.numbers)
   case = read_optional_name(entry.case, "case")
   @change((edit tour) => tour.repack(numbers, case))
+}
+
+// A crossing can't be taken back, so this only asks, and only if the ledger would accept it.
+pub fn App.ask_to_complete(edit self) {
+  @clear_messages()
+  crossing = @tour.planned() else return @problem.add(no_border)
+  if @tour.ledger.refusal(crossing) is some(refusal) { return @problem.add(refusal.message()) }
+  @open(:complete)
+}
+
+fn App.complete(edit self) {
+  @change((edit tour) => tour.complete() catch refusal {
+    fail Problem { message: refusal.message() }
+  })
+
+  @close_dialog()
+  @selected_case = 0
+  @notice = "Crossing {@tour.ledger.crossings.size} is complete."
+  if @write_pages() { @notice.add(" Its pages are in the folder declarations.") }
+}
+
+// Returns whether all of the pages are now in the folder.
+pub fn App.write_pages(edit self) -> Bool {
+  folder.write_pages(@folder, @tour.ledger) catch e {
+    @problem = "Check the pages: {e.message}. Then press w."
+    return false
+  }
+
+  true
+}
+
+pub fn App.write_pages_again(edit self) {
+  @clear_messages()
+  if @write_pages() { @notice = "All of the pages are in the tour's folder." }
 }
 
 fn App.read_numbers(self, typed: Str) -> List<Number> {

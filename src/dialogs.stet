@@ -13,12 +13,19 @@ fn show_dialog(edit app: App) {
         choose("Vehicle", app.tour.form.vehicles.keys(), edit choice.selected)
       :exception(entry) => exception_fields(edit entry, app.exception_choices())
       :repack(entry) => repack_fields(edit entry)
+      :complete => confirmation(app)
     }
 
     if not app.problem.is_empty() { ui.text(app.problem, style: alarm) }
     is_canceled = ui.is_pressed(:escape)
     ui.separator()
-    key_help("Enter go on, Tab next field, Esc cancel")
+    key_help(
+      if dialog is :complete {
+        "y complete, Esc go back"
+      } else {
+        "Enter go on, Tab next field, Esc cancel"
+      }
+    )
   })
 
   app.dialog = dialog
@@ -34,6 +41,7 @@ fn dialog_title(dialog: Dialog) -> Text {
     :load_rest(_) => "Load all the cases that are waiting"
     :exception(_) => "Exception for this crossing"
     :repack(_) => "Repack"
+    :complete => "Complete this crossing?"
   }
 }
 
@@ -54,6 +62,18 @@ fn exception_fields(edit entry: ExceptionEntry, choices: [Text]) -> Bool {
 fn repack_fields(edit entry: RepackEntry) -> Bool {
   if field("Items", edit entry.numbers, "such as 3, 10-12") { ui.focus("Into case") }
   field("Into case", edit entry.case, "a new or an existing case, or blank for loose")
+}
+
+// Enter doesn't confirm, since one too many from the last dialog would then end the crossing.
+fn confirmation(app: App) -> Bool {
+  if app.tour.form.border is some(border) {
+    ui.text(paperwork.route(border), style: Style { bold: true })
+  }
+
+  ui.text("Its declarations can't be changed afterward.")
+  show_lines(app.overview.warnings)
+  show_lines(app.overview.loads)
+  ui.is_pressed(:char('y'))
 }
 
 // Returns true at Enter.

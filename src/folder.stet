@@ -38,13 +38,13 @@ pub fn save(folder: Path, tour: Tour) {
   }
 }
 
-// Writes the list of items abroad, and any missing declarations from this crossing on. One that's
-// already there is never replaced, but it's reported if it isn't what the record says.
-pub fn write_pages(folder: Path, ledger: Ledger, first_crossing: Size) {
+// Writes the list of items abroad, and any declarations that are missing. One that's already there
+// is never replaced, but it's reported if it isn't what the record says.
+pub fn write_pages(folder: Path, ledger: Ledger) {
   var altered = List<Text>()
   {
     io.make_folders("{folder}/declarations")
-    for at in first_crossing..ledger.crossings.size {
+    for at in 0..ledger.crossings.size {
       for vehicle_at in 0..ledger.crossings[at].declarations.size {
         page = paperwork.declaration_page(ledger, at, vehicle_at)
         if not write_once("{folder}/declarations", page) { altered.push(page.file_name) }

@@ -28,7 +28,7 @@ test "a new tour doesn't replace one that's there" {
 
 test "a declaration that's lost is written again as it was, even after repacking" {
   var tour = tour_in_france()
-  write_pages("tour", tour.ledger, 0)
+  write_pages("tour", tour.ledger)
   original = io.read_text(first_page)
   expect original.contains("Strings: 1-3")
   expect io.read_text("tour/still-abroad.txt").contains("Items    1-5\n")
@@ -36,14 +36,14 @@ test "a declaration that's lost is written again as it was, even after repacking
   tour.repack([1, 2], "Brass")
   save("tour", tour)
   io.remove(first_page)
-  write_pages("tour", load("tour").ledger, 0)
+  write_pages("tour", load("tour").ledger)
   expect io.read_text(first_page) == original
 }
 
 test "a declaration that differs is reported and kept, and the others are still written" {
   io.make_folders("tour/declarations")
   io.save(first_page, "stamped")
-  expect write_pages("tour", tour_in_france().ledger, 0) fails Problem {
+  expect write_pages("tour", tour_in_france().ledger) fails Problem {
     message: "declarations/001-1-truck.txt differs from the record, so move it away",
   }
 

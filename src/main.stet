@@ -63,6 +63,9 @@ fn start_tour(path: Path, options: NewTour) -> u8 {
 fn open_tour(path: Path) -> u8 {
   _lock = folder.lock(path)
   var app = App.new(path, folder.load(path))
+
+  // The last run may have stopped before it wrote them. The screen reports a failure.
+  _ = app.write_pages()
   (ending, received) = terminal.full_screen(time_to_stop, screen => with ScreenIo = screen.io() {
     ui.run(edit app, (edit draft, edit provider) => with ui.View = edit provider {
       view.show(edit draft)

@@ -117,6 +117,10 @@ fn warning_lines(tour: Tour, items: [ItemRow]) -> List<Line> {
     warnings.push("Leaving before the date they arrived: {print_numbers(early)}")
   }
 
+  if not tour.countries().has(border.to) {
+    warnings.push("{border.to} is new to this tour, so check its spelling.")
+  }
+
   warnings.map(text => Line { tone: :warning, text })
 }
 

@@ -31,7 +31,7 @@ const case_columns = [
 ]
 
 table Tab  | title: Str | keys: Str {
-  crossing | "Crossing" | "b border, t truck, f flight, d drop vehicle, 1-9/Space load, 0 unload, a load all, x exception, r repack"
+  crossing | "Crossing" | "b border, t truck, f flight, d drop vehicle, 1-9/Space load, 0 unload, a load all, x exception, r repack, c complete"
   items    | "Items"    | "x exception, r repack"
 }
 
@@ -47,8 +47,10 @@ pub fn show(edit app: App) {
     :items => items_tab(edit app)
   }
 
+  if not app.notice.is_empty() { ui.text(app.notice, style: Style { color: :green }) }
   if app.dialog is none and not app.problem.is_empty() { ui.text(app.problem, style: alarm) }
   key_help("{tab.keys}, ←→ page, q quit")
+  if ui.is_pressed(:char('w')) { app.write_pages_again() }
   if ui.is_pressed(:char('q')) { ui.quit() }
   show_dialog(edit app)
 }
@@ -120,6 +122,7 @@ fn crossing_keys(edit app: App) {
   if ui.is_pressed(:char('d')) { app.open(:drop_vehicle(Choice {})) }
   if ui.is_pressed(:char('a')) { app.open(:load_rest(Choice {})) }
   item_keys(edit app, "")
+  if ui.is_pressed(:char('c')) { app.ask_to_complete() }
   if ui.is_pressed(:char(' ')) { app.cycle_vehicle() }
   if ui.is_pressed(:char('0')) { app.load_and_advance(none) }
   for at, digit in "123456789".char_list() {

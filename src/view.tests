@@ -1,4 +1,5 @@
 // A Session runs the view with no terminal.
+import io
 import system { FakeDisk, FakeLog }
 import ./folder
 import ./samples
@@ -111,4 +112,45 @@ test "the form names every loaded item that's in another country" {
   var window = Window.new()
   screen = window.press("{to_france}12b{erase}Spain\r\r\r")
   expect screen.contains("Can't leave Spain, as last recorded in UK: 1-5 ")
+}
+
+test "y completes a crossing, and the next starts where it ended" {
+  var window = Window.new()
+  asked = window.press("{to_france}12c\r")
+  expect asked.contains("Complete this crossing?") and asked.contains("Staying in UK: 7 ")
+  expect asked.contains("France is new to this tour")
+  expect window.app.tour.ledger.crossings.is_empty()
+
+  expect window.press("y").contains("Crossing 1 is complete. Its pages")
+  expect io.read_text("tour/declarations/001-2-air.txt").contains("Items    4-5\n")
+  back = window.press("b\ruk\r2027-03-02\ra\r")
+  expect back.contains("Crossing 2: France to UK, 2027-03-02") and not back.contains("is new")
+}
+
+test "a crossing that breaks a rule isn't offered for completion" {
+  var window = Window.new()
+  expect window.press("cy").contains("enter the border first")
+  expect window.press("{to_france}cy").contains("Nothing is loaded.")
+  screen = window.press("11x5\r\r\rcyb\rSpain\r2027-03-02\ra\rcy")
+  expect screen.contains("Item 5 can't leave from here: it was last recorded in UK.")
+  expect window.app.tour.ledger.crossings.size == 1
+}
+
+test "a mistyped year is warned of later, and doesn't strand the tour" {
+  var window = Window.new()
+  screen = window.press("{to_france}b\r\r{erase}2072-03-01\r1cyb\rUK\r2027-03-02\r1c")
+  expect screen.contains("Leaving before the date they arrived: 1-3 ")
+  expect window.press("y").contains("Crossing 2 is complete.")
+}
+
+test "a crossing is still complete if its pages can't be written, and w writes them" {
+  var window = Window.new()
+  io.save("tour/declarations", "in the way")
+  screen = window.press("{to_france}12cy")
+  expect screen.contains("Crossing 1 is complete.\nCheck the pages: can't write")
+  expect folder.load("tour").ledger.crossings.size == 1
+
+  io.remove("tour/declarations")
+  expect not window.press("w").contains("Check the pages")
+  expect io.list_names("tour/declarations") == ["001-1-truck.txt", "001-2-air.txt"]
 }
