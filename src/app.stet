@@ -36,6 +36,7 @@ pub type App {
   pub tab: Size = 0,
   pub selected_case: Size = 0,
   pub selected_item: Size = 0,
+  pub selected_declaration: Size = 0,
   pub dialog: Dialog? = none,
   // Why the last thing that the user asked for wasn't done.
   pub readonly problem: Text = "",
@@ -212,7 +213,7 @@ fn App.complete(edit self) {
   })
 
   @close_dialog()
-  @selected_case = 0
+  (@selected_case, @selected_declaration) = (0, 0)
   @notice = "Crossing {@tour.ledger.crossings.size} is complete."
   if @write_pages() { @notice.add(" Its pages are in the folder declarations.") }
 }

@@ -1,7 +1,8 @@
 // What the screen says about a tour. It's worked out once for each change, and not at every key.
+import ./abroad
 import ./customs_list { Kilograms, Number, totals }
 import ./form { Exception }
-import ./ledger { Vehicle }
+import ./ledger { Ledger, Vehicle }
 import ./names { Name }
 import ./paperwork
 import ./ranges
@@ -11,6 +12,9 @@ pub data ItemRow { number: Number, country: Name }
 
 // A case has several countries if some of its items were left behind or sent ahead.
 pub data CaseRow { name: Name, numbers: Text, weight: Kilograms, countries: List<Name> }
+
+// A completed declaration, by its place in the ledger.
+pub data DeclarationRow { crossing_at: Size, vehicle_at: Size, title: Text }
 
 pub type Tone = plain | detail | warning | error
 pub data Line { tone: Tone, text: Text }
@@ -24,6 +28,9 @@ pub data Overview {
   errors: List<Line>,
   // What may be a mistake, but is allowed.
   warnings: List<Line>,
+  declarations: List<DeclarationRow>,
+  abroad: List<Text>,
+  left_behind_count: Int,
 }
 
 pub fn Overview.new(tour: Tour) -> Overview {
@@ -38,6 +45,11 @@ pub fn Overview.new(tour: Tour) -> Overview {
     exceptions: exception_lines(tour),
     errors: error_lines(tour, items),
     warnings: warning_lines(tour, items),
+    declarations: declaration_rows(tour.ledger),
+    abroad: paperwork.abroad_text(tour.ledger).lines().map(line => copy line),
+    left_behind_count: abroad.stays(tour.ledger)
+      .filter(stay => stay.left_behind_by is not none)
+      .sum(stay => stay.numbers.size),
     items,
   }
 }
@@ -53,6 +65,23 @@ fn case_rows(tour: Tour, items: [ItemRow]) -> List<CaseRow> {
       countries: Set.of(contents.map(item => copy item.country)).keys(),
     }
   })
+}
+
+// The newest crossing comes first.
+fn declaration_rows(ledger: Ledger) -> List<DeclarationRow> {
+  var rows = List<DeclarationRow>()
+  for crossing_at, crossing in reverse ledger.crossings {
+    for vehicle_at, declaration in crossing.declarations {
+      trip = "{paperwork.route(crossing.border)}, {paperwork.vehicle_text(declaration.vehicle)}"
+      rows.push(DeclarationRow {
+        crossing_at,
+        vehicle_at,
+        title: "{crossing_at + 1}.{vehicle_at + 1}  {trip}",
+      })
+    }
+  }
+
+  rows
 }
 
 // Says what each vehicle would declare, after the digit that loads it.

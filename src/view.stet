@@ -30,21 +30,33 @@ const case_columns = [
   ui.TableColumn { title: "Vehicle" },
 ]
 
-table Tab  | title: Str | keys: Str {
-  crossing | "Crossing" | "b border, t truck, f flight, d drop vehicle, 1-9/Space load, 0 unload, a load all, x exception, r repack, c complete"
-  items    | "Items"    | "x exception, r repack"
+const crossing_help = "b border, t truck, f flight, d drop vehicle, 1-9/Space load, 0 unload, "
+  + "a load all, x exception, r repack, Tab pane, c complete"
+
+table Tab      | title: Str     | keys: Str {
+  crossing     | "Crossing"     | crossing_help
+  items        | "Items"        | "x exception, r repack"
+  declarations | "Declarations" | "↑↓ move, Tab pane, w write pages"
+  abroad       | "Abroad"       | "↑↓ scroll, w write pages"
 }
 
 pub fn show(edit app: App) {
   ui.row(gap: 2, () => {
     ui.tabs("tabs", Tab.all.map(tab => tab.title), edit app.tab, takes_focus: false)
-    ui.label(app.tour.ledger.list.holder, style: faint, align: :right, width: :fill)
+    if app.overview.left_behind_count > 0 {
+      count = app.overview.left_behind_count.with_noun("item", "items")
+      ui.label("{count} left behind", style: style_of(:warning), align: :right, width: :fill)
+    } else {
+      ui.label(app.tour.ledger.list.holder, style: faint, align: :right, width: :fill)
+    }
   })
 
   tab = Tab.all[app.tab]
   match tab {
     :crossing => crossing_tab(edit app)
     :items => items_tab(edit app)
+    :declarations => declarations_tab(edit app)
+    :abroad => page("abroad", app.overview.abroad)
   }
 
   if not app.notice.is_empty() { ui.text(app.notice, style: Style { color: :green }) }
@@ -174,4 +186,29 @@ fn item_cell(app: App, row: Size, column: Size) -> Text {
     4 => app.tour.packing.get(number) else "(loose)"
     else => app.overview.items[row].country
   }
+}
+
+fn declarations_tab(edit app: App) {
+  count = app.overview.declarations.size
+  if count == 0 {
+    return page("declaration", ["No crossing has been completed yet."])
+  }
+
+  app.selected_declaration = ui.list(
+    "declarations",
+    count,
+    app.selected_declaration,
+    height: :at_most(4),
+    at => { ui.label(app.overview.declarations[at].title) },
+  )
+
+  row = app.overview.declarations[app.selected_declaration]
+  text = paperwork.declaration_page(app.tour.ledger, row.crossing_at, row.vehicle_at).text
+  page(row.title, text.lines().map(line => copy line))
+}
+
+fn page(name: Str, lines: [Text]) {
+  ui.separator()
+  ui.scroll_list(name, lines.size, at => ui.text(lines[at]))
+  ui.separator()
 }

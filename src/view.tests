@@ -154,3 +154,25 @@ test "a crossing is still complete if its pages can't be written, and w writes t
   expect not window.press("w").contains("Check the pages")
   expect io.list_names("tour/declarations") == ["001-1-truck.txt", "001-2-air.txt"]
 }
+
+test "each completed declaration can be read, the newest first" {
+  var window = Window.new()
+  _ = window.press("{to_france}12cyb\rSpain\r2027-03-02\r1cyr1\rBrass\r")
+  expect window.press("{right}{right}").contains("CUSTOMS DECLARATION 2.1")
+  earlier = window.press(down)
+  expect earlier.contains("CUSTOMS DECLARATION 1.1") and earlier.contains("Case Strings: 1-3")
+}
+
+test "what was left behind is counted on every page, and listed on the last" {
+  var window = Window.new()
+  expect not window.press("{to_france}12cy").contains("left behind")
+  expect window.press("b\rSpain\r2027-03-02\r1cy").contains("2 items left behind")
+  expect window.press(right.repeat(3)).contains("LEFT BEHIND IN France")
+}
+
+test "every page and dialog can be drawn at any size" (columns: u8, rows: u8, tab: u8, key: u8) {
+  var window = Window.new()
+  _ = window.press("{to_france}12cyb\rSpain\r2027-03-02\r1")
+  window.session.resize((Int(columns), Int(rows)))
+  _ = window.press(right.repeat(tab % 4) + "btdaxrc0"[key % 8..key % 8 + 1])
+}
