@@ -1,29 +1,10 @@
-// A Session runs the view with no terminal.
 import io
 import system { FakeDisk, FakeLog }
 import ./folder
 import ./samples
+import ./window { Window, down, erase, escape, right }
 
 with Fs, Disk, FileInfo, FileControl = FakeDisk.new(), Log = FakeLog.new()
-
-const down = "\x1b[B"
-const right = "\x1b[C"
-const escape = "\x1b"
-const erase = "\x15"
-
-type Window { app: App, session: ui.Session }
-
-fn Window.new() -> Window {
-  folder.create("tour", samples.new_tour())
-  Window { app: App.new("tour", samples.new_tour()), session: ui.Session.new((80, 24)) }
-}
-
-// Types the keys, and returns the screen with its runs of spaces shortened.
-fn Window.press(edit self, keys: Str) -> Text {
-  @session.send_keys(keys)
-  frame = @session.render((edit provider) => with ui.View = edit provider { show(edit @app) })
-  frame.text().lines().map(line => line.words().list().join(" ")).join("\n")
-}
 
 test "the list shows each item's case and country" {
   var window = Window.new()
