@@ -51,9 +51,7 @@ pub fn App.new(folder: Path, tour: Tour) -> App {
 fn App.change(edit self, apply: fn(edit Tour) fails Problem) {
   var changed = copy @tour.value
   apply(edit changed)
-  folder.save(@folder, changed) catch e {
-    fail Problem { message: "Nothing was changed: {e.message}" }
-  }
+  folder.save(@folder, changed) catch e { fail Problem { message: "Try that again: {e.message}" } }
 
   @overview = Frozen.of(Overview.new(changed))
   @tour = Frozen.of(changed)

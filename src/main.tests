@@ -1,7 +1,8 @@
 // These tests run the real main on a simulated machine.
 import extra/tui
 import server/scenarios {
-  CommandResult, HostProcess, becomes_true, read_file, run_command, start_command, write_file,
+  CommandResult, HostProcess, becomes_true, check_all_or_nothing, check_concurrent, power_loss,
+  read_file, wait, run_command, start_command, write_file,
 }
 import ./samples
 
@@ -87,5 +88,41 @@ test "a tour is open in one window at a time" with scenarios {
     first.signal(:term)
     expect first.wait_for_exit(10s) is not none and gave_terminal_back(first)
     _ = open_window()
+  })
+}
+
+test "whatever fails, a tour is started wholly or not at all" with scenarios {
+  with_new_tour(() => check_all_or_nothing(new_command.replace("tour", "other")))
+}
+
+test "of two runs that start one tour at once, one wins" with scenarios {
+  with_new_tour(() => {
+    command = new_command.replace("tour", "other")
+    check_concurrent(command, command.replace("UK", "Spain"))
+  })
+}
+
+test "whatever fails, a crossing has all of its pages or is still on the form" with scenarios {
+  with_new_tour(() => {
+    first = open_window()
+    press(first, "b\rFrance\r2027-03-01\rtLorry\rfPlane\r12c", "Complete this crossing?")
+    var was_confirmed = false
+    simulate(() => {
+      first.type_text("y")
+      wait(5s)
+      was_confirmed = screen(first).contains("Crossing 1 is complete.")
+    })
+
+    power_loss()
+    shown = screen(open_window())
+    is_complete = shown.contains("Crossing 2:")
+    expect is_complete or (not was_confirmed and shown.contains("[2] Plane (by air): 2 items"))
+    for (file, items) in [
+      ("declarations/001-1-truck", "1-3"),
+      ("declarations/001-2-air", "4-5"),
+      ("still-abroad", "1-5"),
+    ] {
+      expect (read_file("tour/{file}.txt") else "").contains("Items    {items}\n") == is_complete
+    }
   })
 }

@@ -31,7 +31,7 @@ test "a mistake keeps the dialog open, and Esc drops it" {
 test "a change that can't be saved isn't shown as made" {
   var window = Window.new()
   Fs.free_bytes = 0
-  expect window.press("{right}r\rBox\r").contains("Nothing was changed")
+  expect window.press("{right}r\rBox\r").contains("Try that again: can't save")
   expect window.app.tour.packing[1] == "Strings"
   Fs.free_bytes = 1 << 20
   expect window.press("\r").contains("185,000.00 Box")
