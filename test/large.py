@@ -1,0 +1,37 @@
+#!/usr/bin/env python3
+"""Takes 5,000 items in 500 cases over 30 borders, which is far more than an orchestra would."""
+import time
+from pathlib import Path
+
+from driver import new_tour, type_keys
+
+COUNT, BORDERS = 5000, 30
+
+rows = [f"{n},Instrument {n},1.001,10.01,Case {n % 500}\n" for n in range(1, COUNT + 1)]
+Path("list.csv").write_text("number,description,weight,value,case\n" + "".join(rows))
+new_tour("list.csv")
+
+# Each crossing leaves one more item behind, and the last goes home.
+keys = "tLorry\r"
+for n in range(1, BORDERS + 1):
+    country = "UK" if n == BORDERS else f"Country {n}"
+    keys += f"b\r{country}\r2027-03-01\rr{2 * n}\r\ra\rcy"
+
+started = time.monotonic()
+type_keys(keys, f"Crossing {BORDERS} is complete")
+print(f"{BORDERS} crossings took {time.monotonic() - started:.1f} s")
+
+last_file = Path(f"tour/declarations/{BORDERS:03}-1-truck.txt")
+last = last_file.read_text()
+printed = last.split("\nItems")[1].split("\nTotal")[0]
+ends = [part.split("-") for part in printed.split(",")]
+declared = [n for part in ends for n in range(int(part[0]), int(part[-1]) + 1)]
+assert declared == [n for n in range(1, COUNT + 1) if n % 2 or n > 2 * BORDERS]
+assert "4,970 items, 4,974.970 kg, GBP 49,749.70" in last
+assert Path("tour/still-abroad.txt").read_text().count("LEFT BEHIND IN") == BORDERS - 1
+
+last_file.unlink()
+started = time.monotonic()
+type_keys("\x1b[C\x1b[C", f"CUSTOMS DECLARATION {BORDERS}.1")
+print(f"opening it again took {time.monotonic() - started:.1f} s")
+assert last_file.read_text() == last
