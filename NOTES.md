@@ -3,6 +3,7 @@
 ## Open questions
 - **Can a completed crossing be withdrawn,** as when a flight is canceled? The spec doesn't say. Here it's final, and the form asks before it completes one.
 - **Is there an official layout for a declaration?** The spec names none. Here it's a plain text page, with what the vouchers of a carnet ask for.
+- **Can the list be corrected during a tour?** The spec calls it fixed, so here it can't, and an item that's sold or lost abroad stays on the list of items abroad.
 
 ## Rules that must always hold
 1. An item leaves only the country that it was last recorded in.
@@ -11,3 +12,17 @@
 4. A completed declaration never changes, whatever is repacked later.
 5. Whatever entered a foreign country and wasn't recorded leaving is on the list of items still abroad, and nothing else is.
 6. What the screen shows as entered is saved.
+
+## Other rules
+- Crossings count in the order that they're completed. An item that leaves before the date it arrived gets a warning and isn't refused, since one mistyped year would otherwise strand the tour.
+- Countries are whatever is typed, so a customs union can be entered as one country. The form warns of one that's new to the tour.
+- Names of countries, cases and vehicles that differ only in capitals or extra spaces are the same, and keep their first spelling. Adding a vehicle's name again only changes whether it's a truck or a flight.
+- An item's number is a whole number from 1, and the list may have gaps. A printed range never spans a gap, and a typed range that does is refused.
+- Weights have up to three decimal places and values up to two. More are refused, and never rounded.
+- A case is only a name, and has no weight or value unless it's on the list as an item too. It exists while something is in it.
+- An exception lasts for one crossing, and doesn't repack the item. So a case whose item was left behind can't cross again until that item catches up, is repacked or gets another exception.
+- A loose item travels only by an exception. An item that travels apart from its case is declared as loose.
+- A new form keeps the last one's vehicles, with nothing loaded. An empty vehicle gets no declaration.
+- An item abroad is marked as left behind once a later crossing has left its country without it.
+- A declaration's file is never overwritten. A missing one is written again when the tour is opened, and one that differs from the record is reported.
+- A change that can't be saved is refused. A tour is open in one window at a time.
