@@ -63,10 +63,7 @@ pub fn print(numbers: [Number]) -> Text {
       text.size > 0 and text.bytes[text.size - 1] is '0'..='9'
     }
 
-    if at > 0 {
-      proof text_parts_join(text.bytes, ", ", range.printed())
-      text.add(", ")
-    }
+    if at > 0 { text.add(", ") }
 
     text.add(range.printed())
   }
