@@ -79,6 +79,15 @@ pub fn Tour.complete(edit self) {
     }
   }
 
+  // Each is recorded in the vehicle that it was put in.
+  claim if succeeds {
+    @ledger.crossings.last() is some(recorded) and every declaration in recorded.declarations {
+      every number in declaration.items {
+        (old @form).vehicle_of(old @packing, number) == some(declaration.vehicle.name)
+      }
+    }
+  }
+
   claim if fails { identical(self, old self) }
 
   @ledger.record(@planned() else panic("the form has a border"))
