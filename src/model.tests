@@ -2,25 +2,61 @@
 // spec.
 import io
 import system { FakeDisk, FakeLog }
-import ./window { Window, down, erase, home }
+import ./folder
+import ./window { Window, down, erase, escape, home }
 
 with Fs, Disk, FileInfo, FileControl = FakeDisk.new(), Log = FakeLog.new()
 
-type Country = uk | france | spain
-type Case = strings | brass | spare
+table Country | title: Str {
+  uk          | "UK"
+  france      | "France"
+  spain       | "Spain"
+}
+
+table Case | title: Str {
+  strings  | "Strings"
+  brass    | "Brass"
+  spare    | "Spare"
+}
+
+table Plate | title: Str {
+  ant       | "Ant"
+  bee       | "Bee"
+  cat       | "Cat"
+  dog       | "Dog"
+}
+
+table Mode | key: Str {
+  truck    | "t"
+  air      | "f"
+}
+
+// Any order of these may be typed, and the last is a mistyped year.
+table Day | text: Str {
+  early   | "2027-02-28"
+  late    | "2027-11-04"
+  far     | "2072-03-01"
+}
+
 type Slot = Int where 0 <= it <= 5
-type Carrier = Int where 0 <= it <= 2  // 0 is no vehicle, 1 the truck and 2 the flight.
+type Choice = Int where 0 <= it <= 4  // Among the vehicles, 0 is none and the others count from 1.
 
 type Step =
-  | load(Case, Carrier)
-  | except(Slot, Carrier)
+  | load(Case, Choice)
+  | cycle(Case)
+  | load_rest(Choice)
+  | add_vehicle(Plate, Mode)
+  | drop_vehicle(Choice)
+  | except(Slot, Choice)
   | clear_exception(Slot)
   | repack(Slot, Case?)
   | reopen
 
 // A leg starts wherever one of the items is. A careful manager holds back what isn't there.
-data Leg { start: Slot, to: Country, carrier: Carrier, steps: [Step; 4], is_careful: Bool }
+data Leg { start: Slot, to: Country, day: Day, choice: Choice, steps: [Step; 6], is_careful: Bool }
 type Legs = List<Leg> where it.size <= 6
+
+data Exception { plate: Plate? }
 
 data Thing {
   number: Int,
@@ -28,10 +64,18 @@ data Thing {
   pence: Int,
   case: Case?,
   country: Country = :uk,
-  exception: Carrier? = none,
+  exception: Exception? = none,
 }
 
-data Model { things: List<Thing>, loads: Map<Case, Carrier> = Map(), crossings: Int = 0 }
+data Trip { number: Int, from: Country, to: Country, day: Day }
+
+data Model {
+  things: List<Thing>,
+  fleet: Map<Plate, Mode> = Map(),
+  loads: Map<Case, Plate> = Map(),
+  // The crossing that's on the form.
+  trip: Trip = Trip { number: 1, from: :uk, to: :france, day: :early },
+}
 
 fn Model.new() -> Model {
   Model {
@@ -48,41 +92,93 @@ fn Model.new() -> Model {
 
 fn Model.cases(self) -> List<Case> { Set.of(@things.filter_map(thing => thing.case)).keys() }
 
-fn Model.carrier(self, thing: Thing) -> Carrier {
-  if thing.exception is some(carrier) { return carrier }
-  @loads.get(thing.case else return 0) else 0
+fn Model.carrier(self, thing: Thing) -> Plate? {
+  if thing.exception is some(exception) { return exception.plate }
+  @loads.get(try thing.case)
+}
+
+// A choice wraps around, so that it's always one that the screen offers.
+fn Model.digit(self, choice: Choice) -> Int { choice % (@fleet.size + 1) }
+
+fn Model.plate(self, digit: Int) -> Plate? { @fleet.keys().get(digit - 1) }
+
+fn Model.put(edit self, case: Case, plate: Plate?) {
+  if plate is some(vehicle) { @loads[case] = vehicle } else { _ = @loads.swap_remove(case) }
+}
+
+// Picks a vehicle in the dialog that this key opens, or gives up if there's none.
+fn Model.pick(self, edit window: Window, key: Str, choice: Choice) -> Plate? {
+  at = choice % max(@fleet.size, 1)
+  screen = window.press("{key}{down.repeat(at)}\r")
+  expect screen.contains("There's no vehicle 1.") == @fleet.is_empty()
+  if @fleet.is_empty() { _ = window.press(escape) }
+  @plate(at + 1)
+}
+
+// A name that's known already is typed in other capitals, and has to keep its first spelling.
+fn typed(title: Str, is_known: Bool) -> Text {
+  if is_known { title.lower_ascii() } else { title }
 }
 
 // Takes the step in the model and on the screen.
 fn Model.take_step(edit self, edit window: Window, step: Step) {
   match step {
-    :load(case, carrier) => if @cases().find(case) is some(row) {
-      @loads[case] = carrier
-      _ = window.press("{home}{down.repeat(row)}{carrier}")
+    :load(case, choice) => if @cases().find(case) is some(row) {
+      @put(case, @plate(@digit(choice)))
+      _ = window.press("{home}{down.repeat(row)}{@digit(choice)}")
     }
-    :except(slot, carrier) => {
-      @things[slot].exception = carrier
-      _ = window.press("x{@things[slot].number}\r{down.repeat(carrier)}\r\r")
+    :cycle(case) => if @cases().find(case) is some(row) {
+      at = @fleet.keys().find_where(plate => @loads.get(case) == some(plate)) else -1
+      @put(case, @fleet.keys().get(at + 1))
+      _ = window.press("{home}{down.repeat(row)} ")
+    }
+    :load_rest(choice) => if @pick(edit window, "a", choice) is some(plate) {
+      for thing in @things {
+        if thing.case is some(case) and thing.country == @trip.from {
+          _ = @loads.get_or_insert(case, plate)
+        }
+      }
+    }
+    :add_vehicle(plate, mode) => {
+      _ = window.press("{mode.key}{typed(plate.title, @fleet.has(plate))}\r")
+      @fleet[plate] = mode
+    }
+    :drop_vehicle(choice) => if @pick(edit window, "d", choice) is some(plate) {
+      @fleet.retain((other, _) => other != plate)
+      @loads.retain((_, other) => other != plate)
+      for edit thing in @things {
+        if thing.exception?.plate == some(plate) { thing.exception = none }
+      }
+    }
+    :except(slot, choice) => {
+      @things[slot].exception = Exception { plate: @plate(@digit(choice)) }
+      _ = window.press("x{@things[slot].number}\r{down.repeat(@digit(choice))}\r\r")
     }
     :clear_exception(slot) => {
       @things[slot].exception = none
-      _ = window.press("x{@things[slot].number}\r{down.repeat(3)}\r\r")
+      _ = window.press("x{@things[slot].number}\r{down.repeat(@fleet.size + 1)}\r\r")
     }
     :repack(slot, case) => {
+      name = if case is some(into) { typed(into.title, @cases().has(into)) } else { "" }
       @things[slot].case = case
       in_use = @cases()
       @loads.retain((loaded, _) => in_use.has(loaded))
-      _ = window.press("r{@things[slot].number}\r{case?.name else ""}\r")
+      _ = window.press("r{@things[slot].number}\r{name}\r")
     }
     :reopen => window = Window.reopen()
   }
+
+  expect folder.load("tour") == window.app.tour.value
 }
 
 fn Model.travel(edit self, edit window: Window, leg: Leg) {
   from = @things[leg.start].country
   if from == leg.to { return }
-  _ = window.press("b{erase}{from.name}\r{erase}{leg.to.name}\r{erase}2027-03-01\r")
-  for case in Case.all { @take_step(edit window, :load(case, leg.carrier)) }
+  @trip = Trip { number: @trip.number, from, to: leg.to, day: leg.day }
+  _ = window.press(
+    "b{erase}{typed(from.title, true)}\r{erase}{leg.to.title}\r{erase}{leg.day.text}\r"
+  )
+  for case in Case.all { @take_step(edit window, :load(case, leg.choice)) }
   for step in leg.steps { @take_step(edit window, step) }
   for slot in 0..6 {
     if leg.is_careful and @things[slot].country != from {
@@ -90,34 +186,40 @@ fn Model.travel(edit self, edit window: Window, leg: Leg) {
     }
   }
 
-  aboard = @things.filter(thing => @carrier(thing) != 0)
+  aboard = @things.filter(thing => @carrier(thing) is not none)
   is_allowed = not aboard.is_empty() and aboard.all(thing => thing.country == from)
-  expect window.press("cy").contains("Crossing {@crossings + 1} is complete.") == is_allowed
+  expect window.press("cy").contains("Crossing {@trip.number} is complete.") == is_allowed
   if not is_allowed { return }
 
-  @crossings += 1
-  @expect_declarations(aboard)
+  @expect_declarations()
   for slot in 0..6 {
-    if @carrier(@things[slot]) != 0 { @things[slot].country = leg.to }
+    if @carrier(@things[slot]) is not none { @things[slot].country = leg.to }
     @things[slot].exception = none
   }
 
   @loads.clear()
   @expect_abroad()
+  @trip.number += 1
 }
 
-fn Model.expect_declarations(self, aboard: [Thing]) {
-  written = io.list_names("tour/declarations").filter(name => name.starts_with("00{@crossings}-"))
-  expect written.size == Set.of(aboard.map(thing => @carrier(thing))).size
-  for name in written {
-    carrier = if name.ends_with("truck.txt") { 1 } else { 2 }
-    load = aboard.filter(thing => @carrier(thing) == carrier)
+fn Model.expect_declarations(self) {
+  var expected = List<Text>()
+  for plate, mode in @fleet {
+    load = @things.filter(thing => @carrier(thing) == some(plate))
+    if load.is_empty() { continue }
+    name = "00{@trip.number}-{expected.size + 1}-{mode.name}.txt"
+    expected.push(name)
     page = io.read_text("tour/declarations/{name}")
+    expect after_label(page, "Date").trim() == @trip.day.text
+    expect after_label(page, "Vehicle").trim() == "{plate.title} (by {mode.name})"
     expect expand(after_label(page, "Items")) == load.map(thing => thing.number)
     total = after_label(page, "Total").replace(",", "").replace(".", "").words().list()
     expect total[2].to_int() == load.sum(thing => thing.grams)
     expect total[5].to_int() == load.sum(thing => thing.pence)
   }
+
+  written = io.list_names("tour/declarations")
+  expect written.filter(name => name.starts_with("00{@trip.number}-")) == expected
 }
 
 fn Model.expect_abroad(self) {
@@ -130,7 +232,7 @@ fn Model.expect_abroad(self) {
   }
 
   away = @things.filter(thing => thing.country != :uk)
-  expect listed.sorted() == away.map(thing => (thing.number, "{thing.country.name}"))
+  expect listed.sorted() == away.map(thing => (thing.number, "{thing.country.title}"))
 }
 
 fn after_label(page: Str, label: Str) -> Str { (page.cut_text("\n{label}").1 else "").cut('\n').0 }
@@ -148,7 +250,9 @@ fn expand(printed: Str) -> List<Int> {
 test "random tours agree with the model, and no declaration ever changes" (legs: Legs) {
   set_time_limit(120s)
   var model = Model.new(), window = Window.new(), pages = Map<Text, Text>()
-  _ = window.press("tLorry\rfPlane\rw")
+  model.take_step(edit window, :add_vehicle(:ant, :truck))
+  model.take_step(edit window, :add_vehicle(:bee, :air))
+  _ = window.press("w")
   for leg in legs {
     model.travel(edit window, leg)
     for name in io.list_names("tour/declarations") {
