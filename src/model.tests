@@ -38,6 +38,7 @@ table Day | text: Str {
   far     | "2072-03-01"
 }
 
+type Reason = mended | lent
 type Slot = Int where 0 <= it <= 5
 type Choice = Int where 0 <= it <= 4  // Among the vehicles, 0 is none and the others count from 1.
 
@@ -47,7 +48,7 @@ type Step =
   | load_rest(Choice)
   | add_vehicle(Plate, Mode)
   | drop_vehicle(Choice)
-  | except(Slot, Choice)
+  | except(Slot, Choice, Reason?)
   | clear_exception(Slot)
   | repack(Slot, Case?)
   | reopen
@@ -56,18 +57,23 @@ type Step =
 data Leg { start: Slot, to: Country, day: Day, choice: Choice, steps: [Step; 6], is_careful: Bool }
 type Legs = List<Leg> where it.size <= 6
 
-data Exception { plate: Plate? }
+data Exception { plate: Plate?, reason: Reason? }
+data Trip { number: Int, from: Country, to: Country, day: Day }
 
+// The program works out where an item is from its ledger. Here each item keeps track of that
+// itself.
 data Thing {
   number: Int,
+  title: Text,
   grams: Int,
   pence: Int,
   case: Case?,
   country: Country = :uk,
   exception: Exception? = none,
+  came_by: Trip? = none,
+  missed: Trip? = none,
+  reason: Reason? = none,
 }
-
-data Trip { number: Int, from: Country, to: Country, day: Day }
 
 data Model {
   things: List<Thing>,
@@ -80,12 +86,12 @@ data Model {
 fn Model.new() -> Model {
   Model {
     things: [
-      Thing { number: 1, grams: 450, pence: 185_000_00, case: :strings },
-      Thing { number: 2, grams: 610, pence: 32_000_00, case: :strings },
-      Thing { number: 3, grams: 2900, pence: 96_000_00, case: :strings },
-      Thing { number: 4, grams: 2600, pence: 9800_00, case: :brass },
-      Thing { number: 5, grams: 1100, pence: 3400_00, case: :brass },
-      Thing { number: 7, grams: 31_250, pence: 2100_50, case: none },
+      Thing { number: 1, title: "Violin", grams: 450, pence: 185_000_00, case: :strings },
+      Thing { number: 2, title: "Viola", grams: 610, pence: 32_000_00, case: :strings },
+      Thing { number: 3, title: "Cello", grams: 2900, pence: 96_000_00, case: :strings },
+      Thing { number: 4, title: "Horn", grams: 2600, pence: 9800_00, case: :brass },
+      Thing { number: 5, title: "Trumpet", grams: 1100, pence: 3400_00, case: :brass },
+      Thing { number: 7, title: "Scores", grams: 31_250, pence: 2100_50, case: none },
     ],
   }
 }
@@ -150,9 +156,10 @@ fn Model.take_step(edit self, edit window: Window, step: Step) {
         if thing.exception?.plate == some(plate) { thing.exception = none }
       }
     }
-    :except(slot, choice) => {
-      @things[slot].exception = Exception { plate: @plate(@digit(choice)) }
-      _ = window.press("x{@things[slot].number}\r{down.repeat(@digit(choice))}\r\r")
+    :except(slot, choice, reason) => {
+      @things[slot].exception = Exception { plate: @plate(@digit(choice)), reason }
+      note = reason?.name else ""
+      _ = window.press("x{@things[slot].number}\r{down.repeat(@digit(choice))}\r{note}\r")
     }
     :clear_exception(slot) => {
       @things[slot].exception = none
@@ -182,24 +189,50 @@ fn Model.travel(edit self, edit window: Window, leg: Leg) {
   for step in leg.steps { @take_step(edit window, step) }
   for slot in 0..6 {
     if leg.is_careful and @things[slot].country != from {
-      @take_step(edit window, :except(slot, 0))
+      @take_step(edit window, :except(slot, 0, none))
     }
   }
 
   aboard = @things.filter(thing => @carrier(thing) is not none)
   is_allowed = not aboard.is_empty() and aboard.all(thing => thing.country == from)
-  expect window.press("cy").contains("Crossing {@trip.number} is complete.") == is_allowed
+  asked = window.press("c")
+  expect window.press("y").contains("Crossing {@trip.number} is complete.") == is_allowed
   if not is_allowed { return }
 
+  @expect_warnings(asked)
   @expect_declarations()
-  for slot in 0..6 {
-    if @carrier(@things[slot]) is not none { @things[slot].country = leg.to }
-    @things[slot].exception = none
+  for slot in 0..6 { @cross(slot) }
+  @loads.clear()
+  @expect_abroad(window.press(""))
+  @trip.number += 1
+}
+
+fn Model.cross(edit self, slot: Slot) {
+  is_aboard = @carrier(@things[slot]) is not none
+  edit thing = @things[slot]
+  if is_aboard {
+    (thing.country, thing.came_by, thing.missed, thing.reason) = (@trip.to, @trip, none, none)
+  } else {
+    if thing.country == @trip.from and thing.missed is none { thing.missed = @trip }
+    thing.reason = thing.exception?.reason else thing.reason
   }
 
-  @loads.clear()
-  @expect_abroad()
-  @trip.number += 1
+  thing.exception = none
+}
+
+fn Model.expect_warnings(self, screen: Str) {
+  staying = @things.filter(thing => thing.country == @trip.from and @carrier(thing) is none)
+  early = @things.filter(thing => {
+    @carrier(thing) is not none and thing.came_by is some(trip) and Int(trip.day) > Int(@trip.day)
+  })
+
+  for (label, things) in [
+    ("Staying in {@trip.from.title}: ", staying),
+    ("Leaving before the date they arrived: ", early),
+  ] {
+    expect screen.contains(if things.is_empty() { label } else { "{label}{runs(things)} " })
+      == not things.is_empty()
+  }
 }
 
 fn Model.expect_declarations(self) {
@@ -210,29 +243,117 @@ fn Model.expect_declarations(self) {
     name = "00{@trip.number}-{expected.size + 1}-{mode.name}.txt"
     expected.push(name)
     page = io.read_text("tour/declarations/{name}")
-    expect after_label(page, "Date").trim() == @trip.day.text
-    expect after_label(page, "Vehicle").trim() == "{plate.title} (by {mode.name})"
     expect expand(after_label(page, "Items")) == load.map(thing => thing.number)
-    total = after_label(page, "Total").replace(",", "").replace(".", "").words().list()
-    expect total[2].to_int() == load.sum(thing => thing.grams)
-    expect total[5].to_int() == load.sum(thing => thing.pence)
+    expect without_layout(page) == """
+      CUSTOMS DECLARATION {@trip.number}.{expected.size}
+      Holder Tyne Sinfonia
+      Date {@trip.day.text}
+      From {@trip.from.title}
+      To {@trip.to.title}
+      Vehicle {plate.title} (by {mode.name})
+      {summary(load)}
+      {@case_lines(plate, load)}
+      {table_of(load)}
+      Signed ______________________________
+      """
   }
 
   written = io.list_names("tour/declarations")
   expect written.filter(name => name.starts_with("00{@trip.number}-")) == expected
 }
 
-fn Model.expect_abroad(self) {
-  var listed = List<(Int, Text)>(), country = ""
-  for line in io.read_text("tour/still-abroad.txt").lines() {
-    if line.trim_prefix("LEFT BEHIND ").strip_prefix("IN ") is some(name) { country = name }
-    if line.strip_prefix("Items") is some(numbers) {
-      for number in expand(numbers) { listed.push((number, country)) }
+// An item is in its case only if that's in the same vehicle.
+fn Model.case_lines(self, plate: Plate, load: [Thing]) -> Text {
+  by_label = load.group_by(thing => {
+    if thing.case is some(case) and @loads.get(case) == some(plate) {
+      "Case {case.title}:"
+    } else {
+      "Loose"
+    }
+  })
+
+  by_label.map((label, things) => "{label} {runs(things)}").join("\n")
+}
+
+fn Model.expect_abroad(self, screen: Str) {
+  away = @things.filter(thing => thing.country != :uk)
+  crossings = if @trip.number == 1 { "1 crossing" } else { "{@trip.number} crossings" }
+  var lines: List<Text> = ["ITEMS STILL ABROAD", "Tyne Sinfonia, after {crossings}"]
+  if away.is_empty() { lines.push("None. Every item was last recorded in UK.") }
+  for is_left in [true, false] {
+    for number in 1..=@trip.number {
+      things = away.filter(thing => {
+        thing.came_by?.number == number and (thing.missed is not none) == is_left
+      })
+
+      if not things.is_empty() { lines.append(stay_lines(things)) }
     }
   }
 
-  away = @things.filter(thing => thing.country != :uk)
-  expect listed.sorted() == away.map(thing => (thing.number, "{thing.country.title}"))
+  expect without_layout(io.read_text("tour/still-abroad.txt")) == lines.join("\n")
+  left = away.filter(thing => thing.missed is not none)
+  expect screen.lines()[0]
+    .ends_with(if left.is_empty() { " Tyne Sinfonia" } else { " {count_of(left)} left behind" })
+}
+
+// These items all came by the same crossing.
+fn stay_lines(things: [Thing]) -> List<Text> {
+  first = things[0]
+  mark = if first.missed is none { "IN" } else { "LEFT BEHIND IN" }
+  var lines: List<Text> = ["{mark} {first.country.title}"]
+  if first.came_by is some(trip) { lines.push("Entered {trip.text()}") }
+  if first.missed is some(trip) { lines.push("Not on {trip.text()}") }
+  lines.push(summary(things))
+  for reason, noted in things.group_by(thing => thing.reason) {
+    if reason is some(why) { lines.push("Note {runs(noted)}: {why.name}") }
+  }
+
+  lines + [table_of(things)]
+}
+
+fn Trip.text(self) -> Text {
+  "crossing {@number}, {@from.title} to {@to.title}, {@day.text}"
+}
+
+fn summary(things: [Thing]) -> Text {
+  (grams, pence) = (things.sum(thing => thing.grams), things.sum(thing => thing.pence))
+  "Items {runs(things)}\nTotal {count_of(things)}, {kilos(grams)} kg, GBP {pounds(pence)}"
+}
+
+fn table_of(things: [Thing]) -> Text {
+  rows = things.map(one => "{one.number} {one.title} {kilos(one.grams)} {pounds(one.pence)}")
+  "No. Description kg GBP\n{rows.join("\n")}"
+}
+
+fn count_of(things: [Thing]) -> Text {
+  if things.size == 1 { "1 item" } else { "{things.size} items" }
+}
+
+fn kilos(grams: Int) -> Text { "{grams / 1000}.{(grams % 1000).zero_pad(3)}" }
+
+fn pounds(pence: Int) -> Text { "{(pence / 100).with_commas()}.{(pence % 100).zero_pad(2)}" }
+
+// A number is printed if it starts or ends a run.
+fn runs(things: [Thing]) -> Text {
+  numbers = things.map(thing => thing.number)
+  var text = ""
+  for number in numbers {
+    if not numbers.has(number - 1) {
+      text.add(", {number}")
+    } else if not numbers.has(number + 1) {
+      text.add("-{number}")
+    }
+  }
+
+  text.trim_prefix(", ")
+}
+
+// Drops the blank lines and the padding, which paperwork.tests checks.
+fn without_layout(page: Str) -> Text {
+  page.lines()
+    .filter(line => not line.is_blank())
+    .map(line => line.words().list().join(" "))
+    .join("\n")
 }
 
 fn after_label(page: Str, label: Str) -> Str { (page.cut_text("\n{label}").1 else "").cut('\n').0 }
