@@ -25,6 +25,9 @@ pub fn Form.new() -> Form { Form {} }
 
 // Clears the form for the next crossing, which likely has the same vehicles.
 pub fn Form.start_next(edit self) {
+  claim identical(@vehicles, old @vehicles)
+  claim @border is none and @loads.is_empty() and @exceptions.is_empty()
+
   @border = none
   @loads.clear()
   @exceptions.clear()
@@ -36,6 +39,16 @@ pub fn Form.add_vehicle(edit self, vehicle: Vehicle) {
 }
 
 pub fn Form.remove_vehicle(edit self, name: Name) {
+  claim not @vehicles.has(name)
+
+  // What was in the other vehicles stays there, and what was held back still is.
+  claim every packing: Packing {
+    every number: Number {
+      spec before = (old self).vehicle_of(packing, number)
+      if before != some(name) { @vehicle_of(packing, number) == before }
+    }
+  }
+
   @loads.retain((_, vehicle) => vehicle != name)
   @exceptions.retain((_, exception) => exception.vehicle != some(name))
   @vehicles.retain((vehicle, _) => vehicle != name)
@@ -43,19 +56,41 @@ pub fn Form.remove_vehicle(edit self, name: Name) {
 
 pub fn Form.load(edit self, case: Name, vehicle: Name) {
   require @vehicles.has(vehicle)
+  claim @loads.get(case) == some(vehicle) and only_moves_case(self, old self, case)
 
   @loads[case] = vehicle
 }
 
-pub fn Form.unload(edit self, case: Name) { @loads.retain((loaded, _) => loaded != case) }
+pub fn Form.unload(edit self, case: Name) {
+  claim not @loads.has(case) and only_moves_case(self, old self, case)
+
+  @loads.retain((loaded, _) => loaded != case)
+}
+
+spec fn only_moves_case(later: Form, earlier: Form, case: Name) -> Bool {
+  identical(later.exceptions, earlier.exceptions) and every other: Name {
+    other == case or later.loads.get(other) == earlier.loads.get(other)
+  }
+}
 
 pub fn Form.set_exception(edit self, number: Number, exception: Exception) {
   require if exception.vehicle is some(vehicle) { @vehicles.has(vehicle) }
+  claim @exceptions.get(number) == some(exception) and only_moves_item(self, old self, number)
 
   @exceptions[number] = exception
 }
 
-pub fn Form.clear_exception(edit self, number: Number) { _ = @exceptions.swap_remove(number) }
+pub fn Form.clear_exception(edit self, number: Number) {
+  claim not @exceptions.has(number) and only_moves_item(self, old self, number)
+
+  _ = @exceptions.swap_remove(number)
+}
+
+spec fn only_moves_item(later: Form, earlier: Form, number: Number) -> Bool {
+  identical(later.loads, earlier.loads) and every other: Number {
+    other == number or later.exceptions.get(other) == earlier.exceptions.get(other)
+  }
+}
 
 // Returns the vehicle that an item's case is loaded in, if any.
 fn Form.vehicle_of_case(self, packing: Packing, number: Number) -> Name? {
@@ -64,6 +99,17 @@ fn Form.vehicle_of_case(self, packing: Packing, number: Number) -> Name? {
 
 // Returns the vehicle that an item travels in, or none if it doesn't travel.
 pub fn Form.vehicle_of(self, packing: Packing, number: Number) -> Name? {
+  // **An exception beats the case,** even one that holds the item back.
+  claim if @exceptions.has(number) { result == @exceptions[number].vehicle }
+
+  // Any other item goes with its case, so it stays if it's loose or its case isn't loaded.
+  claim if not @exceptions.has(number) {
+    result == if packing.has(number) { @loads.get(packing[number]) } else { none }
+  }
+
+  // Nothing is sent in a vehicle that isn't on the form, where it would go undeclared.
+  claim if result is some(vehicle) { @vehicles.has(vehicle) }
+
   if @exceptions.get(number) is some(exception) {
     exception.vehicle
   } else {
@@ -77,6 +123,18 @@ pub fn Form.declaration(self, items: Items, packing: Packing, vehicle: Vehicle) 
   claim every number: Number {
     result.items.has(number)
       == (items.has(number) and @vehicle_of(packing, number) == some(vehicle.name))
+  }
+
+  // A case is named for exactly the items that are in it and in the same vehicle.
+  claim every number: Number {
+    result.packing.get(number)
+      == if result.items.has(number)
+          and packing.has(number)
+          and @loads.get(packing[number]) == some(vehicle.name) {
+            packing.get(number)
+          } else {
+            none
+          }
   }
 
   var aboard = Set<Number>(), cased = Packing()

@@ -41,11 +41,32 @@ pub fn Tour.countries(self) -> List<Name> {
 pub fn Tour.repack(edit self, numbers: [Number], case: Name?) {
   claim identical(@ledger, old @ledger)
 
+  // These items end up in the case that was named, or loose, and no others move.
+  claim every number in numbers {
+    if case is some(typed) {
+      @packing.get(number) == some(names.as_known(typed, (old self).cases()))
+    } else {
+      not @packing.has(number)
+    }
+  }
+
+  claim every other: Number {
+    numbers.has(other) or @packing.get(other) == (old @packing).get(other)
+  }
+
   if case is some(typed) {
     name = names.as_known(typed, @cases())
-    for number in numbers { @packing[number] = name }
+    for at, number in numbers {
+      invariant every done in numbers[..at] { @packing.get(done) == some(name) }
+
+      @packing[number] = name
+    }
   } else {
-    for number in numbers { _ = @packing.swap_remove(number) }
+    for at, number in numbers {
+      invariant every done in numbers[..at] { not @packing.has(done) }
+
+      _ = @packing.swap_remove(number)
+    }
   }
 
   // An emptied case leaves the screen, so it mustn't stay loaded where nobody can see it.
