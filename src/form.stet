@@ -125,17 +125,7 @@ pub fn Form.declaration(self, items: Items, packing: Packing, vehicle: Vehicle) 
       == (items.has(number) and @vehicle_of(packing, number) == some(vehicle.name))
   }
 
-  // A case is named for exactly the items that are in it and in the same vehicle.
-  claim every number: Number {
-    result.packing.get(number)
-      == if result.items.has(number)
-          and packing.has(number)
-          and @loads.get(packing[number]) == some(vehicle.name) {
-            packing.get(number)
-          } else {
-            none
-          }
-  }
+  claim @names_cases(packing, result)
 
   var aboard = Set<Number>(), cased = Packing()
   for number, _ in items {
@@ -147,12 +137,30 @@ pub fn Form.declaration(self, items: Items, packing: Packing, vehicle: Vehicle) 
   Declaration { vehicle, items: aboard, packing: cased }
 }
 
+// A case is named for exactly the declared items that are in it, if it's in the same vehicle.
+pub spec fn Form.names_cases(self, packing: Packing, declaration: Declaration) -> Bool {
+  every number: Number {
+    is_cased = declaration.items.has(number)
+      and packing.get(number) is some(case)
+      and @loads.get(case) == some(declaration.vehicle.name)
+    declaration.packing.get(number) == if is_cased { packing.get(number) } else { none }
+  }
+}
+
+// **One declaration each.** No vehicle has two, and none that's empty has one.
+pub spec fn has_one_each(declarations: [Declaration]) -> Bool {
+  every i in 0..declarations.size {
+    not declarations[i].items.is_empty()
+      and every j in 0..i { declarations[j].vehicle.name != declarations[i].vehicle.name }
+  }
+}
+
 // Returns a declaration for each vehicle that has something in it.
 pub fn Form.declarations(self, items: Items, packing: Packing) -> List<Declaration> {
   // Nothing is declared in a vehicle that it wasn't put in.
   claim every declaration in result {
     every number in declaration.items {
-      @vehicle_of(packing, number) == some(declaration.vehicle.name)
+      items.has(number) and @vehicle_of(packing, number) == some(declaration.vehicle.name)
     }
   }
 
@@ -163,8 +171,16 @@ pub fn Form.declarations(self, items: Items, packing: Packing) -> List<Declarati
     }
   }
 
+  claim has_one_each(result)
+  claim every declaration in result {
+    @vehicles.get(declaration.vehicle.name) == some(declaration.vehicle.mode)
+      and @names_cases(packing, declaration)
+  }
+
   var declarations = List<Declaration>()
   for name, mode in @vehicles {
+    invariant has_one_each(declarations)
+    invariant every declaration in declarations { not _rest.has(declaration.vehicle.name) }
     invariant every number, _ in items {
       if @vehicle_of(packing, number) is some(vehicle) and not _rest.has(vehicle) {
         declarations.any(declaration => declaration.items.has(number))
@@ -179,5 +195,7 @@ pub fn Form.declarations(self, items: Items, packing: Packing) -> List<Declarati
 }
 
 pub fn Form.notes(self) -> Map<Number, Name> {
+  claim every number: Number { result.get(number) == @exceptions.get(number)?.note }
+
   Map.of_pairs(@exceptions.filter_map((number, exception) => (number, try exception.note)))
 }

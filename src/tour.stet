@@ -1,8 +1,8 @@
 // A whole tour: its completed crossings, how things are packed now, and the form being filled in.
 import json { Json }
 import ./customs_list { CustomsList, Number, Packing }
-import ./form { Form }
-import ./ledger { Crossing, Ledger, Refusal, continues }
+import ./form { Form, has_one_each }
+import ./ledger { Crossing, Ledger, Refusal, continues, country_after }
 import ./names { Name }
 import ./ranges { Range }
 
@@ -85,9 +85,23 @@ pub fn Tour.planned(self) -> Crossing? {
   }
 }
 
+// The form is between two countries, something is loaded, and all of that is in the first of them.
+spec fn Tour.is_ready(self) -> Bool {
+  border = @form.border else return false
+  border.from != border.to
+    and (any number, _ in @ledger.list.items { @form.vehicle_of(@packing, number) is not none })
+    and every number, _ in @ledger.list.items {
+      @form.vehicle_of(@packing, number) is none
+        or country_after(@ledger.list.home, @ledger.crossings, number) == border.from
+    }
+}
+
 // Records the crossing on the form, and starts the next form.
 pub fn Tour.complete(edit self) {
   require @form.border is not none
+
+  // A form is accepted exactly when it keeps the rules.
+  claim succeeds == (old self).is_ready()
 
   // Exactly the items that were put in a vehicle cross the border, and the others stay put.
   claim if succeeds and old @form.border is some(border) {
@@ -107,6 +121,19 @@ pub fn Tour.complete(edit self) {
         (old @form).vehicle_of(old @packing, number) == some(declaration.vehicle.name)
       }
     }
+  }
+
+  // One crossing is added. It has the form's border, and one declaration for each loaded vehicle,
+  // with its cases as they're packed now.
+  claim if succeeds {
+    @ledger.crossings.size == old @ledger.crossings.size + 1
+      and @ledger.crossings.last() is some(recorded)
+      and old @form.border == some(recorded.border)
+      and has_one_each(recorded.declarations)
+      and every declaration in recorded.declarations {
+        (old @form).vehicles.get(declaration.vehicle.name) == some(declaration.vehicle.mode)
+          and (old @form).names_cases(old @packing, declaration)
+      }
   }
 
   claim if fails { identical(self, old self) }
