@@ -10,6 +10,8 @@ pub fn numbers(ledger: Ledger) -> List<Number> {
       == (ledger.list.items.has(number) and ledger.country_of(number) != ledger.list.home)
   }
 
+  claim every number: Number { result.count_of(number) <= 1 }
+
   ledger.list.items.keys().filter(number => ledger.country_of(number) != ledger.list.home)
 }
 
@@ -52,16 +54,94 @@ pub data Stay { entry: Size, left_behind_by: Size?, numbers: List<Number> }
 
 // Groups the items that are abroad, with those that were left behind first.
 pub fn stays(ledger: Ledger) -> List<Stay> {
-  by_entry = numbers(ledger).group_by(number => {
-    ledger.last_entry(number) else panic("an item that's abroad has traveled")
+  // **Each item once.** An item that's abroad is listed once, and no other is listed at all.
+  claim every number: Number {
+    result.sum(stay => stay.numbers.count_of(number))
+      == if ledger.list.items.has(number) and ledger.country_of(number) != ledger.list.home {
+        1
+      } else {
+        0
+      }
+  }
+
+  // It's under the crossing that last carried it, and so under the country that it's in.
+  claim every stay in result {
+    stay.entry < ledger.crossings.size
+      and not stay.numbers.is_empty()
+      and every number in stay.numbers {
+        ledger.last_entry(number) == some(stay.entry)
+          and ledger.country_of(number) == ledger.crossings[stay.entry].border.to
+      }
+  }
+
+  claim every stay in result {
+    is_next_exit(ledger.crossings, stay.entry, stay.left_behind_by)
+  }
+
+  groups = by_entry(ledger)
+  unsorted = groups.map((entry, group) => Stay {
+    entry,
+    left_behind_by: next_exit(ledger, entry),
+    numbers: group,
   })
 
-  by_entry
-    .map((entry, group) => Stay { entry, left_behind_by: next_exit(ledger, entry), numbers: group })
-    .sorted_by(stay => (stay.left_behind_by is none, stay.entry))
+  prove every number: Number {
+    unsorted.sum(stay => stay.numbers.count_of(number))
+      == groups.entry_list().sum(group => group.value.count_of(number))
+  }
+
+  prove every number: Number {
+    numbers(ledger).count_of(number) == if numbers(ledger).has(number) { 1 } else { 0 }
+  }
+
+  unsorted.sorted_by(stay => (stay.left_behind_by is none, stay.entry))
+}
+
+fn by_entry(ledger: Ledger) -> Map<Size, List<Number>> {
+  claim every number: Number {
+    result.entry_list().sum(group => group.value.count_of(number))
+      == numbers(ledger).count_of(number)
+  }
+
+  claim every entry, group in result {
+    entry < ledger.crossings.size
+      and not group.is_empty()
+      and every number in group { ledger.last_entry(number) == some(entry) }
+  }
+
+  away = numbers(ledger)
+  groups = away.group_by(number => entry_of(ledger, number))
+  prove every number: Number {
+    groups.entry_list().sum(group => group.value.count_of(number)) == away.count_of(number)
+  } by {
+    sum_by_groups(away, other => entry_of(ledger, other), groups, other => if other == number {
+      1
+    } else {
+      0
+    })
+  }
+
+  groups
+}
+
+fn entry_of(ledger: Ledger, number: Number) -> Size {
+  ledger.last_entry(number) else panic("an item that's abroad has traveled")
+}
+
+// **Left behind.** `exit` is the first crossing after `entry` to leave the country that it entered,
+// or none if there isn't one.
+pub spec fn is_next_exit(crossings: [Crossing], entry: Size, exit: Size?) -> Bool {
+  entered = crossings.get(entry) else return false
+  country = entered.border.to
+  end = exit else crossings.size
+  (exit is none or (entry < end < crossings.size and crossings[end].border.from == country))
+    and every at in entry + 1..end { crossings[at].border.from != country }
 }
 
 fn next_exit(ledger: Ledger, entry: Size) -> Size? {
+  require entry < ledger.crossings.size
+  claim is_next_exit(ledger.crossings, entry, result)
+
   for later in entry + 1..ledger.crossings.size {
     if ledger.crossings[later].border.from == ledger.crossings[entry].border.to { return later }
   }
@@ -71,6 +151,17 @@ fn next_exit(ledger: Ledger, entry: Size) -> Size? {
 
 // Returns the latest reason that was given for an item's not traveling since it came.
 pub fn Stay.note(self, ledger: Ledger, number: Number) -> Name? {
+  claim (result is none)
+    == every at in @entry + 1..ledger.crossings.size { not ledger.crossings[at].notes.has(number) }
+
+  claim every at in @entry + 1..ledger.crossings.size {
+    if ledger.crossings[at].notes.has(number) and every later in at + 1..ledger.crossings.size {
+      not ledger.crossings[later].notes.has(number)
+    } {
+      result == ledger.crossings[at].notes.get(number)
+    }
+  }
+
   noted = try ledger.crossings[@entry + 1..].last_where(crossing => crossing.notes.has(number))
   noted.notes[number]
 }

@@ -47,3 +47,14 @@ test "the reason for staying is kept through later crossings" {
   expect stays(ledger) == [Stay { entry: 0, left_behind_by: 1, numbers: [2] }]
   expect stays(ledger)[0].note(ledger, 2) == "being mended"
 }
+
+test "a later reason replaces an earlier one" {
+  ledger = after([
+    crossing("UK", "France", [[1, 2, 3]]),
+    Crossing { ..crossing("France", "Spain", [[1]]), notes: Map.of_pairs([(2, "being mended")]) },
+    Crossing { ..crossing("France", "UK", [[3]]), notes: Map.of_pairs([(2, "lent")]) },
+  ])
+
+  expect stays(ledger)[0] == Stay { entry: 0, left_behind_by: 1, numbers: [2] }
+  expect stays(ledger)[0].note(ledger, 2) == "lent"
+}
