@@ -3,7 +3,7 @@ import time
 import ./customs_list { Number }
 import ./folder
 import ./form { Exception }
-import ./ledger { Border, Mode, Refusal, Vehicle }
+import ./ledger { Border, Mode, Refusal, Vehicle, continues }
 import ./names { Name }
 import ./overview { Overview }
 import ./problem { Problem }
@@ -42,6 +42,17 @@ pub type App {
   pub readonly problem: Text = "",
   pub readonly notice: Text = "",
 }
+  // The screen's summary is never that of an earlier tour.
+  claim identical(@overview.value, Overview.new(@tour.value))
+
+  // **Completed is final.** Whatever the user does, the tour continues the one before.
+  claim every method { continues(@tour.ledger, old @tour.ledger) }
+
+  // **Shown is saved.** The tour only changes to the one that was last saved.
+  claim every method {
+    identical(@tour.value, old @tour.value)
+      or (last folder.save(_, saved) returned _ and identical(saved, @tour.value))
+  }
 
 pub fn App.new(folder: Path, tour: Tour) -> App {
   App { folder, overview: Frozen.of(Overview.new(tour)), tour: Frozen.of(tour) }
@@ -49,6 +60,18 @@ pub fn App.new(folder: Path, tour: Tour) -> App {
 
 // Every change to the tour goes through here, and is shown only once it's saved.
 fn App.change(edit self, apply: fn(edit Tour) fails Problem) {
+  // What's saved has all of the earlier crossings, whatever `apply` does.
+  claim before folder.save(place, saved) {
+    place == old @folder and continues(saved.ledger, old @tour.ledger)
+  }
+
+  // A change that isn't saved isn't made.
+  claim if succeeds {
+    last folder.save(_, saved) returned _ and identical(saved, @tour.value)
+  }
+
+  claim if fails { identical(self, old self) }
+
   var changed = copy @tour.value
   apply(edit changed)
   folder.save(@folder, changed) catch e { fail Problem { message: "Try that again: {e.message}" } }

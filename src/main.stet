@@ -15,6 +15,17 @@ import ./problem { Problem }
 import ./tour { Tour }
 import ./view
 
+// These are the only ways that a file is written.
+claim never uses files except [
+  files.read,
+  folder.lock,
+  folder.create,
+  folder.save,
+  folder.write_pages,
+]
+
+claim never uses folder.save except [App.change]
+
 // Records which of an orchestra's instruments and cases cross each border.
 type Command =
   | new(folder: cli.File, NewTour)  // start a tour from its customs list

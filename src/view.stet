@@ -4,6 +4,7 @@ import extra/term_ui as ui
 import extra/tui { Run, Style }
 import ./app { App, BorderEntry, Choice, Dialog, ExceptionEntry, RepackEntry, VehicleEntry }
 import ./customs_list { value_text, weight_text }
+import ./ledger { continues }
 import ./names { Name }
 import ./overview { Line, Tone }
 import ./paperwork
@@ -41,6 +42,9 @@ table Tab      | title: Str     | keys: Str {
 }
 
 pub fn show(edit app: App) {
+  // No key swaps the app for one with another tour.
+  claim continues(app.tour.ledger, old app.tour.ledger)
+
   ui.row(gap: 2, () => {
     ui.tabs("tabs", Tab.all.map(tab => tab.title), edit app.tab, takes_focus: false)
     if app.overview.left_behind_count > 0 {
