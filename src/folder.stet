@@ -6,10 +6,16 @@ import ./paperwork { Page }
 import ./problem { Problem }
 import ./tour { Tour }
 
+fn record_path(folder: Path) -> Path { "{folder}/tour.json" }
+
+fn abroad_path(folder: Path) -> Path { "{folder}/still-abroad.txt" }
+
 // A tour that's already in the folder is left alone.
 pub fn create(folder: Path, tour: Tour) {
+  claim never uses files except [io.make_folders, io.save_new]
+
   io.make_folders(folder) catch e { fail Problem.of_file("can't make the folder", e) }
-  io.save_new("{folder}/tour.json", tour.to_json()) catch e {
+  io.save_new(record_path(folder), tour.to_json()) catch e {
     if e.reason is :exists { fail Problem { message: "that folder already has a tour" } }
 
     fail Problem.of_file("can't save the tour", e)
@@ -28,12 +34,19 @@ pub fn lock(folder: Path) -> io.Lock {
 }
 
 pub fn load(folder: Path) -> Tour {
-  bytes = io.read("{folder}/tour.json") catch e { fail Problem.of_file("can't open the tour", e) }
+  bytes = io.read(record_path(folder)) catch e { fail Problem.of_file("can't open the tour", e) }
   Tour.from_json(bytes) catch e { fail Problem { message: "tour.json is damaged: {e.reason}" } }
 }
 
 pub fn save(folder: Path, tour: Tour) {
-  io.save("{folder}/tour.json", tour.to_json()) catch e {
+  claim never uses files except [io.save]
+  claim before io.save(path, bytes, is_durable) {
+    path == record_path(folder) and bytes == tour.to_json().bytes and is_durable
+  }
+
+  claim if succeeds { io.save returned _ }
+
+  io.save(record_path(folder), tour.to_json()) catch e {
     fail Problem.of_file("can't save the tour", e)
   }
 }
@@ -41,6 +54,14 @@ pub fn save(folder: Path, tour: Tour) {
 // Writes the list of items abroad, and any declarations that are missing. One that's already there
 // is never replaced, but it's reported if it isn't what the record says.
 pub fn write_pages(folder: Path, ledger: Ledger) {
+  // **Completed is final.** The list of items abroad is the only file that this can replace.
+  claim never uses files except [files.read, io.make_folders, io.save_new, io.save]
+  claim before io.save(path, bytes, _) {
+    path == abroad_path(folder) and bytes == paperwork.abroad_text(ledger).bytes
+  }
+
+  claim if succeeds { io.save returned _ }
+
   var altered = List<Text>()
   {
     io.make_folders("{folder}/declarations")
@@ -51,7 +72,7 @@ pub fn write_pages(folder: Path, ledger: Ledger) {
       }
     }
 
-    io.save("{folder}/still-abroad.txt", paperwork.abroad_text(ledger))
+    io.save(abroad_path(folder), paperwork.abroad_text(ledger))
   } catch e {
     fail Problem.of_file("can't write the pages", e)
   }

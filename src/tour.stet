@@ -147,17 +147,26 @@ Saved is Json { is_saved = true }
 
 pub data Damaged { reason: Text }
 
+fn Tour.saved(self) -> Saved {
+  claim identical(result.list, @ledger.list) and identical(result.crossings, @ledger.crossings)
+  claim identical(result.packing, @packing) and identical(result.form, @form)
+
+  Saved { list: @ledger.list, crossings: @ledger.crossings, packing: @packing, form: @form }
+}
+
 pub fn Tour.to_json(self) -> Text {
-  json.encode(Saved {
-    list: @ledger.list,
-    crossings: @ledger.crossings,
-    packing: @packing,
-    form: @form,
-  })
+  claim json.spells(result.bytes, @saved())
+
+  json.encode(@saved())
 }
 
 // The file may have been edited by hand, so its crossings are recorded again, under the same rules.
 pub fn Tour.from_json(bytes: [u8]) -> Tour {
+  // What `to_json` wrote is never opened as a different tour.
+  claim every written: Saved {
+    if succeeds and json.spells(bytes, written) { result.saved() == written }
+  }
+
   saved = json.decode_saved<Saved>(bytes) catch e { fail Damaged { reason: "{e}" } }
   if not customs_list.can_be_totaled(saved.list.items) {
     fail Damaged { reason: "the list's totals are too large" }
@@ -169,6 +178,9 @@ pub fn Tour.from_json(bytes: [u8]) -> Tour {
 
   var ledger = Ledger.new(saved.list)
   for at, crossing in saved.crossings {
+    invariant identical(ledger.list, saved.list)
+      and identical(ledger.crossings, saved.crossings[..at])
+
     ledger.record(crossing) catch refusal {
       fail Damaged { reason: "crossing {at + 1}: {refusal.message()}" }
     }
