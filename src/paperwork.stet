@@ -1,13 +1,10 @@
 // The pages that are printed: a declaration for each vehicle, and the list of items still abroad.
 import unicode
-import unicode/wrapping
 import ./abroad { Stay }
 import ./customs_list { CustomsList, Number, totals, value_text, weight_text }
+import ./fields { field, ranges_field }
 import ./ledger { Border, Declaration, Ledger, Vehicle }
 import ./ranges
-
-const label_width = 9
-const text_width = 69
 
 pub data Page { file_name: Text, text: Text }
 
@@ -59,7 +56,7 @@ fn cases_section(declaration: Declaration, numbers: [Number]) -> Text {
       if case is some(name) {
         field("Case", "{name}: {ranges.print(contents)}")
       } else {
-        field("Loose", ranges.print(contents))
+        ranges_field("Loose", contents)
       }
     )
   }
@@ -103,14 +100,7 @@ fn notes_section(ledger: Ledger, stay: Stay) -> Text {
 }
 
 fn summary(list: CustomsList, numbers: [Number]) -> Text {
-  field("Items", ranges.print(numbers)) + field("Total", totals_text(list, numbers))
-}
-
-// Long text goes on under itself. It breaks only at spaces, so a range is never split.
-fn field(label: Str, text: Str) -> Text {
-  rows = wrapping.at_spaces(text, text_width, word => F64(unicode.display_width(word)))
-  indent = " ".repeat(label_width)
-  label.pad_end(label_width) + rows.join("\n{indent}") + "\n"
+  ranges_field("Items", numbers) + field("Total", totals_text(list, numbers))
 }
 
 fn item_table(list: CustomsList, numbers: [Number]) -> Text {

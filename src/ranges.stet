@@ -1,5 +1,6 @@
 // Item numbers as customs officers read them, such as "1-5, 8, 10-12".
 import ./customs_list { Number }
+import ./words
 
 pub data Range { first: Number, last: Number } where first <= last
 
@@ -42,7 +43,16 @@ pub spec fn read_back(text: [u8]) -> [Int] {
   text.text_parts(", ").flat_map(part => read_range(part))
 }
 
+// The same, for text that may be wrapped over several lines, where only its words count.
+pub spec fn read_words(word_list: [List<u8>]) -> [Int] {
+  word_list.flat_map(
+    word => read_range(if word.ends_with(",") { word[..word.size - 1] } else { word })
+  )
+}
+
 fn Range.printed(self) -> Text {
+  claim (every byte in result.bytes { byte > ' ' })
+    and read_range(result.bytes) == range_list(@first, @last + 1)
   claim read_back(result.bytes) == range_list(@first, @last + 1)
   claim result.size > 0 and result.bytes[result.size - 1] is '0'..='9'
 
@@ -52,11 +62,14 @@ fn Range.printed(self) -> Text {
 pub fn print(numbers: [Number]) -> Text {
   // **Exact ranges.** The text expands to these numbers, with none missing, added or repeated.
   claim read_back(result.bytes) == numbers
+  claim read_words(result.word_list()) == numbers
 
   ranges = compress(numbers)
   var text = ""
   for at, range in ranges {
     invariant read_back(text.bytes) == expanded(ranges[..at])
+    invariant read_words(text.word_list()) == expanded(ranges[..at])
+    invariant at == 0 or read_words((text + ", ").word_list()) == expanded(ranges[..at])
     invariant if at == 0 {
       text.size == 0
     } else {
@@ -65,10 +78,28 @@ pub fn print(numbers: [Number]) -> Text {
 
     if at > 0 { text.add(", ") }
 
+    proof one_more_word(text.bytes, range.printed().bytes)
     text.add(range.printed())
   }
 
   text
+}
+
+proof fn one_more_word(text: [u8], word: [u8]) {
+  require text.size == 0 or text[text.size - 1] == ' '
+  require word.size > 0 and word[word.size - 1] != ',' and every byte in word { byte > ' ' }
+
+  claim read_words((text + word).word_list()) == read_words(text.word_list()) + read_range(word)
+  claim read_words((text + word + ", ").word_list())
+    == read_words(text.word_list()) + read_range(word)
+
+  prove (text + word).word_list() == text.word_list() + [word]
+  prove (word + ",").word_list() == [word + ","]
+  prove (word + ", ").word_list() == [word + ","]
+
+  words.join_after_space(text, word + ", ")
+  prove text + word + ", " == text + (word + ", ")
+  prove (text + word + ", ").word_list() == text.word_list() + [word + ","]
 }
 
 // Reads ranges as a person types them, with commas or spaces between. Returns none for a mistake.
