@@ -20,6 +20,11 @@ pub type Packing = Map<Number, Name>
 pub data Totals { count: Size = 0, weight: Kilograms = 0, value: Money = 0 }
 
 pub fn totals(items: Items, numbers: [Number]) -> Totals {
+  // The sums are exact, to the gram and the penny.
+  claim result.count == numbers.size
+  claim result.weight.units == numbers.sum(number => items[number].weight.units)
+  claim result.value.units == numbers.sum(number => items[number].value.units)
+
   Totals {
     count: numbers.size,
     weight: numbers.sum(number => items[number].weight),

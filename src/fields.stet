@@ -12,7 +12,7 @@ pub fn field(label: Str, text: Str) -> Text {
   require label.size < label_width
 
   // It breaks only at spaces, so no range is split, dropped or repeated.
-  claim result.word_list() == label.word_list() + text.word_list()
+  claim says(result.bytes, label.bytes, text.bytes)
   claim result.starts_with(label) and result.ends_with("\n")
 
   var field = label + " ".repeat(label_width - label.size)
@@ -35,6 +35,11 @@ pub fn field(label: Str, text: Str) -> Text {
   }
 
   field + "\n"
+}
+
+// The field has this label and this text, however it's wrapped.
+pub spec fn says(field: [u8], label: [u8], text: [u8]) -> Bool {
+  field.word_list() == label.word_list() + text.word_list()
 }
 
 // The field has this heading, and then ranges that expand to exactly these numbers.

@@ -10,6 +10,14 @@ pub data Border { date: time.Date, from: Name, to: Name }
 // `packing` is a copy of how these items were packed on the day, so repacking can't reach it.
 pub data Declaration { vehicle: Vehicle, items: Set<Number>, packing: Packing = Map() }
 
+// Returns the declared items, each once and in order.
+pub fn Declaration.numbers(self) -> List<Number> {
+  claim every number: Number { result.has(number) == @items.has(number) }
+  claim every i in 1..result.size { result[i - 1] < result[i] }
+
+  @items.keys().sorted()
+}
+
 // `notes` has the reasons that were given for exceptions.
 pub data Crossing {
   border: Border,

@@ -2,9 +2,14 @@
 import unicode
 import ./abroad { Stay }
 import ./customs_list { CustomsList, Number, totals, value_text, weight_text }
-import ./fields { field, ranges_field }
-import ./ledger { Border, Declaration, Ledger, Vehicle }
+import ./fields { field, lists, ranges_field, says }
+import ./ledger { Border, Crossing, Declaration, Ledger, Vehicle, continues }
+import ./names { Name }
 import ./ranges
+import ./words
+
+const signature = "Signed   ______________________________\n"
+const item_alignments: List<unicode.Align> = [:right, :left, :right, :right]
 
 pub data Page { file_name: Text, text: Text }
 
@@ -13,6 +18,12 @@ pub fn route(border: Border) -> Text { "{border.from} to {border.to}, {border.da
 pub fn vehicle_text(vehicle: Vehicle) -> Text { "{vehicle.name} (by {vehicle.mode.name})" }
 
 pub fn totals_text(list: CustomsList, numbers: [Number]) -> Text {
+  spec exact = totals(list.items, numbers)
+  claim result.starts_with(numbers.size.with_noun("item", "items"))
+  claim result.ends_with(
+    ", {weight_text(exact.weight)} kg, {list.currency} {value_text(exact.value)}"
+  )
+
   sum = totals(list.items, numbers)
   count = sum.count.with_noun("item", "items")
   "{count}, {weight_text(sum.weight)} kg, {list.currency} {value_text(sum.value)}"
@@ -21,12 +32,39 @@ pub fn totals_text(list: CustomsList, numbers: [Number]) -> Text {
 // Returns the page for one vehicle of a completed crossing. It's made from the ledger alone, so it
 // comes out the same at any later time.
 pub fn declaration_page(ledger: Ledger, crossing_at: Size, vehicle_at: Size) -> Page {
-  crossing = ledger.crossings[crossing_at]
+  require crossing_at < ledger.crossings.size
+  require vehicle_at < ledger.crossings[crossing_at].declarations.size
+
+  // **The page lists its own items.** The claims on these parts say what's in each.
+  spec declared = ledger.crossings[crossing_at].declarations[vehicle_at]
+  claim result.text.ends_with(
+    "\n{items_line(declared.numbers())}{total_line(ledger.list, declared.numbers())}"
+      + "\n{case_lines(declared).join("")}\n{item_table(ledger.list, declared.numbers())}\n{signature}"
+  )
+
+  page_of(ledger.list, ledger.crossings[crossing_at], crossing_at, vehicle_at)
+}
+
+// **Completed is final.** However the tour goes on, a declaration's page comes out the same.
+pub proof fn page_is_final(later: Ledger, earlier: Ledger, crossing_at: Size, vehicle_at: Size) {
+  require continues(later, earlier), crossing_at < earlier.crossings.size
+  require vehicle_at < earlier.crossings[crossing_at].declarations.size
+
+  claim if declaration_page(earlier, crossing_at, vehicle_at) returns first
+      and declaration_page(later, crossing_at, vehicle_at) returns again {
+    again == first
+  }
+
+  prove identical(later.crossings[crossing_at], earlier.crossings[crossing_at])
+}
+
+// This is given just the one crossing, so no later one can affect the page.
+fn page_of(list: CustomsList, crossing: Crossing, crossing_at: Size, vehicle_at: Size) -> Page {
   declaration = crossing.declarations[vehicle_at]
-  numbers = declaration.items.keys().sorted()
+  numbers = declaration.numbers()
   heading = [
     "CUSTOMS DECLARATION {crossing_at + 1}.{vehicle_at + 1}\n\n",
-    field("Holder", ledger.list.holder),
+    field("Holder", list.holder),
     field("Date", "{crossing.border.date}"),
     field("From", crossing.border.from),
     field("To", crossing.border.to),
@@ -35,10 +73,10 @@ pub fn declaration_page(ledger: Ledger, crossing_at: Size, vehicle_at: Size) -> 
 
   sections = [
     heading.join(""),
-    summary(ledger.list, numbers),
-    cases_section(declaration, numbers),
-    item_table(ledger.list, numbers),
-    "Signed   ______________________________\n",
+    items_line(numbers) + total_line(list, numbers),
+    case_lines(declaration).join(""),
+    item_table(list, numbers),
+    signature,
   ]
 
   Page {
@@ -47,39 +85,86 @@ pub fn declaration_page(ledger: Ledger, crossing_at: Size, vehicle_at: Size) -> 
   }
 }
 
-fn cases_section(declaration: Declaration, numbers: [Number]) -> Text {
-  var text = ""
-  for case, contents in numbers.group_by(
-    number => declaration.packing.get(number).map(name => copy name)
-  ) {
-    text.add(
-      if case is some(name) {
-        field("Case", "{name}: {ranges.print(contents)}")
-      } else {
-        ranges_field("Loose", contents)
-      }
-    )
+fn case_lines(declaration: Declaration) -> List<Text> {
+  // Every declared item is on the line for its case, or the one for loose items, and there are no
+  // other lines.
+  claim every number in declaration.numbers() {
+    any line in result {
+      lists_case(line.bytes, declaration, declaration.packing.get(number))
+    }
   }
 
-  text
+  claim every line in result {
+    any number in declaration.numbers() {
+      lists_case(line.bytes, declaration, declaration.packing.get(number))
+    }
+  }
+
+  by_case =
+    declaration.numbers().group_by(number => declaration.packing.get(number).map(name => copy name))
+  by_case.map((case, contents) => case_line(case, contents))
+}
+
+// The line has exactly the declared items that are in this case, or that are loose.
+spec fn lists_case(line: [u8], declaration: Declaration, case: Name?) -> Bool {
+  lists(
+    line,
+    case_heading(case),
+    declaration.numbers().filter(number => declaration.packing.get(number) == case),
+  )
+}
+
+spec fn case_heading(case: Name?) -> [u8] {
+  if case is some(name) { "Case " + name.bytes + ":" } else { "Loose" }
+}
+
+fn case_line(case: Name?, contents: [Number]) -> Text {
+  claim lists(result.bytes, case_heading(case), contents)
+
+  name = case else return ranges_field("Loose", contents)
+  proof words.join_at_space(name.bytes + ":", ranges.print(contents).bytes)
+  proof words.join_at_space("Case", name.bytes + ":")
+  field("Case", "{name}: {ranges.print(contents)}")
 }
 
 pub fn abroad_text(ledger: Ledger) -> Text {
+  // **Nothing is lost.** The page has a section for each stay, and only says "None" if there's
+  // none.
+  claim result.ends_with(
+    "\n"
+      + if abroad.stays(ledger).is_empty() {
+        "None. Every item was last recorded in {ledger.list.home}.\n"
+      } else {
+        abroad.stays(ledger).map(stay => stay_section(ledger, stay)).join("\n")
+      }
+  )
+
   count = ledger.crossings.size.with_noun("crossing", "crossings")
-  var sections: List<Text> = ["ITEMS STILL ABROAD\n{ledger.list.holder}, after {count}\n"]
+  title = "ITEMS STILL ABROAD\n{ledger.list.holder}, after {count}\n"
   stays = abroad.stays(ledger)
   if stays.is_empty() {
-    sections.push("None. Every item was last recorded in {ledger.list.home}.\n")
+    return "{title}\nNone. Every item was last recorded in {ledger.list.home}.\n"
   }
 
-  for stay in stays {
-    sections.push(
-      stay_heading(ledger, stay) + summary(ledger.list, stay.numbers) + notes_section(ledger, stay)
-    )
-    sections.push(item_table(ledger.list, stay.numbers))
-  }
+  title + "\n" + stays.map(stay => stay_section(ledger, stay)).join("\n")
+}
 
-  sections.join("\n")
+fn stay_section(ledger: Ledger, stay: Stay) -> Text {
+  // A stay's items are listed and totaled under its country, which is marked if they were left
+  // there.
+  spec country = ledger.crossings[stay.entry].border.to
+  claim result.starts_with(
+    if stay.left_behind_by is none { "IN {country}\n" } else { "LEFT BEHIND IN {country}\n" }
+  )
+  claim result.contains(items_line(stay.numbers) + total_line(ledger.list, stay.numbers))
+  claim result.ends_with(item_table(ledger.list, stay.numbers))
+
+  summary = items_line(stay.numbers) + total_line(ledger.list, stay.numbers)
+  stay_heading(ledger, stay)
+    + summary
+    + notes_section(ledger, stay)
+    + "\n"
+    + item_table(ledger.list, stay.numbers)
 }
 
 fn stay_heading(ledger: Ledger, stay: Stay) -> Text {
@@ -99,11 +184,37 @@ fn notes_section(ledger: Ledger, stay: Stay) -> Text {
   text
 }
 
-fn summary(list: CustomsList, numbers: [Number]) -> Text {
-  ranges_field("Items", numbers) + field("Total", totals_text(list, numbers))
+fn items_line(numbers: [Number]) -> Text {
+  // **Exact ranges,** as they're printed.
+  claim lists(result.bytes, "Items", numbers)
+
+  ranges_field("Items", numbers)
+}
+
+fn total_line(list: CustomsList, numbers: [Number]) -> Text {
+  claim says(result.bytes, "Total", totals_text(list, numbers).bytes)
+
+  field("Total", totals_text(list, numbers))
 }
 
 fn item_table(list: CustomsList, numbers: [Number]) -> Text {
+  claim result == unicode.format_table(item_rows(list, numbers), item_alignments)
+
+  unicode.format_table(item_rows(list, numbers), item_alignments)
+}
+
+fn item_rows(list: CustomsList, numbers: [Number]) -> List<List<Text>> {
+  // Below the titles there's one row for each item, with its own entry from the customs list.
+  claim result.size == numbers.size + 1
+  claim every at, number in numbers {
+    spec row = result[at + 1]
+    row.size == 4
+      and parsed_int(row[0].bytes) == some(number)
+      and row[1] == list.items[number].description
+      and row[2] == weight_text(list.items[number].weight)
+      and row[3] == value_text(list.items[number].value)
+  }
+
   var rows = List<List<Text>>()
   rows.push(["No.", "Description", "kg", list.currency])
   for number in numbers {
@@ -111,5 +222,5 @@ fn item_table(list: CustomsList, numbers: [Number]) -> Text {
     rows.push(["{number}", item.description, weight_text(item.weight), value_text(item.value)])
   }
 
-  unicode.format_table(rows, [:right, :left, :right, :right])
+  rows
 }
