@@ -157,3 +157,21 @@ test "every page and dialog can be drawn at any size" (columns: u8, rows: u8, ta
   window.session.resize((Int(columns), Int(rows)))
   _ = window.press(right.repeat(tab % 4) + "btdaxrc0"[key % 8..key % 8 + 1])
 }
+
+// Single keys, and pieces of what the dialogs ask for.
+const stray_keys: List<Text> = "btfdaxrcyw0123 \t\r\r\r".char_list().map(key => "{key}")
+  + [down, right, "\x1b[D", escape, erase, "1-5\r", "7\r", "UK\r", "Spain\r", "2027-03-02\r", "cy"]
+
+// The claims say nothing of a call that panics. After one, the screen would go back to the tour
+// that it had before the key, even if the key's change had been saved.
+test "no keys, in any order, panic or part the screen from the files" (picks: [u8; 40]) {
+  set_time_limit(120s)
+  var window = Window.new()
+  _ = window.press("{to_france}12cyb\rSpain\r2027-03-02\r1")
+  for pick in picks {
+    _ = window.press(stray_keys[pick % stray_keys.size])
+    expect folder.load("tour") == window.app.tour.value
+    expect io.read_text("tour/still-abroad.txt") == window.app.overview.abroad.join("\n") + "\n"
+    expect io.list_names("tour/declarations").size == window.app.overview.declarations.size
+  }
+}
