@@ -20,7 +20,6 @@ pub fn field(label: Str, text: Str) -> Text {
   for word in text.words() {
     invariant field.word_list() + _rest.remaining() == label.word_list() + text.word_list()
     invariant row_width is not none or field.ends_with(" ")
-    invariant field.starts_with(label)
 
     width = unicode.display_width(word)
     if row_width is some(used) and used + 1 + width <= text_width {

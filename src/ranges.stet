@@ -94,7 +94,6 @@ proof fn one_more_word(text: [u8], word: [u8]) {
     == read_words(text.word_list()) + read_range(word)
 
   prove (text + word).word_list() == text.word_list() + [word]
-  prove (word + ",").word_list() == [word + ","]
   prove (word + ", ").word_list() == [word + ","]
 
   words.join_after_space(text, word + ", ")

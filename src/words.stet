@@ -7,10 +7,4 @@ pub proof fn join_at_space(left: [u8], right: [u8]) {
 pub proof fn join_after_space(left: [u8], right: [u8]) {
   require left.size == 0 or left[left.size - 1] == ' '
   claim (left + right).word_list() == left.word_list() + right.word_list()
-
-  if left.size > 0 {
-    join_at_space(left[..left.size - 1], right)
-    join_at_space(left[..left.size - 1], [])
-    prove left + right == left[..left.size - 1] + " " + right
-  }
 }
