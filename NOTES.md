@@ -12,6 +12,8 @@
 4. A completed declaration never changes, whatever is repacked later.
 5. Whatever entered a foreign country and wasn't recorded leaving is on the list of items still abroad, and nothing else is.
 6. What the screen shows as entered is saved.
+7. An item goes with its case, unless it has an exception.
+8. A form that keeps rules 1 and 2, and loads something between two countries, is accepted. Each loaded vehicle gets one declaration.
 
 ## Other rules
 - Crossings count in the order that they're completed. An item that leaves before the date it arrived gets a warning and isn't refused, since one mistyped year would otherwise strand the tour.
@@ -23,6 +25,7 @@
 - An exception lasts for one crossing, and doesn't repack the item. So a case whose item was left behind can't cross again until that item catches up, is repacked or gets another exception.
 - A loose item travels only by an exception. An item that travels apart from its case is declared as loose.
 - A new form keeps the last one's vehicles, with nothing loaded. An empty vehicle gets no declaration.
-- An item abroad is marked as left behind once a later crossing has left its country without it.
+- An item abroad is marked as left behind once a later crossing has left its country without it. Its note is the latest that was given since it came.
+- Dropping a vehicle also drops the exceptions that put items in it, so those items go with their cases again.
 - A declaration's file is never overwritten. A missing one is written again when the tour is opened, and one that differs from the record is reported.
 - A change that can't be saved is refused. A tour is open in one window at a time.

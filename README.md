@@ -44,11 +44,32 @@ The declarations are now in tour/declarations/, and tour/still-abroad.txt has th
 Until a crossing takes the bassoon out of France, the form won't declare it from anywhere else. If it did travel and nobody recorded that, enter that crossing now, with its real date and just that item.
 
 ## What's proved
-- In every completed crossing, each item leaves the country that it was last recorded in, and is in just one vehicle. That holds for a tour read from an edited file too. A crossing of listed items between two countries that keeps these rules is always accepted.
-- Each item that the form assigns to a vehicle is declared in that vehicle, and no others are declared. Working out the vehicle from the cases and exceptions is only tested.
-- The text of the ranges, such as `1-5, 8`, expands to exactly the numbers that it was made from. Handing it a declaration's numbers, and wrapping it on the page, are only tested.
-- Neither repacking nor any other operation on a tour changes the customs list or the record of a completed crossing. That the files stay the same is only tested.
-- An item counts as abroad exactly when its last record isn't at home, and it's placed in a foreign country exactly when it has entered it more often than it has left. Grouping those items on the page, and marking them as left behind, are only tested.
+The proofs are about calls that finish. They don't rule out a panic.
+
+**Crossings**
+- In every completed crossing, each item leaves the country that it was last recorded in, and is in just one vehicle. A tour that's read from an edited file is checked against these rules as it's opened.
+- An item with an exception goes where that says. Any other goes with its case, and stays if it's loose or its case isn't loaded. Loading a case, making an exception and repacking change only the case or the items that they're given. Turning keys into those changes, matching a typed name to a known one, and unloading an emptied case are only tested.
+- A form is accepted exactly when it has a border between two countries, something is loaded, and all of that was last recorded in the country being left. Each loaded vehicle then gets one declaration, with exactly its items and their cases. An empty one gets none.
+
+**Declarations**
+- The ranges after `Items` expand to exactly the declared items, each once, even when they fill several lines.
+- Each `Case` or `Loose` line has exactly the declared items that are in that case or loose, and every item is on one.
+- The total is the count of the declared items and the exact sums of their weights and values. The table is made from one row for each, with its entry from the customs list. Writing an amount as digits, laying out the table's rows, and the page's heading and file name are only tested.
+
+**Items abroad**
+- An item counts as abroad exactly when its last record isn't at home, and it's placed in a foreign country exactly when it has entered it more often than it has left.
+- The list has each such item once, under that country, with ranges, totals and a table as above. It's marked as left behind exactly when a later crossing has left that country. The order of the sections, and the lines `Entered`, `Not on` and `Note`, are only tested.
+
+**Saving**
+- No key changes the customs list or a completed crossing, and each tour that's saved has all the crossings of the one in the window. However the tour goes on, a declaration's page comes out the same.
+- Writing the pages replaces only still-abroad.txt, and never replaces or removes a declaration. That each declaration's file is written, with its own page, is only tested.
+- The tour in the window only changes to one that has just been saved, and the summaries are worked out from that tour. A save that reports a failure may still have reached the disk.
+- A saved tour is never read back with another list, crossings, packing or form. That it can be opened again, and by only one window at a time, is only tested.
 
 ## What's only tested
-The totals, reading the CSV, the screen and saving. Random tours are typed at the screen, and their pages are compared with a plain model's. Completing a crossing is tried through kills, power cuts and a failing disk. The built program takes 5,000 items over 30 borders.
+Besides the above, reading the CSV and typed ranges, the warnings, and drawing the screen.
+
+- Random tours are typed at the screen, with up to four vehicles and dates in any order. Every word of their pages is compared with a plain model's, and so are the warnings of what stays or leaves early.
+- Stray keys are typed in any order, and the screen is compared with the files after each.
+- Completing a crossing is tried through kills, power cuts and a failing disk.
+- The built program takes 5,000 items over 30 borders.
