@@ -48,7 +48,7 @@ The proofs are about calls that finish. They don't rule out a panic.
 
 **Crossings**
 - In every completed crossing, each item leaves the country that it was last recorded in, and is in just one vehicle. A tour that's read from an edited file is checked against these rules as it's opened.
-- An item with an exception goes where that says. Any other goes with its case, and stays if it's loose or its case isn't loaded. Loading a case, making an exception and repacking change only the case or the items that they're given. Turning keys into those changes, matching a typed name to a known one, and unloading an emptied case are only tested.
+- An item with an exception goes where that says. Any other goes with its case, and stays if it's loose or its case isn't loaded. Loading a case leaves the other cases where they are, and an exception or repacking leaves the other items' exceptions or cases as they are. Turning keys into those changes, matching a typed name to a known one, and unloading an emptied case are only tested.
 - A form is accepted exactly when it has a border between two countries, something is loaded, and all of that was last recorded in the country being left. Each loaded vehicle then gets one declaration, with exactly its items and their cases. An empty one gets none.
 
 **Declarations**
@@ -63,7 +63,7 @@ The proofs are about calls that finish. They don't rule out a panic.
 **Saving**
 - No key changes the customs list or a completed crossing, and each tour that's saved has all the crossings of the one in the window. However the tour goes on, a declaration's page comes out the same.
 - Writing the pages replaces only still-abroad.txt, and never replaces or removes a declaration. That each declaration's file is written, with its own page, is only tested.
-- The tour in the window only changes to one that has just been saved, and the summaries are worked out from that tour. A save that reports a failure may still have reached the disk.
+- An action only changes the tour in the window to one that it has just saved, and the summaries are worked out from that tour. A save that reports a failure may still have reached the disk.
 - A saved tour is never read back with another list, crossings, packing or form. That it can be opened again, and by only one window at a time, is only tested.
 
 ## What's only tested

@@ -44,6 +44,7 @@ table Tab      | title: Str     | keys: Str {
 pub fn show(edit app: App) {
   // No key swaps the app for one with another tour.
   claim continues(app.tour.ledger, old app.tour.ledger)
+  claim never uses App.new
 
   ui.row(gap: 2, () => {
     ui.tabs("tabs", Tab.all.map(tab => tab.title), edit app.tab, takes_focus: false)
