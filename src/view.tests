@@ -136,6 +136,18 @@ test "a crossing is still complete if its pages can't be written, and w writes t
   expect io.list_names("tour/declarations") == ["001-1-truck.txt", "001-2-air.txt"]
 }
 
+test "a window that was left open doesn't save over the tour that took its place" {
+  var spring = Window.new()
+  _ = spring.press("{to_france}12cy")
+  io.rename("tour", "spring")
+  var autumn = Window.new()
+  _ = autumn.press("b\rJapan\r2027-09-01\rfJL 44\ra\rcy")
+
+  screen = spring.press("1")
+  expect folder.load("tour").countries() == ["UK", "Japan"]
+  expect screen.contains("tour.json was changed outside this window")
+}
+
 test "each completed declaration can be read, the newest first" {
   var window = Window.new()
   _ = window.press("{to_france}12cyb\rSpain\r2027-03-02\r1cyr1\rBrass\r")
