@@ -187,3 +187,34 @@ test "no keys, in any order, panic or part the screen from the files" (picks: [u
     expect io.list_names("tour/declarations").size == window.app.overview.declarations.size
   }
 }
+
+// What may be put in the record's place while the window is open. No stray key makes the same tour.
+type Replacement = earlier_tour | later_tour | repacked_tour | cut_short
+
+test "no keys change a folder whose record isn't the window's" (
+  replacement: Replacement,
+  picks: [u8; 12],
+) {
+  set_time_limit(120s)
+  var window = Window.new()
+  _ = window.press("{to_france}12cyb\rSpain\r2027-03-02\r1")
+  var other = copy window.app.tour.value
+  match replacement {
+    :earlier_tour => other = samples.new_tour()
+    :later_tour => {
+      other.complete()
+      other.form.border = samples.border("Spain", "Peru")
+    }
+    :repacked_tour => other.repack([7], "Library")
+    :cut_short => {}
+  }
+
+  record = other.to_json()
+  io.save("tour/tour.json", if replacement is :cut_short { record.first_bytes(99) } else { record })
+  io.remove_tree("tour/declarations")
+  files = copy Fs.files
+  for pick in picks {
+    _ = window.press(stray_keys[pick % stray_keys.size])
+    expect Fs.files == files
+  }
+}
