@@ -61,8 +61,10 @@ pub fn App.new(folder: Path, tour: Tour) -> App {
 // Every change to the tour goes through here, and is shown only once it's saved.
 fn App.change(edit self, apply: fn(edit Tour) fails Problem) {
   // What's saved has all of the earlier crossings, whatever `apply` does.
-  claim before folder.save(place, saved) {
-    place == old @folder and continues(saved.ledger, old @tour.ledger)
+  claim before folder.save(place, saved, replaced) {
+    place == old @folder
+      and identical(replaced, old @tour.value)
+      and continues(saved.ledger, replaced.ledger)
   }
 
   // A change that isn't saved isn't made.
@@ -74,7 +76,9 @@ fn App.change(edit self, apply: fn(edit Tour) fails Problem) {
 
   var changed = copy @tour.value
   apply(edit changed)
-  folder.save(@folder, changed) catch e { fail Problem { message: "Try that again: {e.message}" } }
+  folder.save(@folder, changed, replacing: @tour.value) catch e {
+    fail Problem { message: "Try that again: {e.message}" }
+  }
 
   @overview = Frozen.of(Overview.new(changed))
   @tour = Frozen.of(changed)
@@ -241,7 +245,7 @@ fn App.complete(edit self) {
 
 // Returns whether all of the pages are now in the folder.
 pub fn App.write_pages(edit self) -> Bool {
-  folder.write_pages(@folder, @tour.ledger) catch e {
+  folder.write_pages(@folder, @tour.value) catch e {
     @problem = "Check the pages: {e.message}. Then press w."
     return false
   }

@@ -1,10 +1,12 @@
 // A tour's folder. tour.json is the record, and the pages beside it are written from that, so any
 // that a crash leaves out can be written later.
 import io
-import ./ledger { Ledger }
 import ./paperwork { Page }
 import ./problem { Problem }
 import ./tour { Tour }
+
+const changed_outside = "tour.json was changed outside this window, "
+  + "so first quit and reopen the tour, or move that file away to keep what's here"
 
 fn record_path(folder: Path) -> Path { "{folder}/tour.json" }
 
@@ -38,13 +40,39 @@ pub fn load(folder: Path) -> Tour {
   Tour.from_json(bytes) catch e { fail Problem { message: "tour.json is damaged: {e.reason}" } }
 }
 
-pub fn save(folder: Path, tour: Tour) {
-  claim never uses files except [io.save]
+// The lock doesn't stop anyone from restoring a backup, or putting another folder in this one's
+// place. A missing record isn't another tour, since there's nothing in it to lose.
+fn holds_other_than(folder: Path, tour: Tour) -> Bool {
+  bytes = io.read(record_path(folder)) catch e {
+    if e.reason is :missing { return false }
+    fail Problem.of_file("can't read the tour", e)
+  }
+
+  // Parsing is slow, and is only needed for a file that this program didn't lay out.
+  if bytes == tour.to_json().bytes { return false }
+  recorded = Tour.from_json(bytes) catch _ { return true }
+  recorded != tour
+}
+
+pub fn save(folder: Path, tour: Tour, replacing: Tour) {
+  claim never uses files except [files.read, io.save]
+
+  // **No other tour is overwritten.**
+  claim before io.save(_, _, _) {
+    last holds_other_than(folder, replacing) returned false
+      or last holds_other_than(folder, tour) returned false
+  }
+
   claim before io.save(path, bytes, is_durable) {
     path == record_path(folder) and bytes == tour.to_json().bytes and is_durable
   }
 
   claim if succeeds { io.save returned _ }
+
+  // The new tour may be there already, if this is tried again after a save that seemed to fail.
+  if holds_other_than(folder, replacing) and holds_other_than(folder, tour) {
+    fail Problem { message: changed_outside }
+  }
 
   io.save(record_path(folder), tour.to_json()) catch e {
     fail Problem.of_file("can't save the tour", e)
@@ -53,15 +81,22 @@ pub fn save(folder: Path, tour: Tour) {
 
 // Writes the list of items abroad, and any declarations that are missing. One that's already there
 // is never replaced, but it's reported if it isn't what the record says.
-pub fn write_pages(folder: Path, ledger: Ledger) {
+pub fn write_pages(folder: Path, tour: Tour) {
   // **Completed is final.** The list of items abroad is the only file that this can replace.
   claim never uses files except [files.read, io.make_folders, io.save_new, io.save]
   claim before io.save(path, bytes, _) {
-    path == abroad_path(folder) and bytes == paperwork.abroad_text(ledger).bytes
+    path == abroad_path(folder) and bytes == paperwork.abroad_text(tour.ledger).bytes
   }
 
   claim if succeeds { io.save returned _ }
 
+  // One tour's pages aren't written beside another's record.
+  claim before io.save(_, _, _) { last holds_other_than(folder, tour) returned false }
+  claim before write_once(_, _) { last holds_other_than(folder, tour) returned false }
+
+  if holds_other_than(folder, tour) { fail Problem { message: changed_outside } }
+
+  ledger = tour.ledger
   var altered = List<Text>()
   {
     io.make_folders("{folder}/declarations")

@@ -148,6 +148,27 @@ test "a window that was left open doesn't save over the tour that took its place
   expect screen.contains("tour.json was changed outside this window")
 }
 
+test "a crossing that was saved despite a failure can be tried again, and can't be undone" {
+  var window = Window.new()
+  _ = window.press("{to_france}12")
+  var completed = copy window.app.tour.value
+  completed.complete()
+  io.save("tour/tour.json", completed.to_json())
+
+  expect window.press("0").contains("tour.json was changed outside this window")
+  expect folder.load("tour") == completed
+  expect window.press("cy").contains("Crossing 1 is complete. Its pages")
+}
+
+test "the window's tour is saved again once a damaged record is moved away" {
+  var window = Window.new()
+  io.save("tour/tour.json", "shopping list")
+  expect window.press("tLorry\r").contains("tour.json was changed")
+  io.rename("tour/tour.json", "damaged.json")
+  expect window.press("\r").contains("[1] Lorry")
+  expect folder.load("tour") == window.app.tour.value
+}
+
 test "each completed declaration can be read, the newest first" {
   var window = Window.new()
   _ = window.press("{to_france}12cyb\rSpain\r2027-03-02\r1cyr1\rBrass\r")
