@@ -169,6 +169,19 @@ test "the window's tour is saved again once a damaged record is moved away" {
   expect folder.load("tour") == window.app.tour.value
 }
 
+test "a declaration that's left over from before a backup was restored is reported" {
+  var window = Window.new()
+  _ = window.press("{to_france}22")
+  backup = io.read("tour/tour.json")
+  _ = window.press("cy")
+  io.save("tour/tour.json", backup)
+
+  window = Window.reopen()
+  screen = window.press("11cy")
+  expect io.list_names("tour/declarations") == ["001-1-air.txt", "001-1-truck.txt"]
+  expect screen.contains("declarations/001-1-air.txt isn't in the record")
+}
+
 test "each completed declaration can be read, the newest first" {
   var window = Window.new()
   _ = window.press("{to_france}12cyb\rSpain\r2027-03-02\r1cyr1\rBrass\r")
