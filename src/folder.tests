@@ -1,5 +1,5 @@
 import system { FakeDisk, FakeLog }
-import ./ledger { Vehicle }
+import ./ledger { Mode, Vehicle }
 import ./samples
 
 with Fs, Disk, FileInfo, FileControl = FakeDisk.new(), Log = FakeLog.new()
@@ -56,4 +56,49 @@ test "a declaration that differs is reported and kept, and the others are still 
 
   expect io.read_text(first_page) == "stamped"
   expect io.exists("tour/declarations/001-2-air.txt") and io.exists("tour/still-abroad.txt")
+}
+
+// How the strings and the brass travel on each crossing.
+type Trips = List<(Mode, Mode)> where it.size <= 3
+
+fn tour_of(trips: Trips) -> Tour {
+  var tour = samples.new_tour()
+  for at, trip in trips {
+    tour.form.border = samples.border(tour.ledger.country_of(1), ["Spain", "UK"][at % 2])
+    for (case, mode) in [("Strings", trip.0), ("Brass", trip.1)] {
+      tour.form.add_vehicle(Vehicle { name: mode.name, mode })
+      tour.form.load(case, mode.name)
+    }
+
+    tour.complete()
+  }
+
+  tour
+}
+
+fn declarations_in(folder: Path) -> List<(Text, Text)> {
+  io.list_names("{folder}/declarations")
+    .map(name => (copy name, io.read_text("{folder}/declarations/{name}")))
+}
+
+// Writes the pages, and moves away each file that's reported, as the user is told to.
+fn write_and_tidy(folder: Path, tour: Tour) {
+  loop {
+    write_pages(folder, tour) catch e {
+      io.remove("{folder}/declarations/{e.message.trim_prefix("declarations/").cut(' ').0}")
+      continue
+    }
+
+    return
+  }
+}
+
+test "once nothing is reported, the declarations are the record's and no others" (
+  earlier: Trips,
+  later: Trips,
+) {
+  write_pages("tour", tour_of(earlier))
+  write_and_tidy("tour", tour_of(later))
+  write_pages("fresh", tour_of(later))
+  expect declarations_in("tour") == declarations_in("fresh")
 }
