@@ -63,7 +63,7 @@ The proofs are about calls that finish. They don't rule out a panic.
 **Saving**
 - No key changes the customs list or a completed crossing, and each tour that's saved has all the crossings of the one in the window. However the tour goes on, a declaration's page comes out the same.
 - Before a tour or its pages are written, tour.json is checked, and they aren't written if it holds some other tour. The check itself is only tested, and misses a file that's replaced just after it.
-- Writing the pages replaces only still-abroad.txt, and never replaces or removes a declaration. That each declaration's file is written, with its own page, is only tested.
+- Writing the pages replaces only still-abroad.txt, and never replaces or removes a declaration. That each declaration's file is written, with its own page, and that any other declaration is reported, is only tested.
 - An action only changes the tour in the window to one that it has just saved, and the summaries are worked out from that tour. A save that reports a failure may still have reached the disk.
 - A saved tour is never read back with another list, crossings, packing or form. That it can be opened again, and by only one window at a time, is only tested.
 

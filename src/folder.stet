@@ -80,7 +80,7 @@ pub fn save(folder: Path, tour: Tour, replacing: Tour) {
 }
 
 // Writes the list of items abroad, and any declarations that are missing. One that's already there
-// is never replaced, but it's reported if it isn't what the record says.
+// is never replaced, but it's reported if it isn't what the record says, or isn't in the record.
 pub fn write_pages(folder: Path, tour: Tour) {
   // **Completed is final.** The list of items abroad is the only file that this can replace.
   claim never uses files except [files.read, io.make_folders, io.save_new, io.save]
@@ -97,23 +97,31 @@ pub fn write_pages(folder: Path, tour: Tour) {
   if holds_other_than(folder, tour) { fail Problem { message: changed_outside } }
 
   ledger = tour.ledger
-  var altered = List<Text>()
+  var recorded = Set<Text>(), faults = List<Text>()
   {
     io.make_folders("{folder}/declarations")
     for at in 0..ledger.crossings.size {
       for vehicle_at in 0..ledger.crossings[at].declarations.size {
         page = paperwork.declaration_page(ledger, at, vehicle_at)
-        if not write_once("{folder}/declarations", page) { altered.push(page.file_name) }
+        recorded.add(page.file_name)
+        if not write_once("{folder}/declarations", page) {
+          faults.push("{page.file_name} differs from the record")
+        }
       }
     }
 
     io.save(abroad_path(folder), paperwork.abroad_text(ledger))
+    for name in io.list_names("{folder}/declarations") {
+      if paperwork.is_declaration_name(name) and not recorded.has(name) {
+        faults.push("{name} isn't in the record")
+      }
+    }
   } catch e {
     fail Problem.of_file("can't write the pages", e)
   }
 
-  if altered.first() is some(name) {
-    fail Problem { message: "declarations/{name} differs from the record, so move it away" }
+  if faults.first() is some(fault) {
+    fail Problem { message: "declarations/{fault}, so move it away" }
   }
 }
 

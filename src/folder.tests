@@ -58,6 +58,13 @@ test "a declaration that differs is reported and kept, and the others are still 
   expect io.exists("tour/declarations/001-2-air.txt") and io.exists("tour/still-abroad.txt")
 }
 
+test "the user's own files among the declarations aren't reported" {
+  name = each("001-1-truck.pdf", "001-1-truck signed.txt", "2027-03-01.txt", ".DS_Store")
+  io.make_folders("tour/declarations")
+  io.save("tour/declarations/{name}", "stamped")
+  write_pages("tour", tour_in_france())
+}
+
 // How the strings and the brass travel on each crossing.
 type Trips = List<(Mode, Mode)> where it.size <= 3
 

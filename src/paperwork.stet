@@ -3,7 +3,7 @@ import unicode
 import ./abroad { Stay }
 import ./customs_list { CustomsList, Number, totals, value_text, weight_text }
 import ./fields { field, lists, ranges_field, says }
-import ./ledger { Border, Crossing, Declaration, Ledger, Vehicle, continues }
+import ./ledger { Border, Crossing, Declaration, Ledger, Mode, Vehicle, continues }
 import ./names { Name }
 import ./ranges
 import ./words
@@ -83,6 +83,16 @@ fn page_of(list: CustomsList, crossing: Crossing, crossing_at: Size, vehicle_at:
     file_name: "{(crossing_at + 1).zero_pad(3)}-{vehicle_at + 1}-{declaration.vehicle.mode.name}.txt",
     text: sections.join("\n"),
   }
+}
+
+// Returns whether a file is named as `page_of` names a declaration, in this tour or any other.
+pub fn is_declaration_name(name: Str) -> Bool {
+  stem = name.strip_suffix(".txt") else return false
+  [crossing, vehicle, mode] = stem.split('-').list() else return false
+  crossing.size >= 3
+    and crossing.parse_digits(10) is not none
+    and vehicle.parse_digits(10) is not none
+    and Mode.from_name(mode) is not none
 }
 
 fn case_lines(declaration: Declaration) -> List<Text> {
