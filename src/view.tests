@@ -1,7 +1,9 @@
 import io
 import system { FakeDisk, FakeLog }
+import ./customs_list { CustomsList }
 import ./folder
 import ./samples
+import ./tour { Tour }
 import ./window { Window, down, erase, escape, right }
 
 with Fs, Disk, FileInfo, FileControl = FakeDisk.new(), Log = FakeLog.new()
@@ -180,6 +182,26 @@ test "a declaration that's left over from before a backup was restored is report
   screen = window.press("11cy")
   expect io.list_names("tour/declarations") == ["001-1-air.txt", "001-1-truck.txt"]
   expect screen.contains("declarations/001-1-air.txt isn't in the record")
+}
+
+// Opens a tour whose list has these rows.
+fn window_with(rows: [Text]) -> Window {
+  (items, packing) =
+    customs_list.read_csv("number,description,weight,value,case\n{rows.join("\n")}")
+  folder.create("tour", Tour.new(CustomsList { ..samples.list_and_packing().0, items }, packing))
+  Window.reopen()
+}
+
+// Neighbors are in different cases, so the ranges are long.
+fn scattered_rows(count: Size) -> List<Text> {
+  List.filled_by(count, at => "{at + 1},Stand,1,1,Case {at % 2}")
+}
+
+test "a crossing that can't be saved says so, however much it has to declare" {
+  var window = window_with(scattered_rows(250))
+  _ = window.press("{to_france}12c")
+  Fs.free_bytes = 0
+  expect window.press("y").contains("Try that again: can't save")
 }
 
 test "each completed declaration can be read, the newest first" {
