@@ -4,7 +4,7 @@ import ./customs_list { CustomsList }
 import ./folder
 import ./samples
 import ./tour { Tour }
-import ./window { Window, down, erase, escape, right }
+import ./window { Window, down, erase, escape, page_down, right }
 
 with Fs, Disk, FileInfo, FileControl = FakeDisk.new(), Log = FakeLog.new()
 
@@ -272,5 +272,34 @@ test "no keys change a folder whose record isn't the window's" (
   for pick in picks {
     _ = window.press(stray_keys[pick % stray_keys.size])
     expect Fs.files == files
+  }
+}
+
+type Rows = Int where 12 <= it <= 40
+
+test "every failed save is in sight, on a short screen and with a long list" (
+  rows: Rows,
+  extra_items: u8,
+  is_scrolled: Bool,
+) {
+  set_time_limit(120s)
+  var window = window_with(scattered_rows(Int(extra_items) + 2))
+  window.session.resize((80, rows))
+  _ = window.press("{to_france}12")
+  Fs.free_bytes = 0
+  for (opening, last) in [
+    ("", "0"),
+    ("", " "),
+    ("b\r\r", "\r"),
+    ("tVan", "\r"),
+    ("d", "\r"),
+    ("a", "\r"),
+    ("x1\r\r", "\r"),
+    ("r1\r", "\r"),
+    ("c", "y"),
+  ] {
+    _ = window.press(if is_scrolled { opening + page_down } else { opening })
+    expect window.press(last).contains("Try that again: can't save")
+    _ = window.press(escape)
   }
 }
