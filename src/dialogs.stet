@@ -6,15 +6,18 @@ fn show_dialog(edit app: App) {
   var dialog = app.dialog else return
   var is_submitted = false, is_canceled = false
   ui.dialog("dialog", dialog_title(dialog), width: :fixed(64), () => {
-    is_submitted = match edit dialog {
-      :border(entry) => border_fields(edit entry, app.tour.countries())
-      :add_vehicle(entry) => field("Name", edit entry.name, "its registration or flight number")
-      :drop_vehicle(choice) | :load_rest(choice) =>
-        choose("Vehicle", app.tour.form.vehicles.keys(), edit choice.selected)
-      :exception(entry) => exception_fields(edit entry, app.exception_choices())
-      :repack(entry) => repack_fields(edit entry)
-      :complete => confirmation(app)
-    }
+    // Only this part scrolls, so that a refusal and the keys are always in sight.
+    ui.scroll("fields", takes_focus: dialog is :complete, height: :fit, () => {
+      is_submitted = match edit dialog {
+        :border(entry) => border_fields(edit entry, app.tour.countries())
+        :add_vehicle(entry) => field("Name", edit entry.name, "its registration or flight number")
+        :drop_vehicle(choice) | :load_rest(choice) =>
+          choose("Vehicle", app.tour.form.vehicles.keys(), edit choice.selected)
+        :exception(entry) => exception_fields(edit entry, app.exception_choices())
+        :repack(entry) => repack_fields(edit entry)
+        :complete => confirmation(app)
+      }
+    })
 
     if not app.problem.is_empty() { ui.text(app.problem, style: alarm) }
     is_canceled = ui.is_pressed(:escape)
