@@ -204,6 +204,14 @@ test "a crossing that can't be saved says so, however much it has to declare" {
   expect window.press("y").contains("Try that again: can't save")
 }
 
+test "long numbers aren't cut short in the tables" {
+  var window = window_with(["100001,Violin,0.45,1500000000,Box", "100002,Organ,12000,5,Box"])
+  expect window.press("").contains("Box 100001-100002 12,000.450 UK")
+  screen = window.press(right)
+  expect screen.contains("100001 Violin 0.450 1,500,000,000.00 Box UK")
+  expect screen.contains("100002 Organ 12,000.000 5.00 Box UK")
+}
+
 test "each completed declaration can be read, the newest first" {
   var window = Window.new()
   _ = window.press("{to_france}12cyb\rSpain\r2027-03-02\r1cyr1\rBrass\r")
