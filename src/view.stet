@@ -15,10 +15,10 @@ const faint = Style { dim: true }
 const alarm = Style { color: :red, bold: true }
 
 const item_columns = [
-  ui.TableColumn { title: "No.", width: :fixed(5), align: :right },
+  ui.TableColumn { title: "No.", width: :fit, align: :right },
   ui.TableColumn { title: "Description", width: :weighted(5) },
-  ui.TableColumn { title: "kg", width: :fixed(9), align: :right },
-  ui.TableColumn { title: "Value", width: :fixed(13), align: :right },
+  ui.TableColumn { title: "kg", width: :fit, align: :right },
+  ui.TableColumn { title: "Value", width: :fit, align: :right },
   ui.TableColumn { title: "Case", width: :weighted(2) },
   ui.TableColumn { title: "Recorded in", width: :weighted(3) },
 ]
@@ -26,7 +26,7 @@ const item_columns = [
 const case_columns = [
   ui.TableColumn { title: "Case" },
   ui.TableColumn { title: "Items" },
-  ui.TableColumn { title: "kg", width: :fixed(9), align: :right },
+  ui.TableColumn { title: "kg", width: :fit, align: :right },
   ui.TableColumn { title: "Recorded in" },
   ui.TableColumn { title: "Vehicle" },
 ]
