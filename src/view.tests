@@ -171,6 +171,16 @@ test "the window's tour is saved again once a damaged record is moved away" {
   expect folder.load("tour") == window.app.tour.value
 }
 
+test "w puts back a record that was moved away" {
+  var window = Window.new()
+  _ = window.press("{to_france}12cy")
+  io.save("tour/tour.json", "shopping list")
+  expect window.press("w").contains("tour.json was changed")
+  io.rename("tour/tour.json", "damaged.json")
+  expect window.press("w").contains("All of the pages")
+  expect folder.load("tour") == window.app.tour.value
+}
+
 test "a declaration that's left over from before a backup was restored is reported" {
   var window = Window.new()
   _ = window.press("{to_france}22")
