@@ -29,4 +29,4 @@
 - Dropping a vehicle also drops the exceptions that put items in it, so those items go with their cases again.
 - A declaration's file is never overwritten. A missing one is written again when the tour is opened, and one that differs from the record, or isn't in it, is reported. Files with other kinds of name are ignored.
 - A change that can't be saved is refused. A tour is open in one window at a time.
-- If tour.json is replaced or damaged while a window is open, that window writes nothing until the file is moved away. If the file is missing, the next change saves the window's tour.
+- If tour.json is replaced or damaged while a window is open, that window writes nothing until the file is moved away. If the file is missing, the next change or `w` saves the window's tour.

@@ -253,8 +253,10 @@ pub fn App.write_pages(edit self) -> Bool {
   true
 }
 
+// The tour is saved as it is first, in case its record is missing too.
 pub fn App.write_pages_again(edit self) {
   @clear_messages()
+  @change((edit _tour) => {}) catch e { return @problem.add(e.message) }
   if @write_pages() { @notice = "All of the pages are in the tour's folder." }
 }
 
