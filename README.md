@@ -21,7 +21,7 @@ The customs list is a CSV file in UTF-8, with the columns `number`, `description
 | `r` | Repack items into another case, or leave them loose |
 | `c`, then `y` | Complete the crossing, and write its pages |
 
-Left and Right go to the pages Items, Declarations and Abroad. Tab moves between panes, `w` writes any missing pages again, and `q` quits.
+Left and Right go to the pages Items, Declarations and Abroad. Tab moves between panes, `w` writes any missing files again, and `q` quits.
 
 To try it, type these, with Enter at each ⏎:
 
@@ -58,7 +58,7 @@ The proofs are about calls that finish. They don't rule out a panic.
 
 **Items abroad**
 - An item counts as abroad exactly when its last record isn't at home, and it's placed in a foreign country exactly when it has entered it more often than it has left.
-- The list has each such item once, under that country, with ranges, totals and a table as above. It's marked as left behind exactly when a later crossing has left that country. The order of the sections, and the lines `Entered`, `Not on` and `Note`, are only tested.
+- The list has each such item once, under that country, with ranges, totals and a table as above. It's marked as left behind exactly when a crossing that was entered later has left that country, whatever its date. The order of the sections, and the lines `Entered`, `Not on` and `Note`, are only tested.
 
 **Saving**
 - No key changes the customs list or a completed crossing, and each tour that's saved has all the crossings of the one in the window. However the tour goes on, a declaration's page comes out the same.
@@ -71,6 +71,7 @@ The proofs are about calls that finish. They don't rule out a panic.
 Besides the above, reading the CSV and typed ranges, the warnings, and drawing the screen.
 
 - Random tours are typed at the screen, with up to four vehicles and dates in any order. Every word of their pages is compared with a plain model's, and so are the warnings of what stays or leaves early.
-- Stray keys are typed in any order, and the screen is compared with the files after each.
+- Stray keys are typed in any order, and the screen is compared with the files after each. They're also typed after tour.json has been replaced or cut short, and then no file may change.
+- Every kind of change is tried on a full disk, with 12 to 40 rows, and its refusal has to be in sight.
 - Completing a crossing is tried through kills, power cuts and a failing disk.
 - The built program takes 5,000 items over 30 borders.
