@@ -1,10 +1,6 @@
 # Notes
 
 ## Open questions
-- **Can a completed crossing be withdrawn,** as when a flight is canceled? The spec doesn't say. Here it's final, and the form asks before it completes one. So if a crossing home is completed to "United Kingdom" when home is "UK", despite the warning, its items stay on the list of items abroad.
-- **Is there an official layout for a declaration?** The spec names none. Here it's a plain text page, with what the vouchers of a carnet ask for.
-- **Can the list be corrected during a tour?** The spec calls it fixed, so here it can't, and an item that's sold or lost abroad stays on the list of items abroad.
-- **Should dates decide the order of crossings?** Here the order of entry does. So an item can be declared leaving before the day it arrived, after a warning. And if a forgotten crossing out of Germany is entered once the orchestra is back in Germany, everything there is marked as left behind until it next travels. Going by dates would avoid both, but one mistyped year could then strand the tour, or hide an item that really was left.
 - **Should a list with other columns be refused?** Here they're ignored without a word, so that a spreadsheet can keep its own. But a column headed "Cases" leaves every item loose, and one headed "quantity" doesn't multiply a weight or a value.
 
 ## Rules that must always hold
@@ -18,7 +14,10 @@
 8. A form that keeps rules 1 and 2, and loads something between two countries, is accepted. Each loaded vehicle gets one declaration.
 
 ## Other rules
-- Crossings count in the order that they're completed. An item that leaves before the date it arrived gets a warning and isn't refused, since one mistyped year would otherwise strand the tour.
+- Crossings count in the order that they're completed. An item that leaves before the date it arrived gets a warning and isn't refused, since one mistyped year would otherwise strand the tour. So if a forgotten crossing out of Germany is entered once the orchestra is back in Germany, everything there is marked as left behind until it next travels.
+- A completed crossing can't be withdrawn, so the form asks before it completes one.
+- The list can't be corrected on tour, so an item that's sold or lost abroad stays on the list of items abroad.
+- A declaration is a plain text page, with no official layout.
 - Countries are whatever is typed, so a customs union can be entered as one country. The form warns of one that's new to the tour.
 - Names of countries, cases and vehicles that differ only in capitals or extra spaces are the same, and keep their first spelling. The Turkish İ and ı aren't matched with i and I. Adding a vehicle's name again only changes whether it's a truck or a flight.
 - An item's number is a whole number from 1, and the list may have gaps. A printed range never spans a gap, and a typed range that does is refused.
