@@ -64,6 +64,41 @@ test "a tour isn't started twice, or from a bad list" with scenarios {
   })
 }
 
+test "a list whose unclosed quote swallows rows starts no tour" with scenarios {
+  (list, line) = each(
+    (
+      """
+        number,description,weight,value,case
+        1,"Viola,0.6,9000,Strings
+        2,Cello,3,20000,Strings
+        3,Cymbal 18",2,400,Percussion
+        4,Gong,10,900,Percussion
+        """,
+      2,
+    ),
+    (
+      """
+        number,description,weight,value,case,notes
+        1,Harp,37,34000,Harp,
+        2,Viola,0.6,9000,Strings,"on loan
+        3,Cello,3,20000,Strings,
+        4,Cymbal,2,400,Percussion,18"
+        """,
+      3,
+    ),
+  )
+
+  scenarios.run(main, autostart: false, () => {
+    write_file("list.csv", list)
+    expect run_command(new_command) == refused(
+      "the list can't be used: a quote may be unclosed on line {line} "
+        + "(a row has to be one line, with no line break in a cell)"
+    )
+
+    expect read_file("tour/tour.json") is none
+  })
+}
+
 test "a missing or damaged tour is reported and left alone" with scenarios {
   with_new_tour(() => {
     expect run_command("open other").stderr.starts_with("crossings: can't open the tour")
