@@ -43,3 +43,54 @@ test "totals are exact" {
 }
 
 test "no text makes the reader panic" (rows: Text) { _ = refusal(rows) }
+
+// What may be in a column of text.
+table Cell | written: Str      | breaks_line: Bool {
+  plain    | "Viola"           | false
+  quoted   | `"Viola, 18"""`   | false
+  inches   | `18"`             | false
+  unclosed | `"Viola`          | true
+  with_lf  | "\"Viola\nHill\"" | true
+  with_cr  | "\"Viola\rHill\"" | true
+}
+
+// Each row has such a cell as its description or its notes, or else is a row of empty cells.
+type Sheet = List<(Cell, Bool)?> where it.size <= 4
+
+test "each line with anything in it is one item, and a row of several lines is named" (
+  heading: Cell,
+  sheet: Sheet,
+  has_crlf: Bool,
+) {
+  var lines: List<Text> = ["number,description,weight,value,{heading.written}"]
+  var numbers = List<Number>(), cells = Map.of_pairs([(1, heading)])
+  for row in sheet {
+    (cell, is_note) = row else {
+      lines.push(",,,,")
+      continue
+    }
+
+    // An item's number, weight and value are all the number of its line.
+    line = lines.size + 1
+    (description, note) = if is_note { ("Harp", cell.written) } else { (cell.written, "") }
+    lines.push("{line},{description},{line},{line},{note}")
+    numbers.push(line)
+    cells[line] = cell
+  }
+
+  first_break = cells.keys().first_where(line => cells[line].breaks_line)
+  (items, _) = read_csv(lines.join(if has_crlf { "\r\n" } else { "\n" })) catch e {
+    if first_break is some(line) {
+      expect e.reason.starts_with("a quote may be unclosed on line {line} ")
+    } else {
+      expect numbers.is_empty() or cells.values().has(:inches)
+    }
+
+    return
+  }
+
+  expect first_break is none and items.keys() == numbers
+  for number, item in items {
+    expect item.weight.units == number * 1000 and item.value.units == number * 100
+  }
+}
