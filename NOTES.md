@@ -12,6 +12,7 @@
 6. What the screen shows as entered is saved.
 7. An item goes with its case, unless it has an exception.
 8. A form that keeps rules 1 and 2, and loads something between two countries, is accepted. Each loaded vehicle gets one declaration.
+9. When a list is accepted, each line below its headings that has anything in a cell is exactly one item.
 
 ## Other rules
 - Crossings count in the order that they're completed. An item that leaves before the date it arrived gets a warning and isn't refused, since one mistyped year would otherwise strand the tour. So if a forgotten crossing out of Germany is entered once the orchestra is back in Germany, everything there is marked as left behind until it next travels.
@@ -21,6 +22,7 @@
 - Countries are whatever is typed, so a customs union can be entered as one country. The form warns of one that's new to the tour.
 - Names of countries, cases and vehicles that differ only in capitals or extra spaces are the same, and keep their first spelling. The Turkish İ and ı aren't matched with i and I. Adding a vehicle's name again only changes whether it's a truck or a flight.
 - An item's number is a whole number from 1, and the list may have gaps. A printed range never spans a gap, and a typed range that does is refused.
+- A line break in the list is an LF or a CR. Other separators in a description or a case, such as U+2028, are read as spaces.
 - Weights have up to three decimal places and values up to two. More are refused, and never rounded.
 - A case is only a name, and has no weight or value unless it's on the list as an item too. It exists while something is in it.
 - An exception lasts for one crossing, and doesn't repack the item. So a case whose item was left behind can't cross again until that item catches up, is repacked or gets another exception.

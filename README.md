@@ -8,7 +8,7 @@ A full-screen form for an orchestra's stage manager. It records which instrument
     tmp/main new tour --list demo/list.csv --holder "Tyne Sinfonia" --home UK --currency GBP
     tmp/main open tour
 
-The customs list is a CSV file in UTF-8, with the columns `number`, `description`, `weight` (kg), `value` and, if you like, `case`. It's copied into the folder, and is fixed from then on. Every change is saved as you make it.
+The customs list is a CSV file in UTF-8, with the columns `number`, `description`, `weight` (kg), `value` and, if you like, `case`. A row is one line, so a list is refused if any cell has a line break in it, even in a heading or in a column that isn't used. The list is copied into the folder, and is fixed from then on. Every change is saved as you make it.
 
 | Key | On the page Crossing |
 |-|-|

@@ -71,7 +71,21 @@ pub fn read_csv(text: Str) -> (Items, Packing) {
   (items, packing)
 }
 
+// CSV lets a quoted cell go on over several lines, so a quote that's left open would swallow the
+// rows up to the next quote. Reading each line alone finds where it began, whatever comes later.
+fn has_line_break_in_cell(line: Str) -> Bool {
+  rows = csv.rows(line, ',') catch e { return e.kind is :unclosed_quote }
+  rows.any(row => row.any(cell => cell.has('\r')))
+}
+
 fn read_rows(text: Str) -> List<Row> {
+  if text.lines().find_where(has_line_break_in_cell) is some(at) {
+    fail BadList {
+      reason: "a quote may be unclosed on line {at + 1} "
+        + "(a row has to be one line, with no line break in a cell)",
+    }
+  }
+
   {
     var reader = csv.named_reader(text, ','), rows = List<Row>()
     reader.rename_columns(name => name.trim().lower_ascii())

@@ -35,6 +35,21 @@ test "a cell that isn't a fit number is refused, and never rounded" {
   }
 }
 
+test "a quote that's left open is named on its own line, whatever comes after it" {
+  later = each("", "\n", "\n2,Bow,1,1,", "\n2,\"Bow, Hill\",1,1,", "\n2,Bow,1,1,18\"")
+  expect refusal("\n1,\"Viola,1,1,{later}").starts_with("a quote may be unclosed on line 3 ")
+}
+
+test "a row that has nothing but a line break is refused" {
+  expect refusal("1,Harp,1,1,\n\"\n\",,,,\n").starts_with("a quote may be unclosed on line 3 ")
+}
+
+test "a row that has nothing but a note isn't skipped" {
+  expect read_csv("number,description,weight,value,notes\n1,Harp,1,1,\n,,,,Cello\n") fails BadList {
+    ..,
+  }
+}
+
 test "totals are exact" {
   (items, _) = read_csv("{header}1,A,0.1,0.1,\n2,B,0.2,0.2,\n3,C,1000,1000,\n")
   expect totals(items, [1, 2]) == Totals { count: 2, weight: 0.3, value: 0.3 }
