@@ -15,6 +15,8 @@ pub const list_csv = """
   7,Scores,31.25,2100.50,
   """
 
+pub const demo_csv: Str = embed "../demo/list.csv"
+
 pub fn list_and_packing() -> (CustomsList, Packing) {
   (items, packing) = customs_list.read_csv(list_csv) catch _ { panic("the sample is valid") }
   (CustomsList { holder: "Tyne Sinfonia", home: "UK", currency: "GBP", items }, packing)

@@ -202,6 +202,46 @@ fn window_with(rows: [Text]) -> Window {
   Window.reopen()
 }
 
+// Opens a tour of the demo list, and takes all of its cases to France in one truck.
+fn demo_in_france() -> Window {
+  var window = window_with(samples.demo_csv.lines()[1..].map(row => copy row))
+  expect window.press("b\rFrance\r2027-03-01\rtLorry\ra\rcy").contains("Its pages")
+  window
+}
+
+const all_to_spain = "b\rSpain\r2027-03-04\ra\rcy"
+
+fn is_all_in_spain() -> Bool {
+  io.read_text("tour/still-abroad.txt")
+    .contains("\nIN Spain\nEntered  crossing 2, France to Spain, 2027-03-04\nItems    1-21\n")
+}
+
+test "an old declaration that can't be read doesn't hold up the new pages" {
+  var window = demo_in_france()
+  first: Path = "tour/declarations/001-1-truck.txt"
+  original = io.read(first)
+  io.remove(first)
+  io.make_folders(first)
+
+  expect window.press(all_to_spain).contains("declarations/001-1-truck.txt")
+  expect is_all_in_spain()
+  expect io.read_text("tour/declarations/002-1-truck.txt")
+    .contains("Items    1-21\nTotal    21 items, 304.680 kg, GBP 749,320.00\n")
+
+  io.remove(first)
+  expect not window.press("w").contains("Check the pages")
+  expect io.read(first) == original
+}
+
+test "a file in place of the declarations doesn't hold up the list of items abroad" {
+  var window = demo_in_france()
+  io.remove_tree("tour/declarations")
+  io.save("tour/declarations", "in the way")
+
+  expect window.press(all_to_spain).contains("tour/declarations: it isn't a folder")
+  expect is_all_in_spain() and io.read_text("tour/declarations") == "in the way"
+}
+
 // Neighbors are in different cases, so the ranges are long.
 fn scattered_rows(count: Size) -> List<Text> {
   List.filled_by(count, at => "{at + 1},Stand,1,1,Case {at % 2}")
