@@ -88,7 +88,19 @@ pub fn write_pages(folder: Path, tour: Tour) {
     path == abroad_path(folder) and bytes == paperwork.abroad_text(tour.ledger).bytes
   }
 
-  claim if succeeds { io.save returned _ }
+  // **No page holds up another.** Each is tried, whatever became of the rest.
+  claim after holds_other_than(_, _) returned false {
+    io.save called and every at, crossing in tour.ledger.crossings {
+      every vehicle_at in 0..crossing.declarations.size {
+        write_once(_, paperwork.declaration_page(tour.ledger, at, vehicle_at)) called
+      }
+    }
+  }
+
+  // No trouble is passed over in silence.
+  claim if succeeds {
+    io.save returned _ and write_once never failed and write_once never returned false
+  }
 
   // One tour's pages aren't written beside another's record.
   claim before io.save(_, _, _) { last holds_other_than(folder, tour) returned false }

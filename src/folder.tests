@@ -1,3 +1,4 @@
+import file_details
 import system { FakeDisk, FakeLog }
 import ./ledger { Mode, Vehicle }
 import ./samples
@@ -108,4 +109,78 @@ test "once nothing is reported, the declarations are the record's and no others"
   write_and_tidy("tour", tour_of(later))
   write_pages("fresh", tour_of(later))
   expect declarations_in("tour") == declarations_in("fresh")
+}
+
+// What may be found at a page's name.
+type Obstacle = folder | pipe | link_to_nowhere | other_text
+
+fn Obstacle.put_at(self, path: Path) {
+  match self {
+    :folder => io.make_folders(path)
+    :pipe => file_details.make_pipe(path, 0x180)
+    :link_to_nowhere => file_details.make_symlink("gone/page.txt", path)
+    :other_text => io.save(path, "stamped")
+  }
+}
+
+// These are the pages of two crossings, in the order that trouble with them is reported.
+const two_trips: Trips = [(:truck, :air), (:air, :air)]
+
+const page_names: List<Text> = [
+  "declarations/001-1-truck.txt",
+  "declarations/001-2-air.txt",
+  "declarations/002-1-air.txt",
+  "still-abroad.txt",
+]
+
+fn page_in(folder: Path, name: Str) -> Path { folder.inside(name) else panic("it's a page's name") }
+
+fn is_written(name: Str) -> Bool {
+  path = page_in("tour", name)
+  io.exists(path) and io.read(path) == io.read(page_in("fresh", name))
+}
+
+// Writes the pages, and returns what the screen would report.
+fn report_of(tour: Tour) -> Text? {
+  write_pages("tour", tour) catch e { return e.message }
+  none
+}
+
+test "whatever is in the way is kept, the first is named, and every other page is written" (
+  obstacles: [Obstacle?; 4],
+) {
+  write_pages("fresh", tour_of(two_trips))
+  io.make_folders("tour/declarations")
+  var blocked = Map<Text, io.Stat?>()
+  for at, name in page_names {
+    obstacle = obstacles[at] else continue
+    obstacle.put_at(page_in("tour", name))
+
+    // An earlier list of items abroad is there to be replaced.
+    if name == "still-abroad.txt" and obstacle is :other_text { continue }
+    blocked[name] = io.stat_no_follow(page_in("tour", name))
+  }
+
+  report = report_of(tour_of(two_trips))
+  for name in page_names {
+    if blocked.get(name) is some(stat) {
+      expect io.stat_no_follow(page_in("tour", name)) == stat
+    } else {
+      expect is_written(name)
+    }
+  }
+
+  if blocked.keys().first() is some(first) {
+    expect report is some(message) and message.contains(first)
+  } else {
+    expect report is none
+  }
+}
+
+test "one failure of the disk costs at most one page, and then it's reported" {
+  write_pages("fresh", tour_of(two_trips))
+  io.make_folders("tour/declarations")
+  Fs.failing_changes = [each(0..30)]
+  report = report_of(tour_of(two_trips))
+  expect page_names.count(name => not is_written(name)) <= if report is none { 0 } else { 1 }
 }
