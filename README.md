@@ -21,7 +21,7 @@ The customs list is a CSV file in UTF-8, with the columns `number`, `description
 | `r` | Repack items into another case, or leave them loose |
 | `c`, then `y` | Complete the crossing, and write its pages |
 
-Left and Right go to the pages Items, Declarations and Abroad. Tab moves between panes, `w` writes any missing files again, and `q` quits.
+Left and Right go to the pages Items, Declarations and Abroad. Tab moves between panes, `w` writes any missing files again, and `q` quits. If something is in the way of a page's file, it's left alone and named on the screen, and the other pages are still written.
 
 To try it, type these, with Enter at each ⏎:
 

@@ -1,6 +1,7 @@
 // A tour's folder. tour.json is the record, and the pages beside it are written from that, so any
 // that a crash leaves out can be written later.
 import io
+import ./ledger { Ledger }
 import ./paperwork { Page }
 import ./problem { Problem }
 import ./tour { Tour }
@@ -81,6 +82,7 @@ pub fn save(folder: Path, tour: Tour, replacing: Tour) {
 
 // Writes the list of items abroad, and any declarations that are missing. One that's already there
 // is never replaced, but it's reported if it isn't what the record says, or isn't in the record.
+// If there's any trouble, this fails with the first, once it has written all that it can.
 pub fn write_pages(folder: Path, tour: Tour) {
   // **Completed is final.** The list of items abroad is the only file that this can replace.
   claim never uses files except [files.read, io.make_folders, io.save_new, io.save]
@@ -91,16 +93,12 @@ pub fn write_pages(folder: Path, tour: Tour) {
   // **No page holds up another.** Each is tried, whatever became of the rest.
   claim after holds_other_than(_, _) returned false {
     io.save called and every at, crossing in tour.ledger.crossings {
-      every vehicle_at in 0..crossing.declarations.size {
-        write_once(_, paperwork.declaration_page(tour.ledger, at, vehicle_at)) called
-      }
+      has_tried(tour.ledger, at, crossing.declarations.size)
     }
   }
 
   // No trouble is passed over in silence.
-  claim if succeeds {
-    io.save returned _ and write_once never failed and write_once never returned false
-  }
+  claim if succeeds { io.save returned _ and write_once never failed }
 
   // One tour's pages aren't written beside another's record.
   claim before io.save(_, _, _) { last holds_other_than(folder, tour) returned false }
@@ -109,38 +107,70 @@ pub fn write_pages(folder: Path, tour: Tour) {
   if holds_other_than(folder, tour) { fail Problem { message: changed_outside } }
 
   ledger = tour.ledger
-  var recorded = Set<Text>(), faults = List<Text>()
-  {
-    io.make_folders("{folder}/declarations")
-    for at in 0..ledger.crossings.size {
-      for vehicle_at in 0..ledger.crossings[at].declarations.size {
-        page = paperwork.declaration_page(ledger, at, vehicle_at)
-        recorded.add(page.file_name)
-        if not write_once("{folder}/declarations", page) {
-          faults.push("{page.file_name} differs from the record")
-        }
-      }
+  declarations: Path = "{folder}/declarations"
+  var recorded = Set<Text>(), faults = List<Problem>()
+  io.make_folders(declarations) catch e { faults.push(cant_write(e)) }
+  for at in 0..ledger.crossings.size {
+    invariant faults.size > 0 or write_once never failed
+    invariant every done in 0..at {
+      has_tried(ledger, done, ledger.crossings[done].declarations.size)
     }
 
-    io.save(abroad_path(folder), paperwork.abroad_text(ledger))
-    for name in io.list_names("{folder}/declarations") {
+    for vehicle_at in 0..ledger.crossings[at].declarations.size {
+      invariant faults.size > 0 or write_once never failed
+      invariant has_tried(ledger, at, vehicle_at)
+
+      page = paperwork.declaration_page(ledger, at, vehicle_at)
+      recorded.add(page.file_name)
+      write_once(declarations, page) catch e { faults.push(e) }
+    }
+  }
+
+  io.save(abroad_path(folder), paperwork.abroad_text(ledger)) catch e { faults.push(cant_write(e)) }
+  {
+    for name in io.list_names(declarations) {
       if paperwork.is_declaration_name(name) and not recorded.has(name) {
-        faults.push("{name} isn't in the record")
+        faults.push(out_of_place(name, "isn't in the record"))
       }
     }
   } catch e {
-    fail Problem.of_file("can't write the pages", e)
+    faults.push(cant_write(e))
   }
 
-  if faults.first() is some(fault) {
-    fail Problem { message: "declarations/{fault}, so move it away" }
+  if faults.first() is some(fault) { fail fault }
+}
+
+// This many of the crossing's declarations have been tried, each with its own page.
+spec fn has_tried(ledger: Ledger, crossing_at: Size, count: Size) -> Bool {
+  every vehicle_at in 0..count {
+    write_once(_, paperwork.declaration_page(ledger, crossing_at, vehicle_at)) called
   }
 }
 
-// Returns whether the file now holds the page.
-fn write_once(folder: Path, page: Page) -> Bool {
+// Fails unless the file now holds the page.
+fn write_once(folder: Path, page: Page) {
   path: Path = "{folder}/{page.file_name}"
-  if io.exists(path) { return io.read(path) == page.text.bytes }
-  io.save_new(path, page.text)
-  true
+  is_right = {
+    if not io.exists(path) { return io.save_new(path, page.text) }
+    holds(path, page.text)
+  } catch e {
+    fail cant_write(e)
+  }
+
+  if not is_right { fail out_of_place(page.file_name, "differs from the record") }
+}
+
+// This doesn't read all of a huge file, which would hold up the other pages.
+fn holds(path: Path, text: Str) -> Bool {
+  bytes = io.read(path, max_bytes: text.size) catch io.Error { reason: :too_large, .. } {
+    return false
+  }
+
+  bytes == text.bytes
+}
+
+fn cant_write(cause: io.Error) -> Problem { Problem.of_file("can't write the pages", cause) }
+
+fn out_of_place(file_name: Str, why: Str) -> Problem {
+  Problem { message: "declarations/{file_name} {why}, so move it away" }
 }
