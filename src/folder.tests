@@ -184,3 +184,14 @@ test "one failure of the disk costs at most one page, and then it's reported" {
   report = report_of(tour_of(two_trips))
   expect page_names.count(name => not is_written(name)) <= if report is none { 0 } else { 1 }
 }
+
+test "a link in place of the list of items abroad doesn't get a declaration replaced" {
+  write_pages("tour", tour_in_france())
+  original = io.read(first_page)
+  io.remove("tour/still-abroad.txt")
+  file_details.make_symlink("declarations/001-1-truck.txt", "tour/still-abroad.txt")
+
+  report = report_of(tour_in_france())
+  expect io.read(first_page) == original
+  expect report is some(message) and message.contains("still-abroad.txt")
+}
