@@ -177,6 +177,20 @@ test "whatever is in the way is kept, the first is named, and every other page i
   }
 }
 
+test "no link from one of the tour's files to another gets anything written through it" {
+  names = page_names + ["tour.json"]
+  (link, target) = (names[each(0..4)], names[each(0..5)])
+  create("tour", tour_of(two_trips))
+  write_pages("tour", tour_of(two_trips))
+  files = copy Fs.files
+  io.remove(page_in("tour", link))
+  up = if link.has('/') { "../" } else { "" }
+  file_details.make_symlink(system.any_path(up + target), system.any_path("tour/{link}"))
+
+  expect report_of(tour_of(two_trips)) is some(message) and message.contains(link)
+  expect Fs.files.all((name, bytes) => files.get(name) == bytes)
+}
+
 test "one failure of the disk costs at most one page, and then it's reported" {
   write_pages("fresh", tour_of(two_trips))
   io.make_folders("tour/declarations")
