@@ -14,6 +14,7 @@
 8. A form that keeps rules 1 and 2, and loads something between two countries, is accepted. Each loaded vehicle gets one declaration.
 9. When a list is accepted, each line below its headings that has anything in a cell is exactly one item.
 10. Trouble with one page's file never keeps another page from being written, and is never passed over in silence.
+11. No declaration's file is ever replaced or removed.
 
 ## Other rules
 - Crossings count in the order that they're completed. An item that leaves before the date it arrived gets a warning and isn't refused, since one mistyped year would otherwise strand the tour. So if a forgotten crossing out of Germany is entered once the orchestra is back in Germany, everything there is marked as left behind until it next travels.
@@ -31,7 +32,8 @@
 - A new form keeps the last one's vehicles, with nothing loaded. An empty vehicle gets no declaration.
 - An item abroad is marked as left behind once a later crossing has left its country without it. Its note is the latest that was given since it came.
 - Dropping a vehicle also drops the exceptions that put items in it, so those items go with their cases again.
-- A declaration's file is never overwritten. A missing one is written again when the tour is opened, and one that differs from the record, or isn't in it, is reported. Files with other kinds of name are ignored.
+- A missing declaration is written again when the tour is opened, and one that differs from the record, or isn't in it, is reported. Files with other kinds of name are ignored.
+- A link in place of still-abroad.txt is reported and never written through, wherever it leads.
 - If several files are in the way, the screen names the first: the folder declarations, then the declarations in order, then still-abroad.txt, then any declaration that isn't in the record.
 - A change that can't be saved is refused. A tour is open in one window at a time.
 - If tour.json is replaced or damaged while a window is open, that window writes nothing until the file is moved away. If the file is missing, the next change or `w` saves the window's tour.

@@ -11,7 +11,10 @@ const changed_outside = "tour.json was changed outside this window, "
 
 fn record_path(folder: Path) -> Path { "{folder}/tour.json" }
 
-fn abroad_path(folder: Path) -> Path { "{folder}/still-abroad.txt" }
+// With `inside`, a save refuses a link, which might lead to a declaration or to the record.
+fn abroad_path(folder: Path) -> Path {
+  folder.inside("still-abroad.txt") else panic("the tour's folder has a name")
+}
 
 // A tour that's already in the folder is left alone.
 pub fn create(folder: Path, tour: Tour) {
