@@ -99,6 +99,50 @@ test "a list whose unclosed quote swallows rows starts no tour" with scenarios {
   })
 }
 
+// Starts a tour from this list, and expects these lines to be all that's printed.
+fn expect_printed(list: Str, lines: [Text]) {
+  scenarios.run(main, autostart: false, () => {
+    write_file("list.csv", list)
+    expect run_command(new_command) == CommandResult { stdout: lines.join("\n") + "\n" }
+  })
+}
+
+test "empty columns and rows aren't mentioned" with scenarios {
+  list = """
+    number,description,weight,value,Case,,
+    1,"Viola, Hill",0.6,9000,Strings,,
+    ,,,,,,
+    3,"Cymbal 18\"\"",2,400,Percussion,,
+
+    """
+
+  expect_printed(list.replace("\n", "\r\n"), [
+    "The tour starts in UK with 2 items, 2.600 kg, GBP 9,400.00.",
+  ])
+}
+
+test "the columns that aren't used are named, and so are the loose items" with scenarios {
+  list = """
+    number,description, Quantity ,weight,value,Cases,
+    1,Music stands,40,100,2400,Stage,
+    2,Cello,1,3,20000,Strings,insured
+    4,Gong,1,10,900,Stage,
+    """
+
+  expect_printed(list, [
+    "The tour starts in UK with 3 items, 113.000 kg, GBP 23,300.00.",
+    "Columns not used: Quantity, Cases, column 7.",
+    "Loose items: 1-2, 4.",
+  ])
+}
+
+test "the demo list has one loose item" with scenarios {
+  expect_printed(samples.demo_csv, [
+    "The tour starts in UK with 22 items, 335.930 kg, GBP 751,420.50.",
+    "Loose items: 22.",
+  ])
+}
+
 test "a missing or damaged tour is reported and left alone" with scenarios {
   with_new_tour(() => {
     expect run_command("open other").stderr.starts_with("crossings: can't open the tour")
