@@ -143,6 +143,42 @@ test "the demo list has one loose item" with scenarios {
   ])
 }
 
+// A column that's added to the sample list: its heading, and which of its cells has something in
+// it.
+type Heading = empty | named | spaced | near_miss
+type Extras = List<(Heading, Filled)> where it.size <= 3
+type Filled = no_row | first_row | last_row
+
+test "every column is used, named or wholly blank" (before: Extras, after: Extras) with scenarios {
+  var rows = samples.list_csv.lines().map(line => line.split(',').map(cell => copy cell))
+  var named = List<Text>()
+  for at, (heading, filled) in before + after {
+    column = if at < before.size { at } else { rows[0].size }
+    written = match heading {
+      :empty => ""
+      :named => "Note {at}"
+      :spaced => " \tÜbung  {at} "
+      :near_miss => "Case{"s".repeat(at + 1)}"
+    }
+
+    for edit row in rows { row.insert(column, " ") }
+    rows[0][column] = written
+    if filled is not :no_row {
+      rows[if filled is :first_row { 1 } else { 6 }][column] = "x"
+    }
+
+    if heading is not :empty {
+      named.push(written.trim())
+    } else if filled is not :no_row {
+      named.push("column {column + 1}")
+    }
+  }
+
+  var lines: List<Text> = ["The tour starts in UK with 6 items, 38.910 kg, GBP 328,300.50."]
+  if not named.is_empty() { lines.push("Columns not used: {named.join(", ")}.") }
+  expect_printed(rows.map(row => row.join(",")).join("\n"), lines + ["Loose items: 7."])
+}
+
 test "a missing or damaged tour is reported and left alone" with scenarios {
   with_new_tour(() => {
     expect run_command("open other").stderr.starts_with("crossings: can't open the tour")
