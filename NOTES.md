@@ -1,7 +1,7 @@
 # Notes
 
 ## Open questions
-- **Should a list with other columns be refused?** Here they're ignored without a word, so that a spreadsheet can keep its own. But a column headed "Cases" leaves every item loose, and one headed "quantity" doesn't multiply a weight or a value.
+None.
 
 ## Rules that must always hold
 1. An item leaves only the country that it was last recorded in.
@@ -25,6 +25,7 @@
 - Names of countries, cases and vehicles that differ only in capitals or extra spaces are the same, and keep their first spelling. The Turkish İ and ı aren't matched with i and I. Adding a vehicle's name again only changes whether it's a truck or a flight.
 - An item's number is a whole number from 1, and the list may have gaps. A printed range never spans a gap, and a typed range that does is refused.
 - A line break in the list is an LF or a CR. Other separators in a description or a case, such as U+2028, are read as spaces.
+- Two columns with the same heading are refused, even if they aren't used. Only wholly empty headings may repeat. A control character in a heading is printed as U+FFFD.
 - Weights have up to three decimal places and values up to two. More are refused, and never rounded.
 - A case is only a name, and has no weight or value unless it's on the list as an item too. It exists while something is in it.
 - An exception lasts for one crossing, and doesn't repack the item. So a case whose item was left behind can't cross again until that item catches up, is repacked or gets another exception.

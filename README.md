@@ -8,7 +8,14 @@ A full-screen form for an orchestra's stage manager. It records which instrument
     tmp/main new tour --list demo/list.csv --holder "Tyne Sinfonia" --home UK --currency GBP
     tmp/main open tour
 
-The customs list is a CSV file in UTF-8, with the columns `number`, `description`, `weight` (kg), `value` and, if you like, `case`. A row is one line, so a list is refused if any cell has a line break in it, even in a heading or in a column that isn't used. The list is copied into the folder, and is fixed from then on. Every change is saved as you make it.
+The customs list is a CSV file in UTF-8, with the columns `number`, `description`, `weight` (kg), `value` and, if you like, `case`. A row's weight and value are for the whole row, so a row of 40 music stands gives those of all 40. A row is one line, so a list is refused if any cell has a line break in it, even in a heading or in a column that isn't used. The list is copied into the folder, and is fixed from then on. Every change is saved as you make it.
+
+Other columns are allowed, and aren't used. `new` names them after the totals, and then lists the items that are in no case, so read these lines before you set out:
+
+    Columns not used: Quantity, Cases, column 7.
+    Loose items: 1-2, 4.
+
+A column with a blank heading is named by its place, and is left out if all of its cells are blank too.
 
 | Key | On the page Crossing |
 |-|-|

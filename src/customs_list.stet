@@ -1,5 +1,6 @@
 // The numbered list of everything that the orchestra takes on tour.
 import csv
+import unicode
 import ./names { Name }
 
 pub type Number = Int where it >= 1
@@ -52,10 +53,11 @@ Row is csv.Csv
 
 pub data BadList { reason: Text }
 
-// Reads the list from CSV, with the cases that its items start in.
-pub fn read_csv(text: Str) -> (Items, Packing) {
+// Reads the list from CSV, with the cases that its items start in and the columns that it ignored.
+pub fn read_csv(text: Str) -> (Items, Packing, List<Text>) {
+  (rows, unused_columns) = read_rows(text)
   var items = Items(), packing = Packing(), cases = List<Name>()
-  for row in read_rows(text).sorted_by(row => row.number) {
+  for row in rows.sorted_by(row => row.number) {
     if items.has(row.number) { fail BadList { reason: "item {row.number} is listed twice" } }
     items[row.number] = row.item()
     if row.case is some(typed) {
@@ -68,7 +70,7 @@ pub fn read_csv(text: Str) -> (Items, Packing) {
 
   if items.is_empty() { fail BadList { reason: "it has no items" } }
   if not can_be_totaled(items) { fail BadList { reason: "its totals are too large" } }
-  (items, packing)
+  (items, packing, unused_columns)
 }
 
 // CSV lets a quoted cell go on over several lines, so a quote that's left open would swallow the
@@ -78,7 +80,8 @@ fn has_line_break_in_cell(line: Str) -> Bool {
   rows.any(row => row.any(cell => cell.has('\r')))
 }
 
-fn read_rows(text: Str) -> List<Row> {
+// Returns the rows, and what to call each column that isn't used.
+fn read_rows(text: Str) -> (List<Row>, List<Text>) {
   if text.lines().find_where(has_line_break_in_cell) is some(at) {
     fail BadList {
       reason: "a quote may be unclosed on line {at + 1} "
@@ -88,17 +91,37 @@ fn read_rows(text: Str) -> List<Row> {
 
   {
     var reader = csv.named_reader(text, ','), rows = List<Row>()
-    reader.rename_columns(name => name.trim().lower_ascii())
+    headings = copy reader.names
+    var filled_columns = Set<Size>()
+    reader.rename_columns(field_name)
     options = csv.RecordOptions { allow_missing: ["case"], trim_cells: true }
     while reader.next() {
       // A spreadsheet often exports rows of empty cells.
       if not reader.row.all(cell => cell.is_blank()) { rows.push(reader.decode<Row>(options)) }
+      for at, cell in reader.row {
+        if not cell.is_blank() { filled_columns.add(at) }
+      }
     }
 
-    rows
+    (rows, name_unused(headings, filled_columns))
   } catch e {
     fail BadList { reason: "{e}" }
   }
+}
+
+fn field_name(heading: Str) -> Text { heading.trim().lower_ascii() }
+
+fn name_unused(headings: [Text], filled_columns: Set<Size>) -> List<Text> {
+  var unused = List<Text>()
+  for at, heading in headings {
+    if heading.is_blank() {
+      if filled_columns.has(at) { unused.push("column {at + 1}") }
+    } else if not csv.column_names<Row>().has(field_name(heading)) {
+      unused.push(unicode.trim(heading))
+    }
+  }
+
+  unused
 }
 
 fn Row.item(self) -> Item {

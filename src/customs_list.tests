@@ -7,14 +7,14 @@ fn refusal(rows: Str) -> Text {
 
 test "a list is read in the order of its numbers, with its cases" {
   rows = "7,Harp,37,34000,\n2,\"Viola, 1912\",0.61,10.5,Strings\n,,,,\n3,Bow,0.06,900, STRINGS\n"
-  (items, packing) = read_csv("{header}{rows}")
+  (items, packing, _) = read_csv("{header}{rows}")
   expect items.keys() == [2, 3, 7]
   expect items[2] == Item { description: "Viola, 1912", weight: 0.61, value: 10.5 }
   expect packing == Map.of_pairs([(2, "Strings"), (3, "Strings")])
 }
 
 test "headings may have capitals, and the cases may be left out" {
-  (items, packing) = read_csv("\u{feff}Number, Value,Weight,Description\r\n1,5,2,Stool\r\n")
+  (items, packing, _) = read_csv("\u{feff}Number, Value,Weight,Description\r\n1,5,2,Stool\r\n")
   expect items[1] == Item { description: "Stool", weight: 2, value: 5 } and packing.is_empty()
 }
 
@@ -51,7 +51,7 @@ test "a row that has nothing but a note isn't skipped" {
 }
 
 test "totals are exact" {
-  (items, _) = read_csv("{header}1,A,0.1,0.1,\n2,B,0.2,0.2,\n3,C,1000,1000,\n")
+  (items, _, _) = read_csv("{header}1,A,0.1,0.1,\n2,B,0.2,0.2,\n3,C,1000,1000,\n")
   expect totals(items, [1, 2]) == Totals { count: 2, weight: 0.3, value: 0.3 }
   expect totals(items, []) == Totals {}
   expect weight_text(1234.5) == "1,234.500" and value_text(1234.5) == "1,234.50"
@@ -94,7 +94,7 @@ test "each line with anything in it is one item, and a row of several lines is n
   }
 
   first_break = cells.keys().first_where(line => cells[line].breaks_line)
-  (items, _) = read_csv(lines.join(if has_crlf { "\r\n" } else { "\n" })) catch e {
+  (items, _, _) = read_csv(lines.join(if has_crlf { "\r\n" } else { "\n" })) catch e {
     if first_break is some(line) {
       expect e.reason.starts_with("a quote may be unclosed on line {line} ")
     } else {

@@ -2,6 +2,7 @@
 // crossings open FOLDER
 import cli
 import io
+import printf
 import screen_io { ScreenIo }
 import system
 import terminal
@@ -12,6 +13,7 @@ import ./folder
 import ./names { Name }
 import ./paperwork
 import ./problem { Problem }
+import ./ranges
 import ./tour { Tour }
 import ./view
 
@@ -55,7 +57,7 @@ fn start_tour(path: Path, options: NewTour) -> u8 {
     fail Problem.of_file("can't read the list", e)
   }
 
-  (items, packing) = customs_list.read_csv(text) catch e {
+  (items, packing, unused_columns) = customs_list.read_csv(text) catch e {
     fail Problem { message: "the list can't be used: {e.reason}" }
   }
 
@@ -68,6 +70,12 @@ fn start_tour(path: Path, options: NewTour) -> u8 {
 
   folder.create(path, Tour.new(list, packing))
   Console.print("The tour starts in {list.home} with {paperwork.totals_text(list, items.keys())}.")
+  if not unused_columns.is_empty() {
+    Console.print("Columns not used: {printf.replace_control_chars(unused_columns.join(", "))}.")
+  }
+
+  loose = items.keys().filter(number => not packing.has(number))
+  if not loose.is_empty() { Console.print("Loose items: {ranges.print(loose)}.") }
   0
 }
 

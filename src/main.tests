@@ -24,7 +24,7 @@ fn with_new_tour(scene: fn()) {
   scenarios.run(main, autostart: false, () => {
     write_file("list.csv", samples.list_csv)
     expect run_command(new_command) == CommandResult {
-      stdout: "The tour starts in UK with 6 items, 38.910 kg, GBP 328,300.50.\n",
+      stdout: "The tour starts in UK with 6 items, 38.910 kg, GBP 328,300.50.\nLoose items: 7.\n",
     }
 
     scene()
@@ -133,6 +133,13 @@ test "the columns that aren't used are named, and so are the loose items" with s
     "The tour starts in UK with 3 items, 113.000 kg, GBP 23,300.00.",
     "Columns not used: Quantity, Cases, column 7.",
     "Loose items: 1-2, 4.",
+  ])
+}
+
+test "a heading can't send codes to the terminal" with scenarios {
+  expect_printed("number,description,weight,value,case,\x1b[2J\n1,Harp,1,1,Box,", [
+    "The tour starts in UK with 1 item, 1.000 kg, GBP 1.00.",
+    "Columns not used: \u{fffd}[2J.",
   ])
 }
 

@@ -18,7 +18,7 @@ pub const list_csv = """
 pub const demo_csv: Str = embed "../demo/list.csv"
 
 pub fn list_and_packing() -> (CustomsList, Packing) {
-  (items, packing) = customs_list.read_csv(list_csv) catch _ { panic("the sample is valid") }
+  (items, packing, _) = customs_list.read_csv(list_csv) catch _ { panic("the sample is valid") }
   (CustomsList { holder: "Tyne Sinfonia", home: "UK", currency: "GBP", items }, packing)
 }
 

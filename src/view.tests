@@ -196,7 +196,7 @@ test "a declaration that's left over from before a backup was restored is report
 
 // Opens a tour whose list has these rows.
 fn window_with(rows: [Text]) -> Window {
-  (items, packing) =
+  (items, packing, _) =
     customs_list.read_csv("number,description,weight,value,case\n{rows.join("\n")}")
   folder.create("tour", Tour.new(CustomsList { ..samples.list_and_packing().0, items }, packing))
   Window.reopen()
