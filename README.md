@@ -70,15 +70,18 @@ The proofs are about calls that finish. They don't rule out a panic.
 **Saving**
 - No key changes the customs list or a completed crossing, and each tour that's saved has all the crossings of the one in the window. However the tour goes on, a declaration's page comes out the same.
 - Before a tour or its pages are written, tour.json is checked, and they aren't written if it holds some other tour. The check itself is only tested, and misses a file that's replaced just after it.
-- Writing the pages replaces only still-abroad.txt, and never replaces or removes a declaration. That each declaration's file is written, with its own page, and that any other declaration is reported, is only tested.
+- Writing the pages replaces only still-abroad.txt, and never replaces or removes a declaration. That a link at that name isn't followed is only tested.
+- Once tour.json has passed the check, still-abroad.txt and every declaration are tried, each with its own page, whatever happens to the others. If any of those tries fails, so does writing the pages. Writing or comparing a declaration's file, naming the first trouble on the screen, and reporting a declaration that isn't in the record are only tested.
 - An action only changes the tour in the window to one that it has just saved, and the summaries are worked out from that tour. A save that reports a failure may still have reached the disk.
 - A saved tour is never read back with another list, crossings, packing or form. That it can be opened again, and by only one window at a time, is only tested.
 
 ## What's only tested
-Besides the above, reading the CSV and typed ranges, the warnings, and drawing the screen.
+Besides the above, reading the CSV and typed ranges, what `new` prints, the warnings, and drawing the screen.
 
 - Random tours are typed at the screen, with up to four vehicles and dates in any order. Every word of their pages is compared with a plain model's, and so are the warnings of what stays or leaves early.
 - Stray keys are typed in any order, and the screen is compared with the files after each. They're also typed after tour.json has been replaced or cut short, and then no file may change.
+- Lists are drawn with open quotes and line breaks, and each has to give one item for each line or be refused. Others are drawn with extra columns, and all that `new` prints is compared.
+- Folders, pipes, links and other text are put in place of any of the pages, and each change to the disk is failed in turn. The other pages still have to be written.
 - Every kind of change is tried on a full disk, with 12 to 40 rows, and its refusal has to be in sight.
 - Completing a crossing is tried through kills, power cuts and a failing disk.
 - The built program takes 5,000 items over 30 borders.
