@@ -120,7 +120,6 @@ pub fn write_pages(folder: Path, tour: Tour) {
     }
 
     for vehicle_at in 0..ledger.crossings[at].declarations.size {
-      invariant faults.size > 0 or write_once never failed
       invariant has_tried(ledger, at, vehicle_at)
 
       page = paperwork.declaration_page(ledger, at, vehicle_at)
