@@ -4,21 +4,28 @@
 None.
 
 ## Rules that must always hold
-1. An item leaves only the country that it was last recorded in.
+1. An item leaves only the country that it was last recorded in. Only declarations in force count as records.
 2. An item travels in one vehicle at a time.
 3. The ranges on a declaration expand to exactly the items that it declares, and its totals are theirs.
-4. A completed declaration never changes, whatever is repacked later.
+4. A completed declaration's page never changes, and nor does a void one's notice, whatever is repacked, voided or issued later.
 5. Whatever entered a foreign country and wasn't recorded leaving is on the list of items still abroad, and nothing else is.
 6. What the screen shows as entered is saved.
 7. An item goes with its case, unless it has an exception.
 8. A form that keeps rules 1 and 2, and loads something between two countries, is accepted. Each loaded vehicle gets one declaration.
 9. When a list is accepted, each line below its headings that has anything in a cell is exactly one item.
 10. Trouble with one page's file never keeps another page from being written, and is never passed over in silence.
-11. No declaration's file is ever replaced or removed.
+11. No declaration's or notice's file is ever replaced or removed.
+12. A void declaration moves nothing. Every item is where the declarations in force alone would put it.
+13. Voiding can't be undone, a replaced declaration stays replaced, and no number is used again.
+14. Straight after `e`, each vehicle holds exactly the items of its void declaration, and nothing else is loaded.
 
 ## Other rules
 - Crossings count in the order that they're completed. An item that leaves before the date it arrived gets a warning and isn't refused, since one mistyped year would otherwise strand the tour. So if a forgotten crossing out of Germany is entered once the orchestra is back in Germany, everything there is marked as left behind until it next travels.
-- A completed crossing can't be withdrawn, so the form asks before it completes one.
+- A completed declaration can be voided but not corrected, so the form asks before it completes a crossing.
+- A declaration can't be voided while any of its items is on a later one in force. The refusal names the one with the highest number, such as 2.2 and not 2.1, and comes before the reason is asked for.
+- A crossing with no declaration in force leaves nothing behind, isn't counted, doesn't make its country or its spelling known, and doesn't decide where the next border starts. Its notes still count.
+- `e` matches the old countries, vehicles and cases to today's as if they were typed, so they get today's spelling. A vehicle that's still on the form keeps its place, and is a truck or a flight as it was on the void declaration.
+- The form replaces just the declarations that `e` filled it from, and not one that's voided afterward. One that shares no item with a new declaration isn't replaced, and can still be issued again.
 - The list can't be corrected on tour, so an item that's sold or lost abroad stays on the list of items abroad.
 - A declaration is a plain text page, with no official layout.
 - Countries are whatever is typed, so a customs union can be entered as one country. The form warns of one that's new to the tour.
@@ -31,10 +38,10 @@ None.
 - An exception lasts for one crossing, and doesn't repack the item. So a case whose item was left behind can't cross again until that item catches up, is repacked or gets another exception.
 - A loose item travels only by an exception. An item that travels apart from its case is declared as loose.
 - A new form keeps the last one's vehicles, with nothing loaded. An empty vehicle gets no declaration.
-- An item abroad is marked as left behind once a later crossing has left its country without it. Its note is the latest that was given since it came.
+- An item abroad is marked as left behind once a later crossing has left its country without it. Its note is the latest that was given since it came. A void declaration's reason counts as its items' note in that crossing, in place of any that they had, so the latest goes by the crossings' order and not by when they were voided.
 - Dropping a vehicle also drops the exceptions that put items in it, so those items go with their cases again.
-- A missing declaration is written again when the tour is opened, and one that differs from the record, or isn't in it, is reported. Files with other kinds of name are ignored.
+- A missing declaration or notice is written again when the tour is opened, and one that differs from the record, or isn't in it, is reported. Files with other kinds of name are ignored.
 - A link in place of still-abroad.txt is reported and never written through, wherever it leads.
-- If several files are in the way, the screen names the first: the folder declarations, then the declarations in order, then still-abroad.txt, then any declaration that isn't in the record.
+- If several files are in the way, the screen names the first: the folder declarations, then the declarations in order, each followed by its notice, then still-abroad.txt, then any declaration or notice that isn't in the record.
 - A change that can't be saved is refused. A tour is open in one window at a time.
 - If tour.json is replaced or damaged while a window is open, that window writes nothing until the file is moved away. If the file is missing, the next change or `w` saves the window's tour.
