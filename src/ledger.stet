@@ -7,8 +7,26 @@ pub type Mode = truck | air
 pub data Vehicle { name: Name, mode: Mode }
 pub data Border { date: time.Date, from: Name, to: Name }
 
+// A declaration's place in the ledger. Both positions count from 0, and are printed from 1.
+pub data DeclarationId { crossing_at: Size, vehicle_at: Size }
+
+pub fn DeclarationId.number(self) -> Text { "{@crossing_at + 1}.{@vehicle_at + 1}" }
+
 // `packing` is a copy of how these items were packed on the day, so repacking can't reach it.
-pub data Declaration { vehicle: Vehicle, items: Set<Number>, packing: Packing = Map() }
+pub data Declaration {
+  vehicle: Vehicle,
+  items: Set<Number>,
+  packing: Packing = Map(),
+  void_reason: Name? = none,
+}
+
+pub fn Declaration.is_in_force(self) -> Bool { @void_reason is none }
+
+pub fn Declaration.shares_item_with(self, other: Declaration) -> Bool {
+  claim result == any number in @items { other.items.has(number) }
+
+  @items.any(number => other.items.has(number))
+}
 
 // Returns the declared items, each once and in order.
 pub fn Declaration.numbers(self) -> List<Number> {
@@ -26,24 +44,41 @@ pub data Crossing {
 }
 
 pub fn Crossing.carries(self, number: Number) -> Bool {
-  @declarations.any(declaration => declaration.items.has(number))
+  @declarations.any(declaration => declaration.is_in_force() and declaration.items.has(number))
 }
 
 pub type Ledger { pub readonly list: CustomsList, pub readonly crossings: List<Crossing> }
   claim every at, crossing in @crossings { may_follow(@list, @crossings[..at], crossing) }
 
-  // **Completed is final.** Crossings are only added, and the list is fixed.
+  // **Completed is final.** Crossings are only added, declarations only voided, and the list is
+  // fixed.
   claim every method { continues(self, old self) }
 
 pub spec fn continues(later: Ledger, earlier: Ledger) -> Bool {
   identical(later.list, earlier.list)
     and later.crossings.size >= earlier.crossings.size
-    and identical(later.crossings[..earlier.crossings.size], earlier.crossings)
+    and every at, crossing in earlier.crossings { is_kept(later.crossings[at], crossing) }
 }
 
+// The crossing is as it was, but for declarations that have been voided since. A reason is for
+// good.
+spec fn is_kept(later: Crossing, earlier: Crossing) -> Bool {
+  later.border == earlier.border
+    and identical(later.notes, earlier.notes)
+    and later.declarations.size == earlier.declarations.size
+    and every at, declaration in earlier.declarations {
+      spec now = later.declarations[at]
+      identical(now, Declaration { ..declaration, void_reason: now.void_reason })
+        and (declaration.void_reason is none or now.void_reason == declaration.void_reason)
+    }
+}
+
+// **Void moves nothing.** Only the declarations in force say where an item is.
 pub spec fn country_after(home: Name, crossings: [Crossing], number: Number) -> Name {
   last = crossings.last() else return home
-  if any declaration in last.declarations { declaration.items.has(number) } {
+  if any declaration in last.declarations {
+    declaration.void_reason is none and declaration.items.has(number)
+  } {
     last.border.to
   } else {
     country_after(home, crossings[..crossings.size - 1], number)
@@ -57,8 +92,8 @@ pub spec fn may_follow(list: CustomsList, earlier: [Crossing], crossing: Crossin
     and has_one_vehicle_each(crossing.declarations)
 }
 
-// **Last country.** Only listed items travel, and only out of the country they were last recorded
-// in.
+// **Last country.** Only listed items are declared, and a declaration in force takes them out of
+// the country they were last recorded in.
 spec fn leaves_from_last_country(
   list: CustomsList,
   earlier: [Crossing],
@@ -66,7 +101,10 @@ spec fn leaves_from_last_country(
 ) -> Bool {
   every declaration in crossing.declarations {
     every number in declaration.items {
-      list.items.has(number) and country_after(list.home, earlier, number) == crossing.border.from
+      list.items.has(number)
+        and if declaration.void_reason is none {
+          country_after(list.home, earlier, number) == crossing.border.from
+        }
     }
   }
 }
@@ -81,6 +119,16 @@ spec fn has_one_vehicle_each(declarations: [Declaration]) -> Bool {
 }
 
 pub fn Ledger.new(list: CustomsList) -> Ledger { Ledger { list, crossings: [] } }
+
+pub fn Ledger.has(self, id: DeclarationId) -> Bool {
+  id.crossing_at < @crossings.size and id.vehicle_at < @crossings[id.crossing_at].declarations.size
+}
+
+pub fn Ledger.declaration(self, id: DeclarationId) -> read Declaration {
+  require @has(id)
+
+  @crossings[id.crossing_at].declarations[id.vehicle_at]
+}
 
 // Returns the position of the crossing that brought an item to where it is, if it has traveled.
 pub fn Ledger.last_entry(self, number: Number) -> Size? {
@@ -114,6 +162,8 @@ pub type Refusal =
   | not_listed(Number)
   | elsewhere(Number, Name)
   | in_two_vehicles(Number)
+  | already_void(DeclarationId)
+  | declared_later(DeclarationId)
 
 pub fn Refusal.message(self) -> Text {
   match self {
@@ -123,6 +173,8 @@ pub fn Refusal.message(self) -> Text {
     :elsewhere(number, country) =>
       "Item {number} can't leave from here: it was last recorded in {country}."
     :in_two_vehicles(number) => "Item {number} is in two vehicles."
+    :already_void(id) => "Declaration {id.number()} is already void."
+    :declared_later(id) => "Void {id.number()} first: it's later, and has some of the same items."
   }
 }
 
@@ -136,7 +188,10 @@ pub fn Ledger.refusal(self, crossing: Crossing) -> Refusal? {
     for number in declaration.items {
       if not @list.items.has(number) { return :not_listed(number) }
       country = @country_of(number)
-      if country != crossing.border.from { return :elsewhere(number, country) }
+      if declaration.is_in_force() and country != crossing.border.from {
+        return :elsewhere(number, country)
+      }
+
       if crossing.declarations[..at].any(other => other.items.has(number)) {
         return :in_two_vehicles(number)
       }
@@ -152,4 +207,78 @@ pub fn Ledger.record(edit self, crossing: Crossing) {
 
   if @refusal(crossing) is some(reason) { fail reason }
   @crossings.push(crossing)
+}
+
+// Returns why this declaration can't be voided, or none if it can.
+pub fn Ledger.refusal_to_void(self, id: DeclarationId) -> Refusal? {
+  require @has(id)
+  claim (result is none) == may_void(self, id)
+
+  // The one that's named is the latest in the way.
+  claim if result is some(:declared_later(named)) {
+    stands_in_way(self, named, id) and every other: DeclarationId {
+      if stands_in_way(self, other, id) {
+        (other.crossing_at, other.vehicle_at) <= (named.crossing_at, named.vehicle_at)
+      }
+    }
+  }
+
+  declaration = @declaration(id)
+  if not declaration.is_in_force() { return :already_void(id) }
+  for crossing_at in reverse id.crossing_at + 1..@crossings.size {
+    for vehicle_at, later in reverse @crossings[crossing_at].declarations {
+      if later.is_in_force() and later.shares_item_with(declaration) {
+        return :declared_later(DeclarationId { crossing_at, vehicle_at })
+      }
+    }
+  }
+
+  none
+}
+
+pub spec fn may_void(ledger: Ledger, id: DeclarationId) -> Bool {
+  ledger.has(id)
+    and ledger.declaration(id).void_reason is none
+    and every later: DeclarationId { not stands_in_way(ledger, later, id) }
+}
+
+// `later` is in force, and takes on some of the items that `id` brought.
+spec fn stands_in_way(ledger: Ledger, later: DeclarationId, id: DeclarationId) -> Bool {
+  ledger.has(id)
+    and ledger.has(later)
+    and later.crossing_at > id.crossing_at
+    and ledger.declaration(later).void_reason is none
+    and any number in ledger.declaration(later).items { ledger.declaration(id).items.has(number) }
+}
+
+pub fn Ledger.void(edit self, id: DeclarationId, reason: Name) {
+  require @has(id)
+  claim succeeds == may_void(old self, id)
+  claim if fails { identical(self, old self) }
+
+  // This declaration is voided, and no other.
+  claim @crossings.size == old @crossings.size
+  claim if succeeds {
+    every other: DeclarationId {
+      if @has(other) {
+        @declaration(other).void_reason
+          == if other == id { some(reason) } else { (old self).declaration(other).void_reason }
+      }
+    }
+  }
+
+  // Its items are back in the country that it took them from, and nothing else moves.
+  claim if succeeds {
+    every number: Number {
+      @country_of(number)
+        == if (old self).declaration(id).items.has(number) {
+          (old @crossings)[id.crossing_at].border.from
+        } else {
+          (old self).country_of(number)
+        }
+    }
+  }
+
+  if @refusal_to_void(id) is some(refusal) { fail refusal }
+  @crossings[id.crossing_at].declarations[id.vehicle_at].void_reason = reason
 }

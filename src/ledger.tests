@@ -1,4 +1,4 @@
-import ./samples { crossing }
+import ./samples { crossing, id }
 
 fn in_france() -> Ledger {
   var ledger = Ledger.new(samples.list_and_packing().0)
@@ -29,4 +29,28 @@ test "a crossing needs two countries and something from the list" {
   expect in_france().refusal(crossing("France", "France", [[1]])) == :same_country
   expect in_france().refusal(crossing("France", "UK", [])) == :nothing_declared
   expect in_france().refusal(crossing("UK", "France", [[6]])) == :not_listed(6)
+}
+
+test "voiding a declaration puts its items back, and no others" {
+  var ledger = in_france()
+  ledger.void(id(1, 1), "strike")
+  expect ledger.country_of(1) == "UK" and ledger.last_entry(1) is none
+  expect ledger.country_of(4) == "France"
+  expect ledger.void(id(1, 1), "again") fails :already_void(_)
+  expect ledger.declaration(id(1, 1)).void_reason == "strike"
+  expect ledger.record(crossing("France", "Spain", [[1]])) fails :elsewhere(1, "UK")
+}
+
+test "the later declarations of its items have to be voided first, from the latest" {
+  var ledger = in_france()
+  ledger.record(crossing("France", "Spain", [[1], [2], [4]]))
+  ledger.record(crossing("Spain", "France", [[4], [1]]))
+  for latest in [id(3, 2), id(2, 2), id(2, 1)] {
+    expect ledger.refusal_to_void(id(1, 1)) == :declared_later(latest)
+    ledger.void(latest, "strike")
+  }
+
+  ledger.void(id(1, 1), "strike")
+  expect ledger.country_of(1) == "UK" and ledger.country_of(2) == "UK"
+  expect ledger.last_entry(4) == 2
 }

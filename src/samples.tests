@@ -1,7 +1,7 @@
 // A small tour that the tests of several modules start from.
 import time
 import ./customs_list { CustomsList, Number, Packing }
-import ./ledger { Border, Crossing, Declaration, Vehicle }
+import ./ledger { Border, Crossing, Declaration, DeclarationId, Vehicle }
 import ./names { Name }
 import ./tour { Tour }
 
@@ -35,6 +35,11 @@ pub fn crossing(from: Name, to: Name, loads: [List<Number>]) -> Crossing {
   }
 
   Crossing { border: border(from, to), declarations }
+}
+
+// Takes a declaration's number as it's printed, so 1.2 is `id(1, 2)`.
+pub fn id(crossing_number: Int, vehicle_number: Int) -> DeclarationId {
+  DeclarationId { crossing_at: crossing_number - 1, vehicle_at: vehicle_number - 1 }
 }
 
 pub fn new_tour() -> Tour {

@@ -2,7 +2,7 @@
 import json { Json }
 import ./customs_list { CustomsList, Number, Packing }
 import ./form { Form, has_one_each }
-import ./ledger { Crossing, Ledger, Refusal, continues, country_after }
+import ./ledger { Crossing, DeclarationId, Ledger, Refusal, continues, country_after }
 import ./names { Name }
 import ./ranges { Range }
 
@@ -140,6 +140,13 @@ pub fn Tour.complete(edit self) {
 
   @ledger.record(@planned() else panic("the form has a border"))
   @form.start_next()
+}
+
+pub fn Tour.void(edit self, id: DeclarationId, reason: Name) {
+  require @ledger.has(id)
+  claim identical(@packing, old @packing) and identical(@form, old @form)
+
+  @ledger.void(id, reason)
 }
 
 data Saved { list: CustomsList, crossings: List<Crossing>, packing: Packing, form: Form }

@@ -1,6 +1,6 @@
 import ./form { Exception }
 import ./ledger { Declaration, Vehicle }
-import ./samples { border }
+import ./samples { border, id }
 
 const truck = Vehicle { name: "Truck", mode: :truck }
 const flight = Vehicle { name: "AF 1281", mode: :air }
@@ -118,4 +118,27 @@ test "a saved tour that was edited to break a rule is refused" {
   )
 
   expect Tour.from_json(tour.to_json().replace(before, after)) fails Damaged { .. }
+}
+
+// The brass flew on to Spain, and then both of its flights were voided.
+fn with_void_flights() -> Tour {
+  var tour = loaded()
+  tour.complete()
+  tour.form.border = border("France", "Spain")
+  tour.form.load("Brass", "AF 1281")
+  tour.complete()
+  tour.void(id(2, 1), "fog")
+  tour.void(id(1, 2), "strike")
+  tour
+}
+
+test "a void declaration reads back, though it leaves a country that its items never reached" {
+  expect Tour.from_json(with_void_flights().to_json()) == with_void_flights()
+}
+
+test "a saved tour whose void declarations were edited to break a rule is refused" {
+  (before, after) =
+    each((`,"void_reason":"fog"`, ""), (`"fog"`, `" "`), (`"items":[4,5]`, `"items":[4,5,6]`))
+
+  expect Tour.from_json(with_void_flights().to_json().replace(before, after)) fails Damaged { .. }
 }
