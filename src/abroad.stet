@@ -49,7 +49,7 @@ proof fn customs_agree_so_far(ledger: Ledger, count: Size, number: Number, count
 }
 
 // The items that one crossing took abroad and that are still there. `left_behind_by` is the first
-// later crossing that left that country without them. Both are positions in the ledger.
+// later crossing in force that left that country without them. Both are positions in the ledger.
 pub data Stay { entry: Size, left_behind_by: Size?, numbers: List<Number> }
 
 // Groups the items that are abroad, with those that were left behind first.
@@ -128,14 +128,19 @@ fn entry_of(ledger: Ledger, number: Number) -> Size {
   ledger.last_entry(number) else panic("an item that's abroad has traveled")
 }
 
-// **Left behind.** `exit` is the first crossing after `entry` to leave the country that it entered,
-// or none if there isn't one.
+// **Left behind.** `exit` is the first crossing in force after `entry` to leave the country that it
+// entered, or none if there isn't one.
 pub spec fn is_next_exit(crossings: [Crossing], entry: Size, exit: Size?) -> Bool {
   entered = crossings.get(entry) else return false
   country = entered.border.to
   end = exit else crossings.size
-  (exit is none or (entry < end < crossings.size and crossings[end].border.from == country))
-    and every at in entry + 1..end { crossings[at].border.from != country }
+  (exit is none or (entry < end < crossings.size and leaves(crossings[end], country)))
+    and every at in entry + 1..end { not leaves(crossings[at], country) }
+}
+
+spec fn leaves(crossing: Crossing, country: Name) -> Bool {
+  crossing.border.from == country
+    and any declaration in crossing.declarations { declaration.void_reason is none }
 }
 
 fn next_exit(ledger: Ledger, entry: Size) -> Size? {
@@ -143,7 +148,10 @@ fn next_exit(ledger: Ledger, entry: Size) -> Size? {
   claim is_next_exit(ledger.crossings, entry, result)
 
   for later in entry + 1..ledger.crossings.size {
-    if ledger.crossings[later].border.from == ledger.crossings[entry].border.to { return later }
+    crossing = ledger.crossings[later]
+    if crossing.is_in_force() and crossing.border.from == ledger.crossings[entry].border.to {
+      return later
+    }
   }
 
   none
@@ -152,16 +160,18 @@ fn next_exit(ledger: Ledger, entry: Size) -> Size? {
 // Returns the latest reason that was given for an item's not traveling since it came.
 pub fn Stay.note(self, ledger: Ledger, number: Number) -> Name? {
   claim (result is none)
-    == every at in @entry + 1..ledger.crossings.size { not ledger.crossings[at].notes.has(number) }
+    == every at in @entry + 1..ledger.crossings.size { ledger.crossings[at].note(number) is none }
 
   claim every at in @entry + 1..ledger.crossings.size {
-    if ledger.crossings[at].notes.has(number) and every later in at + 1..ledger.crossings.size {
-      not ledger.crossings[later].notes.has(number)
-    } {
-      result == ledger.crossings[at].notes.get(number)
+    if ledger.crossings[at].note(number) is not none
+        and every later in at + 1..ledger.crossings.size {
+          ledger.crossings[later].note(number) is none
+        } {
+      result == ledger.crossings[at].note(number)
     }
   }
 
-  noted = try ledger.crossings[@entry + 1..].last_where(crossing => crossing.notes.has(number))
-  noted.notes[number]
+  noted =
+    try ledger.crossings[@entry + 1..].last_where(crossing => crossing.note(number) is not none)
+  noted.note(number)
 }

@@ -1,4 +1,4 @@
-import ./samples { crossing }
+import ./samples { crossing, id }
 
 fn after(crossings: [Crossing]) -> Ledger {
   var ledger = Ledger.new(samples.list_and_packing().0)
@@ -57,4 +57,37 @@ test "a later reason replaces an earlier one" {
 
   expect stays(ledger)[0] == Stay { entry: 0, left_behind_by: 1, numbers: [2] }
   expect stays(ledger)[0].note(ledger, 2) == "lent"
+}
+
+test "a crossing leaves things behind only while it has a declaration in force" {
+  var ledger = after([crossing("UK", "France", [[1, 2]]), crossing("France", "Spain", [[1], [2]])])
+  ledger.void(id(2, 2), "fog")
+  expect stays(ledger)[0] == Stay { entry: 0, left_behind_by: 1, numbers: [2] }
+  ledger.void(id(2, 1), "strike")
+  expect stays(ledger) == [Stay { entry: 0, left_behind_by: none, numbers: [1, 2] }]
+}
+
+test "the reason for voiding is the note on a declaration's items, and other notes stay" {
+  notes: Map<Number, Name> = Map.of_pairs([(1, "by hand"), (2, "being mended")])
+  var ledger = after([
+    crossing("UK", "France", [[1, 2, 3]]),
+    Crossing { ..crossing("France", "Spain", [[1]]), notes },
+  ])
+
+  ledger.void(id(2, 1), "strike")
+  stay = stays(ledger)[0]
+  expect stay.note(ledger, 1) == "strike" and stay.note(ledger, 2) == "being mended"
+  expect stay.note(ledger, 3) is none
+}
+
+test "the latest reason is that of the latest crossing, whenever it was voided" {
+  var ledger = after([
+    crossing("UK", "France", [[1]]),
+    crossing("France", "Spain", [[1]]),
+    crossing("Spain", "UK", [[1]]),
+  ])
+
+  ledger.void(id(3, 1), "fog")
+  ledger.void(id(2, 1), "strike")
+  expect stays(ledger)[0].note(ledger, 1) == "fog"
 }

@@ -117,13 +117,14 @@ pub fn App.submit(edit self) {
   }
 }
 
-// A new crossing most likely starts where the last one ended.
+// A new crossing most likely starts where the last one in force ended.
 pub fn App.border_entry(self) -> BorderEntry {
   if @tour.form.border is some(border) {
     return BorderEntry { from: border.from, to: border.to, date: "{border.date}" }
   }
 
-  BorderEntry { from: @tour.ledger.crossings.last()?.border.to else @tour.ledger.list.home }
+  latest = @tour.ledger.crossings.last_where(crossing => crossing.is_in_force())
+  BorderEntry { from: latest?.border.to else @tour.ledger.list.home }
 }
 
 fn App.set_border(edit self, entry: BorderEntry) {

@@ -47,6 +47,18 @@ pub fn Crossing.carries(self, number: Number) -> Bool {
   @declarations.any(declaration => declaration.is_in_force() and declaration.items.has(number))
 }
 
+pub fn Crossing.is_in_force(self) -> Bool {
+  claim result == any declaration in @declarations { declaration.void_reason is none }
+
+  @declarations.any(declaration => declaration.is_in_force())
+}
+
+// Returns the reason for voiding the item's declaration, or else the one given for its exception.
+pub fn Crossing.note(self, number: Number) -> Name? {
+  @declarations.first_where(declaration => declaration.items.has(number))?.void_reason
+    else @notes.get(number)
+}
+
 pub type Ledger { pub readonly list: CustomsList, pub readonly crossings: List<Crossing> }
   claim every at, crossing in @crossings { may_follow(@list, @crossings[..at], crossing) }
 

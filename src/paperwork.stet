@@ -149,7 +149,8 @@ pub fn abroad_text(ledger: Ledger) -> Text {
       }
   )
 
-  count = ledger.crossings.size.with_noun("crossing", "crossings")
+  count =
+    ledger.crossings.count(crossing => crossing.is_in_force()).with_noun("crossing", "crossings")
   title = "ITEMS STILL ABROAD\n{ledger.list.holder}, after {count}\n"
   stays = abroad.stays(ledger)
   if stays.is_empty() {

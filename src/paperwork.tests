@@ -1,6 +1,6 @@
 import ./customs_list { Item, Items }
 import ./ledger { Crossing }
-import ./samples { border, crossing }
+import ./samples { border, crossing, id }
 
 fn sample_ledger() -> Ledger { Ledger.new(samples.list_and_packing().0) }
 
@@ -97,4 +97,13 @@ test "the list of items abroad says where each was left, and why" {
       1  Violin       0.450  185,000.00
 
     """
+}
+
+test "a crossing is counted only while it has a declaration in force" {
+  var ledger = sample_ledger()
+  ledger.record(crossing("UK", "France", [[1], [2]]))
+  ledger.void(id(1, 1), "strike")
+  expect abroad_text(ledger).contains("after 1 crossing\n")
+  ledger.void(id(1, 2), "strike")
+  expect abroad_text(ledger) == abroad_text(sample_ledger())
 }

@@ -33,7 +33,10 @@ pub fn Tour.cases(self) -> List<Name> { Set.of(@packing.values()).keys() }
 // Returns the countries that the tour has been to, starting with home.
 pub fn Tour.countries(self) -> List<Name> {
   var countries: List<Name> = [@ledger.list.home]
-  for crossing in @ledger.crossings { countries.push_unique(crossing.border.to) }
+  for crossing in @ledger.crossings {
+    if crossing.is_in_force() { countries.push_unique(crossing.border.to) }
+  }
+
   countries
 }
 

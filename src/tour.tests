@@ -132,6 +132,10 @@ fn with_void_flights() -> Tour {
   tour
 }
 
+test "a crossing with no declaration in force doesn't make its country known" {
+  expect with_void_flights().countries() == ["UK", "France"]
+}
+
 test "a void declaration reads back, though it leaves a country that its items never reached" {
   expect Tour.from_json(with_void_flights().to_json()) == with_void_flights()
 }
