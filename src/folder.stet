@@ -83,9 +83,10 @@ pub fn save(folder: Path, tour: Tour, replacing: Tour) {
   }
 }
 
-// Writes the list of items abroad, and any declarations that are missing. One that's already there
-// is never replaced, but it's reported if it isn't what the record says, or isn't in the record.
-// If there's any trouble, this fails with the first, once it has written all that it can.
+// Writes the list of items abroad, and any declarations and notices that are missing. One that's
+// already there is never replaced, but it's reported if it isn't what the record says, or isn't in
+// the record. If there's any trouble, this fails with the first, once it has written all that it
+// can.
 pub fn write_pages(folder: Path, tour: Tour) {
   // **Completed is final.** The list of items abroad is the only file that this can replace.
   claim never uses files except [files.read, io.make_folders, io.save_new, io.save]
@@ -125,13 +126,17 @@ pub fn write_pages(folder: Path, tour: Tour) {
       page = paperwork.declaration_page(ledger, at, vehicle_at)
       recorded.add(page.file_name)
       write_once(declarations, page) catch e { faults.push(e) }
+      if paperwork.notice_page(ledger, at, vehicle_at) is some(notice) {
+        recorded.add(notice.file_name)
+        write_once(declarations, notice) catch e { faults.push(e) }
+      }
     }
   }
 
   io.save(abroad_path(folder), paperwork.abroad_text(ledger)) catch e { faults.push(cant_write(e)) }
   {
     for name in io.list_names(declarations) {
-      if paperwork.is_declaration_name(name) and not recorded.has(name) {
+      if paperwork.is_page_name(name) and not recorded.has(name) {
         faults.push(out_of_place(name, "isn't in the record"))
       }
     }
@@ -142,10 +147,14 @@ pub fn write_pages(folder: Path, tour: Tour) {
   if faults.first() is some(fault) { fail fault }
 }
 
-// This many of the crossing's declarations have been tried, each with its own page.
+// This many of the crossing's declarations have been tried, each with its own page, and so have
+// their notices.
 spec fn has_tried(ledger: Ledger, crossing_at: Size, count: Size) -> Bool {
   every vehicle_at in 0..count {
     write_once(_, paperwork.declaration_page(ledger, crossing_at, vehicle_at)) called
+      and if paperwork.notice_page(ledger, crossing_at, vehicle_at) is some(notice) {
+        write_once(_, notice) called
+      }
   }
 }
 

@@ -60,14 +60,34 @@ test "a declaration that differs is reported and kept, and the others are still 
 }
 
 test "the user's own files among the declarations aren't reported" {
-  name = each("001-1-truck.pdf", "001-1-truck signed.txt", "2027-03-01.txt", ".DS_Store")
+  name = each(
+    "001-1-truck.pdf",
+    "001-1-truck signed.txt",
+    "001-1-truck-signed.txt",
+    "001-1-truck-void-void.txt",
+    "001-1-void.txt",
+    "2027-03-01.txt",
+    ".DS_Store",
+  )
+
   io.make_folders("tour/declarations")
   io.save("tour/declarations/{name}", "stamped")
   write_pages("tour", tour_in_france())
 }
 
-// How the strings and the brass travel on each crossing.
-type Trips = List<(Mode, Mode)> where it.size <= 3
+test "a notice for a declaration that the record has in force is reported and kept" {
+  var voided = tour_in_france()
+  voided.void(samples.id(1, 2), "fog")
+  write_pages("tour", voided)
+  expect write_pages("tour", tour_in_france()) fails Problem {
+    message: "declarations/001-2-air-void.txt isn't in the record, so move it away",
+  }
+
+  expect io.exists("tour/declarations/001-2-air-void.txt")
+}
+
+// How the strings and the brass travel on each crossing, and whether its first declaration is void.
+type Trips = List<(Mode, Mode, Bool)> where it.size <= 3
 
 fn tour_of(trips: Trips) -> Tour {
   var tour = samples.new_tour()
@@ -79,6 +99,12 @@ fn tour_of(trips: Trips) -> Tour {
     }
 
     tour.complete()
+  }
+
+  // One that a later declaration stands in the way of stays in force.
+  for at, trip in reverse trips {
+    id = samples.id(at + 1, 1)
+    if trip.2 and tour.ledger.refusal_to_void(id) is none { tour.void(id, "strike") }
   }
 
   tour
@@ -124,12 +150,13 @@ fn Obstacle.put_at(self, path: Path) {
 }
 
 // These are the pages of two crossings, in the order that trouble with them is reported.
-const two_trips: Trips = [(:truck, :air), (:air, :air)]
+const two_trips: Trips = [(:truck, :air, false), (:air, :air, true)]
 
 const page_names: List<Text> = [
   "declarations/001-1-truck.txt",
   "declarations/001-2-air.txt",
   "declarations/002-1-air.txt",
+  "declarations/002-1-air-void.txt",
   "still-abroad.txt",
 ]
 
@@ -147,7 +174,7 @@ fn report_of(tour: Tour) -> Text? {
 }
 
 test "whatever is in the way is kept, the first is named, and every other page is written" (
-  obstacles: [Obstacle?; 4],
+  obstacles: [Obstacle?; 5],
 ) {
   write_pages("fresh", tour_of(two_trips))
   io.make_folders("tour/declarations")
@@ -179,7 +206,7 @@ test "whatever is in the way is kept, the first is named, and every other page i
 
 test "no link from one of the tour's files to another gets anything written through it" {
   names = page_names + ["tour.json"]
-  (link, target) = (names[each(0..4)], names[each(0..5)])
+  (link, target) = (names[each(0..5)], names[each(0..6)])
   create("tour", tour_of(two_trips))
   write_pages("tour", tour_of(two_trips))
   files = copy Fs.files
@@ -194,7 +221,7 @@ test "no link from one of the tour's files to another gets anything written thro
 test "one failure of the disk costs at most one page, and then it's reported" {
   write_pages("fresh", tour_of(two_trips))
   io.make_folders("tour/declarations")
-  Fs.failing_changes = [each(0..30)]
+  Fs.failing_changes = [each(0..40)]
   report = report_of(tour_of(two_trips))
   expect page_names.count(name => not is_written(name)) <= if report is none { 0 } else { 1 }
 }

@@ -1,9 +1,10 @@
-// The pages that are printed: a declaration for each vehicle, and the list of items still abroad.
+// The pages that are printed: a declaration for each vehicle, a notice for each that's void, and
+// the list of items still abroad.
 import unicode
 import ./abroad { Stay }
 import ./customs_list { CustomsList, Number, totals, value_text, weight_text }
 import ./fields { field, lists, ranges_field, says }
-import ./ledger { Border, Crossing, Declaration, Ledger, Mode, Vehicle, continues }
+import ./ledger { Border, Declaration, DeclarationId, Ledger, Mode, Vehicle, continues }
 import ./names { Name }
 import ./ranges
 import ./words
@@ -42,10 +43,40 @@ pub fn declaration_page(ledger: Ledger, crossing_at: Size, vehicle_at: Size) -> 
       + "\n{case_lines(declared).join("")}\n{item_table(ledger.list, declared.numbers())}\n{signature}"
   )
 
-  page_of(ledger.list, ledger.crossings[crossing_at], crossing_at, vehicle_at)
+  crossing = ledger.crossings[crossing_at]
+  id = DeclarationId { crossing_at, vehicle_at }
+  page_of(ledger.list, crossing.border, crossing.declarations[vehicle_at], id)
 }
 
-// **Completed is final.** However the tour goes on, a declaration's page comes out the same.
+// Returns the notice that goes beside a declaration, if it's void.
+pub fn notice_page(ledger: Ledger, crossing_at: Size, vehicle_at: Size) -> Page? {
+  require crossing_at < ledger.crossings.size
+  require vehicle_at < ledger.crossings[crossing_at].declarations.size
+
+  // Exactly the void declarations have one, and it ends with their items, total and reason.
+  spec declared = ledger.crossings[crossing_at].declarations[vehicle_at]
+  claim (result is none) == (declared.void_reason is none)
+  claim if result is some(notice) and declared.void_reason is some(why) {
+    notice.text.ends_with(
+      "\n{items_line(declared.numbers())}{total_line(ledger.list, declared.numbers())}"
+        + "\n{field("Reason", why)}"
+    )
+  }
+
+  crossing = ledger.crossings[crossing_at]
+  declaration = crossing.declarations[vehicle_at]
+  reason = try declaration.void_reason
+  id = DeclarationId { crossing_at, vehicle_at }
+  Page {
+    file_name: "{file_stem(id, declaration.vehicle.mode)}-void.txt",
+    text: "VOID DECLARATION {id.number()}\n\n"
+      + holder_to_total(ledger.list, crossing.border, declaration)
+      + "\n{field("Reason", reason)}",
+  }
+}
+
+// **Completed is final.** However the tour goes on, a declaration's page comes out the same, and so
+// does its notice once it has one.
 pub proof fn page_is_final(later: Ledger, earlier: Ledger, crossing_at: Size, vehicle_at: Size) {
   require continues(later, earlier), crossing_at < earlier.crossings.size
   require vehicle_at < earlier.crossings[crossing_at].declarations.size
@@ -55,40 +86,47 @@ pub proof fn page_is_final(later: Ledger, earlier: Ledger, crossing_at: Size, ve
     again == first
   }
 
-  prove identical(later.crossings[crossing_at], earlier.crossings[crossing_at])
-}
-
-// This is given just the one crossing, so no later one can affect the page.
-fn page_of(list: CustomsList, crossing: Crossing, crossing_at: Size, vehicle_at: Size) -> Page {
-  declaration = crossing.declarations[vehicle_at]
-  numbers = declaration.numbers()
-  heading = [
-    "CUSTOMS DECLARATION {crossing_at + 1}.{vehicle_at + 1}\n\n",
-    field("Holder", list.holder),
-    field("Date", "{crossing.border.date}"),
-    field("From", crossing.border.from),
-    field("To", crossing.border.to),
-    field("Vehicle", vehicle_text(declaration.vehicle)),
-  ]
-
-  sections = [
-    heading.join(""),
-    items_line(numbers) + total_line(list, numbers),
-    case_lines(declaration).join(""),
-    item_table(list, numbers),
-    signature,
-  ]
-
-  Page {
-    file_name: "{(crossing_at + 1).zero_pad(3)}-{vehicle_at + 1}-{declaration.vehicle.mode.name}.txt",
-    text: sections.join("\n"),
+  claim if notice_page(earlier, crossing_at, vehicle_at) returns first
+      and notice_page(later, crossing_at, vehicle_at) returns again {
+    first is none or again == first
   }
 }
 
-// Returns whether a file is named as `page_of` names a declaration, in this tour or any other.
-pub fn is_declaration_name(name: Str) -> Bool {
+// This is given just the one declaration, so no later one can affect the page.
+fn page_of(list: CustomsList, border: Border, declaration: Declaration, id: DeclarationId) -> Page {
+  sections = [
+    "CUSTOMS DECLARATION {id.number()}\n",
+    holder_to_total(list, border, declaration),
+    case_lines(declaration).join(""),
+    item_table(list, declaration.numbers()),
+    signature,
+  ]
+
+  Page { file_name: "{file_stem(id, declaration.vehicle.mode)}.txt", text: sections.join("\n") }
+}
+
+// These are the lines that a notice repeats.
+fn holder_to_total(list: CustomsList, border: Border, declaration: Declaration) -> Text {
+  heading = [
+    field("Holder", list.holder),
+    field("Date", "{border.date}"),
+    field("From", border.from),
+    field("To", border.to),
+    field("Vehicle", vehicle_text(declaration.vehicle)),
+  ]
+
+  numbers = declaration.numbers()
+  heading.join("") + "\n" + items_line(numbers) + total_line(list, numbers)
+}
+
+fn file_stem(id: DeclarationId, mode: Mode) -> Text {
+  "{(id.crossing_at + 1).zero_pad(3)}-{id.vehicle_at + 1}-{mode.name}"
+}
+
+// Returns whether a file is named as a declaration or a notice is, in this tour or any other.
+pub fn is_page_name(name: Str) -> Bool {
   stem = name.strip_suffix(".txt") else return false
-  [crossing, vehicle, mode] = stem.split('-').list() else return false
+  [crossing, vehicle, mode] = stem.trim_suffix("-void").split('-').list() else return false
   crossing.size >= 3
     and crossing.parse_digits(10) is not none
     and vehicle.parse_digits(10) is not none

@@ -107,3 +107,33 @@ test "a crossing is counted only while it has a declaration in force" {
   ledger.void(id(1, 2), "strike")
   expect abroad_text(ledger) == abroad_text(sample_ledger())
 }
+
+test "a void declaration gets a notice, and its own page stays the same" {
+  var ledger = sample_ledger()
+  ledger.record(crossing("UK", "France", [[1], [4, 5]]))
+  page = declaration_page(ledger, 0, 1)
+  ledger.void(
+    id(1, 2),
+    "the ferry didn't sail, and the next one had no room for a truck of that length",
+  )
+  expect declaration_page(ledger, 0, 1) == page and notice_page(ledger, 0, 0) is none
+  expect notice_page(ledger, 0, 1) == Page {
+    file_name: "001-2-truck-void.txt",
+    text: """
+      VOID DECLARATION 1.2
+
+      Holder   Tyne Sinfonia
+      Date     2027-03-01
+      From     UK
+      To       France
+      Vehicle  Truck 2 (by truck)
+
+      Items    4-5
+      Total    2 items, 3.700 kg, GBP 13,200.00
+
+      Reason   the ferry didn't sail, and the next one had no room for a truck of
+               that length
+
+      """,
+  }
+}
