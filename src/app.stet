@@ -3,7 +3,7 @@ import time
 import ./customs_list { Number }
 import ./folder
 import ./form { Exception }
-import ./ledger { Border, Mode, Refusal, Vehicle, continues }
+import ./ledger { Border, DeclarationId, Mode, Refusal, Vehicle, continues }
 import ./names { Name }
 import ./overview { Overview }
 import ./problem { Problem }
@@ -21,12 +21,15 @@ pub type Dialog =
   | exception(ExceptionEntry)
   | repack(RepackEntry)
   | complete
+  | void_reason(VoidEntry)
+  | void(DeclarationId, Name)
 
 pub data BorderEntry { from: Text, to: Text = "", date: Text = "" }
 pub data VehicleEntry { mode: Mode, name: Text = "" }
 pub data Choice { selected: Size = 0 }
 pub data ExceptionEntry { numbers: Text, choice: Choice = Choice {}, note: Text = "" }
 pub data RepackEntry { numbers: Text, case: Text = "" }
+pub data VoidEntry { id: DeclarationId, reason: Text = "" }
 
 // The state is copied at every key, so its large parts are shared.
 pub type App {
@@ -109,6 +112,8 @@ pub fn App.submit(edit self) {
       :exception(entry) => @set_exception(entry)
       :repack(entry) => @repack(entry)
       :complete => return @complete()
+      :void_reason(entry) => return @open(:void(entry.id, read_name(entry.reason, "reason")))
+      :void(id, reason) => return @void(id, reason)
     }
 
     @close_dialog()
@@ -225,7 +230,7 @@ fn App.repack(edit self, entry: RepackEntry) {
   @change((edit tour) => tour.repack(numbers, case))
 }
 
-// A crossing can't be taken back, so this only asks, and only if the ledger would accept it.
+// A completed crossing can't be changed, so this only asks, and only if the ledger would accept it.
 pub fn App.ask_to_complete(edit self) {
   @clear_messages()
   crossing = @tour.planned() else return @problem.add(no_border)
@@ -242,6 +247,22 @@ fn App.complete(edit self) {
   (@selected_case, @selected_declaration) = (0, 0)
   @notice = "Crossing {@tour.ledger.crossings.size} is complete."
   if @write_pages() { @notice.add(" Its pages are in the folder declarations.") }
+}
+
+pub fn App.ask_to_void(edit self, id: DeclarationId) {
+  @clear_messages()
+  if @tour.ledger.refusal_to_void(id) is some(refusal) { return @problem.add(refusal.message()) }
+  @open(:void_reason(VoidEntry { id }))
+}
+
+fn App.void(edit self, id: DeclarationId, reason: Name) {
+  @change((edit tour) => tour.void(id, reason) catch refusal {
+    fail Problem { message: refusal.message() }
+  })
+
+  @close_dialog()
+  @notice = "Declaration {id.number()} is void."
+  if @write_pages() { @notice.add(" Its notice is in the folder declarations.") }
 }
 
 // Returns whether all of the pages are now in the folder.

@@ -5,9 +5,10 @@ part of view
 fn show_dialog(edit app: App) {
   var dialog = app.dialog else return
   var is_submitted = false, is_canceled = false
+  action = action_at_y(dialog)
   ui.dialog("dialog", dialog_title(dialog), width: :fixed(64), () => {
     // Only this part scrolls, so that a refusal and the keys are always in sight.
-    ui.scroll("fields", takes_focus: dialog is :complete, height: :fit, () => {
+    ui.scroll("fields", takes_focus: action is not none, height: :fit, () => {
       is_submitted = match edit dialog {
         :border(entry) => border_fields(edit entry, app.tour.countries())
         :add_vehicle(entry) => field("Name", edit entry.name, "its registration or flight number")
@@ -15,7 +16,9 @@ fn show_dialog(edit app: App) {
           choose("Vehicle", app.tour.form.vehicles.keys(), edit choice.selected)
         :exception(entry) => exception_fields(edit entry, app.exception_choices())
         :repack(entry) => repack_fields(edit entry)
-        :complete => confirmation(app)
+        :complete => confirm_crossing(app)
+        :void_reason(entry) => field("Reason", edit entry.reason, "such as flight canceled")
+        :void(id, reason) => confirm_void(app, id, reason)
       }
     })
 
@@ -23,8 +26,8 @@ fn show_dialog(edit app: App) {
     is_canceled = ui.is_pressed(:escape)
     ui.separator()
     key_help(
-      if dialog is :complete {
-        "y complete, Esc go back"
+      if action is some(words) {
+        "y {words}, Esc go back"
       } else {
         "Enter go on, Tab next field, Esc cancel"
       }
@@ -45,6 +48,18 @@ fn dialog_title(dialog: Dialog) -> Text {
     :exception(_) => "Exception for this crossing"
     :repack(_) => "Repack"
     :complete => "Complete this crossing?"
+    :void_reason(entry) => "Void declaration {entry.id.number()}"
+    :void(id, _) => "Void declaration {id.number()}?"
+  }
+}
+
+// Says what y does, in a dialog that only asks. Enter doesn't confirm, since one too many from the
+// last dialog would then do what can't be undone.
+fn action_at_y(dialog: Dialog) -> Text? {
+  match dialog {
+    :complete => "complete"
+    :void(_, _) => "void"
+    else => none
   }
 }
 
@@ -67,8 +82,7 @@ fn repack_fields(edit entry: RepackEntry) -> Bool {
   field("Into case", edit entry.case, "a new or an existing case, or blank for loose")
 }
 
-// Enter doesn't confirm, since one too many from the last dialog would then end the crossing.
-fn confirmation(app: App) -> Bool {
+fn confirm_crossing(app: App) -> Bool {
   if app.tour.form.border is some(border) {
     ui.text(paperwork.route(border), style: Style { bold: true })
   }
@@ -76,6 +90,15 @@ fn confirmation(app: App) -> Bool {
   ui.text("Its declarations can't be changed afterward.")
   show_lines(app.overview.warnings)
   show_lines(app.overview.loads)
+  ui.is_pressed(:char('y'))
+}
+
+fn confirm_void(app: App, id: DeclarationId, reason: Name) -> Bool {
+  border = app.tour.ledger.crossings[id.crossing_at].border
+  ui.text(paperwork.route(border), style: Style { bold: true })
+  ui.text(paperwork.vehicle_text(app.tour.ledger.declaration(id).vehicle))
+  ui.text("Its items will be recorded in {border.from} again. This can't be undone.")
+  ui.text("Reason: {reason}")
   ui.is_pressed(:char('y'))
 }
 

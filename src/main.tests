@@ -248,3 +248,30 @@ test "whatever fails, a crossing has all of its pages or is still on the form" w
     }
   })
 }
+
+test "whatever fails, a declaration is void with its notice or is still in force" with scenarios {
+  with_new_tour(() => {
+    first = open_window()
+    press(first, "b\rFrance\r2027-03-01\rtLorry\rfPlane\r12cy", "Crossing 1 is complete.")
+    page = read_file("tour/declarations/001-1-truck.txt")
+    press(first, "\x1b[C\x1b[Cvstrike\r", "Void declaration 1.1?")
+    var was_confirmed = false
+    simulate(() => {
+      first.type_text("y")
+      wait(5s)
+      was_confirmed = screen(first).contains("Declaration 1.1 is void.")
+    })
+
+    power_loss()
+    second = open_window()
+    press(second, "\x1b[C\x1b[C", "DECLARATION 1.1")
+    is_void = screen(second).contains("VOID DECLARATION")
+    expect is_void or not was_confirmed
+    expect read_file("tour/declarations/001-1-truck.txt") == page
+    notice = read_file("tour/declarations/001-1-truck-void.txt")
+    expect if is_void { (notice else "").ends_with("Reason   strike\n") } else { notice is none }
+    expect (read_file("tour/still-abroad.txt") else "").contains(
+      if is_void { "Items    4-5\n" } else { "Items    1-5\n" }
+    )
+  })
+}

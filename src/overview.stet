@@ -2,7 +2,7 @@
 import ./abroad
 import ./customs_list { Kilograms, Number, totals }
 import ./form { Exception }
-import ./ledger { Ledger, Vehicle }
+import ./ledger { DeclarationId, Ledger, Vehicle }
 import ./names { Name }
 import ./paperwork
 import ./ranges
@@ -13,8 +13,7 @@ pub data ItemRow { number: Number, country: Name }
 // A case has several countries if some of its items were left behind or sent ahead.
 pub data CaseRow { name: Name, numbers: Text, weight: Kilograms, countries: List<Name> }
 
-// A completed declaration, by its place in the ledger.
-pub data DeclarationRow { crossing_at: Size, vehicle_at: Size, title: Text }
+pub data DeclarationRow { id: DeclarationId, title: Text }
 
 pub type Tone = plain | detail | warning | error
 pub data Line { tone: Tone, text: Text }
@@ -73,11 +72,11 @@ fn declaration_rows(ledger: Ledger) -> List<DeclarationRow> {
   for crossing_at, crossing in reverse ledger.crossings {
     for vehicle_at, declaration in crossing.declarations {
       trip = "{paperwork.route(crossing.border)}, {paperwork.vehicle_text(declaration.vehicle)}"
-      rows.push(DeclarationRow {
-        crossing_at,
-        vehicle_at,
-        title: "{crossing_at + 1}.{vehicle_at + 1}  {trip}",
-      })
+      id = DeclarationId { crossing_at, vehicle_at }
+
+      // The mark comes first, where a long row can't push it off the screen.
+      mark = if declaration.is_in_force() { "" } else { "VOID  " }
+      rows.push(DeclarationRow { id, title: "{id.number()}  {mark}{trip}" })
     }
   }
 

@@ -4,7 +4,7 @@ import extra/term_ui as ui
 import extra/tui { Run, Style }
 import ./app { App, BorderEntry, Choice, Dialog, ExceptionEntry, RepackEntry, VehicleEntry }
 import ./customs_list { value_text, weight_text }
-import ./ledger { continues }
+import ./ledger { DeclarationId, continues }
 import ./names { Name }
 import ./overview { Line, Tone }
 import ./paperwork
@@ -37,7 +37,7 @@ const crossing_help = "b border, t truck, f flight, d drop vehicle, 1-9/Space lo
 table Tab      | title: Str     | keys: Str {
   crossing     | "Crossing"     | crossing_help
   items        | "Items"        | "x exception, r repack"
-  declarations | "Declarations" | "↑↓ move, Tab pane, w write pages"
+  declarations | "Declarations" | "↑↓ move, Tab pane, v void, w write pages"
   abroad       | "Abroad"       | "↑↓ scroll, w write pages"
 }
 
@@ -208,8 +208,11 @@ fn declarations_tab(edit app: App) {
   )
 
   row = app.overview.declarations[app.selected_declaration]
-  text = paperwork.declaration_page(app.tour.ledger, row.crossing_at, row.vehicle_at).text
-  page(row.title, text.lines().map(line => copy line))
+  id = row.id
+  shown = paperwork.notice_page(app.tour.ledger, id.crossing_at, id.vehicle_at)
+    else paperwork.declaration_page(app.tour.ledger, id.crossing_at, id.vehicle_at)
+  page(row.title, shown.text.lines().map(line => copy line))
+  if ui.is_pressed(:char('v')) { app.ask_to_void(id) }
 }
 
 fn page(name: Str, lines: [Text]) {

@@ -7,6 +7,7 @@ import ./view
 
 pub const down = "\x1b[B"
 pub const right = "\x1b[C"
+pub const left = "\x1b[D"
 pub const home = "\x1b[H"
 pub const page_down = "\x1b[6~"
 pub const escape = "\x1b"
