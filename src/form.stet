@@ -1,7 +1,7 @@
 // The form for the next crossing: its border, its vehicles, and what goes in each.
 import json { Json }
 import ./customs_list { Items, Number, Packing }
-import ./ledger { Border, Crossing, Declaration, Mode, Vehicle }
+import ./ledger { Border, Crossing, Declaration, Mode, Vehicle, has_one_vehicle_each }
 import ./names { Name }
 
 // An item that doesn't simply go with its case. With no vehicle, it stays behind.
@@ -89,6 +89,57 @@ pub fn Form.clear_exception(edit self, number: Number) {
 spec fn only_moves_item(later: Form, earlier: Form, number: Number) -> Bool {
   identical(later.loads, earlier.loads) and every other: Number {
     other == number or later.exceptions.get(other) == earlier.exceptions.get(other)
+  }
+}
+
+// Empties the form, and loads it as these declarations were loaded, with today's packing.
+pub fn Form.fill_from(edit self, items: Items, packing: Packing, declarations: [Declaration]) {
+  claim if has_one_vehicle_each(declarations) { @holds_exactly(items, packing, declarations) }
+
+  // An exception has no note, and is only made for an item that its case wouldn't take to the
+  // right place.
+  claim every number, exception in @exceptions {
+    exception.note is none and exception.vehicle != @vehicle_of_case(packing, number)
+  }
+
+  @start_next()
+  cases = Set.of(packing.values())
+  var wanted = Map<Number, Name>()
+  for declaration in declarations {
+    vehicle = names.as_known(declaration.vehicle.name, @vehicles.keys())
+    @vehicles[vehicle] = declaration.vehicle.mode
+    for number in declaration.items { wanted[number] = vehicle }
+
+    // A case may have been emptied since, and then filled again under another spelling.
+    named = Set.of(declaration.packing.values().map(case => names.key(case)))
+    for case in cases {
+      if named.has(names.key(case)) { @loads[case] = vehicle }
+    }
+  }
+
+  for number, _ in items {
+    if @vehicle_of_case(packing, number) != wanted.get(number) {
+      @exceptions[number] = Exception { vehicle: wanted.get(number) }
+    }
+  }
+}
+
+// **As it was.** Each declared item is in its declaration's vehicle, and nothing else is loaded.
+pub spec fn Form.holds_exactly(
+  self,
+  items: Items,
+  packing: Packing,
+  declarations: [Declaration],
+) -> Bool {
+  every number, _ in items {
+    (@vehicle_of(packing, number) is none
+        or any declaration in declarations { declaration.items.has(number) })
+      and every declaration in declarations {
+        if declaration.items.has(number) {
+          @vehicle_of(packing, number) is some(vehicle)
+            and names.key(vehicle) == names.key(declaration.vehicle.name)
+        }
+      }
   }
 }
 

@@ -122,7 +122,7 @@ spec fn leaves_from_last_country(
 }
 
 // **One vehicle.** No item is on two declarations of a crossing.
-spec fn has_one_vehicle_each(declarations: [Declaration]) -> Bool {
+pub spec fn has_one_vehicle_each(declarations: [Declaration]) -> Bool {
   every i in 0..declarations.size {
     every j in 0..i {
       every number in declarations[i].items { not declarations[j].items.has(number) }
@@ -140,6 +140,10 @@ pub fn Ledger.declaration(self, id: DeclarationId) -> read Declaration {
   require @has(id)
 
   @crossings[id.crossing_at].declarations[id.vehicle_at]
+}
+
+pub fn Ledger.declarations(self, ids: [DeclarationId]) -> List<Declaration> {
+  ids.map(id => copy @declaration(id))
 }
 
 // Returns the position of the crossing that brought an item to where it is, if it has traveled.
@@ -176,6 +180,7 @@ pub type Refusal =
   | in_two_vehicles(Number)
   | already_void(DeclarationId)
   | declared_later(DeclarationId)
+  | in_force(DeclarationId)
 
 pub fn Refusal.message(self) -> Text {
   match self {
@@ -187,6 +192,7 @@ pub fn Refusal.message(self) -> Text {
     :in_two_vehicles(number) => "Item {number} is in two vehicles."
     :already_void(id) => "Declaration {id.number()} is already void."
     :declared_later(id) => "Void {id.number()} first: it's later, and has some of the same items."
+    :in_force(id) => "Declaration {id.number()} is in force. Only a void one can be issued again."
   }
 }
 
@@ -293,4 +299,32 @@ pub fn Ledger.void(edit self, id: DeclarationId, reason: Name) {
 
   if @refusal_to_void(id) is some(refusal) { fail refusal }
   @crossings[id.crossing_at].declarations[id.vehicle_at].void_reason = reason
+}
+
+// Returns why this declaration can't be issued again, or none if it can.
+pub fn Ledger.refusal_to_reissue(self, id: DeclarationId) -> Refusal? {
+  require @has(id)
+
+  if @declaration(id).is_in_force() { :in_force(id) } else { none }
+}
+
+// Returns the declarations of this crossing that can be issued again, in order.
+pub fn Ledger.to_reissue(self, crossing_at: Size) -> List<DeclarationId> {
+  require crossing_at < @crossings.size
+  claim every id: DeclarationId {
+    result.has(id)
+      == (id.crossing_at == crossing_at and @has(id) and @refusal_to_reissue(id) is none)
+  }
+
+  claim every i in 0..result.size {
+    every j in 0..i { result[j].vehicle_at < result[i].vehicle_at }
+  }
+
+  var ids = List<DeclarationId>()
+  for vehicle_at in 0..@crossings[crossing_at].declarations.size {
+    id = DeclarationId { crossing_at, vehicle_at }
+    if @refusal_to_reissue(id) is none { ids.push(id) }
+  }
+
+  ids
 }

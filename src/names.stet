@@ -13,10 +13,15 @@ pub fn read(typed: Str) -> Name? { Name.of(unicode.words(typed).join(" ")) }
 
 pub fn tidy(name: Name) -> Name { read(name) else panic("a name has a word in it") }
 
+// Names that differ only in capitals or extra spaces have the same key.
+pub fn key(name: Name) -> Text { unicode.name_key(name) }
+
 // Returns the known spelling of this name if there is one, so that "france" isn't a second France.
 pub fn as_known(name: Name, known: [Name]) -> Name {
-  key = unicode.name_key(name)
-  known.first_where(other => unicode.name_key(other) == key) else name
+  claim key(result) == key(name)
+
+  wanted = key(name)
+  known.first_where(other => key(other) == wanted) else name
 }
 
 expect read("  Truck \t A ") == "Truck A"

@@ -2,7 +2,7 @@
 import json { Json }
 import ./customs_list { CustomsList, Number, Packing }
 import ./form { Form, has_one_each }
-import ./ledger { Crossing, DeclarationId, Ledger, Refusal, continues, country_after }
+import ./ledger { Border, Crossing, DeclarationId, Ledger, Refusal, continues, country_after }
 import ./names { Name }
 import ./ranges { Range }
 
@@ -150,6 +150,34 @@ pub fn Tour.void(edit self, id: DeclarationId, reason: Name) {
   claim identical(@packing, old @packing) and identical(@form, old @form)
 
   @ledger.void(id, reason)
+}
+
+// Fills the form from this declaration, and the others of its crossing that can be issued again.
+pub fn Tour.reissue(edit self, id: DeclarationId) {
+  require @ledger.has(id)
+  claim succeeds == ((old @ledger).refusal_to_reissue(id) is none)
+  claim if fails { identical(self, old self) }
+  claim identical(@ledger, old @ledger) and identical(@packing, old @packing)
+  claim if succeeds {
+    @form.holds_exactly(
+      @ledger.list.items,
+      @packing,
+      @ledger.declarations(@ledger.to_reissue(id.crossing_at)),
+    )
+  }
+
+  if @ledger.refusal_to_reissue(id) is some(refusal) { fail refusal }
+  ids = @ledger.to_reissue(id.crossing_at)
+  @form.fill_from(@ledger.list.items, @packing, @ledger.declarations(ids))
+
+  // A country that only void crossings entered may have been typed in other capitals since.
+  border = @ledger.crossings[id.crossing_at].border
+  known = @countries()
+  @form.border = Border {
+    date: border.date,
+    from: names.as_known(border.from, known),
+    to: names.as_known(border.to, known),
+  }
 }
 
 data Saved { list: CustomsList, crossings: List<Crossing>, packing: Packing, form: Form }

@@ -146,3 +146,56 @@ test "a saved tour whose void declarations were edited to break a rule is refuse
 
   expect Tour.from_json(with_void_flights().to_json().replace(before, after)) fails Damaged { .. }
 }
+
+// Both vehicles were declared for France, and then both declarations were voided.
+fn wholly_void() -> Tour {
+  var tour = loaded()
+  tour.complete()
+  tour.void(id(1, 1), "strike")
+  tour.void(id(1, 2), "fog")
+  tour
+}
+
+test "only a void declaration is issued again, and the other vehicles stay empty" {
+  var tour = loaded()
+  tour.complete()
+  tour.void(id(1, 2), "fog")
+  tour.form.load("Strings", "Truck")
+  expect tour.reissue(id(1, 1)) fails :in_force(_)
+  tour.reissue(id(1, 2))
+  expect tour.form.border == border("UK", "France") and declared(tour) == [("AF 1281", [4, 5])]
+  expect tour.form.vehicles.size == 2 and tour.form.exceptions.is_empty()
+}
+
+test "exceptions make up for whatever was repacked since" {
+  var tour = wholly_void()
+  tour.repack([1, 7], "Strings")
+  tour.repack([4], "Strings")
+  tour.repack([5], "Spare")
+  tour.reissue(id(1, 2))
+  expect declared(tour) == [("Truck", [1, 2, 3]), ("AF 1281", [4, 5])]
+  expect tour.form.loads == Map.of_pairs([("Strings", "Truck")])
+  expect tour.form.exceptions == Map.of_pairs([
+    (4, Exception { vehicle: "AF 1281" }),
+    (5, Exception { vehicle: "AF 1281" }),
+    (7, Exception {}),
+  ])
+}
+
+test "a dropped vehicle comes back, and names get today's spelling" {
+  var tour = wholly_void()
+  tour.form.remove_vehicle("Truck")
+  tour.form.remove_vehicle("AF 1281")
+  tour.form.add_vehicle(Vehicle { name: "af 1281", mode: :truck })
+  tour.repack([4, 5], none)
+  tour.repack([4, 5], "BRASS")
+  tour.form.border = border("UK", "FRANCE")
+  tour.form.set_exception(7, Exception { vehicle: "af 1281" })
+  tour.complete()
+
+  tour.reissue(id(1, 1))
+  expect tour.form.border == border("UK", "FRANCE")
+  expect tour.form.vehicles == Map.of_pairs([("af 1281", :air), ("Truck", :truck)])
+  expect tour.form.loads == Map.of_pairs([("Strings", "Truck"), ("BRASS", "af 1281")])
+  expect tour.form.exceptions.is_empty()
+}
