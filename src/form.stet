@@ -1,7 +1,9 @@
 // The form for the next crossing: its border, its vehicles, and what goes in each.
 import json { Json }
 import ./customs_list { Items, Number, Packing }
-import ./ledger { Border, Crossing, Declaration, Mode, Vehicle, has_one_vehicle_each }
+import ./ledger {
+  Border, Crossing, Declaration, DeclarationId, Mode, Vehicle, has_one_vehicle_each,
+}
 import ./names { Name }
 
 // An item that doesn't simply go with its case. With no vehicle, it stays behind.
@@ -13,6 +15,8 @@ pub type Form {
   // The vehicle that each loaded case is in.
   pub readonly loads: Map<Name, Name> = Map(),
   pub readonly exceptions: Map<Number, Exception> = Map(),
+  // The void declarations that the form was filled from.
+  pub replacing: List<DeclarationId> = [],
 }
   claim every _, vehicle in @loads { @vehicles.has(vehicle) }
   claim every _, exception in @exceptions {
@@ -26,11 +30,12 @@ pub fn Form.new() -> Form { Form {} }
 // Clears the form for the next crossing, which likely has the same vehicles.
 pub fn Form.start_next(edit self) {
   claim identical(@vehicles, old @vehicles)
-  claim @border is none and @loads.is_empty() and @exceptions.is_empty()
+  claim @border is none and @loads.is_empty() and @exceptions.is_empty() and @replacing.is_empty()
 
   @border = none
   @loads.clear()
   @exceptions.clear()
+  @replacing.clear()
 }
 
 // A vehicle that's already on the form keeps its load, and gets the new mode.

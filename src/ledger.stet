@@ -17,6 +17,7 @@ pub data Declaration {
   vehicle: Vehicle,
   items: Set<Number>,
   packing: Packing = Map(),
+  replaces: List<DeclarationId> = [],
   void_reason: Name? = none,
 }
 
@@ -181,6 +182,7 @@ pub type Refusal =
   | already_void(DeclarationId)
   | declared_later(DeclarationId)
   | in_force(DeclarationId)
+  | replaced(DeclarationId)
 
 pub fn Refusal.message(self) -> Text {
   match self {
@@ -193,6 +195,7 @@ pub fn Refusal.message(self) -> Text {
     :already_void(id) => "Declaration {id.number()} is already void."
     :declared_later(id) => "Void {id.number()} first: it's later, and has some of the same items."
     :in_force(id) => "Declaration {id.number()} is in force. Only a void one can be issued again."
+    :replaced(id) => "Declaration {id.number()} has already been replaced."
   }
 }
 
@@ -304,8 +307,20 @@ pub fn Ledger.void(edit self, id: DeclarationId, reason: Name) {
 // Returns why this declaration can't be issued again, or none if it can.
 pub fn Ledger.refusal_to_reissue(self, id: DeclarationId) -> Refusal? {
   require @has(id)
+  claim (result is none) == (@declaration(id).void_reason is not none and not @is_replaced(id))
 
-  if @declaration(id).is_in_force() { :in_force(id) } else { none }
+  if @declaration(id).is_in_force() { return :in_force(id) }
+  if @is_replaced(id) { return :replaced(id) }
+  none
+}
+
+// A declaration stays replaced even if the one that replaced it is voided.
+fn Ledger.is_replaced(self, id: DeclarationId) -> Bool {
+  claim result == any crossing in @crossings {
+    any declaration in crossing.declarations { declaration.replaces.has(id) }
+  }
+
+  @crossings.any(crossing => crossing.declarations.any(declaration => declaration.replaces.has(id)))
 }
 
 // Returns the declarations of this crossing that can be issued again, in order.

@@ -18,6 +18,8 @@ pub fn route(border: Border) -> Text { "{border.from} to {border.to}, {border.da
 
 pub fn vehicle_text(vehicle: Vehicle) -> Text { "{vehicle.name} (by {vehicle.mode.name})" }
 
+pub fn ids_text(ids: [DeclarationId]) -> Text { ids.map(id => id.number()).join(", ") }
+
 pub fn totals_text(list: CustomsList, numbers: [Number]) -> Text {
   spec exact = totals(list.items, numbers)
   claim result.starts_with(numbers.size.with_noun("item", "items"))
@@ -113,6 +115,11 @@ fn holder_to_total(list: CustomsList, border: Border, declaration: Declaration) 
     field("From", border.from),
     field("To", border.to),
     field("Vehicle", vehicle_text(declaration.vehicle)),
+    if declaration.replaces.is_empty() {
+      ""
+    } else {
+      field("Replaces", ids_text(declaration.replaces))
+    },
   ]
 
   numbers = declaration.numbers()

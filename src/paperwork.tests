@@ -137,3 +137,16 @@ test "a void declaration gets a notice, and its own page stays the same" {
       """,
   }
 }
+
+test "what a declaration replaces is below its vehicle, on its notice too" {
+  var ledger = sample_ledger(), again = crossing("UK", "France", [[1, 2]])
+  ledger.record(crossing("UK", "France", [[1], [2]]))
+  for vehicle in 1..=2 { ledger.void(id(1, vehicle), "strike") }
+  again.declarations[0].replaces = [id(1, 1), id(1, 2)]
+  ledger.record(again)
+  ledger.void(id(2, 1), "fog")
+
+  lines = "\nVehicle  Truck 1 (by truck)\nReplaces 1.1, 1.2\n\nItems    1-2\n"
+  expect declaration_page(ledger, 1, 0).text.contains(lines)
+  expect notice_page(ledger, 1, 0) is some(notice) and notice.text.contains(lines)
+}

@@ -2,7 +2,9 @@
 import json { Json }
 import ./customs_list { CustomsList, Number, Packing }
 import ./form { Form, has_one_each }
-import ./ledger { Border, Crossing, DeclarationId, Ledger, Refusal, continues, country_after }
+import ./ledger {
+  Border, Crossing, Declaration, DeclarationId, Ledger, Refusal, continues, country_after,
+}
 import ./names { Name }
 import ./ranges { Range }
 
@@ -83,9 +85,14 @@ pub fn Tour.repack(edit self, numbers: [Number], case: Name?) {
 pub fn Tour.planned(self) -> Crossing? {
   Crossing {
     border: try @form.border,
-    declarations: @form.declarations(@ledger.list.items, @packing),
+    declarations: @form.declarations(@ledger.list.items, @packing)
+      .map(declaration => Declaration { ..declaration, replaces: @replaced_by(declaration) }),
     notes: @form.notes(),
   }
+}
+
+fn Tour.replaced_by(self, declaration: Declaration) -> List<DeclarationId> {
+  @form.replacing.filter(id => @ledger.declaration(id).shares_item_with(declaration))
 }
 
 // The form is between two countries, something is loaded, and all of that is in the first of them.
@@ -139,6 +146,18 @@ pub fn Tour.complete(edit self) {
       }
   }
 
+  // Each is in force, and replaces just those that the form was filled from and that it shares an
+  // item with.
+  claim if succeeds {
+    @ledger.crossings.last() is some(recorded) and every declaration in recorded.declarations {
+      declaration.void_reason is none and every id: DeclarationId {
+        declaration.replaces.has(id)
+          == ((old @form).replacing.has(id)
+            and any number in (old @ledger).declaration(id).items { declaration.items.has(number) })
+      }
+    }
+  }
+
   claim if fails { identical(self, old self) }
 
   @ledger.record(@planned() else panic("the form has a border"))
@@ -159,16 +178,14 @@ pub fn Tour.reissue(edit self, id: DeclarationId) {
   claim if fails { identical(self, old self) }
   claim identical(@ledger, old @ledger) and identical(@packing, old @packing)
   claim if succeeds {
-    @form.holds_exactly(
-      @ledger.list.items,
-      @packing,
-      @ledger.declarations(@ledger.to_reissue(id.crossing_at)),
-    )
+    @form.replacing == @ledger.to_reissue(id.crossing_at)
+      and @form.holds_exactly(@ledger.list.items, @packing, @ledger.declarations(@form.replacing))
   }
 
   if @ledger.refusal_to_reissue(id) is some(refusal) { fail refusal }
   ids = @ledger.to_reissue(id.crossing_at)
   @form.fill_from(@ledger.list.items, @packing, @ledger.declarations(ids))
+  @form.replacing = ids
 
   // A country that only void crossings entered may have been typed in other capitals since.
   border = @ledger.crossings[id.crossing_at].border
@@ -221,6 +238,12 @@ pub fn Tour.from_json(bytes: [u8]) -> Tour {
 
     ledger.record(crossing) catch refusal {
       fail Damaged { reason: "crossing {at + 1}: {refusal.message()}" }
+    }
+  }
+
+  for id in saved.form.replacing {
+    if not ledger.has(id) or ledger.refusal_to_reissue(id) is not none {
+      fail Damaged { reason: "the form can't replace declaration {id.number()}" }
     }
   }
 

@@ -199,3 +199,40 @@ test "a dropped vehicle comes back, and names get today's spelling" {
   expect tour.form.loads == Map.of_pairs([("Strings", "Truck"), ("BRASS", "af 1281")])
   expect tour.form.exceptions.is_empty()
 }
+
+fn replaced_last(tour: Tour) -> List<List<DeclarationId>> {
+  crossing = tour.ledger.crossings.last() else return []
+  crossing.declarations.map(declaration => copy declaration.replaces)
+}
+
+test "a new declaration replaces the old ones that it shares an item with" {
+  var tour = wholly_void()
+  tour.reissue(id(1, 2))
+  tour.form.add_vehicle(Vehicle { name: "Van", mode: :truck })
+  tour.form.set_exception(1, Exception { vehicle: "AF 1281" })
+  tour.form.set_exception(7, Exception { vehicle: "Van" })
+  tour.complete()
+  expect replaced_last(tour) == [[id(1, 1)], [id(1, 1), id(1, 2)], []]
+  expect tour.form.replacing.is_empty()
+}
+
+test "one that's named is replaced for good, and one that isn't can still be issued again" {
+  var tour = wholly_void()
+  tour.reissue(id(1, 1))
+  tour.form.unload("Brass")
+  tour.complete()
+  tour.void(id(2, 1), "another strike")
+  expect tour.reissue(id(1, 1)) fails :replaced(_)
+  tour.reissue(id(1, 2))
+  expect tour.form.replacing == [id(1, 2)] and declared(tour) == [("AF 1281", [4, 5])]
+  tour.reissue(id(2, 1))
+  expect tour.form.replacing == [id(2, 1)] and declared(tour) == [("Truck", [1, 2, 3])]
+}
+
+test "a saved form can only replace a void declaration" {
+  var tour = with_void_flights()
+  tour.reissue(id(1, 2))
+  expect Tour.from_json(tour.to_json()) == tour
+  tour.form.replacing = [each(id(1, 1), id(1, 3), id(3, 1))]
+  expect Tour.from_json(tour.to_json()) fails Damaged { .. }
+}
