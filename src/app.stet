@@ -11,6 +11,7 @@ import ./ranges
 import ./tour { Tour }
 
 const no_border = "Press b to enter the border first."
+const crossing_tab = 0
 
 // A dialog holds what has been typed into it so far.
 pub type Dialog =
@@ -23,6 +24,7 @@ pub type Dialog =
   | complete
   | void_reason(VoidEntry)
   | void(DeclarationId, Name)
+  | reissue(DeclarationId)
 
 pub data BorderEntry { from: Text, to: Text = "", date: Text = "" }
 pub data VehicleEntry { mode: Mode, name: Text = "" }
@@ -36,7 +38,7 @@ pub type App {
   folder: Path,
   pub readonly tour: Frozen<Tour>,
   pub readonly overview: Frozen<Overview>,
-  pub tab: Size = 0,
+  pub tab: Size = crossing_tab,
   pub selected_case: Size = 0,
   pub selected_item: Size = 0,
   pub selected_declaration: Size = 0,
@@ -114,6 +116,7 @@ pub fn App.submit(edit self) {
       :complete => return @complete()
       :void_reason(entry) => return @open(:void(entry.id, read_name(entry.reason, "reason")))
       :void(id, reason) => return @void(id, reason)
+      :reissue(id) => @reissue(id)
     }
 
     @close_dialog()
@@ -263,6 +266,25 @@ fn App.void(edit self, id: DeclarationId, reason: Name) {
   @close_dialog()
   @notice = "Declaration {id.number()} is void."
   if @write_pages() { @notice.add(" Its notice is in the folder declarations.") }
+}
+
+// Filling the form discards its loads and exceptions, so this asks first if it has any.
+pub fn App.ask_to_reissue(edit self, id: DeclarationId) {
+  @clear_messages()
+  if @tour.ledger.refusal_to_reissue(id) is some(refusal) { return @problem.add(refusal.message()) }
+  if not @tour.form.loads.is_empty() or not @tour.form.exceptions.is_empty() {
+    return @open(:reissue(id))
+  }
+
+  @reissue(id) catch e { @problem = e.message }
+}
+
+fn App.reissue(edit self, id: DeclarationId) {
+  @change((edit tour) => tour.reissue(id) catch refusal {
+    fail Problem { message: refusal.message() }
+  })
+
+  (@tab, @selected_case) = (crossing_tab, 0)
 }
 
 // Returns whether all of the pages are now in the folder.

@@ -19,6 +19,7 @@ fn show_dialog(edit app: App) {
         :complete => confirm_crossing(app)
         :void_reason(entry) => field("Reason", edit entry.reason, "such as flight canceled")
         :void(id, reason) => confirm_void(app, id, reason)
+        :reissue(_) => confirm_reissue()
       }
     })
 
@@ -50,6 +51,7 @@ fn dialog_title(dialog: Dialog) -> Text {
     :complete => "Complete this crossing?"
     :void_reason(entry) => "Void declaration {entry.id.number()}"
     :void(id, _) => "Void declaration {id.number()}?"
+    :reissue(id) => "Issue declaration {id.number()} again?"
   }
 }
 
@@ -59,6 +61,7 @@ fn action_at_y(dialog: Dialog) -> Text? {
   match dialog {
     :complete => "complete"
     :void(_, _) => "void"
+    :reissue(_) => "fill the form"
     else => none
   }
 }
@@ -88,6 +91,7 @@ fn confirm_crossing(app: App) -> Bool {
   }
 
   ui.text("Its declarations can't be changed afterward.")
+  show_replacing(app)
   show_lines(app.overview.warnings)
   show_lines(app.overview.loads)
   ui.is_pressed(:char('y'))
@@ -99,6 +103,11 @@ fn confirm_void(app: App, id: DeclarationId, reason: Name) -> Bool {
   ui.text(paperwork.vehicle_text(app.tour.ledger.declaration(id).vehicle))
   ui.text("Its items will be recorded in {border.from} again. This can't be undone.")
   ui.text("Reason: {reason}")
+  ui.is_pressed(:char('y'))
+}
+
+fn confirm_reissue() -> Bool {
+  ui.text("The loads and exceptions that are on the form now will be discarded.")
   ui.is_pressed(:char('y'))
 }
 

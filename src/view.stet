@@ -37,7 +37,7 @@ const crossing_help = "b border, t truck, f flight, d drop vehicle, 1-9/Space lo
 table Tab      | title: Str     | keys: Str {
   crossing     | "Crossing"     | crossing_help
   items        | "Items"        | "x exception, r repack"
-  declarations | "Declarations" | "↑↓ move, Tab pane, v void, w write pages"
+  declarations | "Declarations" | "↑↓ move, Tab pane, v void, e issue again, w write pages"
   abroad       | "Abroad"       | "↑↓ scroll, w write pages"
 }
 
@@ -112,6 +112,7 @@ fn crossing_tab(edit app: App) {
       ui.text("Press t to add a truck, or f to add a flight.", style: faint)
     }
 
+    show_replacing(app)
     show_lines(app.overview.errors)
     show_lines(app.overview.warnings)
     show_lines(app.overview.loads)
@@ -145,6 +146,11 @@ fn crossing_keys(edit app: App) {
   for at, digit in "123456789".char_list() {
     if ui.is_pressed(:char(digit)) { app.load_and_advance(at) }
   }
+}
+
+fn show_replacing(app: App) {
+  if app.tour.form.replacing.is_empty() { return }
+  ui.text("Replacing {paperwork.ids_text(app.tour.form.replacing)}", style: Style { bold: true })
 }
 
 fn show_lines(lines: [Line]) {
@@ -213,6 +219,7 @@ fn declarations_tab(edit app: App) {
     else paperwork.declaration_page(app.tour.ledger, id.crossing_at, id.vehicle_at)
   page(row.title, shown.text.lines().map(line => copy line))
   if ui.is_pressed(:char('v')) { app.ask_to_void(id) }
+  if ui.is_pressed(:char('e')) { app.ask_to_reissue(id) }
 }
 
 fn page(name: Str, lines: [Text]) {

@@ -4,7 +4,7 @@ import ./customs_list { CustomsList }
 import ./folder
 import ./samples
 import ./tour { Tour }
-import ./window { Window, down, erase, escape, left, page_down, right }
+import ./window { Window, down, erase, escape, home, left, page_down, right }
 
 with Fs, Disk, FileInfo, FileControl = FakeDisk.new(), Log = FakeLog.new()
 
@@ -282,14 +282,15 @@ test "every page and dialog can be drawn at any size" (columns: u8, rows: u8, ta
   _ = window.press("{to_france}12cyb\rSpain\r2027-03-02\r1")
   window.session.resize((Int(columns), Int(rows)))
   _ = window.press(
-    right.repeat(tab % 4) + ["b", "t", "d", "a", "x", "r", "c", "0", "v", "vfog\r"][key % 10]
+    right.repeat(tab % 4)
+      + ["b", "t", "d", "a", "x", "r", "c", "0", "v", "vfog\r", "vfog\rye"][key % 11]
   )
 }
 
 // Single keys, and pieces of what the dialogs ask for.
-const stray_keys: List<Text> = "btfdaxrcvyw0123 \t\r\r\r".char_list().map(key => "{key}")
+const stray_keys: List<Text> = "btfdaxrcveyw0123 \t\r\r\r".char_list().map(key => "{key}")
   + [down, right, left, escape, erase, "1-5\r", "7\r", "UK\r", "Spain\r", "2027-03-02\r", "cy"]
-  + ["{right}{right}", "vfog\ry"]
+  + ["{right}{right}", "vfog\ry", "ey"]
 
 // The claims say nothing of a call that panics. After one, the screen would go back to the tour
 // that it had before the key, even if the key's change had been saved.
@@ -348,7 +349,7 @@ test "every failed save is in sight, on a short screen and with a long list" (
   set_time_limit(120s)
   var window = window_with(scattered_rows(Int(extra_items) + 2))
   window.session.resize((80, rows))
-  _ = window.press("{to_france}12cyb\rSpain\r2027-03-02\r12")
+  _ = window.press("{to_france}12cy{right}{right}{down}vfog\ry{left}{left}b\rSpain\r2027-03-02\r1")
   Fs.free_bytes = 0
   for (opening, last) in [
     ("", "0"),
@@ -360,7 +361,8 @@ test "every failed save is in sight, on a short screen and with a long list" (
     ("x1\r\r", "\r"),
     ("r1\r", "\r"),
     ("c", "y"),
-    ("{right}{right}v{"thick fog ".repeat(Int(extra_items) / 8 + 1)}\r", "y"),
+    ("{right}{right}e", "y"),
+    ("{home}v{"thick fog ".repeat(Int(extra_items) / 8 + 1)}\r", "y"),
   ] {
     _ = window.press(if is_scrolled { opening + page_down } else { opening })
     expect window.press(last).contains("Try that again: can't save")

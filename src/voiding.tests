@@ -3,9 +3,10 @@ import io
 import system { FakeDisk, FakeLog }
 import ./customs_list { CustomsList }
 import ./folder
+import ./names { Name }
 import ./samples
 import ./tour { Tour }
-import ./window { Window, down, escape, home, left, right }
+import ./window { Window, down, erase, escape, home, left, right }
 
 with Fs, Disk, FileInfo, FileControl = FakeDisk.new(), Log = FakeLog.new()
 
@@ -125,4 +126,125 @@ fn expect_ferry_strike(edit window: Window) {
 test "a crossing that's wholly void leaves only its notes" {
   var window = after_step_6()
   expect_ferry_strike(edit window)
+}
+
+// Returns the lines of the form that begin with this, without the panel's frame.
+fn lines_from(screen: Str, start: Str) -> List<Text> {
+  screen.lines()
+    .map(line => copy line.replace("│", "").trim())
+    .filter(line => line.starts_with(start))
+}
+
+test "a canceled flight is issued again for the next day" {
+  var window = after_step_4()
+  _ = window.press_at("1.2", "vflight canceled\ry")
+  _ = window.press_on(0, "{down}1")
+  before = copy window.app.tour.value
+  expect window.press_at("1.2", "e\r").contains("Issue declaration 1.2 again?")
+  expect not window.press(escape).contains("again?") and folder.load("tour") == before
+
+  screen = window.press("ey")
+  expect screen.contains("Crossing 2: UK to France, 2027-03-01")
+  expect screen.contains("Violins 1-5, 21 46.350 UK AF 1281")
+  expect screen.contains("[1] NX21 ORC (by truck): empty") and not screen.contains("Exception")
+  expect lines_from(screen, "Replacing") == ["Replacing 1.2"]
+  window = Window.reopen()
+  expect window.press("") == screen
+
+  expect not window.press("b\r\r{erase}2027-03-02\rcy").contains("Replacing")
+  expect page("002-1-air.txt").contains(
+    "Date     2027-03-02\nFrom     UK\nTo       France\n"
+      + "Vehicle  AF 1281 (by air)\nReplaces 1.2\n\nItems    1-5, 21\n"
+  )
+
+  expect window.press_at("1.2", "e").contains("Declaration 1.2 has already been replaced.")
+  expect window.press_at("1.1", "e").contains("Declaration 1.1 is in force.")
+}
+
+test "an item that was repacked since is issued again by an exception" {
+  var window = after_step_6()
+  _ = window.press_at("2.1", "vferry strike\ry")
+  _ = window.press_on(0, "r3\rHand\r")
+  screen = window.press_at("2.1", "e")
+  cases = ["Violins", "Cellos", "Bass", "Winds", "Brass", "Timpani", "Harp", "Stage"]
+  loads = window.app.tour.form.loads
+  expect loads.size == 8 and cases.all(case => loads.get(Name(case)) == "NX21 ORC")
+  expect lines_from(screen, "Exception")
+    == ["Exception: 3 in NX21 ORC", "Exception: 13 not traveling"]
+
+  _ = window.press("cy")
+  expect page("003-1-truck.txt").contains("""
+    Replaces 2.1
+
+    Items    1-12, 14-22
+    Total    21 items, 332.530 kg, GBP 705,420.50
+
+    Case     Violins: 1-2, 4-5, 21
+    Loose    3
+
+    """)
+  expect abroad()[..7] == [
+    "Tyne Sinfonia, after 2 crossings",
+    "LEFT BEHIND IN France",
+    "Entered  crossing 1, UK to France, 2027-03-01",
+    "Not on   crossing 3, France to Spain, 2027-03-04",
+    "Items    13",
+    "Total    1 item, 3.400 kg, GBP 46,000.00",
+    "Note     13: being mended",
+  ]
+}
+
+test "a mistyped country is put right, and one declaration replaces two" {
+  var window = after_step_4("Frnace")
+  for number in ["1.1", "1.2"] { _ = window.press_at(number, "vmistyped\ry") }
+  expect abroad()
+    == ["Tyne Sinfonia, after 0 crossings", "None. Every item was last recorded in UK."]
+
+  screen = window.press_at("1.2", "e")
+  expect screen.contains("[1] NX21 ORC (by truck): 16 items") and screen.contains("│ 6-20, 22 ")
+  expect screen.contains("[2] AF 1281 (by air): 6 items") and screen.contains("│ 1-5, 21 ")
+  expect lines_from(screen, "Exception") == ["Exception: 22 in NX21 ORC"]
+  expect lines_from(screen, "Replacing") == ["Replacing 1.1, 1.2"]
+
+  _ = window.press("b\r{erase}France\r\r1cy")
+  expect io.list_names("tour/declarations").filter(name => not name.starts_with("001-"))
+    == ["002-1-truck.txt"]
+  expect page("002-1-truck.txt").contains("\nReplaces 1.1, 1.2\n\nItems    1-22\n")
+  expect window.press("b").contains("Countries so far: UK, France │")
+}
+
+test "a declaration can't be issued again from a country that its items never reached" {
+  var window = after_step_4()
+  _ = window.press("b\rSpain\r2027-03-04\r2a\rx22\r{down}\r\rcy")
+  _ = window.press_at("2.2", "vflight canceled\ry")
+  expect abroad() == [
+    "Tyne Sinfonia, after 2 crossings",
+    "LEFT BEHIND IN France",
+    "Entered  crossing 1, UK to France, 2027-03-01",
+    "Not on   crossing 2, France to Spain, 2027-03-04",
+    "Items    1-5, 21",
+    "Total    6 items, 46.350 kg, GBP 410,250.00",
+    "Note     1-5, 21: flight canceled",
+    "IN Spain",
+    "Entered  crossing 2, France to Spain, 2027-03-04",
+    "Items    6-20, 22",
+    "Total    16 items, 289.580 kg, GBP 341,170.50",
+  ]
+
+  expect window.press_at("1.1", "v").contains("Void 2.1 first")
+  expect window.press_at("1.2", "vnever flew\ry").contains("Declaration 1.2 is void.")
+  screen = window.press_at("2.2", "e")
+  expect screen.contains("Crossing 3: France to Spain")
+  expect screen.contains("Violins 1-5, 21 46.350 UK AF 1281")
+  expect window.press("cy").contains("Item 1 can't leave from here: it was last recorded in UK.")
+  expect window.app.tour.ledger.crossings.size == 2
+}
+
+test "a form that can't be saved isn't filled, and the page says so" {
+  var window = after_step_4()
+  _ = window.press_at("1.2", "vfog\ry")
+  Fs.free_bytes = 0
+  screen = window.press("e")
+  expect screen.contains("Try that again: can't save") and screen.contains("VOID DECLARATION")
+  expect window.app.tour.form.replacing.is_empty()
 }
