@@ -3,7 +3,7 @@
 import io
 import system { FakeDisk, FakeLog }
 import ./folder
-import ./window { Window, down, erase, escape, home }
+import ./window { Window, down, erase, escape, home, lines_from }
 
 with Fs, Disk, FileInfo, FileControl = FakeDisk.new(), Log = FakeLog.new()
 
@@ -38,9 +38,10 @@ table Day | text: Str {
   far     | "2072-03-01"
 }
 
-type Reason = mended | lent
+type Reason = mended | lent | strike
 type Slot = Int where 0 <= it <= 5
 type Choice = Int where 0 <= it <= 4  // Among the vehicles, 0 is none and the others count from 1.
+type Pick = Int where 0 <= it <= 5    // This counts back from the newest declaration.
 
 type Step =
   | load(Case, Choice)
@@ -51,17 +52,43 @@ type Step =
   | except(Slot, Choice, Reason?)
   | clear_exception(Slot)
   | repack(Slot, Case?)
+  | void(Pick, Reason)
   | reopen
 
-// A leg starts wherever one of the items is. A careful manager holds back what isn't there.
-data Leg { start: Slot, to: Country, day: Day, choice: Choice, steps: [Step; 6], is_careful: Bool }
+// A leg starts from a declaration that's issued again, or else wherever one of the items is. A
+// careful manager holds back what isn't there. Afterward, some declarations may be voided.
+data Leg {
+  reissues: [Pick?; 2],
+  start: Slot,
+  to: Country,
+  day: Day,
+  choice: Choice,
+  steps: [Step; 6],
+  is_careful: Bool,
+  voids: [(Pick, Reason)?; 3],
+}
+
 type Legs = List<Leg> where it.size <= 6
 
 data Exception { plate: Plate?, reason: Reason? }
 data Trip { number: Int, from: Country, to: Country, day: Day }
 
-// The program works out where an item is from its ledger. Here each item keeps track of that
-// itself.
+// A declaration. `lines` has what it says from Holder to Total.
+data Paper {
+  trip: Trip,
+  number: Text,
+  file_stem: Text,
+  plate: Plate,
+  mode: Mode,
+  items: List<Int>,
+  cases: List<Case>,
+  lines: Text,
+  void_for: Reason? = none,
+  is_replaced: Bool = false,
+}
+
+// The program looks back through its ledger for where an item is. Here each item lives through the
+// whole tour again, and keeps track of that itself.
 data Thing {
   number: Int,
   title: Text,
@@ -73,6 +100,8 @@ data Thing {
   came_by: Trip? = none,
   missed: Trip? = none,
   reason: Reason? = none,
+  // The reasons for its exceptions, by the crossing's number.
+  excuses: Map<Int, Reason> = Map(),
 }
 
 data Model {
@@ -81,6 +110,9 @@ data Model {
   loads: Map<Case, Plate> = Map(),
   // The crossing that's on the form.
   trip: Trip = Trip { number: 1, from: :uk, to: :france, day: :early },
+  papers: List<Paper> = [],
+  // The positions of the papers that the form was filled from.
+  replacing: List<Size> = [],
 }
 
 fn Model.new() -> Model {
@@ -172,20 +204,110 @@ fn Model.take_step(edit self, edit window: Window, step: Step) {
       @loads.retain((loaded, _) => in_use.has(loaded))
       _ = window.press("r{@things[slot].number}\r{name}\r")
     }
+    :void(pick, reason) => @void(edit window, pick, reason)
     :reopen => window = Window.reopen()
   }
 
   expect folder.load("tour") == window.app.tour.value
 }
 
-fn Model.travel(edit self, edit window: Window, leg: Leg) {
+fn Model.paper_at(self, pick: Pick) -> Size? {
+  if @papers.is_empty() { none } else { @papers.size - 1 - pick % @papers.size }
+}
+
+fn Model.numbers_of(self, positions: [Size]) -> Text {
+  positions.map(at => copy @papers[at].number).join(", ")
+}
+
+fn Model.void(edit self, edit window: Window, pick: Pick, reason: Reason) {
+  at = @paper_at(pick) else return
+  paper = copy @papers[at]
+  screen = window.press_at(paper.number, "v")
+  in_the_way = @papers[at + 1..].filter(later => {
+    later.void_for is none and later.items.any(number => paper.items.has(number))
+  })
+
+  if paper.void_for is not none {
+    expect screen.contains("is already void")
+  } else if in_the_way.last() is some(latest) {
+    expect screen.contains("Void {latest.number} first")
+  } else {
+    expect window.press("{reason.name}\ry").contains("{paper.number} VOID ")
+    expect without_layout(io.read_text("tour/declarations/{paper.file_stem}-void.txt"))
+      == "VOID DECLARATION {paper.number}\n{paper.lines}\nReason {reason.name}"
+    @papers[at].void_for = reason
+    @live_through_tour()
+  }
+
+  @expect_abroad(window.press_on(0, ""))
+}
+
+fn Paper.can_be_reissued(self) -> Bool { @void_for is not none and not @is_replaced }
+
+// Returns whether the form was filled.
+fn Model.reissue(edit self, edit window: Window, pick: Pick) -> Bool {
+  chosen = copy @papers[@paper_at(pick) else return false]
+  screen = window.press_at(chosen.number, "e")
+  if not chosen.can_be_reissued() {
+    expect screen.contains(if chosen.is_replaced { "already been replaced" } else { "is in force" })
+    _ = window.press_on(0, "")
+    return false
+  }
+
+  asks = not @loads.is_empty() or @things.any(thing => thing.exception is not none)
+  expect screen.contains("will be") == asks
+  filled = if asks { window.press("y") } else { screen }
+
+  @trip = Trip { ..chosen.trip, number: @trip.number }
+  @loads.clear()
+  @replacing.clear()
+  var old_plates = Map<Int, Plate>()
+  for at, paper in @papers {
+    if paper.trip != chosen.trip or not paper.can_be_reissued() { continue }
+    @replacing.push(at)
+    @fleet[paper.plate] = paper.mode
+    for number in paper.items { old_plates[number] = paper.plate }
+    for case in paper.cases {
+      if @cases().has(case) { @loads[case] = paper.plate }
+    }
+  }
+
+  form = window.app.tour.form
+  for slot in 0..6 {
+    @things[slot].exception = none
+    number = @things[slot].number
+    plate = old_plates.get(number)
+    if @carrier(@things[slot]) != plate {
+      @things[slot].exception = Exception { plate, reason: none }
+    }
+
+    expect form.exceptions.has(number) == (@things[slot].exception is not none)
+    expect (form.vehicle_of(window.app.tour.packing, number) else "-") == (plate?.title else "-")
+  }
+
+  expect lines_from(filled, "Replacing") == ["Replacing {@numbers_of(@replacing)}"]
+  true
+}
+
+// Enters the leg's border and loads the cases. Returns false if it goes nowhere.
+fn Model.fill_form(edit self, edit window: Window, leg: Leg) -> Bool {
+  for pick in leg.reissues {
+    if pick is some(back) and @reissue(edit window, back) { return true }
+  }
+
   from = @things[leg.start].country
-  if from == leg.to { return }
+  if from == leg.to { return false }
   @trip = Trip { number: @trip.number, from, to: leg.to, day: leg.day }
   _ = window.press(
     "b{erase}{typed(from.title, true)}\r{erase}{leg.to.title}\r{erase}{leg.day.text}\r"
   )
   for case in Case.all { @take_step(edit window, :load(case, leg.choice)) }
+  true
+}
+
+fn Model.travel(edit self, edit window: Window, leg: Leg) {
+  if not @fill_form(edit window, leg) { return }
+  from = @trip.from
   for step in leg.steps { @take_step(edit window, step) }
   for slot in 0..6 {
     if leg.is_careful and @things[slot].country != from {
@@ -200,24 +322,47 @@ fn Model.travel(edit self, edit window: Window, leg: Leg) {
   if not is_allowed { return }
 
   @expect_warnings(asked)
-  @expect_declarations()
-  for slot in 0..6 { @cross(slot) }
-  @loads.clear()
-  @expect_abroad(window.press(""))
-  @trip.number += 1
-}
-
-fn Model.cross(edit self, slot: Slot) {
-  is_aboard = @carrier(@things[slot]) is not none
-  edit thing = @things[slot]
-  if is_aboard {
-    (thing.country, thing.came_by, thing.missed, thing.reason) = (@trip.to, @trip, none, none)
-  } else {
-    if thing.country == @trip.from and thing.missed is none { thing.missed = @trip }
-    thing.reason = thing.exception?.reason else thing.reason
+  @declare()
+  for edit thing in @things {
+    if thing.exception?.reason is some(reason) { thing.excuses[@trip.number] = reason }
+    thing.exception = none
   }
 
-  thing.exception = none
+  @live_through_tour()
+  @loads.clear()
+  @replacing.clear()
+  @expect_abroad(window.press(""))
+  @trip.number += 1
+  for voiding in leg.voids {
+    if voiding is some((pick, reason)) { @take_step(edit window, :void(pick, reason)) }
+  }
+
+  expect window.app.border_entry().from == (@trips_in_force().last()?.to else :uk).title
+}
+
+fn Model.trips_in_force(self) -> List<Trip> {
+  Set.of(@papers.filter(paper => paper.void_for is none).map(paper => paper.trip)).keys()
+}
+
+fn Model.live_through_tour(edit self) {
+  in_force = @trips_in_force()
+  by_trip = @papers.group_by(paper => paper.trip)
+  for edit thing in @things {
+    (thing.country, thing.came_by, thing.missed, thing.reason) = (:uk, none, none, none)
+    for trip, papers in by_trip {
+      own = papers.first_where(paper => paper.items.has(thing.number))
+      if own is some(paper) and paper.void_for is none {
+        expect thing.country == trip.from
+        (thing.country, thing.came_by, thing.missed, thing.reason) = (trip.to, trip, none, none)
+      } else {
+        if in_force.has(trip) and thing.country == trip.from and thing.missed is none {
+          thing.missed = trip
+        }
+
+        thing.reason = own?.void_for else thing.excuses.get(trip.number) else thing.reason
+      }
+    }
+  }
 }
 
 fn Model.expect_warnings(self, screen: Str) {
@@ -233,29 +378,50 @@ fn Model.expect_warnings(self, screen: Str) {
     expect screen.contains(if things.is_empty() { label } else { "{label}{runs(things)} " })
       == not things.is_empty()
   }
+
+  expect screen.contains("{@trip.to.title} is new to this tour")
+    == (@trip.to != :uk and @trips_in_force().all(trip => trip.to != @trip.to))
 }
 
-fn Model.expect_declarations(self) {
+// Adds a paper for each loaded vehicle, and expects just those to have been written.
+fn Model.declare(edit self) {
   var expected = List<Text>()
   for plate, mode in @fleet {
     load = @things.filter(thing => @carrier(thing) == some(plate))
     if load.is_empty() { continue }
-    name = "00{@trip.number}-{expected.size + 1}-{mode.name}.txt"
-    expected.push(name)
-    page = io.read_text("tour/declarations/{name}")
-    expect expand(after_label(page, "Items")) == load.map(thing => thing.number)
+    items = load.map(thing => thing.number)
+    replaced = @replacing.filter(at => @papers[at].items.any(number => items.has(number)))
+    for at in replaced { @papers[at].is_replaced = true }
+    numbers = @numbers_of(replaced)
+    paper = Paper {
+      trip: @trip,
+      number: "{@trip.number}.{expected.size + 1}",
+      file_stem: "00{@trip.number}-{expected.size + 1}-{mode.name}",
+      plate,
+      mode,
+      items,
+      cases: load.filter_map(thing => thing.case).filter(case => @loads.get(case) == some(plate)),
+      lines: """
+        Holder Tyne Sinfonia
+        Date {@trip.day.text}
+        From {@trip.from.title}
+        To {@trip.to.title}
+        Vehicle {plate.title} (by {mode.name})
+        {if replaced.is_empty() { "" } else { "Replaces {numbers}\n" }}{summary(load)}
+        """,
+    }
+
+    expected.push("{paper.file_stem}.txt")
+    page = io.read_text("tour/declarations/{paper.file_stem}.txt")
+    expect expand(after_label(page, "Items")) == items
     expect without_layout(page) == """
-      CUSTOMS DECLARATION {@trip.number}.{expected.size}
-      Holder Tyne Sinfonia
-      Date {@trip.day.text}
-      From {@trip.from.title}
-      To {@trip.to.title}
-      Vehicle {plate.title} (by {mode.name})
-      {summary(load)}
+      CUSTOMS DECLARATION {paper.number}
+      {paper.lines}
       {@case_lines(plate, load)}
       {table_of(load)}
       Signed ______________________________
       """
+    @papers.push(paper)
   }
 
   written = io.list_names("tour/declarations")
@@ -277,7 +443,8 @@ fn Model.case_lines(self, plate: Plate, load: [Thing]) -> Text {
 
 fn Model.expect_abroad(self, screen: Str) {
   away = @things.filter(thing => thing.country != :uk)
-  crossings = if @trip.number == 1 { "1 crossing" } else { "{@trip.number} crossings" }
+  count = @trips_in_force().size
+  crossings = if count == 1 { "1 crossing" } else { "{count} crossings" }
   var lines: List<Text> = ["ITEMS STILL ABROAD", "Tyne Sinfonia, after {crossings}"]
   if away.is_empty() { lines.push("None. Every item was last recorded in UK.") }
   for is_left in [true, false] {
@@ -368,7 +535,7 @@ fn expand(printed: Str) -> List<Int> {
   numbers
 }
 
-test "random tours agree with the model, and no declaration ever changes" (legs: Legs) {
+test "random tours agree with the model, and no declaration or notice ever changes" (legs: Legs) {
   set_time_limit(120s)
   var model = Model.new(), window = Window.new(), pages = Map<Text, Text>()
   model.take_step(edit window, :add_vehicle(:ant, :truck))

@@ -6,7 +6,7 @@ import ./folder
 import ./names { Name }
 import ./samples
 import ./tour { Tour }
-import ./window { Window, down, erase, escape, home, left, right }
+import ./window { Window, down, erase, escape, lines_from }
 
 with Fs, Disk, FileInfo, FileControl = FakeDisk.new(), Log = FakeLog.new()
 
@@ -24,19 +24,6 @@ fn after_step_6() -> Window {
   var window = after_step_4()
   _ = window.press("b\rSpain\r2027-03-04\rr22\rStage\ra\rx13\r\rbeing mended\rcy")
   window
-}
-
-// Types the keys on the page at this position.
-fn Window.press_on(edit self, tab: Size, keys: Str) -> Text {
-  turns = left.repeat(max(@app.tab - tab, 0)) + right.repeat(max(tab - @app.tab, 0))
-  @press(turns + keys)
-}
-
-// Selects the declaration with this number, and types the keys.
-fn Window.press_at(edit self, number: Str, keys: Str) -> Text {
-  row = @app.overview.declarations.find_where(listed => listed.id.number() == number)
-    else panic("there's no {number}")
-  @press_on(2, "{home}{down.repeat(row)}{keys}")
 }
 
 fn page(name: Str) -> Text { io.read_text("tour/declarations/{name}") }
@@ -126,13 +113,6 @@ fn expect_ferry_strike(edit window: Window) {
 test "a crossing that's wholly void leaves only its notes" {
   var window = after_step_6()
   expect_ferry_strike(edit window)
-}
-
-// Returns the lines of the form that begin with this, without the panel's frame.
-fn lines_from(screen: Str, start: Str) -> List<Text> {
-  screen.lines()
-    .map(line => copy line.replace("│", "").trim())
-    .filter(line => line.starts_with(start))
 }
 
 test "a canceled flight is issued again for the next day" {

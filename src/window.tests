@@ -30,3 +30,23 @@ pub fn Window.press(edit self, keys: Str) -> Text {
   frame = @session.render((edit provider) => with ui.View = edit provider { view.show(edit @app) })
   frame.text().lines().map(line => line.words().list().join(" ")).join("\n")
 }
+
+// Types the keys on the page at this position.
+pub fn Window.press_on(edit self, tab: Size, keys: Str) -> Text {
+  turns = left.repeat(max(@app.tab - tab, 0)) + right.repeat(max(tab - @app.tab, 0))
+  @press(turns + keys)
+}
+
+// Selects the declaration with this number, and types the keys.
+pub fn Window.press_at(edit self, number: Str, keys: Str) -> Text {
+  row = @app.overview.declarations.find_where(listed => listed.id.number() == number)
+    else panic("there's no {number}")
+  @press_on(2, "{home}{down.repeat(row)}{keys}")
+}
+
+// Returns the lines of the form that begin with this, without the panel's frame and scroll bar.
+pub fn lines_from(screen: Str, start: Str) -> List<Text> {
+  screen.lines()
+    .map(line => copy line.replace("│", "").replace("┃", "").trim())
+    .filter(line => line.starts_with(start))
+}
