@@ -115,6 +115,18 @@ test "a crossing that's wholly void leaves only its notes" {
   expect_ferry_strike(edit window)
 }
 
+// The program wrote these files at step 6, before it could void a declaration.
+const old_tour = embed "../test/old_tour/"
+
+test "a tour from before voiding opens with its pages as they were, and can be voided" {
+  io.make_folders("tour/declarations")
+  for (name, bytes) in old_tour { io.save(system.any_path("tour/{name}"), bytes) }
+  files = copy Fs.files
+  var window = Window.reopen()
+  expect files.size == 5 and window.app.write_pages() and Fs.files == files
+  expect_ferry_strike(edit window)
+}
+
 test "a canceled flight is issued again for the next day" {
   var window = after_step_4()
   _ = window.press_at("1.2", "vflight canceled\ry")

@@ -35,3 +35,13 @@ started = time.monotonic()
 type_keys("\x1b[C\x1b[C", f"CUSTOMS DECLARATION {BORDERS}.1")
 print(f"opening it again took {time.monotonic() - started:.1f} s")
 assert last_file.read_text() == last
+
+# The whole tour is voided, from the newest declaration back, and the first is issued again.
+started = time.monotonic()
+type_keys("\x1b[C\x1b[C" + "vstrike\ry\x1b[B" * BORDERS + "ecy", f"Crossing {BORDERS + 1} is complete")
+print(f"voiding {BORDERS} declarations and issuing one again took {time.monotonic() - started:.1f} s")
+assert last_file.read_text() == last
+assert len(list(Path("tour/declarations").glob("*-void.txt"))) == BORDERS
+again = Path(f"tour/declarations/{BORDERS + 1:03}-1-truck.txt").read_text()
+assert f"Replaces 1.1\n\nItems    1, 3-{COUNT}\n" in again
+assert "after 1 crossing\n\nIN Country 1\n" in Path("tour/still-abroad.txt").read_text()
