@@ -110,7 +110,17 @@ pub fn Form.fill_from(edit self, items: Items, packing: Packing, declarations: [
   @start_next()
   cases = Set.of(packing.values())
   var wanted = Map<Number, Name>()
-  for declaration in declarations {
+  for at, declaration in declarations {
+    invariant every number, vehicle in wanted {
+      @vehicles.has(vehicle) and any done in declarations[..at] {
+        done.items.has(number) and names.key(vehicle) == names.key(done.vehicle.name)
+      }
+    }
+
+    invariant every done in declarations[..at] {
+      every number in done.items { wanted.has(number) }
+    }
+
     vehicle = names.as_known(declaration.vehicle.name, @vehicles.keys())
     @vehicles[vehicle] = declaration.vehicle.mode
     for number in declaration.items { wanted[number] = vehicle }
@@ -123,6 +133,14 @@ pub fn Form.fill_from(edit self, items: Items, packing: Packing, declarations: [
   }
 
   for number, _ in items {
+    invariant every done, _ in items {
+      if _rest.has(done) {
+        not @exceptions.has(done)
+      } else {
+        @vehicle_of(packing, done) == wanted.get(done)
+      }
+    }
+
     if @vehicle_of_case(packing, number) != wanted.get(number) {
       @exceptions[number] = Exception { vehicle: wanted.get(number) }
     }
@@ -175,7 +193,7 @@ pub fn Form.vehicle_of(self, packing: Packing, number: Number) -> Name? {
 
 // Returns what the form puts in one vehicle. An item that travels apart from its case is loose.
 pub fn Form.declaration(self, items: Items, packing: Packing, vehicle: Vehicle) -> Declaration {
-  claim result.vehicle == vehicle
+  claim result.vehicle == vehicle and result.void_reason is none
   claim every number: Number {
     result.items.has(number)
       == (items.has(number) and @vehicle_of(packing, number) == some(vehicle.name))
@@ -228,6 +246,7 @@ pub fn Form.declarations(self, items: Items, packing: Packing) -> List<Declarati
   }
 
   claim has_one_each(result)
+  claim every declaration in result { declaration.void_reason is none }
   claim every declaration in result {
     @vehicles.get(declaration.vehicle.name) == some(declaration.vehicle.mode)
       and @names_cases(packing, declaration)

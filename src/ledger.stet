@@ -301,7 +301,96 @@ pub fn Ledger.void(edit self, id: DeclarationId, reason: Name) {
   }
 
   if @refusal_to_void(id) is some(refusal) { fail refusal }
+  spec before = self
   @crossings[id.crossing_at].declarations[id.vehicle_at].void_reason = reason
+  proof voiding_keeps_rules(before, @crossings, id)
+}
+
+// `after` is the ledger's crossings with just this declaration voided.
+spec fn is_voided_in(after: [Crossing], before: Ledger, id: DeclarationId) -> Bool {
+  before.has(id)
+    and after.size == before.crossings.size
+    and every at, crossing in before.crossings {
+      is_kept(after[at], crossing) and every vehicle_at, declaration in crossing.declarations {
+        (after[at].declarations[vehicle_at].void_reason is none)
+          == (declaration.void_reason is none
+            and (at != id.crossing_at or vehicle_at != id.vehicle_at))
+      }
+    }
+}
+
+proof fn voiding_keeps_rules(before: Ledger, after: [Crossing], id: DeclarationId) {
+  require may_void(before, id), is_voided_in(after, before, id)
+  claim every at, crossing in after { may_follow(before.list, after[..at], crossing) }
+  claim every number: Number {
+    country_after(before.list.home, after, number)
+      == if before.declaration(id).items.has(number) {
+        before.crossings[id.crossing_at].border.from
+      } else {
+        country_after(before.list.home, before.crossings, number)
+      }
+  }
+
+  prove every number: Number {
+    country_after(before.list.home, after[..after.size], number)
+      == if before.declaration(id).items.has(number) {
+        before.crossings[id.crossing_at].border.from
+      } else {
+        country_after(before.list.home, before.crossings[..after.size], number)
+      }
+  } by {
+    country_after_voiding(before, after, id, after.size, number)
+  }
+
+  prove every at in 0..after.size { may_follow(before.list, after[..at], after[at]) } by {
+    crossing_still_follows(before, after, id, at)
+  }
+}
+
+proof fn crossing_still_follows(before: Ledger, after: [Crossing], id: DeclarationId, at: Size) {
+  require may_void(before, id), is_voided_in(after, before, id), at < after.size
+  claim may_follow(before.list, after[..at], after[at])
+
+  prove may_follow(before.list, before.crossings[..at], before.crossings[at])
+  prove every vehicle_at, declaration in after[at].declarations {
+    every number in declaration.items {
+      if declaration.void_reason is none {
+        country_after(before.list.home, after[..at], number) == after[at].border.from
+      }
+    }
+  } by {
+    prove not stands_in_way(before, DeclarationId { crossing_at: at, vehicle_at }, id)
+    country_after_voiding(before, after, id, at, number)
+  }
+}
+
+proof fn country_after_voiding(
+  before: Ledger,
+  after: [Crossing],
+  id: DeclarationId,
+  count: Size,
+  number: Number,
+) {
+  require may_void(before, id), is_voided_in(after, before, id), count <= after.size
+  claim country_after(before.list.home, after[..count], number)
+    == if count > id.crossing_at and before.declaration(id).items.has(number) {
+      before.crossings[id.crossing_at].border.from
+    } else {
+      country_after(before.list.home, before.crossings[..count], number)
+    }
+
+  if count > 0 {
+    at = count - 1
+    country_after_voiding(before, after, id, at, number)
+    prove may_follow(before.list, before.crossings[..at], before.crossings[at])
+    prove every vehicle_at in 0..after[at].declarations.size {
+      not stands_in_way(before, DeclarationId { crossing_at: at, vehicle_at }, id)
+    }
+
+    prove after[at].carries(number)
+      == (before.crossings[at].carries(number)
+        and not (at >= id.crossing_at and before.declaration(id).items.has(number)))
+  }
 }
 
 // Returns why this declaration can't be issued again, or none if it can.
@@ -337,6 +426,13 @@ pub fn Ledger.to_reissue(self, crossing_at: Size) -> List<DeclarationId> {
 
   var ids = List<DeclarationId>()
   for vehicle_at in 0..@crossings[crossing_at].declarations.size {
+    invariant every id: DeclarationId {
+      ids.has(id)
+        == (id.crossing_at == crossing_at
+          and id.vehicle_at < vehicle_at
+          and @refusal_to_reissue(id) is none)
+    }
+
     id = DeclarationId { crossing_at, vehicle_at }
     if @refusal_to_reissue(id) is none { ids.push(id) }
   }

@@ -3,7 +3,7 @@ import json { Json }
 import ./customs_list { CustomsList, Number, Packing }
 import ./form { Form, has_one_each }
 import ./ledger {
-  Border, Crossing, Declaration, DeclarationId, Ledger, Refusal, continues, country_after,
+  Border, Crossing, Declaration, DeclarationId, Ledger, Refusal, continues, country_after, may_void,
 }
 import ./names { Name }
 import ./ranges { Range }
@@ -166,6 +166,8 @@ pub fn Tour.complete(edit self) {
 
 pub fn Tour.void(edit self, id: DeclarationId, reason: Name) {
   require @ledger.has(id)
+  claim succeeds == may_void(old @ledger, id)
+  claim if succeeds { @ledger.declaration(id).void_reason == some(reason) }
   claim identical(@packing, old @packing) and identical(@form, old @form)
 
   @ledger.void(id, reason)
