@@ -50,13 +50,33 @@ The declarations are now in tour/declarations/, and tour/still-abroad.txt has th
 
 Until a crossing takes the bassoon out of France, the form won't declare it from anywhere else. If it did travel and nobody recorded that, enter that crossing now, with its real date and just that item.
 
+## Void a declaration, and issue it again
+
+| Key | On the page Declarations |
+|-|-|
+| `v`, a reason, then `y` | Void the selected declaration |
+| `e` | Fill the form from a void declaration, to issue it again |
+
+A declaration that isn't void is *in force*. Voiding one puts its items back where they were, and can't be undone. If any of them is on a later declaration in force, void that one first. The declaration's file stays, and a notice such as 001-2-air-void.txt is written beside it. The reason is the items' note on the list of items abroad. A crossing with no declaration in force isn't counted there, and leaves nothing behind.
+
+`e` fills the form from all of that crossing's void declarations that haven't been replaced, and asks first if the form has any load or exception. You get the old border, and each vehicle holds just its old items, by an exception wherever their cases wouldn't take them. Change what you like, and complete it under the next number. Each new declaration names the old ones that it shares an item with, as in `Replaces 1.1, 1.2`, and those can't be issued again.
+
+To try it after step 6, Right Right `v` `ferry strike` ⏎ `y` voids 2.1, and `e` `c` `y` issues it again as 3.1.
+
 ## What's proved
 The proofs are about calls that finish. They don't rule out a panic.
 
 **Crossings**
-- In every completed crossing, each item leaves the country that it was last recorded in, and is in just one vehicle. A tour that's read from an edited file is checked against these rules as it's opened.
+- Each declaration in force takes its items out of the country that they were last recorded in, whatever has been voided. In every completed crossing, an item is in just one vehicle. A tour that's read from an edited file is checked against these rules as it's opened.
 - An item with an exception goes where that says. Any other goes with its case, and stays if it's loose or its case isn't loaded. Loading a case leaves the other cases where they are, and an exception or repacking leaves the other items' exceptions or cases as they are. Turning keys into those changes, matching a typed name to a known one, and unloading an emptied case are only tested.
 - A form is accepted exactly when it has a border between two countries, something is loaded, and all of that was last recorded in the country being left. Each loaded vehicle then gets one declaration, with exactly its items and their cases. An empty one gets none.
+
+**Voiding and issuing again**
+- Every item is where the declarations in force alone would put it.
+- A declaration can be voided exactly when it's in force and none of its items is on a later one in force. If a later one is named, it's the latest of those. Voiding puts its items back in the country that it took them from, and changes no other item's place, no other declaration, and neither the packing nor the form.
+- Exactly the void declarations have a notice, which ends with their ranges, total and reason. Its heading and file name are only tested.
+- The form can be filled from a declaration exactly when it's void and no declaration names it as replaced. It's filled from all such declarations of that crossing. Each of their items is then in a vehicle with its old vehicle's name, nothing else is loaded, and no exception has a note or is needless. The border, which cases are loaded, and that two spellings of a name never make two vehicles are only tested.
+- A new declaration replaces exactly those that the form was filled from and that it shares an item with. Printing the line `Replaces`, and turning `v` and `e` into these changes, are only tested.
 
 **Declarations**
 - The ranges after `Items` expand to exactly the declared items, each once, even when they fill several lines.
@@ -64,24 +84,25 @@ The proofs are about calls that finish. They don't rule out a panic.
 - The total is the count of the declared items and the exact sums of their weights and values. The table is made from one row for each, with its entry from the customs list. Writing an amount as digits, laying out the table's rows, and the page's heading and file name are only tested.
 
 **Items abroad**
-- An item counts as abroad exactly when its last record isn't at home, and it's placed in a foreign country exactly when it has entered it more often than it has left.
-- The list has each such item once, under that country, with ranges, totals and a table as above. It's marked as left behind exactly when a crossing that was entered later has left that country, whatever its date. The order of the sections, and the lines `Entered`, `Not on` and `Note`, are only tested.
+- An item counts as abroad exactly when its last record isn't at home, and it's placed in a foreign country exactly when it has entered it more often than it has left, on declarations in force.
+- The list has each such item once, under that country, with ranges, totals and a table as above. It's marked as left behind exactly when a crossing that was entered later, and has a declaration in force, has left that country, whatever its date. The count of crossings, the order of the sections, and the lines `Entered`, `Not on` and `Note`, are only tested.
 
 **Saving**
-- No key changes the customs list or a completed crossing, and each tour that's saved has all the crossings of the one in the window. However the tour goes on, a declaration's page comes out the same.
+- No key changes the customs list or a completed crossing, except to void a declaration that's in force, and each tour that's saved has all the crossings and voidings of the one in the window. However the tour goes on, a declaration's page comes out the same, and so does its notice once it has one.
 - Before a tour or its pages are written, tour.json is checked, and they aren't written if it holds some other tour. The check itself is only tested, and misses a file that's replaced just after it.
-- Writing the pages replaces only still-abroad.txt, and never replaces or removes a declaration. That a link at that name isn't followed is only tested.
-- Once tour.json has passed the check, still-abroad.txt and every declaration are tried, each with its own page, whatever happens to the others. If any of those tries fails, so does writing the pages. Writing or comparing a declaration's file, naming the first trouble on the screen, and reporting a declaration that isn't in the record are only tested.
+- Writing the pages replaces only still-abroad.txt, and never replaces or removes a declaration or a notice. That a link at that name isn't followed is only tested.
+- Once tour.json has passed the check, still-abroad.txt and every declaration and notice are tried, each with its own page, whatever happens to the others. If any of those tries fails, so does writing the pages. Writing or comparing their files, naming the first trouble on the screen, and reporting a declaration or a notice that isn't in the record are only tested.
 - An action only changes the tour in the window to one that it has just saved, and the summaries are worked out from that tour. A save that reports a failure may still have reached the disk.
 - A saved tour is never read back with another list, crossings, packing or form. That it can be opened again, and by only one window at a time, is only tested.
 
 ## What's only tested
 Besides the above, reading the CSV and typed ranges, what `new` prints, the warnings, and drawing the screen.
 
-- Random tours are typed at the screen, with up to four vehicles and dates in any order. Every word of their pages is compared with a plain model's, and so are the warnings of what stays or leaves early.
+- Random tours are typed at the screen, with up to four vehicles, dates in any order, and declarations that are voided and issued again. Every word of their pages is compared with a plain model's, and so are the warnings of what stays or leaves early.
 - Stray keys are typed in any order, and the screen is compared with the files after each. They're also typed after tour.json has been replaced or cut short, and then no file may change.
 - Lists are drawn with open quotes and line breaks, and each has to give one item for each line or be refused. Others are drawn with extra columns, and all that `new` prints is compared.
 - Folders, pipes, links and other text are put in place of any of the pages, and each change to the disk is failed in turn. The other pages still have to be written.
 - Every kind of change is tried on a full disk, with 12 to 40 rows, and its refusal has to be in sight.
-- Completing a crossing is tried through kills, power cuts and a failing disk.
-- The built program takes 5,000 items over 30 borders.
+- Completing a crossing and voiding a declaration are tried through kills, power cuts and a failing disk.
+- A tour that was saved before there was voiding opens with its pages unchanged.
+- The built program takes 5,000 items over 30 borders, and then voids every declaration.

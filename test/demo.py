@@ -22,3 +22,8 @@ Items    13
 Total    1 item, 3.400 kg, GBP 46,000.00
 Note     13: being mended
 """ in abroad, abroad
+
+type_keys("\x1b[C\x1b[Cvferry strike\ryecy", "Crossing 3 is complete")
+assert Path("tour/declarations/002-1-truck-void.txt").read_text().endswith("Reason   ferry strike\n")
+again = Path("tour/declarations/003-1-truck.txt").read_text()
+assert "Replaces 2.1\n\nItems    1-12, 14-22\n" in again, again
