@@ -3,6 +3,8 @@ part of view
 
 // Draws the open dialog, if there is one.
 fn show_dialog(edit app: App) {
+  claim continues(app.tour.ledger, old app.tour.ledger)
+
   var dialog = app.dialog else return
   var is_submitted = false, is_canceled = false
   action = action_at_y(dialog)

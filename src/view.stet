@@ -88,6 +88,8 @@ fn key_help(keys: Str) {
 }
 
 fn crossing_tab(edit app: App) {
+  claim continues(app.tour.ledger, old app.tour.ledger)
+
   route = if app.tour.form.border is some(border) {
     paperwork.route(border)
   } else {
@@ -200,6 +202,8 @@ fn item_cell(app: App, row: Size, column: Size) -> Text {
 }
 
 fn declarations_tab(edit app: App) {
+  claim continues(app.tour.ledger, old app.tour.ledger)
+
   count = app.overview.declarations.size
   if count == 0 {
     return page("declaration", ["No crossing has been completed yet."])
