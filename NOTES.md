@@ -7,7 +7,7 @@ None.
 1. An item leaves only the country that it was last recorded in. Only declarations in force count as records.
 2. An item travels in one vehicle at a time.
 3. The ranges on a declaration expand to exactly the items that it declares, and its totals are theirs.
-4. A completed declaration's page never changes, and nor does a void one's notice, whatever is repacked, voided or issued later.
+4. A completed declaration's page never changes, and nor does a void one's notice, whatever is repacked, corrected, voided or issued later.
 5. Whatever entered a foreign country and wasn't recorded leaving is on the list of items still abroad, and nothing else is.
 6. What the screen shows as entered is saved.
 7. An item goes with its case, unless it has an exception.
@@ -17,16 +17,21 @@ None.
 11. No declaration's or notice's file is ever replaced or removed.
 12. A void declaration moves nothing. Every item is where the declarations in force alone would put it.
 13. Voiding can't be undone, a replaced declaration stays replaced, and no number is used again.
-14. Straight after `e`, each vehicle holds exactly the items of its void declaration, and nothing else is loaded.
+14. Straight after `e` on a declaration, each vehicle holds exactly the items of its void declaration, and nothing else is loaded.
+15. A correction changes no other item's entry, and doesn't move, repack, load or unload anything. One that's refused or canceled changes nothing.
+16. A crossing declares each item with the entry that it has when the crossing is completed.
 
 ## Other rules
 - Crossings count in the order that they're completed. An item that leaves before the date it arrived gets a warning and isn't refused, since one mistyped year would otherwise strand the tour. So if a forgotten crossing out of Germany is entered once the orchestra is back in Germany, everything there is marked as left behind until it next travels.
 - A completed declaration can be voided but not corrected, so the form asks before it completes a crossing.
 - A declaration can't be voided while any of its items is on a later one in force. The refusal names the one with the highest number, such as 2.2 and not 2.1, and comes before the reason is asked for.
 - A crossing with no declaration in force leaves nothing behind, isn't counted, doesn't make its country or its spelling known, and doesn't decide where the next border starts. Its notes still count.
-- `e` matches the old countries, vehicles and cases to today's as if they were typed, so they get today's spelling. A vehicle that's still on the form keeps its place, and is a truck or a flight as it was on the void declaration.
-- The form replaces just the declarations that `e` filled it from, and not one that's voided afterward. One that shares no item with a new declaration isn't replaced, and can still be issued again.
-- The list can't be corrected on tour, so an item that's sold or lost abroad stays on the list of items abroad.
+- Issuing again matches the old countries, vehicles and cases to today's as if they were typed, so they get today's spelling. A vehicle that's still on the form keeps its place, and is a truck or a flight as it was on the void declaration.
+- The form replaces just the declarations that it was filled from, and not one that's voided afterward. One that shares no item with a new declaration isn't replaced, and can still be issued again.
+- No item can be removed on tour, so one that's sold or lost abroad stays on the list of items abroad.
+- A void declaration's notice has the total that was declared, even if its items were corrected before it was voided. One that's issued again has today's entries.
+- An item that's corrected abroad leaves with another entry than it came with, and neither declaration mentions that.
+- A correction is checked at the last Enter, and the refusal names the first field that's wrong.
 - A declaration is a plain text page, with no official layout.
 - Countries are whatever is typed, so a customs union can be entered as one country. The form warns of one that's new to the tour.
 - Names of countries, cases and vehicles that differ only in capitals or extra spaces are the same, and keep their first spelling. The Turkish İ and ı aren't matched with i and I. Adding a vehicle's name again only changes whether it's a truck or a flight.
