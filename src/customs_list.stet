@@ -12,31 +12,40 @@ pub data Item { description: Name, weight: Kilograms, value: Money }
 
 pub type Items = Map<Number, Item>
 
-// Every item starts the tour in the home country.
+// The list as it was at the start of the tour, when every item is in the home country.
 pub data CustomsList { holder: Name, home: Name, currency: Name, items: Items }
 
 // Says which case each item is in. An item that's missing is loose.
 pub type Packing = Map<Number, Name>
 
+// The entries that stand in place of the list's own. The list is kept too, since the declarations
+// from before a correction are printed from it.
+pub type Corrections = Map<Number, Item>
+
+pub fn entry(items: Items, corrections: Corrections, number: Number) -> read Item {
+  if corrections.has(number) { corrections[number] } else { items[number] }
+}
+
 pub data Totals { count: Size = 0, weight: Kilograms = 0, value: Money = 0 }
 
-pub fn totals(items: Items, numbers: [Number]) -> Totals {
+pub fn totals(items: Items, corrections: Corrections, numbers: [Number]) -> Totals {
   // The sums are exact, to the gram and the penny.
   claim result.count == numbers.size
-  claim result.weight.units == numbers.sum(number => items[number].weight.units)
-  claim result.value.units == numbers.sum(number => items[number].value.units)
+  claim result.weight.units == numbers.sum(number => entry(items, corrections, number).weight.units)
+  claim result.value.units == numbers.sum(number => entry(items, corrections, number).value.units)
 
   Totals {
     count: numbers.size,
-    weight: numbers.sum(number => items[number].weight),
-    value: numbers.sum(number => items[number].value),
+    weight: numbers.sum(number => entry(items, corrections, number).weight),
+    value: numbers.sum(number => entry(items, corrections, number).value),
   }
 }
 
 // Nothing is negative, so if the whole list can be added up then so can any part of it.
-pub fn can_be_totaled(items: Items) -> Bool {
+pub fn can_be_totaled(items: Items, corrections: Corrections, numbers: [Number]) -> Bool {
   var weight: Kilograms = 0, value: Money = 0
-  for _, item in items {
+  for number in numbers {
+    item = entry(items, corrections, number)
     weight = weight.checked_add(item.weight) else return false
     value = value.checked_add(item.value) else return false
   }
@@ -69,7 +78,10 @@ pub fn read_csv(text: Str) -> (Items, Packing, List<Text>) {
   }
 
   if items.is_empty() { fail BadList { reason: "it has no items" } }
-  if not can_be_totaled(items) { fail BadList { reason: "its totals are too large" } }
+  if not can_be_totaled(items, Corrections(), items.keys()) {
+    fail BadList { reason: "its totals are too large" }
+  }
+
   (items, packing, unused_columns)
 }
 

@@ -52,9 +52,16 @@ test "a row that has nothing but a note isn't skipped" {
 
 test "totals are exact" {
   (items, _, _) = read_csv("{header}1,A,0.1,0.1,\n2,B,0.2,0.2,\n3,C,1000,1000,\n")
-  expect totals(items, [1, 2]) == Totals { count: 2, weight: 0.3, value: 0.3 }
-  expect totals(items, []) == Totals {}
+  expect totals(items, Corrections(), [1, 2]) == Totals { count: 2, weight: 0.3, value: 0.3 }
+  expect totals(items, Corrections(), []) == Totals {}
   expect weight_text(1234.5) == "1,234.500" and value_text(1234.5) == "1,234.50"
+}
+
+test "a corrected item counts with its new entry" {
+  (items, _, _) = read_csv("{header}1,A,0.1,0.1,\n2,B,0.2,0.2,\n3,C,1000,1000,\n")
+  corrections: Corrections = Map.of_pairs([(2, Item { description: "D", weight: 5, value: 0 })])
+  expect totals(items, corrections, [1, 2]) == Totals { count: 2, weight: 5.1, value: 0.1 }
+  expect totals(items, corrections, [3]) == Totals { count: 1, weight: 1000, value: 1000 }
 }
 
 test "no text makes the reader panic" (rows: Text) { _ = refusal(rows) }

@@ -91,7 +91,8 @@ pub fn write_pages(folder: Path, tour: Tour) {
   // **Completed is final.** The list of items abroad is the only file that this can replace.
   claim never uses files except [files.read, io.make_folders, io.save_new, io.save]
   claim before io.save(path, bytes, _) {
-    path == abroad_path(folder) and bytes == paperwork.abroad_text(tour.ledger).bytes
+    path == abroad_path(folder)
+      and bytes == paperwork.abroad_text(tour.ledger, tour.corrections).bytes
   }
 
   // **No page holds up another.** Each is tried, whatever became of the rest.
@@ -133,7 +134,10 @@ pub fn write_pages(folder: Path, tour: Tour) {
     }
   }
 
-  io.save(abroad_path(folder), paperwork.abroad_text(ledger)) catch e { faults.push(cant_write(e)) }
+  io.save(abroad_path(folder), paperwork.abroad_text(ledger, tour.corrections)) catch e {
+    faults.push(cant_write(e))
+  }
+
   {
     for name in io.list_names(declarations) {
       if paperwork.is_page_name(name) and not recorded.has(name) {

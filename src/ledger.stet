@@ -1,6 +1,6 @@
 // The completed crossings of a tour. Where an item is follows from these alone.
 import time
-import ./customs_list { CustomsList, Number, Packing }
+import ./customs_list { Corrections, CustomsList, Number, Packing }
 import ./names { Name }
 
 pub type Mode = truck | air
@@ -12,11 +12,13 @@ pub data DeclarationId { crossing_at: Size, vehicle_at: Size }
 
 pub fn DeclarationId.number(self) -> Text { "{@crossing_at + 1}.{@vehicle_at + 1}" }
 
-// `packing` is a copy of how these items were packed on the day, so repacking can't reach it.
+// `packing` and `corrections` are copies of what these items had on the day, so nothing that's
+// repacked or corrected later can reach them.
 pub data Declaration {
   vehicle: Vehicle,
   items: Set<Number>,
   packing: Packing = Map(),
+  corrections: Corrections = Map(),
   replaces: List<DeclarationId> = [],
   void_reason: Name? = none,
 }

@@ -8,7 +8,7 @@ import system
 import terminal
 import extra/term_ui as ui
 import ./app { App }
-import ./customs_list { CustomsList }
+import ./customs_list { Corrections, CustomsList }
 import ./folder
 import ./names { Name }
 import ./paperwork
@@ -69,7 +69,8 @@ fn start_tour(path: Path, options: NewTour) -> u8 {
   }
 
   folder.create(path, Tour.new(list, packing))
-  Console.print("The tour starts in {list.home} with {paperwork.totals_text(list, items.keys())}.")
+  total = paperwork.totals_text(list, Corrections(), items.keys())
+  Console.print("The tour starts in {list.home} with {total}.")
   if not unused_columns.is_empty() {
     Console.print("Columns not used: {printf.replace_control_chars(unused_columns.join(", "))}.")
   }

@@ -45,7 +45,7 @@ pub fn Overview.new(tour: Tour) -> Overview {
     errors: error_lines(tour, items),
     warnings: warning_lines(tour, items),
     declarations: declaration_rows(tour.ledger),
-    abroad: paperwork.abroad_text(tour.ledger).lines().map(line => copy line),
+    abroad: paperwork.abroad_text(tour.ledger, tour.corrections).lines().map(line => copy line),
     left_behind_count: abroad.stays(tour.ledger)
       .filter(stay => stay.left_behind_by is not none)
       .sum(stay => stay.numbers.size),
@@ -60,7 +60,7 @@ fn case_rows(tour: Tour, items: [ItemRow]) -> List<CaseRow> {
     CaseRow {
       name,
       numbers: ranges.print(numbers),
-      weight: totals(tour.ledger.list.items, numbers).weight,
+      weight: totals(tour.ledger.list.items, tour.corrections, numbers).weight,
       countries: Set.of(contents.map(item => copy item.country)).keys(),
     }
   })
@@ -92,7 +92,7 @@ fn load_lines(tour: Tour) -> List<Line> {
     load = if numbers.is_empty() {
       "empty"
     } else {
-      paperwork.totals_text(tour.ledger.list, numbers)
+      paperwork.totals_text(tour.ledger.list, tour.corrections, numbers)
     }
 
     lines.push(Line { tone: :plain, text: "[{at + 1}] {paperwork.vehicle_text(vehicle)}: {load}" })

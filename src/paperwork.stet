@@ -2,7 +2,7 @@
 // the list of items still abroad.
 import unicode
 import ./abroad { Stay }
-import ./customs_list { CustomsList, Number, totals, value_text, weight_text }
+import ./customs_list { Corrections, CustomsList, Number, entry, totals, value_text, weight_text }
 import ./fields { field, lists, ranges_field, says }
 import ./ledger { Border, Declaration, DeclarationId, Ledger, Mode, Vehicle, continues }
 import ./names { Name }
@@ -20,14 +20,14 @@ pub fn vehicle_text(vehicle: Vehicle) -> Text { "{vehicle.name} (by {vehicle.mod
 
 pub fn ids_text(ids: [DeclarationId]) -> Text { ids.map(id => id.number()).join(", ") }
 
-pub fn totals_text(list: CustomsList, numbers: [Number]) -> Text {
-  spec exact = totals(list.items, numbers)
+pub fn totals_text(list: CustomsList, corrections: Corrections, numbers: [Number]) -> Text {
+  spec exact = totals(list.items, corrections, numbers)
   claim result.starts_with(numbers.size.with_noun("item", "items"))
   claim result.ends_with(
     ", {weight_text(exact.weight)} kg, {list.currency} {value_text(exact.value)}"
   )
 
-  sum = totals(list.items, numbers)
+  sum = totals(list.items, corrections, numbers)
   count = sum.count.with_noun("item", "items")
   "{count}, {weight_text(sum.weight)} kg, {list.currency} {value_text(sum.value)}"
 }
@@ -41,8 +41,10 @@ pub fn declaration_page(ledger: Ledger, crossing_at: Size, vehicle_at: Size) -> 
   // **The page lists its own items.** The claims on these parts say what's in each.
   spec declared = ledger.crossings[crossing_at].declarations[vehicle_at]
   claim result.text.ends_with(
-    "\n{items_line(declared.numbers())}{total_line(ledger.list, declared.numbers())}"
-      + "\n{case_lines(declared).join("")}\n{item_table(ledger.list, declared.numbers())}\n{signature}"
+    "\n{items_line(declared.numbers())}"
+      + total_line(ledger.list, declared.corrections, declared.numbers())
+      + "\n{case_lines(declared).join("")}"
+      + "\n{item_table(ledger.list, declared.corrections, declared.numbers())}\n{signature}"
   )
 
   crossing = ledger.crossings[crossing_at]
@@ -60,7 +62,8 @@ pub fn notice_page(ledger: Ledger, crossing_at: Size, vehicle_at: Size) -> Page?
   claim (result is none) == (declared.void_reason is none)
   claim if result is some(notice) and declared.void_reason is some(why) {
     notice.text.ends_with(
-      "\n{items_line(declared.numbers())}{total_line(ledger.list, declared.numbers())}"
+      "\n{items_line(declared.numbers())}"
+        + total_line(ledger.list, declared.corrections, declared.numbers())
         + "\n{field("Reason", why)}"
     )
   }
@@ -100,7 +103,7 @@ fn page_of(list: CustomsList, border: Border, declaration: Declaration, id: Decl
     "CUSTOMS DECLARATION {id.number()}\n",
     holder_to_total(list, border, declaration),
     case_lines(declaration).join(""),
-    item_table(list, declaration.numbers()),
+    item_table(list, declaration.corrections, declaration.numbers()),
     signature,
   ]
 
@@ -123,7 +126,7 @@ fn holder_to_total(list: CustomsList, border: Border, declaration: Declaration) 
   ]
 
   numbers = declaration.numbers()
-  heading.join("") + "\n" + items_line(numbers) + total_line(list, numbers)
+  heading.join("") + "\n" + items_line(numbers) + total_line(list, declaration.corrections, numbers)
 }
 
 fn file_stem(id: DeclarationId, mode: Mode) -> Text {
@@ -182,7 +185,7 @@ fn case_line(case: Name?, contents: [Number]) -> Text {
   field("Case", "{name}: {ranges.print(contents)}")
 }
 
-pub fn abroad_text(ledger: Ledger) -> Text {
+pub fn abroad_text(ledger: Ledger, corrections: Corrections) -> Text {
   // **Nothing is lost.** The page has a section for each stay, and only says "None" if there's
   // none.
   claim result.ends_with(
@@ -190,7 +193,7 @@ pub fn abroad_text(ledger: Ledger) -> Text {
       + if abroad.stays(ledger).is_empty() {
         "None. Every item was last recorded in {ledger.list.home}.\n"
       } else {
-        abroad.stays(ledger).map(stay => stay_section(ledger, stay)).join("\n")
+        abroad.stays(ledger).map(stay => stay_section(ledger, corrections, stay)).join("\n")
       }
   )
 
@@ -202,25 +205,27 @@ pub fn abroad_text(ledger: Ledger) -> Text {
     return "{title}\nNone. Every item was last recorded in {ledger.list.home}.\n"
   }
 
-  title + "\n" + stays.map(stay => stay_section(ledger, stay)).join("\n")
+  title + "\n" + stays.map(stay => stay_section(ledger, corrections, stay)).join("\n")
 }
 
-fn stay_section(ledger: Ledger, stay: Stay) -> Text {
+fn stay_section(ledger: Ledger, corrections: Corrections, stay: Stay) -> Text {
   // A stay's items are listed and totaled under its country, which is marked if they were left
   // there.
   spec country = ledger.crossings[stay.entry].border.to
   claim result.starts_with(
     if stay.left_behind_by is none { "IN {country}\n" } else { "LEFT BEHIND IN {country}\n" }
   )
-  claim result.contains(items_line(stay.numbers) + total_line(ledger.list, stay.numbers))
-  claim result.ends_with(item_table(ledger.list, stay.numbers))
+  claim result.contains(
+    items_line(stay.numbers) + total_line(ledger.list, corrections, stay.numbers)
+  )
+  claim result.ends_with(item_table(ledger.list, corrections, stay.numbers))
 
-  summary = items_line(stay.numbers) + total_line(ledger.list, stay.numbers)
+  summary = items_line(stay.numbers) + total_line(ledger.list, corrections, stay.numbers)
   stay_heading(ledger, stay)
     + summary
     + notes_section(ledger, stay)
     + "\n"
-    + item_table(ledger.list, stay.numbers)
+    + item_table(ledger.list, corrections, stay.numbers)
 }
 
 fn stay_heading(ledger: Ledger, stay: Stay) -> Text {
@@ -247,34 +252,35 @@ fn items_line(numbers: [Number]) -> Text {
   ranges_field("Items", numbers)
 }
 
-fn total_line(list: CustomsList, numbers: [Number]) -> Text {
-  claim says(result.bytes, "Total", totals_text(list, numbers).bytes)
+fn total_line(list: CustomsList, corrections: Corrections, numbers: [Number]) -> Text {
+  claim says(result.bytes, "Total", totals_text(list, corrections, numbers).bytes)
 
-  field("Total", totals_text(list, numbers))
+  field("Total", totals_text(list, corrections, numbers))
 }
 
-fn item_table(list: CustomsList, numbers: [Number]) -> Text {
-  claim result == unicode.format_table(item_rows(list, numbers), item_alignments)
+fn item_table(list: CustomsList, corrections: Corrections, numbers: [Number]) -> Text {
+  claim result == unicode.format_table(item_rows(list, corrections, numbers), item_alignments)
 
-  unicode.format_table(item_rows(list, numbers), item_alignments)
+  unicode.format_table(item_rows(list, corrections, numbers), item_alignments)
 }
 
-fn item_rows(list: CustomsList, numbers: [Number]) -> List<List<Text>> {
-  // Below the titles there's one row for each item, with its own entry from the customs list.
+fn item_rows(list: CustomsList, corrections: Corrections, numbers: [Number]) -> List<List<Text>> {
+  // Below the titles there's one row for each item, with its own entry, as corrected.
   claim result.size == numbers.size + 1
   claim every at, number in numbers {
     spec row = result[at + 1]
+    spec item = if corrections.has(number) { corrections[number] } else { list.items[number] }
     row.size == 4
       and parsed_int(row[0].bytes) == some(number)
-      and row[1] == list.items[number].description
-      and row[2] == weight_text(list.items[number].weight)
-      and row[3] == value_text(list.items[number].value)
+      and row[1] == item.description
+      and row[2] == weight_text(item.weight)
+      and row[3] == value_text(item.value)
   }
 
   var rows = List<List<Text>>()
   rows.push(["No.", "Description", "kg", list.currency])
   for number in numbers {
-    item = list.items[number]
+    item = entry(list.items, corrections, number)
     rows.push(["{number}", item.description, weight_text(item.weight), value_text(item.value)])
   }
 

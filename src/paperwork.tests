@@ -65,7 +65,7 @@ test "ranges that fill several lines are all there" {
 
 test "the list of items abroad says where each was left, and why" {
   var ledger = sample_ledger()
-  expect abroad_text(ledger).ends_with("None. Every item was last recorded in UK.\n")
+  expect abroad_text(ledger, Corrections()).ends_with("None. Every item was last recorded in UK.\n")
   ledger.record(crossing("UK", "France", [[1, 4, 5]]))
   ledger.record(Crossing {
     ..crossing("France", "Spain", [[1]]),
@@ -73,7 +73,7 @@ test "the list of items abroad says where each was left, and why" {
     notes: Map.of_pairs([(5, "being mended")]),
   })
 
-  expect abroad_text(ledger) == """
+  expect abroad_text(ledger, Corrections()) == """
     ITEMS STILL ABROAD
     Tyne Sinfonia, after 2 crossings
 
@@ -103,9 +103,9 @@ test "a crossing is counted only while it has a declaration in force" {
   var ledger = sample_ledger()
   ledger.record(crossing("UK", "France", [[1], [2]]))
   ledger.void(id(1, 1), "strike")
-  expect abroad_text(ledger).contains("after 1 crossing\n")
+  expect abroad_text(ledger, Corrections()).contains("after 1 crossing\n")
   ledger.void(id(1, 2), "strike")
-  expect abroad_text(ledger) == abroad_text(sample_ledger())
+  expect abroad_text(ledger, Corrections()) == abroad_text(sample_ledger(), Corrections())
 }
 
 test "a void declaration gets a notice, and its own page stays the same" {
@@ -149,4 +149,21 @@ test "what a declaration replaces is below its vehicle, on its notice too" {
   lines = "\nVehicle  Truck 1 (by truck)\nReplaces 1.1, 1.2\n\nItems    1-2\n"
   expect declaration_page(ledger, 1, 0).text.contains(lines)
   expect notice_page(ledger, 1, 0) is some(notice) and notice.text.contains(lines)
+}
+
+test "a declaration and its notice have the corrections of their day, and the list abroad today's" {
+  var ledger = sample_ledger(), first = crossing("UK", "France", [[1, 2], [4]])
+  first.declarations[0].corrections[2] = Item { description: "Viol", weight: 1, value: 500 }
+  ledger.record(first)
+  total = "Total    2 items, 1.450 kg, GBP 185,500.00\n"
+  page = declaration_page(ledger, 0, 0).text
+  expect page.contains(total) and page.contains("  2  Viol         1.000      500.00\n")
+
+  today: Corrections = Map.of_pairs([(4, Item { description: "Tuba", weight: 9, value: 70 })])
+  list = abroad_text(ledger, today)
+  expect list.contains("Total    3 items, 10.060 kg, GBP 217,070.00\n")
+  expect list.ends_with("  4  Tuba         9.000       70.00\n")
+
+  ledger.void(id(1, 1), "strike")
+  expect notice_page(ledger, 0, 0) is some(notice) and notice.text.contains(total)
 }

@@ -1,6 +1,7 @@
-// A whole tour: its completed crossings, how things are packed now, and the form being filled in.
+// A whole tour: its completed crossings, how things are packed now, what has been corrected, and
+// the form being filled in.
 import json { Json }
-import ./customs_list { CustomsList, Number, Packing }
+import ./customs_list { Corrections, CustomsList, Item, Number, Packing, can_be_totaled }
 import ./form { Form, has_one_each }
 import ./ledger {
   Border, Crossing, Declaration, DeclarationId, Ledger, Refusal, continues, country_after, may_void,
@@ -8,12 +9,22 @@ import ./ledger {
 import ./names { Name }
 import ./ranges { Range }
 
-pub type Tour { pub readonly ledger: Ledger, pub readonly packing: Packing, pub form: Form }
+pub type Tour {
+  pub readonly ledger: Ledger,
+  pub readonly packing: Packing,
+  pub readonly corrections: Corrections = Map(),
+  pub form: Form,
+}
   // **Completed is final.** Nothing that's done to a tour changes an earlier declaration.
   claim every method { continues(@ledger, old @ledger) }
 
 pub fn Tour.new(list: CustomsList, packing: Packing) -> Tour {
   Tour { ledger: Ledger.new(list), packing, form: Form.new() }
+}
+
+// Returns an item's present entry.
+pub fn Tour.entry(self, number: Number) -> read Item {
+  customs_list.entry(@ledger.list.items, @corrections, number)
 }
 
 // Returns every number in these ranges, and fails at the first that isn't on the list.
@@ -225,7 +236,7 @@ pub fn Tour.from_json(bytes: [u8]) -> Tour {
   }
 
   saved = json.decode_saved<Saved>(bytes) catch e { fail Damaged { reason: "{e}" } }
-  if not customs_list.can_be_totaled(saved.list.items) {
+  if not can_be_totaled(saved.list.items, Corrections(), saved.list.items.keys()) {
     fail Damaged { reason: "the list's totals are too large" }
   }
 
@@ -240,6 +251,12 @@ pub fn Tour.from_json(bytes: [u8]) -> Tour {
 
     ledger.record(crossing) catch refusal {
       fail Damaged { reason: "crossing {at + 1}: {refusal.message()}" }
+    }
+
+    for declaration in crossing.declarations {
+      if not can_be_totaled(saved.list.items, declaration.corrections, declaration.items.keys()) {
+        fail Damaged { reason: "crossing {at + 1}: its totals are too large" }
+      }
     }
   }
 

@@ -190,7 +190,7 @@ fn item_keys(edit app: App, numbers: Str) {
 
 fn item_cell(app: App, row: Size, column: Size) -> Text {
   number = app.overview.items[row].number
-  item = app.tour.ledger.list.items[number]
+  item = app.tour.entry(number)
   match column {
     0 => "{number}"
     1 => item.description
