@@ -185,6 +185,7 @@ pub type Refusal =
   | declared_later(DeclarationId)
   | in_force(DeclarationId)
   | replaced(DeclarationId)
+  | totals_too_large
 
 pub fn Refusal.message(self) -> Text {
   match self {
@@ -198,6 +199,7 @@ pub fn Refusal.message(self) -> Text {
     :declared_later(id) => "Void {id.number()} first: it's later, and has some of the same items."
     :in_force(id) => "Declaration {id.number()} is in force. Only a void one can be issued again."
     :replaced(id) => "Declaration {id.number()} has already been replaced."
+    :totals_too_large => "That would make the list's totals too large."
   }
 }
 

@@ -92,12 +92,28 @@ pub fn Tour.repack(edit self, numbers: [Number], case: Name?) {
   }
 }
 
+// Gives an item a new entry, for the crossings that are still to come.
+pub fn Tour.correct(edit self, number: Number, item: Item) {
+  require @ledger.list.items.has(number)
+
+  var corrections = copy @corrections
+  corrections[number] = item
+  if not can_be_totaled(@ledger.list.items, corrections, @ledger.list.items.keys()) {
+    fail Refusal.totals_too_large
+  }
+
+  @corrections = corrections
+}
+
 // Returns the crossing that the form describes, once it has a border.
 pub fn Tour.planned(self) -> Crossing? {
   Crossing {
     border: try @form.border,
-    declarations: @form.declarations(@ledger.list.items, @packing)
-      .map(declaration => Declaration { ..declaration, replaces: @replaced_by(declaration) }),
+    declarations: @form.declarations(@ledger.list.items, @packing).map(declaration => Declaration {
+      ..declaration,
+      corrections: @corrections.filter((number, _) => declaration.items.has(number)),
+      replaces: @replaced_by(declaration),
+    }),
     notes: @form.notes(),
   }
 }
@@ -210,7 +226,14 @@ pub fn Tour.reissue(edit self, id: DeclarationId) {
   }
 }
 
-data Saved { list: CustomsList, crossings: List<Crossing>, packing: Packing, form: Form }
+data Saved {
+  list: CustomsList,
+  crossings: List<Crossing>,
+  packing: Packing,
+  corrections: Corrections = Map(),
+  form: Form,
+}
+
 Saved is Json { is_saved = true }
 
 pub data Damaged { reason: Text }
@@ -218,8 +241,15 @@ pub data Damaged { reason: Text }
 fn Tour.saved(self) -> Saved {
   claim identical(result.list, @ledger.list) and identical(result.crossings, @ledger.crossings)
   claim identical(result.packing, @packing) and identical(result.form, @form)
+  claim identical(result.corrections, @corrections)
 
-  Saved { list: @ledger.list, crossings: @ledger.crossings, packing: @packing, form: @form }
+  Saved {
+    list: @ledger.list,
+    crossings: @ledger.crossings,
+    packing: @packing,
+    corrections: @corrections,
+    form: @form,
+  }
 }
 
 pub fn Tour.to_json(self) -> Text {
@@ -236,11 +266,11 @@ pub fn Tour.from_json(bytes: [u8]) -> Tour {
   }
 
   saved = json.decode_saved<Saved>(bytes) catch e { fail Damaged { reason: "{e}" } }
-  if not can_be_totaled(saved.list.items, Corrections(), saved.list.items.keys()) {
+  if not can_be_totaled(saved.list.items, saved.corrections, saved.list.items.keys()) {
     fail Damaged { reason: "the list's totals are too large" }
   }
 
-  for number in saved.packing.keys() + saved.form.exceptions.keys() {
+  for number in saved.packing.keys() + saved.corrections.keys() + saved.form.exceptions.keys() {
     if not saved.list.items.has(number) { fail Damaged { reason: "item {number} isn't listed" } }
   }
 
@@ -266,5 +296,5 @@ pub fn Tour.from_json(bytes: [u8]) -> Tour {
     }
   }
 
-  Tour { ledger, packing: saved.packing, form: saved.form }
+  Tour { ledger, packing: saved.packing, corrections: saved.corrections, form: saved.form }
 }

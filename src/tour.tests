@@ -236,3 +236,63 @@ test "a saved form can only replace a void declaration" {
   tour.form.replacing = [each(id(1, 1), id(1, 3), id(3, 1))]
   expect Tour.from_json(tour.to_json()) fails Damaged { .. }
 }
+
+const tuba = Item { description: "Tuba", weight: 9, value: 4000 }
+const priceless = Item { description: "Relic", weight: 0, value: 92233720368547758.07 }
+
+test "a correction changes one entry, and nothing else" {
+  var tour = loaded()
+  tour.correct(4, tuba)
+  expect tour.entry(4) == tuba and tour.entry(5) == loaded().entry(5)
+  expect tour.ledger == loaded().ledger
+  expect tour.packing == loaded().packing and tour.form == loaded().form
+  expect Tour.from_json(tour.to_json()) == tour
+}
+
+test "a crossing takes its items' corrections, and later ones don't reach it" {
+  var tour = loaded()
+  for number in [4, 7] { tour.correct(number, tuba) }
+  tour.complete()
+  completed = tour.ledger.crossings
+  expect completed[0].declarations.map(declaration => declaration.corrections.keys()) == [[], [4]]
+  for number in [1, 4] { tour.correct(number, Item { ..tuba, weight: 8 }) }
+  expect tour.ledger.crossings == completed
+}
+
+test "a correction can take a total to its limit, and not past it" {
+  var tour = loaded()
+  (fits, too_much) = each(
+    (Item { ..tuba, value: 92233720368229257.57 }, Item { ..tuba, value: 92233720368229257.58 }),
+    (Item { ..tuba, weight: 9223372036854739.497 }, Item { ..tuba, weight: 9223372036854739.498 }),
+  )
+
+  expect tour.correct(4, too_much) fails :totals_too_large
+  expect tour == loaded()
+  for _ in 0..2 { tour.correct(4, fits) }
+  expect tour.correct(5, Item { ..tuba, value: 3400.01 }) fails :totals_too_large
+}
+
+// The list's own entries and this declaration's corrections are too large to add up together.
+test "a tour reads back with a huge value that the others were corrected to make room for" {
+  var tour = loaded()
+  for number in [1, 2, 3, 5, 7] { tour.correct(number, Item { ..tuba, value: 0 }) }
+  tour.correct(4, priceless)
+  tour.complete()
+  tour.correct(4, tuba)
+  expect Tour.from_json(tour.to_json()) == tour
+}
+
+test "a saved tour whose corrections were edited to break a rule is refused" {
+  var tour = loaded()
+  tour.correct(4, tuba)
+  tour.complete()
+  tour.correct(4, Item { description: "Euphonium", weight: 5, value: 2500 })
+  (before, after) = each(
+    (`4000.00`, `92233720368547758.07`),
+    (`2500.00`, `92233720368547758.07`),
+    (`2500.00`, `-1`),
+    (`[4,{"description":"Euphonium"`, `[6,{"description":"Euphonium"`),
+  )
+
+  expect Tour.from_json(tour.to_json().replace(before, after)) fails Damaged { .. }
+}
