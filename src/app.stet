@@ -1,6 +1,6 @@
 // The state of the interface, and what the user can do to it.
 import time
-import ./customs_list { Number }
+import ./customs_list { Item, Kilograms, Money, Number, read_amount }
 import ./folder
 import ./form { Exception }
 import ./ledger { Border, DeclarationId, Mode, Refusal, Vehicle, continues }
@@ -21,6 +21,7 @@ pub type Dialog =
   | load_rest(Choice)
   | exception(ExceptionEntry)
   | repack(RepackEntry)
+  | correct(CorrectionEntry)
   | complete
   | void_reason(VoidEntry)
   | void(DeclarationId, Name)
@@ -31,6 +32,7 @@ pub data VehicleEntry { mode: Mode, name: Text = "" }
 pub data Choice { selected: Size = 0 }
 pub data ExceptionEntry { numbers: Text, choice: Choice = Choice {}, note: Text = "" }
 pub data RepackEntry { numbers: Text, case: Text = "" }
+pub data CorrectionEntry { number: Number, description: Text, weight: Text, value: Text }
 pub data VoidEntry { id: DeclarationId, reason: Text = "" }
 
 // The state is copied at every key, so its large parts are shared.
@@ -113,6 +115,7 @@ pub fn App.submit(edit self) {
       :load_rest(choice) => @load_rest(choice)
       :exception(entry) => @set_exception(entry)
       :repack(entry) => @repack(entry)
+      :correct(entry) => return @correct(entry)
       :complete => return @complete()
       :void_reason(entry) => return @open(:void(entry.id, read_name(entry.reason, "reason")))
       :void(id, reason) => return @void(id, reason)
@@ -233,6 +236,27 @@ fn App.repack(edit self, entry: RepackEntry) {
   @change((edit tour) => tour.repack(numbers, case))
 }
 
+pub fn App.correction_entry(self, number: Number) -> CorrectionEntry {
+  item = @tour.entry(number)
+  CorrectionEntry {
+    number,
+    description: item.description,
+    weight: item.weight.text(),
+    value: item.value.text(),
+  }
+}
+
+fn App.correct(edit self, entry: CorrectionEntry) {
+  item = read_item(entry)
+  @change((edit tour) => tour.correct(entry.number, item) catch refusal {
+    fail Problem { message: refusal.message() }
+  })
+
+  @close_dialog()
+  @notice = "Item {entry.number} is corrected."
+  _ = @write_pages()
+}
+
 // A completed crossing can't be changed, so this only asks, and only if the ledger would accept it.
 pub fn App.ask_to_complete(edit self) {
   @clear_messages()
@@ -307,6 +331,22 @@ pub fn App.write_pages_again(edit self) {
 fn App.read_numbers(self, typed: Str) -> List<Number> {
   parsed = ranges.parse(typed) else fail Problem { message: "Type item numbers, such as 3, 10-12." }
   @tour.listed(parsed) catch refusal { fail Problem { message: refusal.message() } }
+}
+
+fn read_item(entry: CorrectionEntry) -> Item {
+  description = read_name(entry.description, "description")
+  weight = read_amount<Kilograms>(entry.weight) else fail bad_amount("weight", "three")
+  if weight < 0 { fail Problem { message: "The weight can't be negative." } }
+  value = read_amount<Money>(entry.value) else fail bad_amount("value", "two")
+  if value < 0 { fail Problem { message: "The value can't be negative." } }
+  Item { description, weight, value }
+}
+
+fn bad_amount(what: Str, places: Str) -> Problem {
+  Problem {
+    message: "Type the {what} as a number that isn't too large, "
+      + "with no commas and up to {places} decimal places.",
+  }
 }
 
 fn read_name(typed: Str, what: Str) -> Name {

@@ -60,6 +60,8 @@ pub fn value_text(value: Money) -> Text { value.text().with_commas() }
 data Row { number: Number, description: Text, weight: Kilograms, value: Money, case: Text? }
 Row is csv.Csv
 
+const row_options = csv.RecordOptions { allow_missing: ["case"], trim_cells: true }
+
 pub data BadList { reason: Text }
 
 // Reads the list from CSV, with the cases that its items start in and the columns that it ignored.
@@ -106,10 +108,9 @@ fn read_rows(text: Str) -> (List<Row>, List<Text>) {
     headings = copy reader.names
     var filled_columns = Set<Size>()
     reader.rename_columns(field_name)
-    options = csv.RecordOptions { allow_missing: ["case"], trim_cells: true }
     while reader.next() {
       // A spreadsheet often exports rows of empty cells.
-      if not reader.row.all(cell => cell.is_blank()) { rows.push(reader.decode<Row>(options)) }
+      if not reader.row.all(cell => cell.is_blank()) { rows.push(reader.decode<Row>(row_options)) }
       for at, cell in reader.row {
         if not cell.is_blank() { filled_columns.add(at) }
       }
@@ -143,3 +144,14 @@ fn Row.item(self) -> Item {
 }
 
 fn Row.problem(self, what: Str) -> BadList { BadList { reason: "item {@number} has {what}" } }
+
+data AmountCell<T> { amount: T }
+AmountCell<T: csv.Csv> is csv.Csv
+
+// Reads a typed weight or value as a cell of the list. `Decimal.read` would take more, such as 1e3.
+pub fn read_amount<T: Decimal + csv.Csv>(typed: Str) -> T? {
+  var sheet = "amount\n"
+  csv.add_exact_row(edit sheet, [typed], ',')
+  cells = csv.decode<AmountCell<T>>(sheet, ',', row_options) catch _ { return none }
+  cells.first()?.amount
+}

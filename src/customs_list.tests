@@ -116,3 +116,52 @@ test "each line with anything in it is one item, and a row of several lines is n
     expect item.weight.units == number * 1000 and item.value.units == number * 100
   }
 }
+
+// These are the pieces that numbers, and near misses, are made of.
+const amount_parts: List<Text> = [
+  "0",
+  "1",
+  "45",
+  "000",
+  "9223372036854775",
+  ".",
+  ",",
+  "-",
+  "+",
+  "e",
+  " ",
+  "\t",
+  "\"",
+  "\u{a0}",
+]
+
+type Picks = List<u8> where it.size <= 5
+
+// Returns the entry of a list with one row, unless that's refused.
+fn listed(weight: Str, value: Str) -> Item? {
+  (items, _, _) = read_csv("{header}1,Harp,{weight},{value},") catch _ { return none }
+  items[1]
+}
+
+// A negative amount is read, and refused afterward.
+fn expect_read_as_listed(typed: Str) {
+  cell = "\"{typed.replace("\"", "\"\"")}\""
+  (weight, value) = (read_amount<Kilograms>(typed), read_amount<Money>(typed))
+  expect listed(cell, "1")?.weight == if (weight else 0) < 0 { none } else { weight }
+  expect listed("1", cell)?.value == if (value else 0) < 0 { none } else { value }
+}
+
+test "a typed amount is read as it would be on the list" (picks: Picks) {
+  expect_read_as_listed(picks.map(pick => copy amount_parts[pick % amount_parts.size]).join(""))
+}
+
+test "so are the odd spellings of an amount" {
+  expect_read_as_listed(
+    each("", " ", " 1 ", "+1", "-0", ".5", "5.", "0.4500", "1e3", "1e-2", "1,0")
+  )
+}
+
+test "an amount that's put in a field is read back exactly" (weight: Kilograms, value: Money) {
+  expect read_amount<Kilograms>(weight.text()) == weight
+  expect read_amount<Money>(value.text()) == value
+}

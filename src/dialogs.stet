@@ -18,6 +18,7 @@ fn show_dialog(edit app: App) {
           choose("Vehicle", app.tour.form.vehicles.keys(), edit choice.selected)
         :exception(entry) => exception_fields(edit entry, app.exception_choices())
         :repack(entry) => repack_fields(edit entry)
+        :correct(entry) => correction_fields(edit entry)
         :complete => confirm_crossing(app)
         :void_reason(entry) => field("Reason", edit entry.reason, "such as flight canceled")
         :void(id, reason) => confirm_void(app, id, reason)
@@ -50,6 +51,7 @@ fn dialog_title(dialog: Dialog) -> Text {
     :load_rest(_) => "Load all the cases that are waiting"
     :exception(_) => "Exception for this crossing"
     :repack(_) => "Repack"
+    :correct(entry) => "Correct item {entry.number}"
     :complete => "Complete this crossing?"
     :void_reason(entry) => "Void declaration {entry.id.number()}"
     :void(id, _) => "Void declaration {id.number()}?"
@@ -87,6 +89,13 @@ fn repack_fields(edit entry: RepackEntry) -> Bool {
   field("Into case", edit entry.case, "a new or an existing case, or blank for loose")
 }
 
+fn correction_fields(edit entry: CorrectionEntry) -> Bool {
+  label_width = "Description ".size
+  if field("Description", edit entry.description, "what it is", label_width) { ui.focus("Weight") }
+  if field("Weight", edit entry.weight, "in kg, such as 39.25", label_width) { ui.focus("Value") }
+  field("Value", edit entry.value, "such as 36500", label_width)
+}
+
 fn confirm_crossing(app: App) -> Bool {
   if app.tour.form.border is some(border) {
     ui.text(paperwork.route(border), style: Style { bold: true })
@@ -114,10 +123,10 @@ fn confirm_reissue() -> Bool {
 }
 
 // Returns true at Enter.
-fn field(title: Str, edit value: Text, hint: Str) -> Bool {
+fn field(title: Str, edit value: Text, hint: Str, label_width: Size = 11) -> Bool {
   var is_entered = false
   ui.row(() => {
-    ui.label(title, style: faint, width: :fixed(11))
+    ui.label(title, style: faint, width: :fixed(label_width))
     is_entered = ui.text_input(title, edit value, placeholder: hint)
   })
 

@@ -2,7 +2,9 @@
 // changes only inside a handler.
 import extra/term_ui as ui
 import extra/tui { Run, Style }
-import ./app { App, BorderEntry, Choice, Dialog, ExceptionEntry, RepackEntry, VehicleEntry }
+import ./app {
+  App, BorderEntry, Choice, CorrectionEntry, Dialog, ExceptionEntry, RepackEntry, VehicleEntry,
+}
 import ./customs_list { value_text, weight_text }
 import ./ledger { DeclarationId, continues }
 import ./names { Name }
@@ -36,7 +38,7 @@ const crossing_help = "b border, t truck, f flight, d drop vehicle, 1-9/Space lo
 
 table Tab      | title: Str     | keys: Str {
   crossing     | "Crossing"     | crossing_help
-  items        | "Items"        | "x exception, r repack"
+  items        | "Items"        | "x exception, r repack, e correct"
   declarations | "Declarations" | "↑↓ move, Tab pane, v void, e issue again, w write pages"
   abroad       | "Abroad"       | "↑↓ scroll, w write pages"
 }
@@ -179,7 +181,9 @@ fn items_tab(edit app: App) {
   )
 
   selected = app.overview.items.get(app.selected_item) else return
-  item_keys(edit app, "{selected.number}")
+  number = selected.number
+  item_keys(edit app, "{number}")
+  if ui.is_pressed(:char('e')) { app.open(:correct(app.correction_entry(number))) }
 }
 
 // The dialogs start with these numbers typed in.

@@ -1,0 +1,133 @@
+// Corrects items at the screen, on the tour in README.md.
+import io
+import system { FakeDisk, FakeLog }
+import ./customs_list { CustomsList }
+import ./folder
+import ./samples
+import ./tour { Tour }
+import ./window { Window, down, erase, escape, home }
+
+with Fs, Disk, FileInfo, FileControl = FakeDisk.new(), Log = FakeLog.new()
+
+const steps: List<Text> = [
+  "b\rFrance\r2027-03-01\r",
+  "tNX21 ORC\rfAF 1281\r",
+  "2a\r",
+  "x22\r{down}\r\rcy",
+  "b\rSpain\r2027-03-04\rr22\rStage\ra\r",
+  "x13\r\rbeing mended\rcy",
+]
+
+fn new_window() -> Window {
+  (items, packing, _) = customs_list.read_csv(samples.demo_csv)
+  folder.create("tour", Tour.new(CustomsList { ..samples.list_and_packing().0, items }, packing))
+  Window.reopen()
+}
+
+fn Window.do_steps(edit self, first: Int, last: Int) {
+  _ = @press_on(0, steps[first - 1..last].join(""))
+}
+
+// Opens the dialog for this item, and types the keys.
+fn Window.correct(edit self, number: Int, keys: Str) -> Text {
+  @press_on(1, "{home}{down.repeat(number - 1)}e{keys}")
+}
+
+fn page(name: Str) -> Text { io.read_text("tour/declarations/{name}") }
+
+fn abroad() -> Text { io.read_text("tour/still-abroad.txt") }
+
+fn has_row(text: Str, row: Str) -> Bool {
+  text.lines().any(line => line.words().list().join(" ") == row)
+}
+
+const new_harp = "\r{erase}39.25\r{erase}36500\r"
+const new_violin = "{erase}Violin, J.B. Vuillaume, Paris 1856\r\r{erase}190000.5\r"
+
+test "the dialog starts with the item's entry, and the screen follows its correction" {
+  var window = new_window()
+  expect window.press_on(1, "").contains("e\u{a0}correct")
+  asked = window.correct(18, "")
+  expect asked.contains("Description Harp, Lyon & Healy 23, no. 14480 ")
+  expect asked.contains("Weight 37.000 ") and asked.contains("Value 34000.00 ")
+
+  expect window.press(new_harp).contains("Item 18 is corrected.")
+  for _ in 0..2 {
+    expect window.press_on(1, "").contains(" 39.250 36,500.00 Harp UK")
+    expect window.press_on(0, "").contains("Harp 18 39.250 UK")
+    window = Window.reopen()
+  }
+
+  again = window.correct(18, "")
+  expect again.contains("Weight 39.250 ") and again.contains("Value 36500.00 ")
+}
+
+test "the next crossing declares the new entry" {
+  var window = new_window()
+  _ = window.correct(18, new_harp)
+  window.do_steps(1, 4)
+  expect page("001-1-truck.txt").contains("16 items, 291.830 kg, GBP 343,670.50\n")
+  expect page("001-2-air.txt").contains("6 items, 46.350 kg, GBP 410,250.00\n")
+  expect abroad().contains("22 items, 338.180 kg, GBP 753,920.50\n")
+}
+
+test "a half-filled form keeps its border and loads, and its totals follow" {
+  var window = new_window()
+  window.do_steps(1, 3)
+  before = copy window.app.tour.value
+  _ = window.correct(1, new_violin)
+  expect window.app.tour.form == before.form and window.app.tour.packing == before.packing
+  expect window.press_on(0, "").contains("AF 1281 (by air): 6 items, 46.350 kg, GBP 415,250.50")
+
+  window.do_steps(4, 4)
+  expect page("001-2-air.txt").contains("6 items, 46.350 kg, GBP 415,250.50\n")
+  expect has_row(page("001-2-air.txt"), "1 Violin, J.B. Vuillaume, Paris 1856 0.450 190,000.50")
+}
+
+test "a refusal says what's wrong and changes nothing, and nor does Esc" {
+  var window = new_window()
+  files = copy Fs.files
+  _ = window.correct(9, "")
+  for (description, weight, value, problem) in [
+    ("Stool", "-1", "240", "The weight can't be negative."),
+    ("Stool", "0.4505", "240", "Type the weight"),
+    ("Stool", "0,450", "240", "Type the weight"),
+    ("Stool", "", "240", "Type the weight"),
+    ("Stool", "7", "12.345", "Type the value"),
+    ("Stool", "7", "abc", "Type the value"),
+    ("Stool", "7", "-0.01", "The value can't be negative."),
+    ("Stool", "7", "92233720368547758.07", "the list's totals too large"),
+    ("Stool", "9223372036854775.807", "240", "the list's totals too large"),
+    ("   ", "7", "240", "Type the description"),
+  ] {
+    screen = window.press("{erase}{description}\r{erase}{weight}\r{erase}{value}\r\t")
+    expect screen.contains("Correct item 9") and screen.contains(problem) and Fs.files == files
+  }
+
+  expect window.press(escape).contains("9 Bass stool 6.200 240.00 Bass UK") and Fs.files == files
+  _ = window.press("eX\r{erase}7\r")
+  expect window.press(escape).contains("9 Bass stool 6.200 240.00 Bass UK") and Fs.files == files
+
+  expect window.press("e\r{erase}-0.001\r{erase}0\r").contains("can't be negative")
+  expect window.press("\t\r{erase}0\r\r").contains("9 Bass stool 0.000 0.00 Bass UK")
+}
+
+fn all_pages() -> List<(Text, Text)> {
+  io.list_names("tour/declarations").map(name => (copy name, page(name))) + [("abroad", abroad())]
+}
+
+test "corrections that end where they began leave no trace on the pages" {
+  var window = new_window()
+  window.do_steps(1, 6)
+  uncorrected = all_pages()
+  io.remove_tree("tour")
+
+  window = new_window()
+  for weight in ["7", "6.2"] {
+    expect window.correct(9, "\r{erase}{weight}\r\r").contains("Item 9 is corrected.")
+  }
+
+  expect window.correct(1, "\r\r\r").contains("Item 1 is corrected.")
+  window.do_steps(1, 6)
+  expect uncorrected.size == 4 and all_pages() == uncorrected
+}
