@@ -1,8 +1,9 @@
 // Corrects items at the screen, on the tour in README.md.
 import io
 import system { FakeDisk, FakeLog }
-import ./customs_list { CustomsList }
+import ./customs_list { CustomsList, Item }
 import ./folder
+import ./names { Name }
 import ./samples
 import ./tour { Tour }
 import ./window { Window, down, erase, escape, home }
@@ -130,4 +131,70 @@ test "corrections that end where they began leave no trace on the pages" {
   expect window.correct(1, "\r\r\r").contains("Item 1 is corrected.")
   window.do_steps(1, 6)
   expect uncorrected.size == 4 and all_pages() == uncorrected
+}
+
+// Corrects the harp after step 6, and checks that only the list of items abroad follows.
+fn expect_harp_corrected_in_spain(edit window: Window) {
+  declared = all_pages()[..3]
+  screen = window.correct(18, new_harp)
+  expect screen.contains("Item 18 is corrected.") and not screen.contains("Check the pages")
+  expect abroad().contains("21 items, 334.780 kg, GBP 707,920.50\n")
+  expect has_row(abroad(), "18 Harp, Lyon & Healy 23, no. 14480 39.250 36,500.00")
+  expect window.press_on(3, "").contains("21 items, 334.780 kg, GBP 707,920.50")
+  expect window.press_at("2.1", "").contains("21 items, 332.530 kg, GBP 705,420.50")
+
+  io.remove_tree("tour/declarations")
+  window = Window.reopen()
+  expect window.press("w").contains("All of the pages") and all_pages()[..3] == declared
+}
+
+test "a correction abroad changes that list at once, and no declaration" {
+  var window = new_window()
+  window.do_steps(1, 6)
+  expect_harp_corrected_in_spain(edit window)
+}
+
+// The program wrote these files at step 6, before it could correct an item.
+const old_tour = embed "../test/old_tour/"
+
+test "a tour from before corrections can be corrected, and keeps its declarations" {
+  io.make_folders("tour/declarations")
+  for (name, bytes) in old_tour { io.save(system.any_path("tour/{name}"), bytes) }
+  var window = Window.reopen()
+  expect_harp_corrected_in_spain(edit window)
+}
+
+test "a notice has what was declared, and the declaration that replaces it has the new entry" {
+  var window = new_window()
+  window.do_steps(1, 4)
+  _ = window.correct(1, new_violin)
+  _ = window.press_at("1.2", "vwrong year\ryecy")
+  expect page("001-2-air-void.txt").contains("6 items, 46.350 kg, GBP 410,250.00\n")
+  expect page("002-1-air.txt").contains("6 items, 46.350 kg, GBP 415,250.50\n")
+
+  declared = all_pages()[..4]
+  _ = window.correct(1, "\r\r{erase}1\r")
+  expect window.press("w").contains("All of the pages") and all_pages()[..4] == declared
+}
+
+test "a correction is kept if the list of items abroad can't be written, and w writes that" {
+  var window = new_window()
+  window.do_steps(1, 4)
+  io.remove("tour/still-abroad.txt")
+  io.make_folders("tour/still-abroad.txt")
+  expect window.correct(18, new_harp).contains("Item 18 is corrected.\nCheck the pages:")
+  expect folder.load("tour").entry(18).weight == 39.25
+
+  io.remove("tour/still-abroad.txt")
+  expect window.press("w").contains("All of the pages") and abroad().contains("338.180 kg")
+}
+
+test "Enter alone keeps any description, however long" (name: Name, repeats: u8) {
+  var tour = samples.new_tour()
+  description = names.tidy(Name(name.repeat(repeats % 8 + 1)))
+  tour.correct(1, Item { ..tour.entry(1), description })
+  folder.create("tour", tour)
+  var window = Window.reopen()
+  expect window.correct(1, "\r\r\r").contains("Item 1 is corrected.")
+  expect folder.load("tour") == tour
 }

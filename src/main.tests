@@ -275,3 +275,29 @@ test "whatever fails, a declaration is void with its notice or is still in force
     )
   })
 }
+
+test "whatever fails, a correction is on the list of items abroad or wasn't made" with scenarios {
+  with_new_tour(() => {
+    first = open_window()
+    press(first, "b\rFrance\r2027-03-01\rtLorry\r1cy", "Crossing 1 is complete.")
+    page = read_file("tour/declarations/001-1-truck.txt")
+    press(first, "\x1b[Ce\r\x157.5\r", "7.5")
+    var was_confirmed = false
+    simulate(() => {
+      first.type_text("\r")
+      wait(5s)
+      was_confirmed = screen(first).contains("Item 1 is corrected.")
+    })
+
+    power_loss()
+    shown = screen(open_window())
+    is_corrected = shown.contains("11.010")
+    expect is_corrected or (not was_confirmed and shown.contains("3.960"))
+    expect (read_file("tour/still-abroad.txt") else "").contains(
+      if is_corrected { "11.010 kg" } else { "3.960 kg" }
+    )
+
+    expect read_file("tour/declarations/001-1-truck.txt") == page
+    expect not shown.contains("Check the pages") and read_file("list.csv") == samples.list_csv
+  })
+}
