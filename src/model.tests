@@ -38,6 +38,7 @@ table Day | text: Str {
   far     | "2072-03-01"
 }
 
+type Title = lute | tuba
 type Reason = mended | lent | strike
 type Slot = Int where 0 <= it <= 5
 type Choice = Int where 0 <= it <= 4  // Among the vehicles, 0 is none and the others count from 1.
@@ -52,8 +53,13 @@ type Step =
   | except(Slot, Choice, Reason?)
   | clear_exception(Slot)
   | repack(Slot, Case?)
+  | correct(Slot, Correction)
   | void(Pick, Reason)
   | reopen
+
+// A field that's none is left as the dialog has it. A negative amount is refused.
+data Correction { title: Title?, grams: Amount?, pence: Amount? }
+type Amount = Int where -1 <= it <= 99_999_999
 
 // A leg starts from a declaration that's issued again, or else wherever one of the items is. A
 // careful manager holds back what isn't there. Afterward, some declarations may be voided.
@@ -204,11 +210,39 @@ fn Model.take_step(edit self, edit window: Window, step: Step) {
       @loads.retain((loaded, _) => in_use.has(loaded))
       _ = window.press("r{@things[slot].number}\r{name}\r")
     }
+    :correct(slot, correction) => @correct(edit window, slot, correction)
     :void(pick, reason) => @void(edit window, pick, reason)
     :reopen => window = Window.reopen()
   }
 
   expect folder.load("tour") == window.app.tour.value
+}
+
+fn Model.correct(edit self, edit window: Window, slot: Slot, correction: Correction) {
+  var keys = "{home}{down.repeat(slot)}e"
+  for retyped in [
+    correction.title.map(title => copy title.name),
+    correction.grams.map(grams => if grams < 0 { "-0.001" } else { kilos(grams) }),
+    correction.pence.map(pence => if pence < 0 { "-0.01" } else { pounds(pence).replace(",", "") }),
+  ] {
+    keys.add(if retyped is some(text) { "{erase}{text}\r" } else { "\r" })
+  }
+
+  screen = window.press_on(1, keys)
+  if correction.grams == -1 or correction.pence == -1 {
+    expect screen.contains("can't be negative")
+    _ = window.press(escape)
+  } else {
+    edit thing = @things[slot]
+    thing.title = correction.title?.name else thing.title
+    thing.grams = correction.grams else thing.grams
+    thing.pence = correction.pence else thing.pence
+    expect not screen.contains("Check the pages")
+  }
+
+  listed = window.press("")
+  for thing in @things { expect listed.contains("{row_of(thing)} ") }
+  @expect_abroad(window.press_on(0, ""))
 }
 
 fn Model.paper_at(self, pick: Pick) -> Size? {
@@ -487,9 +521,10 @@ fn summary(things: [Thing]) -> Text {
   "Items {runs(things)}\nTotal {count_of(things)}, {kilos(grams)} kg, GBP {pounds(pence)}"
 }
 
-fn table_of(things: [Thing]) -> Text {
-  rows = things.map(one => "{one.number} {one.title} {kilos(one.grams)} {pounds(one.pence)}")
-  "No. Description kg GBP\n{rows.join("\n")}"
+fn table_of(things: [Thing]) -> Text { "No. Description kg GBP\n{things.map(row_of).join("\n")}" }
+
+fn row_of(thing: Thing) -> Text {
+  "{thing.number} {thing.title} {kilos(thing.grams)} {pounds(thing.pence)}"
 }
 
 fn count_of(things: [Thing]) -> Text {

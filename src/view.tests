@@ -283,14 +283,14 @@ test "every page and dialog can be drawn at any size" (columns: u8, rows: u8, ta
   window.session.resize((Int(columns), Int(rows)))
   _ = window.press(
     right.repeat(tab % 4)
-      + ["b", "t", "d", "a", "x", "r", "c", "0", "v", "vfog\r", "vfog\rye"][key % 11]
+      + ["b", "t", "d", "a", "x", "r", "c", "0", "e", "v", "vfog\r", "vfog\rye"][key % 12]
   )
 }
 
 // Single keys, and pieces of what the dialogs ask for.
 const stray_keys: List<Text> = "btfdaxrcveyw0123 \t\r\r\r".char_list().map(key => "{key}")
   + [down, right, left, escape, erase, "1-5\r", "7\r", "UK\r", "Spain\r", "2027-03-02\r", "cy"]
-  + ["{right}{right}", "vfog\ry", "ey"]
+  + ["{right}{right}", "vfog\ry", "ey", "{right}e\r{erase}7\r\r"]
 
 // The claims say nothing of a call that panics. After one, the screen would go back to the tour
 // that it had before the key, even if the key's change had been saved.
@@ -361,7 +361,8 @@ test "every failed save is in sight, on a short screen and with a long list" (
     ("x1\r\r", "\r"),
     ("r1\r", "\r"),
     ("c", "y"),
-    ("{right}{right}e", "y"),
+    ("{right}e\r\r", "\r"),
+    ("{right}e", "y"),
     ("{home}v{"thick fog ".repeat(Int(extra_items) / 8 + 1)}\r", "y"),
   ] {
     _ = window.press(if is_scrolled { opening + page_down } else { opening })

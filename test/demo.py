@@ -27,3 +27,8 @@ type_keys("\x1b[C\x1b[Cvferry strike\ryecy", "Crossing 3 is complete")
 assert Path("tour/declarations/002-1-truck-void.txt").read_text().endswith("Reason   ferry strike\n")
 again = Path("tour/declarations/003-1-truck.txt").read_text()
 assert "Replaces 2.1\n\nItems    1-12, 14-22\n" in again, again
+
+type_keys(f"\x1b[C{DOWN * 17}e\r\x1539.25\r\x1536500\r", "is corrected")
+abroad = Path("tour/still-abroad.txt").read_text()
+assert "Total    21 items, 334.780 kg, GBP 707,920.50\n" in abroad, abroad
+assert Path("tour/declarations/003-1-truck.txt").read_text() == again

@@ -6,6 +6,7 @@ from pathlib import Path
 from driver import new_tour, type_keys
 
 COUNT, BORDERS = 5000, 30
+DOWN = "\x1b[B"
 
 rows = [f"{n},Instrument {n},1.001,10.01,Case {n % 500}\n" for n in range(1, COUNT + 1)]
 Path("list.csv").write_text("number,description,weight,value,case\n" + "".join(rows))
@@ -29,6 +30,13 @@ declared = [n for part in ends for n in range(int(part[0]), int(part[-1]) + 1)]
 assert declared == [n for n in range(1, COUNT + 1) if n % 2 or n > 2 * BORDERS]
 assert "4,970 items, 4,974.970 kg, GBP 49,749.70" in last
 assert Path("tour/still-abroad.txt").read_text().count("LEFT BEHIND IN") == BORDERS - 1
+
+# The items that were left behind are corrected. The first is at home, and the others were declared.
+keys = "\x1b[C" + f"{DOWN}e\x15Mended\r\r\r{DOWN}" * (BORDERS - 1) + "\x1b[C"
+started = time.monotonic()
+type_keys(keys, f"CUSTOMS DECLARATION {BORDERS}.1")
+print(f"{BORDERS - 1} corrections took {time.monotonic() - started:.1f} s")
+assert Path("tour/still-abroad.txt").read_text().count("Mended") == BORDERS - 2
 
 last_file.unlink()
 started = time.monotonic()
