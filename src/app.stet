@@ -100,6 +100,8 @@ pub fn App.open(edit self, dialog: Dialog) {
 }
 
 pub fn App.close_dialog(edit self) {
+  claim identical(@tour.value, old @tour.value)
+
   @dialog = none
   @clear_messages()
 }
@@ -247,6 +249,12 @@ pub fn App.correction_entry(self, number: Number) -> CorrectionEntry {
 }
 
 fn App.correct(edit self, entry: CorrectionEntry) {
+  claim if fails { identical(self, old self) }
+  claim if succeeds { @tour.is_correction_of(old @tour.value, entry.number) }
+
+  // The list of items abroad is written from the corrected tour.
+  claim if succeeds { folder.write_pages(_, @tour.value) called }
+
   item = read_item(entry)
   @change((edit tour) => tour.correct(entry.number, item) catch refusal {
     fail Problem { message: refusal.message() }

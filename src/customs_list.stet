@@ -23,7 +23,22 @@ pub type Packing = Map<Number, Name>
 pub type Corrections = Map<Number, Item>
 
 pub fn entry(items: Items, corrections: Corrections, number: Number) -> read Item {
+  claim entry_of(items, corrections, number) == some(result)
+
   if corrections.has(number) { corrections[number] } else { items[number] }
+}
+
+// **A correction beats the list.**
+pub spec fn entry_of(items: Items, corrections: Corrections, number: Number) -> Item? {
+  corrections.get(number) else items.get(number)
+}
+
+pub spec fn grams(item: Item?) -> Int {
+  if item is some(listed) { listed.weight.units } else { 0 }
+}
+
+pub spec fn pence(item: Item?) -> Int {
+  if item is some(listed) { listed.value.units } else { 0 }
 }
 
 pub data Totals { count: Size = 0, weight: Kilograms = 0, value: Money = 0 }
@@ -31,8 +46,8 @@ pub data Totals { count: Size = 0, weight: Kilograms = 0, value: Money = 0 }
 pub fn totals(items: Items, corrections: Corrections, numbers: [Number]) -> Totals {
   // The sums are exact, to the gram and the penny.
   claim result.count == numbers.size
-  claim result.weight.units == numbers.sum(number => entry(items, corrections, number).weight.units)
-  claim result.value.units == numbers.sum(number => entry(items, corrections, number).value.units)
+  claim result.weight.units == numbers.sum(number => grams(entry_of(items, corrections, number)))
+  claim result.value.units == numbers.sum(number => pence(entry_of(items, corrections, number)))
 
   Totals {
     count: numbers.size,
@@ -43,14 +58,24 @@ pub fn totals(items: Items, corrections: Corrections, numbers: [Number]) -> Tota
 
 // Nothing is negative, so if the whole list can be added up then so can any part of it.
 pub fn can_be_totaled(items: Items, corrections: Corrections, numbers: [Number]) -> Bool {
+  claim result == totals_fit(items, corrections, numbers)
+
   var weight: Kilograms = 0, value: Money = 0
-  for number in numbers {
+  for at, number in numbers {
+    invariant weight.units == numbers[..at].sum(done => grams(entry_of(items, corrections, done)))
+    invariant value.units == numbers[..at].sum(done => pence(entry_of(items, corrections, done)))
+
     item = entry(items, corrections, number)
     weight = weight.checked_add(item.weight) else return false
     value = value.checked_add(item.value) else return false
   }
 
   true
+}
+
+spec fn totals_fit(items: Items, corrections: Corrections, numbers: [Number]) -> Bool {
+  numbers.sum(number => grams(entry_of(items, corrections, number))) <= Int.max_value()
+    and numbers.sum(number => pence(entry_of(items, corrections, number))) <= Int.max_value()
 }
 
 pub fn weight_text(weight: Kilograms) -> Text { weight.text().with_commas() }

@@ -269,9 +269,9 @@ fn item_rows(list: CustomsList, corrections: Corrections, numbers: [Number]) -> 
   claim result.size == numbers.size + 1
   claim every at, number in numbers {
     spec row = result[at + 1]
-    spec item = if corrections.has(number) { corrections[number] } else { list.items[number] }
     row.size == 4
       and parsed_int(row[0].bytes) == some(number)
+      and customs_list.entry_of(list.items, corrections, number) is some(item)
       and row[1] == item.description
       and row[2] == weight_text(item.weight)
       and row[3] == value_text(item.value)

@@ -1,7 +1,9 @@
 // A whole tour: its completed crossings, how things are packed now, what has been corrected, and
 // the form being filled in.
 import json { Json }
-import ./customs_list { Corrections, CustomsList, Item, Number, Packing, can_be_totaled }
+import ./customs_list {
+  Corrections, CustomsList, Item, Number, Packing, can_be_totaled, grams, pence,
+}
 import ./form { Form, has_one_each }
 import ./ledger {
   Border, Crossing, Declaration, DeclarationId, Ledger, Refusal, continues, country_after, may_void,
@@ -25,6 +27,10 @@ pub fn Tour.new(list: CustomsList, packing: Packing) -> Tour {
 // Returns an item's present entry.
 pub fn Tour.entry(self, number: Number) -> read Item {
   customs_list.entry(@ledger.list.items, @corrections, number)
+}
+
+spec fn Tour.entry_of(self, number: Number) -> Item? {
+  customs_list.entry_of(@ledger.list.items, @corrections, number)
 }
 
 // Returns every number in these ranges, and fails at the first that isn't on the list.
@@ -55,7 +61,7 @@ pub fn Tour.countries(self) -> List<Name> {
 
 // Moves items into a case, or leaves them loose.
 pub fn Tour.repack(edit self, numbers: [Number], case: Name?) {
-  claim identical(@ledger, old @ledger)
+  claim identical(@ledger, old @ledger) and identical(@corrections, old @corrections)
 
   // These items end up in the case that was named, or loose, and no others move.
   claim every number in numbers {
@@ -96,6 +102,13 @@ pub fn Tour.repack(edit self, numbers: [Number], case: Name?) {
 pub fn Tour.correct(edit self, number: Number, item: Item) {
   require @ledger.list.items.has(number)
 
+  // It's refused exactly when the list's totals would be too large, and then nothing changes.
+  claim succeeds == (old self).has_room_for(number, item)
+  claim if fails { identical(self, old self) }
+  claim if succeeds {
+    @is_correction_of(old self, number) and @entry_of(number) == some(item)
+  }
+
   var corrections = copy @corrections
   corrections[number] = item
   if not can_be_totaled(@ledger.list.items, corrections, @ledger.list.items.keys()) {
@@ -105,17 +118,43 @@ pub fn Tour.correct(edit self, number: Number, item: Item) {
   @corrections = corrections
 }
 
+// The list can still be totaled with this entry in place of the item's present one.
+spec fn Tour.has_room_for(self, number: Number, item: Item) -> Bool {
+  numbers = @ledger.list.items.keys()
+  numbers.sum(other => grams(if other == number { item } else { @entry_of(other) }))
+      <= Int.max_value()
+    and numbers.sum(other => pence(if other == number { item } else { @entry_of(other) }))
+      <= Int.max_value()
+}
+
+// **Just one entry.** No other item's has changed, and nothing is moved, repacked, loaded or
+// unloaded.
+pub spec fn Tour.is_correction_of(self, earlier: Tour, number: Number) -> Bool {
+  identical(@ledger, earlier.ledger)
+    and identical(@packing, earlier.packing)
+    and identical(@form, earlier.form)
+    and every other: Number {
+      other == number or @entry_of(other) == earlier.entry_of(other)
+    }
+}
+
 // Returns the crossing that the form describes, once it has a border.
 pub fn Tour.planned(self) -> Crossing? {
   Crossing {
     border: try @form.border,
     declarations: @form.declarations(@ledger.list.items, @packing).map(declaration => Declaration {
       ..declaration,
-      corrections: @corrections.filter((number, _) => declaration.items.has(number)),
+      corrections: @corrections_on(declaration),
       replaces: @replaced_by(declaration),
     }),
     notes: @form.notes(),
   }
+}
+
+fn Tour.corrections_on(self, declaration: Declaration) -> Corrections {
+  claim every number in declaration.items { result.get(number) == @corrections.get(number) }
+
+  @corrections.filter((number, _) => declaration.items.has(number))
 }
 
 fn Tour.replaced_by(self, declaration: Declaration) -> List<DeclarationId> {
@@ -185,6 +224,17 @@ pub fn Tour.complete(edit self) {
     }
   }
 
+  // Each item is declared with the entry that it has now, and keeps that entry.
+  claim identical(@corrections, old @corrections)
+  claim if succeeds {
+    @ledger.crossings.last() is some(recorded) and every declaration in recorded.declarations {
+      every number in declaration.items {
+        customs_list.entry_of(@ledger.list.items, declaration.corrections, number)
+          == @entry_of(number)
+      }
+    }
+  }
+
   claim if fails { identical(self, old self) }
 
   @ledger.record(@planned() else panic("the form has a border"))
@@ -196,6 +246,7 @@ pub fn Tour.void(edit self, id: DeclarationId, reason: Name) {
   claim succeeds == may_void(old @ledger, id)
   claim if succeeds { @ledger.declaration(id).void_reason == some(reason) }
   claim identical(@packing, old @packing) and identical(@form, old @form)
+  claim identical(@corrections, old @corrections)
 
   @ledger.void(id, reason)
 }
@@ -206,6 +257,7 @@ pub fn Tour.reissue(edit self, id: DeclarationId) {
   claim succeeds == ((old @ledger).refusal_to_reissue(id) is none)
   claim if fails { identical(self, old self) }
   claim identical(@ledger, old @ledger) and identical(@packing, old @packing)
+  claim identical(@corrections, old @corrections)
   claim if succeeds {
     @form.replacing == @ledger.to_reissue(id.crossing_at)
       and @form.holds_exactly(@ledger.list.items, @packing, @ledger.declarations(@form.replacing))
