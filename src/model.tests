@@ -222,7 +222,7 @@ fn Model.correct(edit self, edit window: Window, slot: Slot, correction: Correct
   var keys = "{home}{down.repeat(slot)}e"
   for retyped in [
     correction.title.map(title => copy title.name),
-    correction.grams.map(grams => if grams < 0 { "-0.001" } else { kilos(grams) }),
+    correction.grams.map(grams => if grams < 0 { "-0.001" } else { kilos(grams).replace(",", "") }),
     correction.pence.map(pence => if pence < 0 { "-0.01" } else { pounds(pence).replace(",", "") }),
   ] {
     keys.add(if retyped is some(text) { "{erase}{text}\r" } else { "\r" })
@@ -531,7 +531,9 @@ fn count_of(things: [Thing]) -> Text {
   if things.size == 1 { "1 item" } else { "{things.size} items" }
 }
 
-fn kilos(grams: Int) -> Text { "{grams / 1000}.{(grams % 1000).zero_pad(3)}" }
+fn kilos(grams: Int) -> Text {
+  "{(grams / 1000).with_commas()}.{(grams % 1000).zero_pad(3)}"
+}
 
 fn pounds(pence: Int) -> Text { "{(pence / 100).with_commas()}.{(pence % 100).zero_pad(2)}" }
 
