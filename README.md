@@ -72,45 +72,56 @@ A declaration that isn't void is *in force*. Voiding one puts its items back whe
 To try it after step 6, Right Right `v` `ferry strike` ⏎ `y` voids 2.1, and `e` `c` `y` issues it again as 3.1.
 
 ## What's proved
-The proofs are about calls that finish. They don't rule out a panic.
+These gaps apply to all of the rules below:
+- The proofs don't rule out a crash or a hang.
+- A change that the rules accept is still refused if it can't be saved.
+- Turning your keys and typing into the right change is only tested. That includes matching a typed name, such as `france`, to a known one.
+- What the screen shows is only tested, including its totals, its warnings and its count of items left behind.
+- On the pages, the titles are only tested, and so are the lines that give the holder, date, countries, vehicle and `Replaces`. So are the files' names, writing an amount as digits, and laying out a table.
 
 **Crossings**
-- Each declaration in force takes its items out of the country that they were last recorded in, whatever has been voided. In every completed crossing, an item is in just one vehicle. A tour that's read from an edited file is checked against these rules as it's opened.
-- An item with an exception goes where that says. Any other goes with its case, and stays if it's loose or its case isn't loaded. Loading a case leaves the other cases where they are, and an exception or repacking leaves the other items' exceptions or cases as they are. Turning keys into those changes, matching a typed name to a known one, and unloading an emptied case are only tested.
+- Each declaration in force takes its items out of the country that they were last recorded in, whatever has been voided. In every completed crossing, an item is in just one vehicle. An edited tour.json that breaks either rule isn't opened.
+- An item with an exception goes where that says. Any other goes with its case, and stays if it's loose or its case isn't loaded.
+- Loading a case moves no other case. An exception changes no other item's exception, and repacking changes no other item's case. Which cases stay loaded after repacking is only tested.
 - A form is accepted exactly when it has a border between two countries, something is loaded, and all of that was last recorded in the country being left. Each loaded vehicle then gets one declaration, with exactly its items and their cases. An empty one gets none.
 
 **Voiding and issuing again**
 - Every item is where the declarations in force alone would put it.
-- A declaration can be voided exactly when it's in force and none of its items is on a later one in force. If a later one is named, it's the latest of those. Voiding puts its items back in the country that it took them from, and changes no other item's place, no other declaration, and neither the packing nor the form.
-- Exactly the void declarations have a notice, which ends with their ranges, total and reason. Its heading and file name are only tested.
-- The form can be filled from a declaration exactly when it's void and no declaration names it as replaced. It's filled from all such declarations of that crossing. Each of their items is then in a vehicle with its old vehicle's name, nothing else is loaded, and no exception has a note or is needless. The border, which cases are loaded, and that two spellings of a name never make two vehicles are only tested.
-- A new declaration replaces exactly those that the form was filled from and that it shares an item with. Printing the line `Replaces`, and turning `v` and `e` into these changes, are only tested.
+- A declaration can be voided exactly when it's in force and none of its items is on a later one in force. If a refusal names a later one, it's the last that's in the way.
+- Voiding puts the items back in the country that the declaration took them from. It moves no other item, and changes no other declaration, the packing or the form.
+- Every void declaration has a notice, with its ranges, total and reason. One in force has none.
+- The form can be filled from a declaration exactly when that's void and hasn't been replaced. It's filled from all such declarations of that crossing.
+- Each of their items is then in a vehicle with its old vehicle's name, and nothing else is loaded. An item gets an exception, with no note, only where its case wouldn't take it to the right place. The rest of the filled form is only tested: its border, which cases are loaded, whether a vehicle is a truck or a flight, and that no vehicle is there twice under two spellings.
+- A new declaration replaces exactly those old ones that the form is replacing and that share an item with it. That the form remembers them while you edit it, and forgets them afterward, is only tested.
 
 **Correcting**
-- A correction gives its item the new entry. It changes no other item's entry, no completed crossing, and neither the packing nor the form.
-- A tour takes a new entry exactly when the list's totals would still fit. A correction that's refused, and closing a dialog, leave the window's tour as it was. Filling and reading the three fields, and turning `e` into a correction, are only tested.
-- A crossing declares each item with the entry that it has when it's completed. Repacking, completing, voiding and issuing again change no entry.
-- After a correction, writing the pages is tried with the corrected tour. What the screen shows of it is only tested.
+- A correction gives its item the new description, weight and value. It changes no other item, no completed crossing, and neither the packing nor the form.
+- Once its fields have been read, a correction is accepted exactly when the list's totals wouldn't be too large. One that's refused or canceled leaves the tour in the window as it was.
+- A crossing declares each item as it's described, weighed and valued when the crossing is completed. Repacking, completing, voiding and issuing again change none of those.
 
 **Declarations**
 - The ranges after `Items` expand to exactly the declared items, each once, even when they fill several lines.
 - Each `Case` or `Loose` line has exactly the declared items that are in that case or loose, and every item is on one.
-- The total is the count of the declared items and the exact sums of their weights and values. The table is made from one row for each, with the entry that it was declared with. Writing an amount as digits, laying out the table's rows, and the page's heading and file name are only tested.
+- The total is the count of the declared items and the exact sums of their weights and values. The table has one row for each, as it was declared.
+- However the tour goes on, a declaration's page comes out the same, and so does its notice once it has one.
 
 **Items abroad**
-- An item counts as abroad exactly when its last record isn't at home, and it's placed in a foreign country exactly when it has entered it more often than it has left, on declarations in force.
-- The list has each such item once, under that country, with ranges, totals and a table as above, from the present entries. It's marked as left behind exactly when a crossing that was entered later, and has a declaration in force, has left that country, whatever its date. The count of crossings, the order of the sections, and the lines `Entered`, `Not on` and `Note`, are only tested.
+- An item counts as abroad exactly when it was last recorded outside the home country. It's in a foreign country exactly when it has entered that country more often than it has left, on declarations in force.
+- The list has each such item once, under that country, with ranges, totals and a table as above, and with all of the corrections so far.
+- An item is marked as left behind exactly when a later crossing, with a declaration in force, has left its country. "Later" means completed later, whatever the dates. A declaration that's issued again is a new crossing, so it can clear a true mark or add a false one.
+- The count of crossings, the order of the sections, and the lines `Entered`, `Not on` and `Note` are only tested.
 
 **Saving**
-- No key changes the list that the tour started with, or a completed crossing, except to void a declaration that's in force, and each tour that's saved has all the crossings and voidings of the one in the window. However the tour goes on, a declaration's page comes out the same, and so does its notice once it has one.
-- Before a tour or its pages are written, tour.json is checked, and they aren't written if it holds some other tour. The check itself is only tested, and misses a file that's replaced just after it.
-- Writing the pages replaces only still-abroad.txt, and never replaces or removes a declaration or a notice. That a link at that name isn't followed is only tested.
-- Once tour.json has passed the check, still-abroad.txt and every declaration and notice are tried, each with its own page, whatever happens to the others. If any of those tries fails, so does writing the pages. Writing or comparing their files, naming the first trouble on the screen, and reporting a declaration or a notice that isn't in the record are only tested.
-- An action only changes the tour in the window to one that it has just saved, and the summaries are worked out from that tour. A save that reports a failure may still have reached the disk.
+- No key changes the list that the tour started with. No key changes or removes a completed crossing, in the window or in what's saved, except to void a declaration that's in force.
+- The tour in the window changes only once the change is saved. A save that reports a failure may still have reached the disk.
 - A saved tour is never read back with another list, corrections, crossings, packing or form. That it can be opened again, and by only one window at a time, is only tested.
+- Neither the tour nor its pages are written until tour.json has passed a check that it holds no other tour. The check itself is only tested, and misses a file that's replaced just after it.
+- Writing the pages replaces only still-abroad.txt, and never replaces or removes a declaration or a notice. That a link at that name isn't followed is only tested.
+- Once the check has passed, the program tries to write still-abroad.txt and every declaration and notice, whatever happens to the others. If any of them fails, the writing counts as failed. What's only tested is that a declaration's or a notice's file gets its text, that one that differs or isn't in the record is reported, and that the screen names the first trouble.
+- After a correction, the program tries to write the pages from the corrected tour. That it also writes them when you complete a crossing, void a declaration, open the tour or press `w` is only tested.
 
 ## What's only tested
-Besides the above, reading the CSV and typed ranges, what `new` prints, the warnings, and drawing the screen.
+Besides the above, reading the CSV list and what `new` prints are only tested. These are the main tests:
 
 - Random tours are typed at the screen, with up to four vehicles, dates in any order, corrections, and declarations that are voided and issued again. Every word of their pages is compared with a plain model's, and so are the warnings of what stays or leaves early.
 - Stray keys are typed in any order, and the screen is compared with the files after each. They're also typed after tour.json has been replaced or cut short, and then no file may change.
