@@ -1,38 +1,13 @@
 // Corrects items at the screen, on the tour in README.md.
 import io
 import system { FakeDisk, FakeLog }
-import ./customs_list { CustomsList, Item }
+import ./customs_list { Item }
 import ./folder
 import ./names { Name }
 import ./samples
-import ./tour { Tour }
 import ./window { Window, down, erase, escape, home }
 
 with Fs, Disk, FileInfo, FileControl = FakeDisk.new(), Log = FakeLog.new()
-
-const steps: List<Text> = [
-  "b\rFrance\r2027-03-01\r",
-  "tNX21 ORC\rfAF 1281\r",
-  "2a\r",
-  "x22\r{down}\r\rcy",
-  "b\rSpain\r2027-03-04\rr22\rStage\ra\r",
-  "x13\r\rbeing mended\rcy",
-]
-
-fn new_window() -> Window {
-  (items, packing, _) = customs_list.read_csv(samples.demo_csv)
-  folder.create("tour", Tour.new(CustomsList { ..samples.list_and_packing().0, items }, packing))
-  Window.reopen()
-}
-
-fn Window.do_steps(edit self, first: Int, last: Int) {
-  _ = @press_on(0, steps[first - 1..last].join(""))
-}
-
-// Opens the dialog for this item, and types the keys.
-fn Window.correct(edit self, number: Int, keys: Str) -> Text {
-  @press_on(1, "{home}{down.repeat(number - 1)}e{keys}")
-}
 
 fn page(name: Str) -> Text { io.read_text("tour/declarations/{name}") }
 
@@ -46,7 +21,7 @@ const new_harp = "\r{erase}39.25\r{erase}36500\r"
 const new_violin = "{erase}Violin, J.B. Vuillaume, Paris 1856\r\r{erase}190000.5\r"
 
 test "the dialog starts with the item's entry, and the screen follows its correction" {
-  var window = new_window()
+  var window = Window.demo()
   expect window.press_on(1, "").contains("e\u{a0}correct")
   asked = window.correct(18, "")
   expect asked.contains("Description Harp, Lyon & Healy 23, no. 14480 ")
@@ -64,7 +39,7 @@ test "the dialog starts with the item's entry, and the screen follows its correc
 }
 
 test "the next crossing declares the new entry" {
-  var window = new_window()
+  var window = Window.demo()
   _ = window.correct(18, new_harp)
   window.do_steps(1, 4)
   expect page("001-1-truck.txt").contains("16 items, 291.830 kg, GBP 343,670.50\n")
@@ -73,7 +48,7 @@ test "the next crossing declares the new entry" {
 }
 
 test "a half-filled form keeps its border and loads, and its totals follow" {
-  var window = new_window()
+  var window = Window.demo()
   window.do_steps(1, 3)
   before = copy window.app.tour.value
   _ = window.correct(1, new_violin)
@@ -86,7 +61,7 @@ test "a half-filled form keeps its border and loads, and its totals follow" {
 }
 
 test "a refusal says what's wrong and changes nothing, and nor does Esc" {
-  var window = new_window()
+  var window = Window.demo()
   files = copy Fs.files
   _ = window.correct(9, "")
   for (description, weight, value, problem) in [
@@ -118,12 +93,12 @@ fn all_pages() -> List<(Text, Text)> {
 }
 
 test "corrections that end where they began leave no trace on the pages" {
-  var window = new_window()
+  var window = Window.demo()
   window.do_steps(1, 6)
   uncorrected = all_pages()
   io.remove_tree("tour")
 
-  window = new_window()
+  window = Window.demo()
   for weight in ["7", "6.2"] {
     expect window.correct(9, "\r{erase}{weight}\r\r").contains("Item 9 is corrected.")
   }
@@ -149,7 +124,7 @@ fn expect_harp_corrected_in_spain(edit window: Window) {
 }
 
 test "a correction abroad changes that list at once, and no declaration" {
-  var window = new_window()
+  var window = Window.demo()
   window.do_steps(1, 6)
   expect_harp_corrected_in_spain(edit window)
 }
@@ -165,7 +140,7 @@ test "a tour from before corrections can be corrected, and keeps its declaration
 }
 
 test "a notice has what was declared, and the declaration that replaces it has the new entry" {
-  var window = new_window()
+  var window = Window.demo()
   window.do_steps(1, 4)
   _ = window.correct(1, new_violin)
   _ = window.press_at("1.2", "vwrong year\ryecy")
@@ -178,7 +153,7 @@ test "a notice has what was declared, and the declaration that replaces it has t
 }
 
 test "a correction is kept if the list of items abroad can't be written, and w writes that" {
-  var window = new_window()
+  var window = Window.demo()
   window.do_steps(1, 4)
   io.remove("tour/still-abroad.txt")
   io.make_folders("tour/still-abroad.txt")

@@ -1,40 +1,28 @@
 // Voids declarations and issues them again at the screen, on the tour in README.md.
 import io
 import system { FakeDisk, FakeLog }
-import ./customs_list { CustomsList }
 import ./folder
 import ./names { Name }
-import ./samples
-import ./tour { Tour }
-import ./window { Window, down, erase, escape, lines_from }
+import ./window { Window, abroad, down, erase, escape, lines_from }
 
 with Fs, Disk, FileInfo, FileControl = FakeDisk.new(), Log = FakeLog.new()
 
 // After step 4, the truck is on 1.1 and the violins' flight is on 1.2.
 fn after_step_4(country: Str = "France") -> Window {
-  (items, packing, _) = customs_list.read_csv(samples.demo_csv)
-  folder.create("tour", Tour.new(CustomsList { ..samples.list_and_packing().0, items }, packing))
-  var window = Window.reopen()
-  _ = window.press("b\r{country}\r2027-03-01\rtNX21 ORC\rfAF 1281\r2a\rx22\r{down}\r\rcy")
+  var window = Window.demo()
+  _ = window.press("b\r{country}\r2027-03-01\r")
+  window.do_steps(2, 4)
   window
 }
 
 // After step 6, all but the bassoon has gone on to Spain, on 2.1.
 fn after_step_6() -> Window {
   var window = after_step_4()
-  _ = window.press("b\rSpain\r2027-03-04\rr22\rStage\ra\rx13\r\rbeing mended\rcy")
+  window.do_steps(5, 6)
   window
 }
 
 fn page(name: Str) -> Text { io.read_text("tour/declarations/{name}") }
-
-// Returns the list of items abroad, without its tables and blank lines.
-fn abroad() -> List<Text> {
-  io.read_text("tour/still-abroad.txt")
-    .lines()
-    .filter(line => not line.is_empty() and line[0] != ' ' and not line.starts_with("No."))
-    .map(line => copy line)[1..]
-}
 
 const notice = """
   VOID DECLARATION 1.2

@@ -1,8 +1,11 @@
 // Runs the view on the sample tour, with no terminal.
+import io
 import extra/term_ui as ui
 import ./app { App }
+import ./customs_list { CustomsList }
 import ./folder
 import ./samples
+import ./tour { Tour }
 import ./view
 
 pub const down = "\x1b[B"
@@ -17,6 +20,13 @@ pub data Window { app: App, session: ui.Session }
 
 pub fn Window.new() -> Window {
   folder.create("tour", samples.new_tour())
+  Window.reopen()
+}
+
+// Opens the new tour of README.md.
+pub fn Window.demo() -> Window {
+  (items, packing, _) = customs_list.read_csv(samples.demo_csv)
+  folder.create("tour", Tour.new(CustomsList { ..samples.list_and_packing().0, items }, packing))
   Window.reopen()
 }
 
@@ -42,6 +52,32 @@ pub fn Window.press_at(edit self, number: Str, keys: Str) -> Text {
   row = @app.overview.declarations.find_where(listed => listed.id.number() == number)
     else panic("there's no {number}")
   @press_on(2, "{home}{down.repeat(row)}{keys}")
+}
+
+// Opens the dialog that corrects this item of the demo list, and types the keys.
+pub fn Window.correct(edit self, number: Int, keys: Str) -> Text {
+  @press_on(1, "{home}{down.repeat(number - 1)}e{keys}")
+}
+
+const readme_steps: List<Text> = [
+  "b\rFrance\r2027-03-01\r",
+  "tNX21 ORC\rfAF 1281\r",
+  "2a\r",
+  "x22\r{down}\r\rcy",
+  "b\rSpain\r2027-03-04\rr22\rStage\ra\r",
+  "x13\r\rbeing mended\rcy",
+]
+
+pub fn Window.do_steps(edit self, first: Int, last: Int) {
+  _ = @press_on(0, readme_steps[first - 1..last].join(""))
+}
+
+// Returns the list of items abroad, without its tables and blank lines.
+pub fn abroad() -> List<Text> {
+  io.read_text("tour/still-abroad.txt")
+    .lines()
+    .filter(line => not line.is_empty() and line[0] != ' ' and not line.starts_with("No."))
+    .map(line => copy line)[1..]
 }
 
 // Returns the lines of the form that begin with this, without the panel's frame and scroll bar.
