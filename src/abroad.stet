@@ -78,6 +78,13 @@ pub fn stays(ledger: Ledger) -> List<Stay> {
     is_next_exit(ledger.crossings, stay.entry, stay.left_behind_by)
   }
 
+  // Nothing is marked as missing a crossing that's dated before it came.
+  claim every stay in result {
+    if stay.left_behind_by is some(exit) {
+      ledger.crossings[exit].border.date >= ledger.crossings[stay.entry].border.date
+    }
+  }
+
   groups = by_entry(ledger)
   unsorted = groups.map((entry, group) => Stay {
     entry,

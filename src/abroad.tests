@@ -1,4 +1,7 @@
-import ./samples { crossing, id }
+import ./form { Exception }
+import ./ledger { Border, DeclarationId, Vehicle }
+import ./samples { border, crossing, id }
+import ./tour { Tour }
 
 fn after(crossings: [Crossing]) -> Ledger {
   var ledger = Ledger.new(samples.list_and_packing().0)
@@ -90,4 +93,95 @@ test "the latest reason is that of the latest crossing, whenever it was voided" 
   ledger.void(id(3, 1), "fog")
   ledger.void(id(2, 1), "strike")
   expect stays(ledger)[0].note(ledger, 1) == "fog"
+}
+
+type Country = home | france | spain
+type Day = Int where 1 <= it <= 3
+type Slot = Int where 0 <= it <= 5
+type Place = stays | truck | van
+type Reason = mended | lent
+
+// A trip leaves from wherever the item at `start` is, and gives each item a place and maybe a note.
+data Trip { start: Slot, to: Country, day: Day, places: [(Place, Reason?); 6] }
+
+// A pick counts through all of the declarations so far.
+type Event = travel(Trip) | void(u8, Reason) | reissue(u8, Day?)
+type Events = List<Event> where it.size <= 12
+
+fn ids(ledger: Ledger) -> List<DeclarationId> {
+  var found = List<DeclarationId>()
+  for at, recorded in ledger.crossings {
+    for vehicle in 1..=recorded.declarations.size { found.push(id(at + 1, vehicle)) }
+  }
+
+  found
+}
+
+fn picked(ledger: Ledger, pick: u8) -> DeclarationId? {
+  all = ids(ledger)
+  if all.is_empty() { none } else { all[Int(pick) % all.size] }
+}
+
+// Fails if the rules refuse the event.
+fn happen(edit tour: Tour, event: Event) {
+  match event {
+    :travel(trip) => {
+      listed = tour.ledger.list.items.keys()
+      from = tour.ledger.country_of(listed[trip.start])
+      tour.form.start_next()
+      tour.form.border = border(from, if trip.to is :home { "UK" } else { trip.to.name }, trip.day)
+      for at, (place, reason) in trip.places {
+        travels = place is not :stays and tour.ledger.country_of(listed[at]) == from
+        if travels {
+          tour.form.add_vehicle(Vehicle { name: place.name, mode: :truck })
+        }
+
+        tour.form.set_exception(listed[at], Exception {
+          vehicle: if travels { Name(place.name) } else { none },
+          note: reason.map(why => Name(why.name)),
+        })
+      }
+
+      tour.complete()
+    }
+    :void(pick, reason) => tour.void(picked(tour.ledger, pick) else return, reason.name)
+    :reissue(pick, day) => {
+      tour.reissue(picked(tour.ledger, pick) else return)
+      if day is some(new_day) and tour.form.border is some(filled) {
+        tour.form.border = border(filled.from, filled.to, new_day)
+      }
+
+      tour.complete()
+    }
+  }
+}
+
+// Returns, for each item abroad, the border that it came over, the one that it missed and its note.
+fn marks(ledger: Ledger) -> Map<Number, (Border, Border?, Name?)> {
+  var found = Map<Number, (Border, Border?, Name?)>()
+  for stay in stays(ledger) {
+    missed = stay.left_behind_by.map(exit => copy ledger.crossings[exit].border)
+    for number in stay.numbers {
+      found[number] = (ledger.crossings[stay.entry].border, missed, stay.note(ledger, number))
+    }
+  }
+
+  found
+}
+
+test "voiding any declaration and issuing it again changes no mark or note" (events: Events) {
+  var tour = samples.new_tour()
+  for event in events {
+    happen(edit tour, event) catch _ { continue }
+    for chosen in ids(tour.ledger) {
+      var again = copy tour
+      again.void(chosen, "smudged") catch _ { continue }
+      again.reissue(chosen)
+
+      // The form may also have been filled from another that was void, whose items would move.
+      if again.form.replacing != [chosen] { continue }
+      again.complete()
+      expect marks(again.ledger) == marks(tour.ledger)
+    }
+  }
 }

@@ -65,6 +65,7 @@ type Amount = Int where -1 <= it <= 99_999_999
 // careful manager holds back what isn't there. Afterward, some declarations may be voided.
 data Leg {
   reissues: [Pick?; 2],
+  follow_up: FollowUp,
   start: Slot,
   to: Country,
   day: Day,
@@ -74,10 +75,13 @@ data Leg {
   voids: [(Pick, Reason)?; 3],
 }
 
+// What's done to a form that was filled from a void declaration.
+type FollowUp = keep_border | new_day | new_country
+
 type Legs = List<Leg> where it.size <= 6
 
 data Exception { plate: Plate?, reason: Reason? }
-data Trip { number: Int, from: Country, to: Country, day: Day }
+data Trip { number: Int, turn: Int = 0, from: Country, to: Country, day: Day }
 
 // A declaration. `lines` has what it says from Holder to Total.
 data Paper {
@@ -326,17 +330,29 @@ fn Model.reissue(edit self, edit window: Window, pick: Pick) -> Bool {
 // Enters the leg's border and loads the cases. Returns false if it goes nowhere.
 fn Model.fill_form(edit self, edit window: Window, leg: Leg) -> Bool {
   for pick in leg.reissues {
-    if pick is some(back) and @reissue(edit window, back) { return true }
+    if pick is some(back) and @reissue(edit window, back) {
+      if leg.follow_up is :new_day { @trip.day = leg.day }
+      if leg.follow_up is :new_country and leg.to != @trip.from { @trip.to = leg.to }
+      if leg.follow_up is not :keep_border { @type_border(edit window) }
+      return true
+    }
   }
 
   from = @things[leg.start].country
   if from == leg.to { return false }
   @trip = Trip { number: @trip.number, from, to: leg.to, day: leg.day }
-  _ = window.press(
-    "b{erase}{typed(from.title, true)}\r{erase}{leg.to.title}\r{erase}{leg.day.text}\r"
-  )
+  @type_border(edit window)
   for case in Case.all { @take_step(edit window, :load(case, leg.choice)) }
   true
+}
+
+fn Model.type_border(self, edit window: Window) {
+  from = typed(@trip.from.title, @trip.from == :uk or @has_entered(@trip.from))
+  _ = window.press("b{erase}{from}\r{erase}{@trip.to.title}\r{erase}{@trip.day.text}\r")
+}
+
+fn Model.has_entered(self, country: Country) -> Bool {
+  @trips_in_force().any(trip => trip.to == country)
 }
 
 fn Model.travel(edit self, edit window: Window, leg: Leg) {
@@ -356,6 +372,7 @@ fn Model.travel(edit self, edit window: Window, leg: Leg) {
   if not is_allowed { return }
 
   @expect_warnings(asked)
+  @trip.turn = @shared_turn(aboard) else @trip.number
   @declare()
   for edit thing in @things {
     if thing.exception?.reason is some(reason) { thing.excuses[@trip.number] = reason }
@@ -374,27 +391,49 @@ fn Model.travel(edit self, edit window: Window, leg: Leg) {
   expect window.app.border_entry().from == (@trips_in_force().last()?.to else :uk).title
 }
 
+// Returns the turn of a paper that this load replaces, with the same countries and date.
+fn Model.shared_turn(self, aboard: [Thing]) -> Int? {
+  for at in @replacing {
+    earlier = @papers[at].trip
+    if aboard.any(thing => @papers[at].items.has(thing.number))
+        and (earlier.from, earlier.to, earlier.day) == (@trip.from, @trip.to, @trip.day) {
+      return earlier.turn
+    }
+  }
+
+  none
+}
+
+// They're in order of date, then turn, then number.
 fn Model.trips_in_force(self) -> List<Trip> {
-  Set.of(@papers.filter(paper => paper.void_for is none).map(paper => paper.trip)).keys()
+  Set.of(@papers.filter(paper => paper.void_for is none).map(paper => paper.trip))
+    .keys()
+    .sorted_by(trip => (Int(trip.day), trip.turn, trip.number))
 }
 
 fn Model.live_through_tour(edit self) {
   in_force = @trips_in_force()
   by_trip = @papers.group_by(paper => paper.trip)
+  by_turn = by_trip.keys().sorted_by(trip => (trip.turn, trip.number))
   for edit thing in @things {
     (thing.country, thing.came_by, thing.missed, thing.reason) = (:uk, none, none, none)
-    for trip, papers in by_trip {
-      own = papers.first_where(paper => paper.items.has(thing.number))
-      if own is some(paper) and paper.void_for is none {
-        expect thing.country == trip.from
-        (thing.country, thing.came_by, thing.missed, thing.reason) = (trip.to, trip, none, none)
-      } else {
-        if in_force.has(trip) and thing.country == trip.from and thing.missed is none {
-          thing.missed = trip
-        }
-
-        thing.reason = own?.void_for else thing.excuses.get(trip.number) else thing.reason
+    for paper in @papers {
+      if paper.void_for is none and paper.items.has(thing.number) {
+        expect thing.country == paper.trip.from
+        (thing.country, thing.came_by) = (paper.trip.to, paper.trip)
       }
+    }
+
+    came = thing.came_by else continue
+    for trip in in_force {
+      is_later = Int(trip.day) > Int(came.day) or (trip.day == came.day and trip.turn > came.turn)
+      if is_later and trip.from == thing.country and thing.missed is none { thing.missed = trip }
+    }
+
+    for trip in by_turn {
+      if trip.turn <= came.turn { continue }
+      own = by_trip[trip].first_where(paper => paper.items.has(thing.number))
+      thing.reason = own?.void_for else thing.excuses.get(trip.number) else thing.reason
     }
   }
 }
@@ -414,7 +453,7 @@ fn Model.expect_warnings(self, screen: Str) {
   }
 
   expect screen.contains("{@trip.to.title} is new to this tour")
-    == (@trip.to != :uk and @trips_in_force().all(trip => trip.to != @trip.to))
+    == (@trip.to != :uk and not @has_entered(@trip.to))
 }
 
 // Adds a paper for each loaded vehicle, and expects just those to have been written.
