@@ -20,9 +20,12 @@ None.
 14. Straight after `e` on a declaration, each vehicle holds exactly the items of its void declaration, and nothing else is loaded.
 15. A correction changes no other item's entry, and doesn't move, repack, load or unload anything. One that's refused or canceled changes nothing.
 16. A crossing declares each item with the entry that it has when the crossing is completed.
+17. Voiding one declaration and issuing it again, unchanged, changes no item's mark or note.
+18. No item is marked as missing a crossing that's dated before it came.
 
 ## Other rules
-- Crossings count in the order that they're completed. An item that leaves before the date it arrived gets a warning and isn't refused, since one mistyped year would otherwise strand the tour. So if a forgotten crossing out of Germany is entered once the orchestra is back in Germany, everything there is marked as left behind until it next travels.
+- An item that leaves before the date it arrived gets a warning and isn't refused, since one mistyped year would otherwise strand the tour.
+- A crossing shares a turn even if its countries are now in other capitals, and keeps that turn if it's voided. One that shares a turn passes it on when it's issued again.
 - A completed declaration can be voided but not corrected, so the form asks before it completes a crossing.
 - A declaration can't be voided while any of its items is on a later one in force. The refusal names the one with the highest number, such as 2.2 and not 2.1, and comes before the reason is asked for.
 - A crossing with no declaration in force leaves nothing behind, isn't counted, doesn't make its country or its spelling known, and doesn't decide where the next border starts. Its notes still count.
@@ -43,7 +46,7 @@ None.
 - An exception lasts for one crossing, and doesn't repack the item. So a case whose item was left behind can't cross again until that item catches up, is repacked or gets another exception.
 - A loose item travels only by an exception. An item that travels apart from its case is declared as loose.
 - A new form keeps the last one's vehicles, with nothing loaded. An empty vehicle gets no declaration.
-- An item abroad is marked as left behind once a later crossing has left its country without it. Its note is the latest that was given since it came. A void declaration's reason counts as its items' note in that crossing, in place of any that they had, so the latest goes by the crossings' order and not by when they were voided.
+- A void declaration's reason counts as its items' note in that crossing, in place of any that they had, so it goes by that crossing's turn and not by when it was voided.
 - Dropping a vehicle also drops the exceptions that put items in it, so those items go with their cases again.
 - A missing declaration or notice is written again when the tour is opened, and one that differs from the record, or isn't in it, is reported. Files with other kinds of name are ignored.
 - A link in place of still-abroad.txt is reported and never written through, wherever it leads.

@@ -50,6 +50,15 @@ The declarations are now in tour/declarations/, and tour/still-abroad.txt has th
 
 Until a crossing takes the bassoon out of France, the form won't declare it from anywhere else. If it did travel and nobody recorded that, enter that crossing now, with its real date and just that item.
 
+## What counts as left behind
+
+Crossings take *turns* in the order that they're completed. But one that replaces a declaration, with the same countries and date, shares that declaration's turn.
+
+- An item abroad is left behind when a crossing in force leaves its country on a later date than it came, or on the same date in a later turn.
+- `Not on` names the first such crossing. `b` offers the country that the last crossing in force entered. Both go by date, then turn, then number.
+- An item's note is the last from a later turn than it came in, by turn and then number, whatever the dates.
+- Where an item is, and what can be voided, go by the order of completion.
+
 ## Correct an item
 
 | Key | On the page Items |
@@ -70,6 +79,12 @@ A declaration that isn't void is *in force*. Voiding one puts its items back whe
 `e` fills the form from all of that crossing's void declarations that haven't been replaced, and asks first if the form has any load or exception. You get the old border, and each vehicle holds just its old items, by an exception wherever their cases wouldn't take them. Change what you like, and complete it under the next number. Each new declaration names the old ones that it shares an item with, as in `Replaces 1.1, 1.2`, and those can't be issued again.
 
 To try it after step 6, Right Right `v` `ferry strike` ⏎ `y` voids 2.1, and `e` `c` `y` issues it again as 3.1.
+
+## Limits
+- A wrong date can give a wrong mark.
+- Sending one item ahead marks all the rest until they travel.
+- A page that's issued again has today's packing.
+- A record that's replaced during a save is lost.
 
 ## What's proved
 These gaps apply to all of the rules below:
@@ -108,8 +123,10 @@ These gaps apply to all of the rules below:
 **Items abroad**
 - An item counts as abroad exactly when it was last recorded outside the home country. It's in a foreign country exactly when it has entered that country more often than it has left, on declarations in force.
 - The list has each such item once, under that country, with ranges, totals and a table as above, and with all of the corrections so far.
-- An item is marked as left behind exactly when a later crossing, with a declaration in force, has left its country. "Later" means completed later, whatever the dates. A declaration that's issued again is a new crossing, so it can clear a true mark or add a false one.
-- The count of crossings, the order of the sections, and the lines `Entered`, `Not on` and `Note` are only tested.
+- A crossing gets the next turn, unless it replaces a declaration with the same countries and date, and then it gets that one's. Voiding changes no turn. Comparing the two borders is only tested.
+- An item is marked as left behind exactly when a crossing in force has left its country on a later date than it came, or on the same date in a later turn. So it never misses a crossing that's dated before it came.
+- The crossing that an item missed, its note and the country where the tour last arrived are chosen as "What counts as left behind" says. Which reason a crossing gives for an item is only tested, and so is that `b` offers that country.
+- The count of crossings, the order of the sections, and printing the lines `Entered`, `Not on` and `Note` are only tested.
 
 **Saving**
 - No key changes the list that the tour started with. No key changes or removes a completed crossing, in the window or in what's saved, except to void a declaration that's in force.
@@ -124,6 +141,7 @@ These gaps apply to all of the rules below:
 Besides the above, reading the CSV list and what `new` prints are only tested. These are the main tests:
 
 - Random tours are typed at the screen, with up to four vehicles, dates in any order, corrections, and declarations that are voided and issued again. Every word of their pages is compared with a plain model's, and so are the warnings of what stays or leaves early.
+- At each step of other random tours, each declaration that can be voided is voided and issued again, and no mark or note may change.
 - Stray keys are typed in any order, and the screen is compared with the files after each. They're also typed after tour.json has been replaced or cut short, and then no file may change.
 - Lists are drawn with open quotes and line breaks, and each has to give one item for each line or be refused. Others are drawn with extra columns, and all that `new` prints is compared.
 - Weights and values are drawn from digits, signs and marks, and a field has to read each as the list does.

@@ -49,7 +49,7 @@ proof fn customs_agree_so_far(ledger: Ledger, count: Size, number: Number, count
 }
 
 // The items that one crossing took abroad and that are still there. `left_behind_by` is the first
-// later crossing in force that left that country without them. Both are positions in the ledger.
+// crossing in force that left that country after they came. Both are positions in the ledger.
 pub data Stay { entry: Size, left_behind_by: Size?, numbers: List<Number> }
 
 // Groups the items that are abroad, with those that were left behind first.
@@ -74,9 +74,7 @@ pub fn stays(ledger: Ledger) -> List<Stay> {
       }
   }
 
-  claim every stay in result {
-    is_next_exit(ledger.crossings, stay.entry, stay.left_behind_by)
-  }
+  claim every stay in result { is_next_exit(ledger, stay.entry, stay.left_behind_by) }
 
   // Nothing is marked as missing a crossing that's dated before it came.
   claim every stay in result {
@@ -135,50 +133,69 @@ fn entry_of(ledger: Ledger, number: Number) -> Size {
   ledger.last_entry(number) else panic("an item that's abroad has traveled")
 }
 
-// **Left behind.** `exit` is the first crossing in force after `entry` to leave the country that it
-// entered, or none if there isn't one.
-pub spec fn is_next_exit(crossings: [Crossing], entry: Size, exit: Size?) -> Bool {
-  entered = crossings.get(entry) else return false
-  country = entered.border.to
-  end = exit else crossings.size
-  (exit is none or (entry < end < crossings.size and leaves(crossings[end], country)))
-    and every at in entry + 1..end { not leaves(crossings[at], country) }
+// **Left behind.** `exit` is the first crossing to leave behind what came on `entry`, by date, turn
+// and number, or none if there isn't one.
+pub spec fn is_next_exit(ledger: Ledger, entry: Size, exit: Size?) -> Bool {
+  if exit is some(first) {
+    leaves_behind(ledger, first, entry) and every at in 0..ledger.crossings.size {
+      if leaves_behind(ledger, at, entry) {
+        (ledger.crossings[first].border.date, ledger.turns[first], first)
+          <= (ledger.crossings[at].border.date, ledger.turns[at], at)
+      }
+    }
+  } else {
+    every at in 0..ledger.crossings.size { not leaves_behind(ledger, at, entry) }
+  }
 }
 
-spec fn leaves(crossing: Crossing, country: Name) -> Bool {
-  crossing.border.from == country
-    and any declaration in crossing.declarations { declaration.void_reason is none }
+// `exit` is in force, and leaves the country that `entry` entered, on a later date or on the same
+// date in a later turn.
+spec fn leaves_behind(ledger: Ledger, exit: Size, entry: Size) -> Bool {
+  going = ledger.crossings.get(exit) else return false
+  coming = ledger.crossings.get(entry) else return false
+  going.border.from == coming.border.to
+    and (any declaration in going.declarations { declaration.void_reason is none })
+    and (going.border.date > coming.border.date
+      or (going.border.date == coming.border.date and ledger.turns[exit] > ledger.turns[entry]))
 }
 
 fn next_exit(ledger: Ledger, entry: Size) -> Size? {
   require entry < ledger.crossings.size
-  claim is_next_exit(ledger.crossings, entry, result)
+  claim is_next_exit(ledger, entry, result)
 
-  for later in entry + 1..ledger.crossings.size {
-    crossing = ledger.crossings[later]
-    if crossing.is_in_force() and crossing.border.from == ledger.crossings[entry].border.to {
-      return later
-    }
-  }
+  exits = ledger.positions().filter(at => {
+    ledger.crossings[at].is_in_force()
+      and ledger.crossings[at].border.from == ledger.crossings[entry].border.to
+      and ledger.time_of(at) > ledger.time_of(entry)
+  })
 
-  none
+  exits.min_by(at => (ledger.time_of(at), at))
 }
 
-// Returns the latest reason that was given for an item's not traveling since it came.
+// Returns the latest reason that was given for an item's not traveling since it came. That goes by
+// turn and then number, whatever the dates.
 pub fn Stay.note(self, ledger: Ledger, number: Number) -> Name? {
+  require @entry < ledger.crossings.size
   claim (result is none)
-    == every at in @entry + 1..ledger.crossings.size { ledger.crossings[at].note(number) is none }
+    == every at in 0..ledger.crossings.size { not has_later_note(ledger, at, @entry, number) }
 
-  claim every at in @entry + 1..ledger.crossings.size {
-    if ledger.crossings[at].note(number) is not none
-        and every later in at + 1..ledger.crossings.size {
-          ledger.crossings[later].note(number) is none
-        } {
+  claim every at in 0..ledger.crossings.size {
+    if has_later_note(ledger, at, @entry, number) and every other in 0..ledger.crossings.size {
+      if has_later_note(ledger, other, @entry, number) {
+        (ledger.turns[other], other) <= (ledger.turns[at], at)
+      }
+    } {
       result == ledger.crossings[at].note(number)
     }
   }
 
-  noted =
-    try ledger.crossings[@entry + 1..].last_where(crossing => crossing.note(number) is not none)
-  noted.note(number)
+  noted = ledger.positions().filter(at => {
+    ledger.turns[at] > ledger.turns[@entry] and ledger.crossings[at].note(number) is not none
+  })
+
+  ledger.crossings[try noted.max_by(at => (ledger.turns[at], at))].note(number)
+}
+
+spec fn has_later_note(ledger: Ledger, at: Size, entry: Size, number: Number) -> Bool {
+  ledger.turns[at] > ledger.turns[entry] and ledger.crossings[at].note(number) is not none
 }

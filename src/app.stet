@@ -136,8 +136,7 @@ pub fn App.border_entry(self) -> BorderEntry {
     return BorderEntry { from: border.from, to: border.to, date: "{border.date}" }
   }
 
-  latest = @tour.ledger.crossings.last_where(crossing => crossing.is_in_force())
-  BorderEntry { from: latest?.border.to else @tour.ledger.list.home }
+  BorderEntry { from: @tour.ledger.latest_country() }
 }
 
 fn App.set_border(edit self, entry: BorderEntry) {

@@ -54,3 +54,27 @@ test "the later declarations of its items have to be voided first, from the late
   expect ledger.country_of(1) == "UK" and ledger.country_of(2) == "UK"
   expect ledger.last_entry(4) == 2
 }
+
+test "a crossing shares the turn of what it replaces, if the countries and the date are the same" {
+  (border, replaced, turn) = each(
+    (samples.border("UK", "France"), id(1, 2), 0),
+    (samples.border("uk", "FRANCE"), id(1, 2), 0),
+    (samples.border("UK", "France", 2), id(1, 2), 2),
+    (samples.border("UK", "Spain"), id(1, 2), 2),
+    (samples.border("Spain", "France"), id(1, 2), 2),
+    (samples.border("UK", "France"), id(9, 1), 2),
+  )
+
+  var ledger = in_france(), again = Crossing { ..crossing("UK", "France", [[3], [4]]), border }
+  ledger.record(crossing("France", "Spain", [[1]]))
+  ledger.void(id(1, 2), "fog")
+  again.declarations[1].replaces = [replaced]
+  for edit declaration in again.declarations { declaration.void_reason = "strike" }
+  ledger.record(again)
+  expect ledger.turns == [0, 1, turn]
+
+  // The turn is passed on, however often it's issued again.
+  again.declarations[1].replaces = [id(3, 2)]
+  ledger.record(again)
+  expect ledger.turns == [0, 1, turn, turn]
+}
