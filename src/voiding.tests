@@ -228,3 +228,29 @@ test "a form that can't be saved isn't filled, and the page says so" {
   expect screen.contains("Try that again: can't save") and screen.contains("VOID DECLARATION")
   expect window.app.tour.form.replacing.is_empty()
 }
+
+test "e asks before it overwrites a border, and n takes it back" {
+  var window = after_step_4()
+  _ = window.press_at("1.2", "vfog\ry")
+  _ = window.press_on(0, "b{erase}UK\rFrance\r2027-03-02\r2cyb\rSpain\r2027-03-04\r")
+  expect window.press_at("1.2", "e").contains("Issue declaration 1.2 again?")
+  expect lines_from(window.press("y"), "Replacing") == ["Replacing 1.2"]
+
+  files = copy Fs.files
+  expect window.press("n\r").contains("Clear the form?")
+  expect lines_from(window.press(escape), "Replacing") == ["Replacing 1.2"] and Fs.files == files
+
+  _ = window.press("ny")
+  for _ in 0..2 {
+    screen = window.press("")
+    expect screen.contains("Crossing 3: press b to enter") and not screen.contains("Replacing")
+    expect lines_from(screen, "[")
+      == ["[1] NX21 ORC (by truck): empty", "[2] AF 1281 (by air): empty"]
+    expect screen.contains("n\u{a0}clear")
+    window = Window.reopen()
+  }
+
+  _ = window.press("b\rSpain\r2027-03-04\ra\rx22\r{down}\r\rcy")
+  expect page("003-1-truck.txt").contains("(by truck)\n\nItems    1-22\n")
+  expect lines_from(window.press_at("1.2", "e"), "Replacing") == ["Replacing 1.2"]
+}
