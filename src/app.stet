@@ -301,6 +301,9 @@ fn App.void(edit self, id: DeclarationId, reason: Name) {
 
 // Filling the form discards its loads and exceptions, so this asks first if it has any.
 pub fn App.ask_to_reissue(edit self, id: DeclarationId) {
+  // Nothing that was entered for a crossing is discarded without asking.
+  claim (old @tour.form).is_blank() or identical(@tour.value, old @tour.value)
+
   @clear_messages()
   if @tour.ledger.refusal_to_reissue(id) is some(refusal) { return @problem.add(refusal.message()) }
   if not @tour.form.loads.is_empty() or not @tour.form.exceptions.is_empty() {

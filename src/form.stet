@@ -27,6 +27,11 @@ pub Form is Json
 
 pub fn Form.new() -> Form { Form {} }
 
+// Returns whether the form has nothing on it but vehicles.
+pub fn Form.is_blank(self) -> Bool {
+  @border is none and @loads.is_empty() and @exceptions.is_empty() and @replacing.is_empty()
+}
+
 // Clears the form for the next crossing, which likely has the same vehicles.
 pub fn Form.start_next(edit self) {
   claim identical(@vehicles, old @vehicles)

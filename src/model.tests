@@ -76,7 +76,7 @@ data Leg {
 }
 
 // What's done to a form that was filled from a void declaration.
-type FollowUp = keep_border | new_day | new_country
+type FollowUp = keep_border | new_day | new_country | clear
 
 type Legs = List<Leg> where it.size <= 6
 
@@ -120,6 +120,7 @@ data Model {
   loads: Map<Case, Plate> = Map(),
   // The crossing that's on the form.
   trip: Trip = Trip { number: 1, from: :uk, to: :france, day: :early },
+  has_border: Bool = false,
   papers: List<Paper> = [],
   // The positions of the papers that the form was filled from.
   replacing: List<Size> = [],
@@ -292,11 +293,12 @@ fn Model.reissue(edit self, edit window: Window, pick: Pick) -> Bool {
     return false
   }
 
-  asks = not @loads.is_empty() or @things.any(thing => thing.exception is not none)
+  asks = @has_border or not @loads.is_empty() or @things.any(thing => thing.exception is not none)
   expect screen.contains("will be") == asks
   filled = if asks { window.press("y") } else { screen }
 
   @trip = Trip { ..chosen.trip, number: @trip.number }
+  @has_border = true
   @loads.clear()
   @replacing.clear()
   var old_plates = Map<Int, Plate>()
@@ -327,10 +329,29 @@ fn Model.reissue(edit self, edit window: Window, pick: Pick) -> Bool {
   true
 }
 
+fn Model.empty_form(edit self) {
+  @has_border = false
+  @loads.clear()
+  @replacing.clear()
+  for edit thing in @things { thing.exception = none }
+}
+
+fn Model.clear_form(edit self, edit window: Window) {
+  screen = window.press("ny")
+  expect screen.contains("press b to enter the border") and not screen.contains("Replacing")
+  @empty_form()
+  @expect_abroad(screen)
+}
+
 // Enters the leg's border and loads the cases. Returns false if it goes nowhere.
 fn Model.fill_form(edit self, edit window: Window, leg: Leg) -> Bool {
   for pick in leg.reissues {
     if pick is some(back) and @reissue(edit window, back) {
+      if leg.follow_up is :clear {
+        @clear_form(edit window)
+        break
+      }
+
       if leg.follow_up is :new_day { @trip.day = leg.day }
       if leg.follow_up is :new_country and leg.to != @trip.from { @trip.to = leg.to }
       if leg.follow_up is not :keep_border { @type_border(edit window) }
@@ -346,7 +367,8 @@ fn Model.fill_form(edit self, edit window: Window, leg: Leg) -> Bool {
   true
 }
 
-fn Model.type_border(self, edit window: Window) {
+fn Model.type_border(edit self, edit window: Window) {
+  @has_border = true
   from = typed(@trip.from.title, @trip.from == :uk or @has_entered(@trip.from))
   _ = window.press("b{erase}{from}\r{erase}{@trip.to.title}\r{erase}{@trip.day.text}\r")
 }
@@ -376,12 +398,10 @@ fn Model.travel(edit self, edit window: Window, leg: Leg) {
   @declare()
   for edit thing in @things {
     if thing.exception?.reason is some(reason) { thing.excuses[@trip.number] = reason }
-    thing.exception = none
   }
 
   @live_through_tour()
-  @loads.clear()
-  @replacing.clear()
+  @empty_form()
   @expect_abroad(window.press(""))
   @trip.number += 1
   for voiding in leg.voids {

@@ -2,6 +2,8 @@ import io
 import system { FakeDisk, FakeLog }
 import ./customs_list { CustomsList }
 import ./folder
+import ./form { Form }
+import ./ledger { Vehicle }
 import ./samples
 import ./tour { Tour }
 import ./window { Window, down, erase, escape, home, left, page_down, right }
@@ -288,9 +290,9 @@ test "every page and dialog can be drawn at any size" (columns: u8, rows: u8, ta
 }
 
 // Single keys, and pieces of what the dialogs ask for.
-const stray_keys: List<Text> = "btfdaxrcveyw0123 \t\r\r\r".char_list().map(key => "{key}")
+const stray_keys: List<Text> = "bntfdaxrcveyw0123 \t\r\r\r".char_list().map(key => "{key}")
   + [down, right, left, escape, erase, "1-5\r", "7\r", "UK\r", "Spain\r", "2027-03-02\r", "cy"]
-  + ["{right}{right}", "vfog\ry", "ey", "{right}e\r{erase}7\r\r"]
+  + ["{right}{right}", "vfog\ry", "ey", "ny", "{right}e\r{erase}7\r\r"]
 
 // The claims say nothing of a call that panics. After one, the screen would go back to the tour
 // that it had before the key, even if the key's change had been saved.
@@ -306,6 +308,27 @@ test "no keys, in any order, panic or part the screen from the files" (picks: [u
     expect io.list_names("tour/declarations").size
       == rows.size + rows.count(row => row.title.contains("VOID"))
   }
+}
+
+test "whatever was typed, n leaves a new form and changes nothing else" (
+  is_replacing: Bool,
+  picks: [u8; 12],
+) {
+  set_time_limit(120s)
+  var window = Window.new()
+  _ = window.press("{to_france}12cyb\rSpain\r2027-03-02\r1x7\r\rlent\r")
+  if is_replacing { _ = window.press_at("1.2", "vfog\ryey") }
+  for pick in picks { _ = window.press(stray_keys[pick % stray_keys.size]) }
+  _ = window.press(escape)
+
+  var expected = copy window.app.tour.value
+  expected.form = Form.new()
+  for name, mode in window.app.tour.form.vehicles {
+    expected.form.add_vehicle(Vehicle { name, mode })
+  }
+
+  _ = window.press_on(0, "ny")
+  expect window.app.tour.value == expected and folder.load("tour") == expected
 }
 
 // What may be put in the record's place while the window is open. No stray key makes the same tour.
