@@ -22,6 +22,7 @@ None.
 16. A crossing declares each item with the entry that it has when the crossing is completed.
 17. Voiding one declaration and issuing it again, unchanged, changes no item's mark or note.
 18. No item is marked as missing a crossing that's dated before it came.
+19. Clearing the form moves nothing, and replaces nothing.
 
 ## Other rules
 - An item that leaves before the date it arrived gets a warning and isn't refused, since one mistyped year would otherwise strand the tour.

@@ -26,6 +26,7 @@ A column with a blank heading is named by its place, and is left out if all of i
 | `a` | Load all the cases that are still waiting in the country being left |
 | `x` | Make an exception: some items stay behind, or go in a vehicle without their case |
 | `r` | Repack items into another case, or leave them loose |
+| `n`, then `y` | Clear the form's border, loads, exceptions and `Replacing`. The vehicles and the packing stay |
 | `c`, then `y` | Complete the crossing, and write its pages |
 
 Left and Right go to the pages Items, Declarations and Abroad. Tab moves between panes, `w` writes any missing files again, and `q` quits. If something is in the way of a page's file, it's left alone and named on the screen, and the other pages are still written.
@@ -76,7 +77,7 @@ The fields start with the item's present entry, and take what the CSV list takes
 
 A declaration that isn't void is *in force*. Voiding one puts its items back where they were, and can't be undone. If any of them is on a later declaration in force, void that one first. The declaration's file stays, and a notice such as 001-2-air-void.txt is written beside it. The reason is the items' note on the list of items abroad. A crossing with no declaration in force isn't counted there, and leaves nothing behind.
 
-`e` fills the form from all of that crossing's void declarations that haven't been replaced, and asks first if the form has any load or exception. You get the old border, and each vehicle holds just its old items, by an exception wherever their cases wouldn't take them. Change what you like, and complete it under the next number. Each new declaration names the old ones that it shares an item with, as in `Replaces 1.1, 1.2`, and those can't be issued again.
+`e` fills the form from all of that crossing's void declarations that haven't been replaced, and asks first if the form has a border, a load or an exception. You get the old border, and each vehicle holds just its old items, by an exception wherever their cases wouldn't take them. Change what you like, and complete it under the next number. Each new declaration names the old ones that it shares an item with, as in `Replaces 1.1, 1.2`, and those can't be issued again. If you pressed `e` by mistake, `n` on the page Crossing takes it back.
 
 To try it after step 6, Right Right `v` `ferry strike` ⏎ `y` voids 2.1, and `e` `c` `y` issues it again as 3.1.
 
@@ -98,6 +99,7 @@ These gaps apply to all of the rules below:
 - Each declaration in force takes its items out of the country that they were last recorded in, whatever has been voided. In every completed crossing, an item is in just one vehicle. An edited tour.json that breaks either rule isn't opened.
 - An item with an exception goes where that says. Any other goes with its case, and stays if it's loose or its case isn't loaded.
 - Loading a case moves no other case. An exception changes no other item's exception, and repacking changes no other item's case. Which cases stay loaded after repacking is only tested.
+- Clearing the form leaves it with just its vehicles, and replacing nothing. It changes no completed crossing, no item's entry and no packing.
 - A form is accepted exactly when it has a border between two countries, something is loaded, and all of that was last recorded in the country being left. Each loaded vehicle then gets one declaration, with exactly its items and their cases. An empty one gets none.
 
 **Voiding and issuing again**
@@ -105,7 +107,7 @@ These gaps apply to all of the rules below:
 - A declaration can be voided exactly when it's in force and none of its items is on a later one in force. If a refusal names a later one, it's the last that's in the way.
 - Voiding puts the items back in the country that the declaration took them from. It moves no other item, and changes no other declaration, the packing or the form.
 - Every void declaration has a notice, with its ranges, total and reason. One in force has none.
-- The form can be filled from a declaration exactly when that's void and hasn't been replaced. It's filled from all such declarations of that crossing.
+- The form can be filled from a declaration exactly when that's void and hasn't been replaced. It's filled from all such declarations of that crossing, and not without asking if it has more than vehicles on it.
 - Each of their items is then in a vehicle with its old vehicle's name, and nothing else is loaded. An item gets an exception, with no note, only where its case wouldn't take it to the right place. The rest of the filled form is only tested: its border, which cases are loaded, whether a vehicle is a truck or a flight, and that no vehicle is there twice under two spellings.
 - A new declaration replaces exactly those old ones that the form is replacing and that share an item with it. That the form remembers them while you edit it, and forgets them afterward, is only tested.
 

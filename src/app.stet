@@ -22,6 +22,7 @@ pub type Dialog =
   | exception(ExceptionEntry)
   | repack(RepackEntry)
   | correct(CorrectionEntry)
+  | clear_form
   | complete
   | void_reason(VoidEntry)
   | void(DeclarationId, Name)
@@ -118,6 +119,7 @@ pub fn App.submit(edit self) {
       :exception(entry) => @set_exception(entry)
       :repack(entry) => @repack(entry)
       :correct(entry) => return @correct(entry)
+      :clear_form => @clear_form()
       :complete => return @complete()
       :void_reason(entry) => return @open(:void(entry.id, read_name(entry.reason, "reason")))
       :void(id, reason) => return @void(id, reason)
@@ -264,6 +266,16 @@ fn App.correct(edit self, entry: CorrectionEntry) {
   _ = @write_pages()
 }
 
+fn App.clear_form(edit self) {
+  // **Clearing moves nothing, and replaces nothing.**
+  claim identical(@tour.ledger, old @tour.ledger) and identical(@tour.packing, old @tour.packing)
+  claim identical(@tour.corrections, old @tour.corrections)
+  claim identical(@tour.form.vehicles, old @tour.form.vehicles)
+  claim if succeeds { @tour.form.is_blank() }
+
+  @change((edit tour) => tour.form.start_next())
+}
+
 // A completed crossing can't be changed, so this only asks, and only if the ledger would accept it.
 pub fn App.ask_to_complete(edit self) {
   @clear_messages()
@@ -299,17 +311,13 @@ fn App.void(edit self, id: DeclarationId, reason: Name) {
   if @write_pages() { @notice.add(" Its notice is in the folder declarations.") }
 }
 
-// Filling the form discards its loads and exceptions, so this asks first if it has any.
 pub fn App.ask_to_reissue(edit self, id: DeclarationId) {
   // Nothing that was entered for a crossing is discarded without asking.
   claim (old @tour.form).is_blank() or identical(@tour.value, old @tour.value)
 
   @clear_messages()
   if @tour.ledger.refusal_to_reissue(id) is some(refusal) { return @problem.add(refusal.message()) }
-  if not @tour.form.loads.is_empty() or not @tour.form.exceptions.is_empty() {
-    return @open(:reissue(id))
-  }
-
+  if not @tour.form.is_blank() { return @open(:reissue(id)) }
   @reissue(id) catch e { @problem = e.message }
 }
 

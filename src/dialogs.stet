@@ -19,6 +19,7 @@ fn show_dialog(edit app: App) {
         :exception(entry) => exception_fields(edit entry, app.exception_choices())
         :repack(entry) => repack_fields(edit entry)
         :correct(entry) => correction_fields(edit entry)
+        :clear_form => confirm_clear(app)
         :complete => confirm_crossing(app)
         :void_reason(entry) => field("Reason", edit entry.reason, "such as flight canceled")
         :void(id, reason) => confirm_void(app, id, reason)
@@ -52,6 +53,7 @@ fn dialog_title(dialog: Dialog) -> Text {
     :exception(_) => "Exception for this crossing"
     :repack(_) => "Repack"
     :correct(entry) => "Correct item {entry.number}"
+    :clear_form => "Clear the form?"
     :complete => "Complete this crossing?"
     :void_reason(entry) => "Void declaration {entry.id.number()}"
     :void(id, _) => "Void declaration {id.number()}?"
@@ -63,6 +65,7 @@ fn dialog_title(dialog: Dialog) -> Text {
 // last dialog would then do what can't be undone.
 fn action_at_y(dialog: Dialog) -> Text? {
   match dialog {
+    :clear_form => "clear"
     :complete => "complete"
     :void(_, _) => "void"
     :reissue(_) => "fill the form"
@@ -96,6 +99,16 @@ fn correction_fields(edit entry: CorrectionEntry) -> Bool {
   field("Value", edit entry.value, "such as 36500", label_width)
 }
 
+fn confirm_clear(app: App) -> Bool {
+  ui.text("Its border, loads and exceptions will be discarded.")
+  if not app.tour.form.replacing.is_empty() {
+    ui.text("It will no longer replace {paperwork.ids_text(app.tour.form.replacing)}.")
+  }
+
+  ui.text("The vehicles and the packing stay.")
+  ui.is_pressed(:char('y'))
+}
+
 fn confirm_crossing(app: App) -> Bool {
   if app.tour.form.border is some(border) {
     ui.text(paperwork.route(border), style: Style { bold: true })
@@ -118,7 +131,7 @@ fn confirm_void(app: App, id: DeclarationId, reason: Name) -> Bool {
 }
 
 fn confirm_reissue() -> Bool {
-  ui.text("The loads and exceptions that are on the form now will be discarded.")
+  ui.text("The border, loads and exceptions that are on the form now will be discarded.")
   ui.is_pressed(:char('y'))
 }
 

@@ -29,6 +29,8 @@ pub fn Form.new() -> Form { Form {} }
 
 // Returns whether the form has nothing on it but vehicles.
 pub fn Form.is_blank(self) -> Bool {
+  claim result == (self == Form { vehicles: @vehicles })
+
   @border is none and @loads.is_empty() and @exceptions.is_empty() and @replacing.is_empty()
 }
 

@@ -33,8 +33,8 @@ const case_columns = [
   ui.TableColumn { title: "Vehicle" },
 ]
 
-const crossing_help = "b border, t truck, f flight, d drop vehicle, 1-9/Space load, 0 unload, "
-  + "a load all, x exception, r repack, Tab pane, c complete"
+const crossing_help = "b border, n clear, t truck, f flight, d drop vehicle, 1-9/Space load, "
+  + "0 unload, a load all, x exception, r repack, Tab pane, c complete"
 
 table Tab      | title: Str     | keys: Str {
   crossing     | "Crossing"     | crossing_help
@@ -139,6 +139,7 @@ fn case_cell(app: App, row: Size, column: Size) -> Text {
 
 fn crossing_keys(edit app: App) {
   if ui.is_pressed(:char('b')) { app.open(:border(app.border_entry())) }
+  if ui.is_pressed(:char('n')) { app.open(:clear_form) }
   if ui.is_pressed(:char('t')) { app.open(:add_vehicle(VehicleEntry { mode: :truck })) }
   if ui.is_pressed(:char('f')) { app.open(:add_vehicle(VehicleEntry { mode: :air })) }
   if ui.is_pressed(:char('d')) { app.open(:drop_vehicle(Choice {})) }

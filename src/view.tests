@@ -112,6 +112,12 @@ test "y completes a crossing, and the next starts where it ended" {
   expect back.contains("Crossing 2: France to UK, 2027-03-02") and not back.contains("is new")
 }
 
+test "n for no, in a dialog that asks, doesn't offer to clear the form" {
+  var window = Window.new()
+  screen = window.press("{to_france}12cn")
+  expect screen.contains("Complete this crossing?") and not screen.contains("Clear the form?")
+}
+
 test "a crossing that breaks a rule isn't offered for completion" {
   var window = Window.new()
   expect window.press("cy").contains("enter the border first")
@@ -285,7 +291,7 @@ test "every page and dialog can be drawn at any size" (columns: u8, rows: u8, ta
   window.session.resize((Int(columns), Int(rows)))
   _ = window.press(
     right.repeat(tab % 4)
-      + ["b", "t", "d", "a", "x", "r", "c", "0", "e", "v", "vfog\r", "vfog\rye"][key % 12]
+      + ["b", "n", "t", "d", "a", "x", "r", "c", "0", "e", "v", "vfog\r", "vfog\rye"][key % 13]
   )
 }
 
@@ -383,6 +389,7 @@ test "every failed save is in sight, on a short screen and with a long list" (
     ("a", "\r"),
     ("x1\r\r", "\r"),
     ("r1\r", "\r"),
+    ("n", "y"),
     ("c", "y"),
     ("{right}e\r\r", "\r"),
     ("{right}e", "y"),
