@@ -141,16 +141,15 @@ test "a canceled flight is issued again for the next day" {
   expect window.press_at("1.1", "e").contains("Declaration 1.1 is in force.")
 }
 
-test "an item that was repacked since is issued again by an exception" {
+test "an item that was repacked since is issued again in its new case" {
   var window = after_step_6()
   _ = window.press_at("2.1", "vferry strike\ry")
   _ = window.press_on(0, "r3\rHand\r")
   screen = window.press_at("2.1", "e")
-  cases = ["Violins", "Cellos", "Bass", "Winds", "Brass", "Timpani", "Harp", "Stage"]
+  cases = ["Violins", "Cellos", "Bass", "Winds", "Brass", "Timpani", "Harp", "Stage", "Hand"]
   loads = window.app.tour.form.loads
-  expect loads.size == 8 and cases.all(case => loads.get(Name(case)) == "NX21 ORC")
-  expect lines_from(screen, "Exception")
-    == ["Exception: 3 in NX21 ORC", "Exception: 13 not traveling"]
+  expect loads.size == 9 and cases.all(case => loads.get(Name(case)) == "NX21 ORC")
+  expect lines_from(screen, "Exception") == ["Exception: 13 not traveling"]
 
   _ = window.press("cy")
   expect page("003-1-truck.txt").contains("""
@@ -160,7 +159,7 @@ test "an item that was repacked since is issued again by an exception" {
     Total    21 items, 332.530 kg, GBP 705,420.50
 
     Case     Violins: 1-2, 4-5, 21
-    Loose    3
+    Case     Hand: 3
 
     """)
   expect abroad()[..7] == [
@@ -172,6 +171,23 @@ test "an item that was repacked since is issued again by an exception" {
     "Total    1 item, 3.400 kg, GBP 46,000.00",
     "Note     13: being mended",
   ]
+}
+
+test "a case that has another name now is loaded as the old one was" {
+  var window = after_step_4()
+  _ = window.press("r1-5, 21\rFiddles\r")
+  screen = window.press_at("1.2", "vfog\rye")
+  expect screen.contains("Fiddles 1-5, 21 46.350 UK AF 1281") and not screen.contains("Exception")
+  _ = window.press("cy")
+  expect page("002-1-air.txt").contains("\n\nCase     Fiddles: 1-5, 21\n\n")
+}
+
+test "an item that went without its case is still loose when it's issued again" {
+  var window = Window.demo()
+  window.do_steps(1, 2)
+  _ = window.press("1x18\r{down}\r\rcy")
+  _ = window.press_at("1.1", "vsmudged\ryecy")
+  for name in ["001-1-truck.txt", "002-1-truck.txt"] { expect page(name).contains("Loose    18\n") }
 }
 
 test "a mistyped country is put right, and one declaration replaces two" {
