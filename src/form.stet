@@ -108,6 +108,19 @@ spec fn only_moves_item(later: Form, earlier: Form, number: Number) -> Bool {
 pub fn Form.fill_from(edit self, items: Items, packing: Packing, declarations: [Declaration]) {
   claim if has_one_vehicle_each(declarations) { @holds_exactly(items, packing, declarations) }
 
+  // **Cased stays cased.** A case that has only what one declaration had in cases is in that one's
+  // vehicle, whatever it's called.
+  claim if has_one_vehicle_each(declarations) {
+    every declaration in declarations {
+      every _, case in packing {
+        if was_all_cased(packing, case, declaration) {
+          @loads.get(case) is some(vehicle)
+            and names.key(vehicle) == names.key(declaration.vehicle.name)
+        }
+      }
+    }
+  }
+
   // An exception has no note, and is only made for an item that its case wouldn't take to the
   // right place.
   claim every number, exception in @exceptions {
@@ -151,6 +164,13 @@ pub fn Form.fill_from(edit self, items: Items, packing: Packing, declarations: [
     if @vehicle_of_case(packing, number) != wanted.get(number) {
       @exceptions[number] = Exception { vehicle: wanted.get(number) }
     }
+  }
+}
+
+// Everything that's in the case today was on the declaration, and none of it as loose.
+spec fn was_all_cased(packing: Packing, case: Name, declaration: Declaration) -> Bool {
+  every number, its_case in packing {
+    if its_case == case { declaration.items.has(number) and declaration.packing.has(number) }
   }
 }
 

@@ -3,6 +3,7 @@
 import io
 import system { FakeDisk, FakeLog }
 import ./folder
+import ./names { Name }
 import ./window { Window, down, erase, escape, home, lines_from }
 
 with Fs, Disk, FileInfo, FileControl = FakeDisk.new(), Log = FakeLog.new()
@@ -91,7 +92,8 @@ data Paper {
   plate: Plate,
   mode: Mode,
   items: List<Int>,
-  cases: List<Case>,
+  // The case that each item was declared in, unless it was loose.
+  cases: Map<Int, Case>,
   lines: Text,
   void_for: Reason? = none,
   is_replaced: Bool = false,
@@ -307,12 +309,25 @@ fn Model.reissue(edit self, edit window: Window, pick: Pick) -> Bool {
     @replacing.push(at)
     @fleet[paper.plate] = paper.mode
     for number in paper.items { old_plates[number] = paper.plate }
-    for case in paper.cases {
+    for _, case in paper.cases {
       if @cases().has(case) { @loads[case] = paper.plate }
     }
   }
 
+  for case in @cases() {
+    contents = @things.filter(thing => thing.case == some(case))
+    for at in @replacing {
+      if contents.all(thing => @papers[at].cases.has(thing.number)) {
+        @loads[case] = @papers[at].plate
+      }
+    }
+  }
+
   form = window.app.tour.form
+  for case in Case.all {
+    expect (form.loads.get(Name(case.title)) else "-") == (@loads.get(case)?.title else "-")
+  }
+
   for slot in 0..6 {
     @things[slot].exception = none
     number = @things[slot].number
@@ -493,7 +508,8 @@ fn Model.declare(edit self) {
       plate,
       mode,
       items,
-      cases: load.filter_map(thing => thing.case).filter(case => @loads.get(case) == some(plate)),
+      cases: Map.of_pairs(load.filter_map(thing => (thing.number, try thing.case)))
+        .filter((_, case) => @loads.get(case) == some(plate)),
       lines: """
         Holder Tyne Sinfonia
         Date {@trip.day.text}

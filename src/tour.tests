@@ -182,6 +182,53 @@ test "exceptions make up for whatever was repacked since" {
   ])
 }
 
+type Case = strings | brass | spare
+type Plate = truck | van
+
+// Gives each of the sample's items a case, or leaves it loose.
+fn Tour.pack(edit self, cases: [Case?; 6]) {
+  for at, number in @ledger.list.items.keys() {
+    @repack([number], cases[at].map(case => Name(case.name)))
+  }
+}
+
+test "however things were repacked, a case goes with its contents, or else by its name" (
+  then: [Case?; 6],
+  loads: [Plate?; 3],
+  apart: [Plate?; 2],
+  now: [Case?; 6],
+) {
+  var tour = samples.new_tour()
+  tour.pack(then)
+  tour.form.border = border("UK", "France")
+  for plate in Plate.all {
+    tour.form.add_vehicle(Vehicle { name: plate.name, mode: :truck })
+  }
+
+  for at, case in Case.all {
+    if loads[at] is some(plate) { tour.form.load(case.name, plate.name) }
+  }
+
+  tour.form.set_exception(7, Exception { vehicle: "truck" })
+  for at, exception in apart {
+    if exception is some(plate) {
+      tour.form.set_exception(at + 1, Exception { vehicle: plate.name })
+    }
+  }
+
+  tour.complete()
+  declarations = copy tour.ledger.crossings[0].declarations
+  for vehicle in 1..=declarations.size { tour.void(id(1, vehicle), "strike") }
+  tour.pack(now)
+  tour.reissue(id(1, 1))
+  for case in tour.cases() {
+    contents = tour.packing.keys().filter(number => tour.packing[number] == case)
+    carrier = declarations.first_where(void => contents.all(number => void.packing.has(number)))
+      else declarations.first_where(void => void.packing.values().has(case))
+    expect tour.form.loads.get(case) == carrier?.vehicle.name
+  }
+}
+
 test "a dropped vehicle comes back, and names get today's spelling" {
   var tour = wholly_void()
   tour.form.remove_vehicle("Truck")
