@@ -77,7 +77,7 @@ The fields start with the item's present entry, and take what the CSV list takes
 
 A declaration that isn't void is *in force*. Voiding one puts its items back where they were, and can't be undone. If any of them is on a later declaration in force, void that one first. The declaration's file stays, and a notice such as 001-2-air-void.txt is written beside it. The reason is the items' note on the list of items abroad. A crossing with no declaration in force isn't counted there, and leaves nothing behind.
 
-`e` fills the form from all of that crossing's void declarations that haven't been replaced, and asks first if the form has a border, a load or an exception. You get the old border, and each vehicle holds just its old items, by an exception wherever their cases wouldn't take them. Change what you like, and complete it under the next number. Each new declaration names the old ones that it shares an item with, as in `Replaces 1.1, 1.2`, and those can't be issued again. If you pressed `e` by mistake, `n` on the page Crossing takes it back.
+`e` fills the form from all of that crossing's void declarations that haven't been replaced, and asks first if the form has a border, a load or an exception. You get the old border, and each vehicle holds just its old items, by an exception wherever their cases wouldn't take them. If everything that's in a case today was on one of those declarations, and none of it as loose, the case goes in that vehicle, whatever its name. Any other case is loaded if one of them names it. Change what you like, and complete it under the next number. Each new declaration names the old ones that it shares an item with, as in `Replaces 1.1, 1.2`, and those can't be issued again. If you pressed `e` by mistake, `n` on the page Crossing takes it back.
 
 To try it after step 6, Right Right `v` `ferry strike` ⏎ `y` voids 2.1, and `e` `c` `y` issues it again as 3.1.
 
@@ -108,7 +108,7 @@ These gaps apply to all of the rules below:
 - Voiding puts the items back in the country that the declaration took them from. It moves no other item, and changes no other declaration, the packing or the form.
 - Every void declaration has a notice, with its ranges, total and reason. One in force has none.
 - The form can be filled from a declaration exactly when that's void and hasn't been replaced. It's filled from all such declarations of that crossing, and not without asking if it has more than vehicles on it.
-- Each of their items is then in a vehicle with its old vehicle's name, and nothing else is loaded. An item gets an exception, with no note, only where its case wouldn't take it to the right place. The rest of the filled form is only tested: its border, which cases are loaded, whether a vehicle is a truck or a flight, and that no vehicle is there twice under two spellings.
+- Each of their items is then in a vehicle with its old vehicle's name, and nothing else is loaded. An item gets an exception, with no note, only where its case wouldn't take it to the right place. A case that holds only what one of them had in cases is in that one's vehicle. The rest of the filled form is only tested: its border, which other cases are loaded, whether a vehicle is a truck or a flight, and that no vehicle is there twice under two spellings.
 - A new declaration replaces exactly those old ones that the form is replacing and that share an item with it. That the form remembers them while you edit it, and forgets them afterward, is only tested.
 
 **Correcting**
@@ -144,6 +144,7 @@ Besides the above, reading the CSV list and what `new` prints are only tested. T
 
 - Random tours are typed at the screen, with up to four vehicles, dates in any order, corrections, and declarations that are voided and issued again. Every word of their pages is compared with a plain model's, and so are the warnings of what stays or leaves early.
 - At each step of other random tours, each declaration that can be voided is voided and issued again, and no mark or note may change.
+- Items are packed in any way, declared, repacked in any way and issued again, and the cases that `e` loads are compared.
 - Stray keys are typed in any order, and the screen is compared with the files after each. They're also typed after tour.json has been replaced or cut short, and then no file may change.
 - Lists are drawn with open quotes and line breaks, and each has to give one item for each line or be refused. Others are drawn with extra columns, and all that `new` prints is compared.
 - Weights and values are drawn from digits, signs and marks, and a field has to read each as the list does.

@@ -107,18 +107,8 @@ spec fn only_moves_item(later: Form, earlier: Form, number: Number) -> Bool {
 // Empties the form, and loads it as these declarations were loaded, with today's packing.
 pub fn Form.fill_from(edit self, items: Items, packing: Packing, declarations: [Declaration]) {
   claim if has_one_vehicle_each(declarations) { @holds_exactly(items, packing, declarations) }
-
-  // **Cased stays cased.** A case that has only what one declaration had in cases is in that one's
-  // vehicle, whatever it's called.
   claim if has_one_vehicle_each(declarations) {
-    every declaration in declarations {
-      every _, case in packing {
-        if was_all_cased(packing, case, declaration) {
-          @loads.get(case) is some(vehicle)
-            and names.key(vehicle) == names.key(declaration.vehicle.name)
-        }
-      }
-    }
+    every declaration in declarations { @has_cases_of(packing, declaration) }
   }
 
   // An exception has no note, and is only made for an item that its case wouldn't take to the
@@ -128,7 +118,6 @@ pub fn Form.fill_from(edit self, items: Items, packing: Packing, declarations: [
   }
 
   @start_next()
-  cases = Set.of(packing.values())
   var wanted = Map<Number, Name>()
   for at, declaration in declarations {
     invariant every number, vehicle in wanted {
@@ -141,15 +130,14 @@ pub fn Form.fill_from(edit self, items: Items, packing: Packing, declarations: [
       every number in done.items { wanted.has(number) }
     }
 
+    invariant if has_one_vehicle_each(declarations) {
+      every done in declarations[..at] { @has_cases_of(packing, done) }
+    }
+
     vehicle = names.as_known(declaration.vehicle.name, @vehicles.keys())
     @vehicles[vehicle] = declaration.vehicle.mode
     for number in declaration.items { wanted[number] = vehicle }
-
-    // A case may have been emptied since, and then filled again under another spelling.
-    named = Set.of(declaration.packing.values().map(case => names.key(case)))
-    for case in cases {
-      if named.has(names.key(case)) { @loads[case] = vehicle }
-    }
+    @load_cases(packing, declaration, vehicle)
   }
 
   for number, _ in items {
@@ -167,10 +155,63 @@ pub fn Form.fill_from(edit self, items: Items, packing: Packing, declarations: [
   }
 }
 
+// Loads the cases that hold only what the declaration had in cases, and those that it names. What's
+// in a case counts for more than its name, so a name never takes one from another vehicle.
+fn Form.load_cases(edit self, packing: Packing, declaration: Declaration, vehicle: Name) {
+  require @vehicles.has(vehicle)
+  claim identical(self, Form { ..old self, loads: @loads })
+  claim every _, case in packing {
+    if was_all_cased(packing, case, declaration) {
+      @loads.get(case) == some(vehicle)
+    } else {
+      not (old @loads).has(case) or @loads.get(case) == (old @loads).get(case)
+    }
+  }
+
+  others = packing.filter((number, _) => {
+    not (declaration.items.has(number) and declaration.packing.has(number))
+  })
+
+  mixed = Set.of(others.values())
+  prove every case: Name {
+    mixed.has(case) == not was_all_cased(packing, case, declaration)
+  }
+
+  // A case may have been emptied since, and then filled again under another spelling.
+  named = Set.of(declaration.packing.values().map(case => names.key(case)))
+  cases = Set.of(packing.values())
+  for case in cases {
+    invariant every done in cases {
+      if mixed.has(done) {
+        not (old @loads).has(done) or @loads.get(done) == (old @loads).get(done)
+      } else {
+        _rest.has(done) or @loads.get(done) == some(vehicle)
+      }
+    }
+
+    if not mixed.has(case) or (named.has(names.key(case)) and not @loads.has(case)) {
+      @loads[case] = vehicle
+    }
+  }
+}
+
+// **Cased stays cased.** A case that holds only what the declaration had in cases is in that one's
+// vehicle, whatever it's called.
+spec fn Form.has_cases_of(self, packing: Packing, declaration: Declaration) -> Bool {
+  every _, case in packing {
+    if was_all_cased(packing, case, declaration) {
+      @loads.get(case) is some(vehicle)
+        and names.key(vehicle) == names.key(declaration.vehicle.name)
+    }
+  }
+}
+
 // Everything that's in the case today was on the declaration, and none of it as loose.
 spec fn was_all_cased(packing: Packing, case: Name, declaration: Declaration) -> Bool {
   every number, its_case in packing {
-    if its_case == case { declaration.items.has(number) and declaration.packing.has(number) }
+    if its_case == case {
+      declaration.items.has(number) and declaration.packing.has(number)
+    }
   }
 }
 

@@ -174,12 +174,9 @@ test "exceptions make up for whatever was repacked since" {
   tour.repack([5], "Spare")
   tour.reissue(id(1, 2))
   expect declared(tour) == [("Truck", [1, 2, 3]), ("AF 1281", [4, 5])]
-  expect tour.form.loads == Map.of_pairs([("Strings", "Truck")])
-  expect tour.form.exceptions == Map.of_pairs([
-    (4, Exception { vehicle: "AF 1281" }),
-    (5, Exception { vehicle: "AF 1281" }),
-    (7, Exception {}),
-  ])
+  expect tour.form.loads == Map.of_pairs([("Strings", "Truck"), ("Spare", "AF 1281")])
+  expect tour.form.exceptions
+    == Map.of_pairs([(4, Exception { vehicle: "AF 1281" }), (7, Exception {})])
 }
 
 type Case = strings | brass | spare
