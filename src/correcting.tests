@@ -5,7 +5,7 @@ import ./customs_list { Item }
 import ./folder
 import ./names { Name }
 import ./samples
-import ./window { Window, down, erase, escape, home }
+import ./window { Window, down, erase, escape, lines_from }
 
 with Fs, Disk, FileInfo, FileControl = FakeDisk.new(), Log = FakeLog.new()
 
@@ -150,6 +150,36 @@ test "a notice has what was declared, and the declaration that replaces it has t
   declared = all_pages()[..4]
   _ = window.correct(1, "\r\r{erase}1\r")
   expect window.press("w").contains("All of the pages") and all_pages()[..4] == declared
+}
+
+// Expects the form and its confirmation to have these warnings of corrections, and completes it.
+fn Window.complete_with(edit self, warnings: [Text]) {
+  expect lines_from(@press(""), "Corrected") == warnings
+  asked = @press("c")
+  dialog = asked.cut_text("Complete this crossing?").1 else ""
+  expect dialog.count("Corrected") == warnings.size
+  for warning in warnings { expect dialog.contains("│{warning} ") }
+  expect @press("y").contains("is complete")
+}
+
+test "an item that was corrected abroad is warned of as it leaves, and isn't refused" {
+  var window = Window.demo()
+  window.do_steps(1, 4)
+  _ = window.correct(1, "\r\r{erase}1\r")
+  _ = window.correct(13, "\r{erase}3.5\r\r")
+  for weight in ["7", "6.2"] { _ = window.correct(9, "\r{erase}{weight}\r\r") }
+  _ = window.press_on(0, "b\rUK\r2027-03-04\ra\rx22\r{down}\r\r")
+  if each(true, false) {
+    return window.complete_with(["Corrected since entering France: 1, 13"])
+  }
+
+  _ = window.press("x13\r\r\r")
+  window.complete_with(["Corrected since entering France: 1"])
+  expect not page("002-1-truck.txt").contains("Corrected")
+
+  _ = window.correct(1, "\r\r{erase}185000\r")
+  _ = window.press_on(0, "b\rFrance\r2027-03-09\r1")
+  window.complete_with([])
 }
 
 test "a correction is kept if the list of items abroad can't be written, and w writes that" {
