@@ -1,9 +1,10 @@
 // Corrects items at the screen, on the tour in README.md.
 import io
 import system { FakeDisk, FakeLog }
-import ./customs_list { Item }
+import ./customs_list { Item, Number }
 import ./folder
 import ./names { Name }
+import ./ranges
 import ./samples
 import ./window { Window, down, erase, escape, lines_from }
 
@@ -180,6 +181,49 @@ test "an item that was corrected abroad is warned of as it leaves, and isn't ref
   _ = window.correct(1, "\r\r{erase}185000\r")
   _ = window.press_on(0, "b\rFrance\r2027-03-09\r1")
   window.complete_with([])
+}
+
+// Each field has two values, so that a correction often puts back what another changed.
+data Correction { number: Violin, is_renamed: Bool, is_heavier: Bool, is_dearer: Bool }
+type Violin = Int where 1 <= it <= 3
+
+fn Window.make(edit self, corrections: [Correction?]) {
+  for correction in corrections.filter_map(maybe => maybe) {
+    keys = [correction.is_renamed, correction.is_heavier, correction.is_dearer].map(
+      is_changed => "{erase}{if is_changed { 2 } else { 1 }}\r"
+    )
+    _ = @correct(correction.number, keys.join(""))
+  }
+}
+
+fn rows_on(name: Str) -> List<Text> {
+  page(name).lines().map(line => line.words().list().join(" "))
+}
+
+test "the warning names exactly the rows that differ between the entry page and the exit page" (
+  at_home: [Correction?; 2],
+  before_reissue: [Correction?; 2],
+  is_reissued: Bool,
+  abroad_too: [Correction?; 3],
+  held_back: Violin,
+) {
+  set_time_limit(120s)
+  var window = Window.new()
+  window.make(at_home)
+  _ = window.press_on(0, "b\rFrance\r2027-03-01\rtLorry\r1cy")
+  window.make(before_reissue)
+  if is_reissued { _ = window.press_at("1.1", "vwrong\ryecy") }
+  window.make(abroad_too)
+  screen = window.press_on(0, "b\rSpain\r2027-03-04\r1x{held_back}\r\r\r")
+  _ = window.press("cy")
+
+  count = if is_reissued { 2 } else { 1 }
+  (entry, exit) = (rows_on("00{count}-1-truck.txt"), rows_on("00{count + 1}-1-truck.txt"))
+  differing = [1, 2, 3]
+    .filter(number => exit.any(row => row.starts_with("{number} ") and not entry.has(row)))
+    .map(number => Number(number))
+  warning = "Corrected since entering France: {ranges.print(differing)}"
+  expect lines_from(screen, "Corrected") == if differing.is_empty() { [] } else { [warning] }
 }
 
 test "a correction is kept if the list of items abroad can't be written, and w writes that" {

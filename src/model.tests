@@ -94,6 +94,7 @@ data Paper {
   items: List<Int>,
   // The case that each item was declared in, unless it was loose.
   cases: Map<Int, Case>,
+  rows: List<Text>,
   lines: Text,
   void_for: Reason? = none,
   is_replaced: Bool = false,
@@ -479,9 +480,16 @@ fn Model.expect_warnings(self, screen: Str) {
     @carrier(thing) is not none and thing.came_by is some(trip) and Int(trip.day) > Int(@trip.day)
   })
 
+  changed = @things.filter(thing => {
+    @carrier(thing) is not none and @trip.from != :uk and not @papers.any(paper => {
+      thing.came_by == some(paper.trip) and paper.rows.has(row_of(thing))
+    })
+  })
+
   for (label, things) in [
     ("Staying in {@trip.from.title}: ", staying),
     ("Leaving before the date they arrived: ", early),
+    ("Corrected since entering {@trip.from.title}: ", changed),
   ] {
     expect screen.contains(if things.is_empty() { label } else { "{label}{runs(things)} " })
       == not things.is_empty()
@@ -510,6 +518,7 @@ fn Model.declare(edit self) {
       items,
       cases: Map.of_pairs(load.filter_map(thing => (thing.number, try thing.case)))
         .filter((_, case) => @loads.get(case) == some(plate)),
+      rows: load.map(row_of),
       lines: """
         Holder Tyne Sinfonia
         Date {@trip.day.text}
