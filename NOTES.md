@@ -34,7 +34,6 @@ None.
 - The form replaces just the declarations that it was filled from, and not one that's voided afterward. One that shares no item with a new declaration isn't replaced, and can still be issued again.
 - No item can be removed on tour, so one that's sold or lost abroad stays on the list of items abroad.
 - A void declaration's notice has the total that was declared, even if its items were corrected before it was voided. One that's issued again has today's entries.
-- An item that's corrected abroad leaves with another entry than it came with, and neither declaration mentions that.
 - A correction is checked at the last Enter, and the refusal names the first field that's wrong.
 - A declaration is a plain text page, with no official layout.
 - Countries are whatever is typed, so a customs union can be entered as one country. The form warns of one that's new to the tour.

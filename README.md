@@ -68,6 +68,8 @@ Crossings take *turns* in the order that they're completed. But one that replace
 
 The fields start with the item's present entry, and take what the CSV list takes. Enter goes on to the next, and saves at the last. Esc cancels. The screen and still-abroad.txt follow at once, and the next crossing declares the new entry. Completed declarations and their notices keep what was declared, so to get a corrected page, void the declaration and issue it again. The CSV file isn't touched.
 
+When you leave a foreign country, the form and its confirmation warn, as in `Corrected since entering France: 1, 13`. That names the loaded items there whose description, weight or value differs from that on the declaration that brought them. Nothing is refused, and no page mentions it.
+
 ## Void a declaration, and issue it again
 
 | Key | On the page Declarations |
@@ -142,9 +144,10 @@ These gaps apply to all of the rules below:
 ## What's only tested
 Besides the above, reading the CSV list and what `new` prints are only tested. These are the main tests:
 
-- Random tours are typed at the screen, with up to four vehicles, dates in any order, corrections, and declarations that are voided and issued again. Every word of their pages is compared with a plain model's, and so are the warnings of what stays or leaves early.
+- Random tours are typed at the screen, with up to four vehicles, dates in any order, corrections, and declarations that are voided and issued again. Every word of their pages is compared with a plain model's, and so are the warnings of what stays, leaves early or was corrected.
 - At each step of other random tours, each declaration that can be voided is voided and issued again, and no mark or note may change.
 - Items are packed in any way, declared, repacked in any way and issued again, and the cases that `e` loads are compared.
+- Items are corrected at home and abroad, and the warning has to name just the rows that differ between their entry and exit pages.
 - Stray keys are typed in any order, and the screen is compared with the files after each. They're also typed after tour.json has been replaced or cut short, and then no file may change.
 - Lists are drawn with open quotes and line breaks, and each has to give one item for each line or be refused. Others are drawn with extra columns, and all that `new` prints is compared.
 - Weights and values are drawn from digits, signs and marks, and a field has to read each as the list does.

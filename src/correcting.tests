@@ -159,7 +159,7 @@ fn Window.complete_with(edit self, warnings: [Text]) {
   asked = @press("c")
   dialog = asked.cut_text("Complete this crossing?").1 else ""
   expect dialog.count("Corrected") == warnings.size
-  for warning in warnings { expect dialog.contains("│{warning} ") }
+  for warning in warnings { expect dialog.contains("│ {warning} │") }
   expect @press("y").contains("is complete")
 }
 
@@ -181,6 +181,14 @@ test "an item that was corrected abroad is warned of as it leaves, and isn't ref
   _ = window.correct(1, "\r\r{erase}185000\r")
   _ = window.press_on(0, "b\rFrance\r2027-03-09\r1")
   window.complete_with([])
+}
+
+test "a corrected item that's loaded in another country than the one being left isn't warned of" {
+  var window = Window.demo()
+  window.do_steps(1, 6)
+  _ = window.correct(13, "\r{erase}3.5\r\r")
+  screen = window.press_on(0, "b\rUK\r2027-03-09\ra\r")
+  expect screen.contains("last recorded in France: 13") and not screen.contains("Corrected since")
 }
 
 // Each field has two values, so that a correction often puts back what another changed.

@@ -136,6 +136,12 @@ fn warning_lines(tour: Tour, items: [ItemRow]) -> List<Line> {
       and tour.ledger.crossings[entry].border.date > border.date
   })
 
+  corrected = items.filter(item => {
+    is_loaded(tour, item)
+      and item.country == border.from
+      and tour.is_corrected_since_arrival(item.number)
+  })
+
   var warnings = List<Text>()
   if not staying.is_empty() {
     warnings.push("Staying in {border.from}: {print_numbers(staying)}")
@@ -143,6 +149,10 @@ fn warning_lines(tour: Tour, items: [ItemRow]) -> List<Line> {
 
   if not early.is_empty() {
     warnings.push("Leaving before the date they arrived: {print_numbers(early)}")
+  }
+
+  if border.from != tour.ledger.list.home and not corrected.is_empty() {
+    warnings.push("Corrected since entering {border.from}: {print_numbers(corrected)}")
   }
 
   if not tour.countries().has(border.to) {

@@ -33,6 +33,16 @@ spec fn Tour.entry_of(self, number: Number) -> Item? {
   customs_list.entry_of(@ledger.list.items, @corrections, number)
 }
 
+// Returns whether an item's entry differs from that on the declaration that brought it to where it
+// is.
+pub fn Tour.is_corrected_since_arrival(self, number: Number) -> Bool {
+  at = @ledger.last_entry(number) else return false
+  @ledger.crossings[at].declarations.any(declaration => {
+    declaration.items.has(number)
+      and customs_list.entry(@ledger.list.items, declaration.corrections, number) != @entry(number)
+  })
+}
+
 // Returns every number in these ranges, and fails at the first that isn't on the list.
 pub fn Tour.listed(self, typed: [Range]) -> List<Number> {
   var numbers = Set<Number>()
