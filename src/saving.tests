@@ -1,0 +1,56 @@
+// What the screen says when the disk fails a save.
+import io
+import system { FakeDisk, FakeLog }
+import ./folder
+import ./window { Window, erase, escape }
+
+with Fs, Disk, FileInfo, FileControl = FakeDisk.new(), Log = FakeLog.new()
+
+const doubt = "may have been kept"
+
+// A save syncs the new file, puts it in place, and then syncs the folder.
+fn Window.press_and_fail_late(edit self, key: Str) -> Text {
+  Fs.syncs_before_failure = 1
+  screen = @press(key)
+  Fs.syncs_before_failure = none
+  screen
+}
+
+test "a voiding whose save fails late may have been kept, and can be tried again" {
+  var window = Window.demo()
+  window.do_steps(1, 4)
+  _ = window.press_at("1.1", "vstrike\r")
+  screen = window.press_and_fail_late("y")
+  expect not folder.load("tour").ledger.crossings[0].declarations[0].is_in_force()
+  expect screen.contains(doubt) and screen.contains("try again or reopen")
+
+  expect window.press("y").contains("Declaration 1.1 is void. Its notice")
+  expect io.read_text("tour/declarations/001-1-truck-void.txt").ends_with("Reason   strike\n")
+}
+
+test "a correction whose save fails late may have been kept, and can be tried again" {
+  var window = Window.demo()
+  window.do_steps(1, 4)
+  _ = window.correct(1, "\r{erase}7\r")
+  screen = window.press_and_fail_late("\r")
+  expect folder.load("tour").entry(1).weight == 7 and screen.contains(doubt)
+
+  expect window.press("\r").contains("Item 1 is corrected.")
+  expect io.read_text("tour/still-abroad.txt").contains("22 items, 342.480 kg")
+}
+
+test "on a full disk a change is just refused" {
+  var window = Window.demo()
+  window.do_steps(1, 4)
+  files = copy Fs.files
+  Fs.free_bytes = 0
+  screen = if each(true, false) {
+    window.press_at("1.1", "vstrike\ry")
+  } else {
+    window.correct(1, "X\r\r\r")
+  }
+
+  expect screen.contains("Try that again: can't save the tour") and not screen.contains("kept")
+  _ = window.press(escape)
+  expect Fs.files == files
+}
