@@ -27,6 +27,19 @@ test "a new tour doesn't replace one that's there" {
   expect load("tour").ledger.crossings.size == 1
 }
 
+test "whichever call fails as a tour is started, the message says if it may be there" {
+  Fs.failing_calls = [each(0..30)]
+  message = {
+    create("tour", samples.new_tour())
+    return
+  } catch e {
+    e.message
+  }
+
+  Fs.failing_calls = []
+  expect message.contains("may have been kept") == io.exists("tour/tour.json")
+}
+
 test "a record that's only laid out differently is still the same tour" {
   create("tour", samples.new_tour())
   io.save("tour/tour.json", samples.new_tour().to_json().replace(",", ",\n"))

@@ -2,7 +2,7 @@
 import io
 import system { FakeDisk, FakeLog }
 import ./folder
-import ./window { Window, erase, escape }
+import ./window { Window, erase, escape, left, right }
 
 with Fs, Disk, FileInfo, FileControl = FakeDisk.new(), Log = FakeLog.new()
 
@@ -53,4 +53,41 @@ test "on a full disk a change is just refused" {
   expect screen.contains("Try that again: can't save the tour") and not screen.contains("kept")
   _ = window.press(escape)
   expect Fs.files == files
+}
+
+// The keys that lead up to each kind of change, and the one that makes it.
+const changes: List<(Text, Text)> = [
+  ("", "0"),
+  ("", " "),
+  ("b\r\r{erase}2027-03-03", "\r"),
+  ("tVan", "\r"),
+  ("d", "\r"),
+  ("a", "\r"),
+  ("x1\r\r", "\r"),
+  ("r1\r", "\r"),
+  ("n", "y"),
+  ("c", "y"),
+  ("{right}eX\r\r", "\r"),
+  ("{right}{right}\x1b[Be", "y"),
+  ("{right}{right}vstrike\r", "y"),
+]
+
+test "whichever call of a save fails, a refusal says if the record isn't as it was" {
+  set_time_limit(120s)
+  (opening, last) = changes[each(0..changes.size)]
+  var window = Window.new()
+  _ = window.press("b\rFrance\r2027-03-01\rtLorry\rfPlane\r11x1\r\x1b[B\x1b[B\r\rcy")
+  _ = window.press_at("1.2", "vfog\ry{left}{left}b\rSpain\r2027-03-02\rr1\r\r1\x1b[H{opening}")
+  before = folder.load("tour")
+
+  Fs.failing_calls = [each(0..30)]
+  screen = window.press(last)
+  Fs.failing_calls = []
+  is_refused = window.app.tour.value == before
+  is_kept = folder.load("tour") != before
+  expect screen.contains(doubt) == (is_refused and is_kept)
+  expect screen.contains("Try that again") == not is_kept
+
+  if is_refused { _ = window.press(last) }
+  expect window.app.tour.value != before and folder.load("tour") == window.app.tour.value
 }
