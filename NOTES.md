@@ -18,11 +18,12 @@ None.
 12. A void declaration moves nothing. Every item is where the declarations in force alone would put it.
 13. Voiding can't be undone, a replaced declaration stays replaced, and no number is used again.
 14. Straight after `e` on a declaration, each vehicle holds exactly the items of its void declaration, and nothing else is loaded.
-15. A correction changes no other item's entry, and doesn't move, repack, load or unload anything. One that's refused or canceled changes nothing.
+15. A correction changes no other item's entry, and doesn't move, repack, load or unload anything.
 16. A crossing declares each item with the entry that it has when the crossing is completed.
 17. Voiding one declaration and issuing it again, unchanged, changes no item's mark or note.
 18. No item is marked as missing a crossing that's dated before it came.
 19. Clearing the form moves nothing, and replaces nothing.
+20. A change that's refused or canceled changes nothing. The one exception is a failed save after which the record isn't known to be as it was, and then the message says that the change `may have been kept`.
 
 ## Other rules
 - An item that leaves before the date it arrived gets a warning and isn't refused, since one mistyped year would otherwise strand the tour.
@@ -52,4 +53,5 @@ None.
 - A link in place of still-abroad.txt is reported and never written through, wherever it leads.
 - If several files are in the way, the screen names the first: the folder declarations, then the declarations in order, each followed by its notice, then still-abroad.txt, then any declaration or notice that isn't in the record.
 - A change that can't be saved is refused. A tour is open in one window at a time.
+- After `may have been kept`, the window still shows the tour without the change, and the dialog keeps those words until a try succeeds. If the change was kept and the user cancels, other changes are refused as if tour.json had been changed outside the window, until the tour is reopened. `new` uses the same words if its save fails and a tour may be there.
 - If tour.json is replaced or damaged while a window is open, that window writes nothing until the file is moved away. If the file is missing, the next change or `w` saves the window's tour.

@@ -8,7 +8,7 @@ A full-screen form for an orchestra's stage manager. It records which instrument
     tmp/main new tour --list demo/list.csv --holder "Tyne Sinfonia" --home UK --currency GBP
     tmp/main open tour
 
-The customs list is a CSV file in UTF-8, with the columns `number`, `description`, `weight` (kg), `value` and, if you like, `case`. A row's weight and value are for the whole row, so a row of 40 music stands gives those of all 40. A row is one line, so a list is refused if any cell has a line break in it, even in a heading or in a column that isn't used. The list is copied into the folder. From then on its items can be corrected, but none can be added, removed or renumbered. Every change is saved as you make it.
+The customs list is a CSV file in UTF-8, with the columns `number`, `description`, `weight` (kg), `value` and, if you like, `case`. A row's weight and value are for the whole row, so a row of 40 music stands gives those of all 40. A row is one line, so a list is refused if any cell has a line break in it, even in a heading or in a column that isn't used. The list is copied into the folder. From then on its items can be corrected, but none can be added, removed or renumbered. Every change is saved as you make it, and one that can't be saved is refused. If the message says that it `may have been kept`, the disk failed too late to tell, so try again or reopen the tour to see.
 
 Other columns are allowed, and aren't used. `new` names them after the totals, and then lists the items that are in no case, so read these lines before you set out:
 
@@ -134,7 +134,7 @@ These gaps apply to all of the rules below:
 
 **Saving**
 - No key changes the list that the tour started with. No key changes or removes a completed crossing, in the window or in what's saved, except to void a declaration that's in force.
-- The tour in the window changes only once the change is saved. A save that reports a failure may still have reached the disk.
+- The tour in the window changes only once the change is saved. A save that reports a failure may still have reached the disk. It counts as a plain refusal only if nothing was written, or a check afterward found the record as it was. That check, the message, and the same for `new` are only tested.
 - A saved tour is never read back with another list, corrections, crossings, packing or form. That it can be opened again, and by only one window at a time, is only tested.
 - Neither the tour nor its pages are written until tour.json has passed a check that it holds no other tour. The check itself is only tested, and misses a file that's replaced just after it.
 - Writing the pages replaces only still-abroad.txt, and never replaces or removes a declaration or a notice. That a link at that name isn't followed is only tested.
@@ -153,6 +153,7 @@ Besides the above, reading the CSV list and what `new` prints are only tested. T
 - Weights and values are drawn from digits, signs and marks, and a field has to read each as the list does.
 - Folders, pipes, links and other text are put in place of any of the pages, and each change to the disk is failed in turn. The other pages still have to be written.
 - Every kind of change is tried on a full disk, with 12 to 40 rows, and its refusal has to be in sight.
+- Every kind of change is tried with each of its calls to the disk failing in turn. A refusal has to say `may have been kept` exactly when the record has changed.
 - Completing a crossing, correcting an item and voiding a declaration are tried through kills, power cuts and a failing disk.
 - A tour that was saved before there was voiding or correcting opens with its pages unchanged, and can do both.
 - The built program takes 5,000 items over 30 borders, corrects those that were left behind, and then voids every declaration.

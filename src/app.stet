@@ -11,6 +11,7 @@ import ./ranges
 import ./tour { Tour }
 
 const no_border = "Press b to enter the border first."
+const may_be_kept = "The change may have been kept, so try again or reopen the tour to see"
 const crossing_tab = 0
 
 // A dialog holds what has been typed into it so far.
@@ -85,12 +86,22 @@ fn App.change(edit self, apply: fn(edit Tour) fails Problem) {
   var changed = copy @tour.value
   apply(edit changed)
   folder.save(@folder, changed, replacing: @tour.value) catch e {
-    fail Problem { message: "Try that again: {e.message}" }
+    fail match e {
+      Problem(refusal) => @failed_save(refusal.message, may_be_saved: false)
+      folder.MayBeSaved(doubt) => @failed_save(doubt.message, may_be_saved: true)
+    }
   }
 
   @overview = Frozen.of(Overview.new(changed))
   @tour = Frozen.of(changed)
   @clear_messages()
+}
+
+// A dialog's earlier try may have been kept even if this one wrote nothing. The advice comes first,
+// where a long path can't push it out of sight.
+fn App.failed_save(self, reason: Str, may_be_saved: Bool) -> Problem {
+  is_in_doubt = may_be_saved or (@dialog is not none and @problem.starts_with(may_be_kept))
+  Problem { message: "{if is_in_doubt { may_be_kept } else { "Try that again" }}: {reason}" }
 }
 
 fn App.clear_messages(edit self) { (@problem, @notice) = ("", "") }

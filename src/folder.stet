@@ -9,6 +9,10 @@ import ./tour { Tour }
 const changed_outside = "tour.json was changed outside this window, "
   + "so first quit and reopen the tour, or move that file away to keep what's here"
 
+// A save failed, and the record isn't known to be as it was. A disk can report an error after the
+// new file is in place.
+pub data MayBeSaved { message: Text }
+
 fn record_path(folder: Path) -> Path { "{folder}/tour.json" }
 
 // With `inside`, a save refuses a link, which might lead to a declaration or to the record.
@@ -18,13 +22,20 @@ fn abroad_path(folder: Path) -> Path {
 
 // A tour that's already in the folder is left alone.
 pub fn create(folder: Path, tour: Tour) {
-  claim never uses files except [io.make_folders, io.save_new]
+  claim never uses files except [io.exists, io.make_folders, io.save_new]
 
   io.make_folders(folder) catch e { fail Problem.of_file("can't make the folder", e) }
   io.save_new(record_path(folder), tour.to_json()) catch e {
     if e.reason is :exists { fail Problem { message: "that folder already has a tour" } }
 
-    fail Problem.of_file("can't save the tour", e)
+    problem = Problem.of_file("can't save the tour", e)
+    if (io.exists(record_path(folder)) catch _ { true }) {
+      fail Problem {
+        message: "the tour may have been kept, so try again or open it to see: {problem.message}",
+      }
+    }
+
+    fail problem
   }
 }
 
@@ -49,7 +60,7 @@ pub fn load(folder: Path) -> Tour {
 fn holds_other_than(folder: Path, tour: Tour) -> Bool {
   bytes = io.read(record_path(folder)) catch e {
     if e.reason is :missing { return false }
-    fail Problem.of_file("can't read the tour", e)
+    fail cant_read(e)
   }
 
   // Parsing is slow, and is only needed for a file that this program didn't lay out.
@@ -73,13 +84,30 @@ pub fn save(folder: Path, tour: Tour, replacing: Tour) {
 
   claim if succeeds { io.save returned _ }
 
+  // **Refused is unchanged.** It's only a plain refusal if nothing was written, or the record was
+  // found to be as it was afterward.
+  claim if fails Problem(_) {
+    io.save never called or last is_as_it_was(folder, replacing, _) returned true
+  }
+
+  had_record = io.exists(record_path(folder)) catch e { fail cant_read(e) }
+
   // The new tour may be there already, if this is tried again after a save that seemed to fail.
   if holds_other_than(folder, replacing) and holds_other_than(folder, tour) {
     fail Problem { message: changed_outside }
   }
 
   io.save(record_path(folder), tour.to_json()) catch e {
-    fail Problem.of_file("can't save the tour", e)
+    problem = Problem.of_file("can't save the tour", e)
+    if is_as_it_was(folder, replacing, had_record) { fail problem }
+    fail MayBeSaved { message: problem.message }
+  }
+}
+
+// A record that has gone missing may be on a disk that was pulled out, with the change in it.
+fn is_as_it_was(folder: Path, tour: Tour, had_record: Bool) -> Bool {
+  (io.exists(record_path(folder)) == had_record and not holds_other_than(folder, tour)) catch _ {
+    false
   }
 }
 
@@ -183,6 +211,8 @@ fn holds(path: Path, text: Str) -> Bool {
 
   bytes == text.bytes
 }
+
+fn cant_read(cause: io.Error) -> Problem { Problem.of_file("can't read the tour", cause) }
 
 fn cant_write(cause: io.Error) -> Problem { Problem.of_file("can't write the pages", cause) }
 

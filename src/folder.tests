@@ -40,6 +40,31 @@ test "whichever call fails as a tour is started, the message says if it may be t
   expect message.contains("may have been kept") == io.exists("tour/tour.json")
 }
 
+test "a tour that's there already isn't taken for one that may have been started" {
+  create("tour", tour_in_france())
+  Fs.free_bytes = 0
+  expect create("tour", samples.new_tour()) fails Problem {
+    message: "that folder already has a tour",
+  }
+}
+
+test "a plain refusal leaves the record as it was, even if the disk fails again" {
+  create("tour", samples.new_tour())
+  if each(false, true) { io.remove("tour/tour.json") }
+  record = Fs.files.get("tour/tour.json")
+  Fs.failing_calls = [each(0..30), each(0..8)]
+  save("tour", tour_in_france(), replacing: samples.new_tour()) catch e {
+    if e is Problem(_) { expect Fs.files.get("tour/tour.json") == record }
+  }
+}
+
+test "a record is as it was if it's still missing, and not if it has gone missing" {
+  io.make_folders("tour")
+  Fs.free_bytes = 0
+  expect save("tour", tour_in_france(), replacing: samples.new_tour()) fails Problem { .. }
+  expect not is_as_it_was("tour", samples.new_tour(), had_record: true)
+}
+
 test "a record that's only laid out differently is still the same tour" {
   create("tour", samples.new_tour())
   io.save("tour/tour.json", samples.new_tour().to_json().replace(",", ",\n"))

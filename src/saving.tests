@@ -39,6 +39,14 @@ test "a correction whose save fails late may have been kept, and can be tried ag
   expect io.read_text("tour/still-abroad.txt").contains("22 items, 342.480 kg")
 }
 
+test "a change that may have been kept still says so if trying again fails too" {
+  var window = Window.new()
+  _ = window.press("tLorry")
+  expect window.press_and_fail_late("\r").contains(doubt)
+  if each(true, false) { Fs.free_bytes = 0 } else { Fs.denied = ["tour/tour.json"] }
+  expect window.press("\r").contains(doubt)
+}
+
 test "on a full disk a change is just refused" {
   var window = Window.demo()
   window.do_steps(1, 4)
@@ -64,7 +72,7 @@ const changes: List<(Text, Text)> = [
   ("d", "\r"),
   ("a", "\r"),
   ("x1\r\r", "\r"),
-  ("r1\r", "\r"),
+  ("r1\rBox", "\r"),
   ("n", "y"),
   ("c", "y"),
   ("{right}eX\r\r", "\r"),
