@@ -130,6 +130,7 @@ These gaps apply to all of the rules below:
 - A crossing gets the next turn, unless it replaces a declaration with the same countries and date, and then it gets that one's. Voiding changes no turn. Comparing the two borders is only tested.
 - An item is marked as left behind exactly when a crossing in force has left its country on a later date than it came, or on the same date in a later turn. So it never misses a crossing that's dated before it came.
 - The crossing that an item missed, its note and the country where the tour last arrived are chosen as "What counts as left behind" says. Which reason a crossing gives for an item is only tested, and so is that `b` offers that country.
+- If a declaration is voided and issued again unchanged, in the same turn, each item is left behind just if it was before, and has the same note. That `e`, `c` and `y` issue it in that way is only tested, and so is that `Not on` keeps its countries and date.
 - The count of crossings, the order of the sections, and printing the lines `Entered`, `Not on` and `Note` are only tested.
 
 **Saving**

@@ -1,6 +1,8 @@
 // Finds what entered a foreign country and wasn't recorded leaving it.
 import ./customs_list { Number }
-import ./ledger { Crossing, Ledger, country_after, may_follow }
+import ./ledger {
+  Crossing, DeclarationId, Ledger, country_after, is_voided_in, may_follow, may_void, stands_in_way,
+}
 import ./names { Name }
 
 pub fn numbers(ledger: Ledger) -> List<Number> {
@@ -179,14 +181,14 @@ pub fn Stay.note(self, ledger: Ledger, number: Number) -> Name? {
   claim (result is none)
     == every at in 0..ledger.crossings.size { not has_later_note(ledger, at, @entry, number) }
 
-  claim every at in 0..ledger.crossings.size {
-    if has_later_note(ledger, at, @entry, number) and every other in 0..ledger.crossings.size {
-      if has_later_note(ledger, other, @entry, number) {
-        (ledger.turns[other], other) <= (ledger.turns[at], at)
+  claim result is none or any at in 0..ledger.crossings.size {
+    result == ledger.crossings[at].note(number)
+      and has_later_note(ledger, at, @entry, number)
+      and every other in 0..ledger.crossings.size {
+        if has_later_note(ledger, other, @entry, number) {
+          (ledger.turns[other], other) <= (ledger.turns[at], at)
+        }
       }
-    } {
-      result == ledger.crossings[at].note(number)
-    }
   }
 
   noted = ledger.positions().filter(at => {
@@ -198,4 +200,79 @@ pub fn Stay.note(self, ledger: Ledger, number: Number) -> Name? {
 
 spec fn has_later_note(ledger: Ledger, at: Size, entry: Size, number: Number) -> Bool {
   ledger.turns[at] > ledger.turns[entry] and ledger.crossings[at].note(number) is not none
+}
+
+// **Paperwork moves no mark.** An item still came over the same border, is left behind just if it
+// was before, and has the same note.
+pub proof fn issuing_again_keeps_marks(
+  later: Ledger,
+  earlier: Ledger,
+  id: DeclarationId,
+  number: Number,
+  entry: Size,
+) {
+  require is_issued_again(later, earlier, id), earlier.last_entry(number) == some(entry)
+
+  spec count = earlier.crossings.size
+  spec new_entry = if earlier.declaration(id).items.has(number) { count } else { entry }
+  claim later.last_entry(number) == some(new_entry)
+  claim later.crossings[new_entry].border == earlier.crossings[entry].border
+  claim (next_exit(later, new_entry) is none) == (next_exit(earlier, entry) is none)
+  claim Stay { entry: new_entry, left_behind_by: none, numbers: [] }.note(later, number)
+    == Stay { entry, left_behind_by: none, numbers: [] }.note(earlier, number)
+
+  prove every at in 0..count {
+    is_voided_in(later.crossings[..count], earlier, id)
+      and later.crossings[..count][at].border == earlier.crossings[at].border
+      and later.turns[at] == earlier.turns[at]
+  }
+
+  prove if earlier.declaration(id).items.has(number) { entry == id.crossing_at } by {
+    prove earlier.crossings[id.crossing_at].carries(number)
+    prove every at in 0..earlier.crossings[entry].declarations.size {
+      not stands_in_way(earlier, DeclarationId { crossing_at: entry, vehicle_at: at }, id)
+    }
+  }
+
+  prove later.turns[new_entry] == earlier.turns[entry]
+  prove later.crossings[new_entry].border == earlier.crossings[entry].border
+
+  // The new crossing leaves behind just what the old one did.
+  prove leaves_behind(later, count, new_entry) == leaves_behind(earlier, id.crossing_at, entry)
+  prove every at in 0..count {
+    if leaves_behind(later, at, new_entry) { leaves_behind(earlier, at, entry) }
+  }
+
+  prove every at in 0..count {
+    if at != id.crossing_at and leaves_behind(earlier, at, entry) {
+      leaves_behind(later, at, new_entry)
+    }
+  }
+
+  // The reason for voiding isn't from a later turn than the items that it's about.
+  prove not has_later_note(later, count, new_entry, number)
+  prove every at in 0..count {
+    if earlier.turns[at] > earlier.turns[entry] {
+      later.crossings[at].note(number) == earlier.crossings[at].note(number)
+    }
+  }
+
+  prove every at in 0..count {
+    has_later_note(later, at, new_entry, number) == has_later_note(earlier, at, entry, number)
+  }
+}
+
+// `later` is `earlier` with this declaration voided, and then issued again unchanged, in its turn.
+spec fn is_issued_again(later: Ledger, earlier: Ledger, id: DeclarationId) -> Bool {
+  count = earlier.crossings.size
+  again = later.crossings.get(count) else return false
+  may_void(earlier, id)
+    and later.crossings.size == count + 1
+    and is_voided_in(later.crossings[..count], earlier, id)
+    and later.turns == earlier.turns + [earlier.turns[id.crossing_at]]
+    and again.border == earlier.crossings[id.crossing_at].border
+    and again.notes.is_empty()
+    and again.declarations.size == 1
+    and again.declarations[0].void_reason is none
+    and again.declarations[0].items == earlier.declaration(id).items
 }

@@ -182,6 +182,7 @@ test "voiding any declaration and issuing it again changes no mark or note" (eve
       if again.form.replacing != [chosen] { continue }
       again.complete()
       expect marks(again.ledger) == marks(tour.ledger)
+      claim is_issued_again(again.ledger, tour.ledger, chosen)
     }
   }
 }

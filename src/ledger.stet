@@ -337,7 +337,7 @@ pub spec fn may_void(ledger: Ledger, id: DeclarationId) -> Bool {
 }
 
 // `later` is in force, and takes on some of the items that `id` brought.
-spec fn stands_in_way(ledger: Ledger, later: DeclarationId, id: DeclarationId) -> Bool {
+pub spec fn stands_in_way(ledger: Ledger, later: DeclarationId, id: DeclarationId) -> Bool {
   ledger.has(id)
     and ledger.has(later)
     and later.crossing_at > id.crossing_at
@@ -380,7 +380,7 @@ pub fn Ledger.void(edit self, id: DeclarationId, reason: Name) {
 }
 
 // `after` is the ledger's crossings with just this declaration voided.
-spec fn is_voided_in(after: [Crossing], before: Ledger, id: DeclarationId) -> Bool {
+pub spec fn is_voided_in(after: [Crossing], before: Ledger, id: DeclarationId) -> Bool {
   before.has(id)
     and after.size == before.crossings.size
     and every at, crossing in before.crossings {
