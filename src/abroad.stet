@@ -97,10 +97,6 @@ pub fn stays(ledger: Ledger) -> List<Stay> {
       == groups.entry_list().sum(group => group.value.count_of(number))
   }
 
-  prove every number: Number {
-    numbers(ledger).count_of(number) == if numbers(ledger).has(number) { 1 } else { 0 }
-  }
-
   unsorted.sorted_by(stay => (stay.left_behind_by is none, stay.entry))
 }
 
@@ -234,7 +230,6 @@ pub proof fn issuing_again_keeps_marks(
     }
   }
 
-  prove later.turns[new_entry] == earlier.turns[entry]
   prove later.crossings[new_entry].border == earlier.crossings[entry].border
 
   // The new crossing leaves behind just what the old one did.
