@@ -53,3 +53,16 @@ assert len(list(Path("tour/declarations").glob("*-void.txt"))) == BORDERS
 again = Path(f"tour/declarations/{BORDERS + 1:03}-1-truck.txt").read_text()
 assert f"Replaces 1.1\n\nItems    1, 3-{COUNT}\n" in again
 assert "after 1 crossing\n\nIN Country 1\n" in Path("tour/still-abroad.txt").read_text()
+
+# A mistaken e is taken back, and the tour goes on with an item that was corrected abroad.
+started = time.monotonic()
+keys = f"\x1b[C\x1b[C{DOWN}eny" + "b\rSpain\r2027-03-02\ra\r" + "\x1b[Ce\x15Changed\r\r\r"
+type_keys(keys, "is corrected")
+type_keys("", "Corrected since entering Country 1: 1")
+type_keys("cy", f"Crossing {BORDERS + 2} is complete")
+assert "Replaces" not in Path(f"tour/declarations/{BORDERS + 2:03}-1-truck.txt").read_text()
+
+# That crossing is issued again, after two of its items have been put in a new case.
+type_keys("r500 1000\rSpare\r\x1b[C\x1b[Cvsmudged\ryecy", f"Crossing {BORDERS + 3} is complete")
+print(f"clearing the form, crossing and issuing that again took {time.monotonic() - started:.1f} s")
+assert "Case     Spare: 500, 1000\n" in Path(f"tour/declarations/{BORDERS + 3:03}-1-truck.txt").read_text()
