@@ -187,11 +187,29 @@ pub fn Stay.note(self, ledger: Ledger, number: Number) -> Name? {
       }
   }
 
-  noted = ledger.positions().filter(at => {
-    ledger.turns[at] > ledger.turns[@entry] and ledger.crossings[at].note(number) is not none
-  })
+  // This runs for every item, so it goes backward and only looks up a note that would be later.
+  var latest: Size? = none, turn = ledger.turns[@entry]
+  for at in reverse 0..ledger.crossings.size {
+    invariant if latest is some(found) {
+      at <= found < ledger.crossings.size
+        and has_later_note(ledger, found, @entry, number)
+        and turn == ledger.turns[found]
+    } else {
+      turn == ledger.turns[@entry]
+    }
 
-  ledger.crossings[try noted.max_by(at => (ledger.turns[at], at))].note(number)
+    invariant every done in at..ledger.crossings.size {
+      if has_later_note(ledger, done, @entry, number) {
+        latest is some(found) and (ledger.turns[done], done) <= (turn, found)
+      }
+    }
+
+    if ledger.turns[at] > turn and ledger.crossings[at].note(number) is not none {
+      (latest, turn) = (at, ledger.turns[at])
+    }
+  }
+
+  ledger.crossings[try latest].note(number)
 }
 
 spec fn has_later_note(ledger: Ledger, at: Size, entry: Size, number: Number) -> Bool {
