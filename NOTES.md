@@ -1,7 +1,7 @@
 # Notes
 
 ## Open questions
-None.
+- Should a dialog keep `may have been kept` through a typing mistake? Today the mistake's message takes the place of those words, and if the next save then fails without writing anything, it says just `Try that again`, though the first try may be in the record.
 
 ## Rules that must always hold
 1. An item leaves only the country that it was last recorded in. Only declarations in force count as records, so a void one moves nothing.

@@ -191,6 +191,20 @@ test "a corrected item that's loaded in another country than the one being left 
   expect screen.contains("last recorded in France: 13") and not screen.contains("Corrected since")
 }
 
+test "all four warnings come in order, and none stops the crossing" {
+  var window = Window.demo()
+  window.do_steps(1, 4)
+  _ = window.correct(1, "\r\r{erase}1\r")
+  lines = lines_from(window.press_on(0, "b\rSpain\r2027-02-28\ra\r"), "")
+  expect lines.join("\n").contains("""
+    Staying in France: 22
+    Leaving before the date they arrived: 1-21
+    Corrected since entering France: 1
+    Spain is new to this tour, so check its spelling.
+    """)
+  expect window.press("cy").contains("Crossing 2 is complete.")
+}
+
 // Each field has two values, so that a correction often puts back what another changed.
 data Correction { number: Violin, is_renamed: Bool, is_heavier: Bool, is_dearer: Bool }
 type Violin = Int where 1 <= it <= 3

@@ -1,4 +1,5 @@
 // What's marked as left behind when the paperwork is done out of order.
+import io
 import system { FakeDisk, FakeLog }
 import ./window { Window, abroad, down, erase, escape, home }
 
@@ -92,5 +93,24 @@ test "two crossings that are issued again keep the one mark and its note, and ad
     "Entered  crossing 4, France to Spain, 2027-03-04",
     "Items    1-12, 14-22",
     "Total    21 items, 332.530 kg, GBP 705,420.50",
+  ]
+}
+
+test "an item that catches up loses its mark and its note" {
+  var window = Window.demo()
+  window.do_steps(1, 6)
+  screen = window.press("b{erase}France\rSpain\r2027-03-06\rx13\r{down}{down}\r\rcy")
+  expect not screen.contains("left behind")
+  expect io.read_text("tour/declarations/003-1-air.txt")
+    .contains("Total    1 item, 3.400 kg, GBP 46,000.00\n\nLoose    13\n")
+  expect abroad()[1..] == [
+    "IN Spain",
+    "Entered  crossing 2, France to Spain, 2027-03-04",
+    "Items    1-12, 14-22",
+    "Total    21 items, 332.530 kg, GBP 705,420.50",
+    "IN Spain",
+    "Entered  crossing 3, France to Spain, 2027-03-06",
+    "Items    13",
+    "Total    1 item, 3.400 kg, GBP 46,000.00",
   ]
 }

@@ -1,8 +1,8 @@
 // These tests run the real main on a simulated machine.
 import extra/tui
 import server/scenarios {
-  CommandResult, HostProcess, becomes_true, check_all_or_nothing, check_concurrent, power_loss,
-  read_file, wait, run_command, start_command, write_file,
+  CommandResult, HostProcess, becomes_true, check_all_or_nothing, check_concurrent, main_host,
+  power_loss, read_file, wait, run_command, start_command, write_file,
 }
 import ./samples
 
@@ -61,6 +61,15 @@ test "a tour isn't started twice, or from a bad list" with scenarios {
     expect run_command(new_command.replace("tour", "other"))
       == refused("the list can't be used: item 1 is listed twice")
     expect read_file("other/tour.json") is none
+  })
+}
+
+test "a heading that's there twice starts no tour, even if it isn't used" with scenarios {
+  scenarios.run(main, autostart: false, () => {
+    write_file("list.csv", "number,description,weight,value,notes,notes\n1,Harp,37,34000,a,b\n")
+    expect run_command(new_command)
+      == refused("the list can't be used: two columns have the same name, on line 1")
+    main_host().edit_disk(disk => expect not disk.folders.has("tour"))
   })
 }
 

@@ -28,6 +28,22 @@ test "a voiding whose save fails late may have been kept, and can be tried again
   expect io.read_text("tour/declarations/001-1-truck-void.txt").ends_with("Reason   strike\n")
 }
 
+test "a voiding that was kept and then canceled holds up other changes, until the tour is reopened" {
+  var window = Window.demo()
+  window.do_steps(1, 4)
+  _ = window.press_at("1.1", "vstrike\r")
+  expect window.press_and_fail_late("y").contains(doubt)
+  expect not window.press(escape).contains("VOID")
+
+  screen = window.press_on(0, "1")
+  expect screen.contains("Try that again: tour.json was changed outside this window")
+  expect not screen.contains(doubt)
+
+  window = Window.reopen()
+  expect window.app.write_pages() and window.press_at("1.1", "").contains("1.1 VOID")
+  expect io.read_text("tour/declarations/001-1-truck-void.txt").ends_with("Reason   strike\n")
+}
+
 test "a correction whose save fails late may have been kept, and can be tried again" {
   var window = Window.demo()
   window.do_steps(1, 4)
@@ -45,6 +61,24 @@ test "a change that may have been kept still says so if trying again fails too" 
   expect window.press_and_fail_late("\r").contains(doubt)
   if each(true, false) { Fs.free_bytes = 0 } else { Fs.denied = ["tour/tour.json"] }
   expect window.press("\r").contains(doubt)
+}
+
+test "outside a dialog, a failed save doesn't repeat the last one's doubt" {
+  var window = Window.new()
+  _ = window.press("tLorry\r")
+  expect window.press_and_fail_late("1").contains(doubt)
+  Fs.denied = ["tour/tour.json"]
+  expect window.press("1").contains("Try that again: can't read the tour")
+}
+
+// NOTES.md asks whether this should change.
+test "a mistake in a dialog takes the place of its doubt" {
+  var window = Window.new()
+  _ = window.press("tLorry")
+  expect window.press_and_fail_late("\r").contains(doubt)
+  expect not window.press("{erase}\r").contains(doubt)
+  Fs.denied = ["tour/tour.json"]
+  expect window.press("Lorry\r").contains("Try that again: can't read the tour")
 }
 
 test "on a full disk a change is just refused" {

@@ -16,6 +16,18 @@ test "the list shows each item's case and country" {
   expect window.press("").contains("7 Scores 31.250 2,100.50 (loose) UK")
 }
 
+test "a new tour has nothing to void or issue again, and a needs a vehicle and then a border" {
+  var window = Window.demo()
+  files = copy Fs.files
+  screen = window.press_on(2, "")
+  expect screen.contains("No crossing has been completed yet.")
+  for key in ["v", "e"] { expect window.press(key) == screen and Fs.files == files }
+
+  expect window.press_on(0, "a\r").contains("There's no vehicle 1.")
+  _ = window.press(escape)
+  expect window.press("tLorry\ra\r").contains("Press b to enter the border first.")
+}
+
 test "items are repacked by their numbers, and that's saved" {
   var window = Window.new()
   expect window.press("{right}{down}r, 7\rbrass\r").contains("7 Scores 31.250 2,100.50 Brass UK")

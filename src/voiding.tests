@@ -270,3 +270,14 @@ test "e asks before it overwrites a border, and n takes it back" {
   expect page("003-1-truck.txt").contains("(by truck)\n\nItems    1-22\n")
   expect lines_from(window.press_at("1.2", "e"), "Replacing") == ["Replacing 1.2"]
 }
+
+test "the form doesn't replace a declaration that's voided after it was filled" {
+  var window = after_step_4()
+  _ = window.press_at("1.2", "vfog\rye")
+  _ = window.press_at("1.1", "vstrike\ry")
+  expect lines_from(window.press_on(0, ""), "Replacing") == ["Replacing 1.2"]
+
+  _ = window.press("a\rx22\r{down}\r\rcy")
+  expect page("002-2-air.txt").contains("\nReplaces 1.2\n")
+  expect page("002-1-truck.txt").contains("(by truck)\n\nItems    6-20, 22\n")
+}
