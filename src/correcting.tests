@@ -6,17 +6,11 @@ import ./folder
 import ./names { Name }
 import ./ranges
 import ./samples
-import ./window { Window, down, erase, escape, lines_from }
+import ./window {
+  Window, abroad_page, down, erase, escape, lines_from, page, unpack_old_tour, unpadded_lines,
+}
 
 with Fs, Disk, FileInfo, FileControl = FakeDisk.new(), Log = FakeLog.new()
-
-fn page(name: Str) -> Text { io.read_text("tour/declarations/{name}") }
-
-fn abroad() -> Text { io.read_text("tour/still-abroad.txt") }
-
-fn has_row(text: Str, row: Str) -> Bool {
-  text.lines().any(line => line.words().list().join(" ") == row)
-}
 
 const new_harp = "\r{erase}39.25\r{erase}36500\r"
 const new_violin = "{erase}Violin, J.B. Vuillaume, Paris 1856\r\r{erase}190000.5\r"
@@ -45,7 +39,7 @@ test "the next crossing declares the new entry" {
   window.do_steps(1, 4)
   expect page("001-1-truck.txt").contains("16 items, 291.830 kg, GBP 343,670.50\n")
   expect page("001-2-air.txt").contains("6 items, 46.350 kg, GBP 410,250.00\n")
-  expect abroad().contains("22 items, 338.180 kg, GBP 753,920.50\n")
+  expect abroad_page().contains("22 items, 338.180 kg, GBP 753,920.50\n")
 }
 
 test "a half-filled form keeps its border and loads, and its totals follow" {
@@ -58,7 +52,8 @@ test "a half-filled form keeps its border and loads, and its totals follow" {
 
   window.do_steps(4, 4)
   expect page("001-2-air.txt").contains("6 items, 46.350 kg, GBP 415,250.50\n")
-  expect has_row(page("001-2-air.txt"), "1 Violin, J.B. Vuillaume, Paris 1856 0.450 190,000.50")
+  expect unpadded_lines(page("001-2-air.txt"))
+    .has("1 Violin, J.B. Vuillaume, Paris 1856 0.450 190,000.50")
 }
 
 test "a refusal says what's wrong and changes nothing, and nor does Esc" {
@@ -90,7 +85,8 @@ test "a refusal says what's wrong and changes nothing, and nor does Esc" {
 }
 
 fn all_pages() -> List<(Text, Text)> {
-  io.list_names("tour/declarations").map(name => (copy name, page(name))) + [("abroad", abroad())]
+  io.list_names("tour/declarations").map(name => (copy name, page(name)))
+    + [("abroad", abroad_page())]
 }
 
 test "corrections that end where they began leave no trace on the pages" {
@@ -114,8 +110,8 @@ fn expect_harp_corrected_in_spain(edit window: Window) {
   declared = all_pages()[..3]
   screen = window.correct(18, new_harp)
   expect screen.contains("Item 18 is corrected.") and not screen.contains("Check the pages")
-  expect abroad().contains("21 items, 334.780 kg, GBP 707,920.50\n")
-  expect has_row(abroad(), "18 Harp, Lyon & Healy 23, no. 14480 39.250 36,500.00")
+  expect abroad_page().contains("21 items, 334.780 kg, GBP 707,920.50\n")
+  expect unpadded_lines(abroad_page()).has("18 Harp, Lyon & Healy 23, no. 14480 39.250 36,500.00")
   expect window.press_on(3, "").contains("21 items, 334.780 kg, GBP 707,920.50")
   expect window.press_at("2.1", "").contains("21 items, 332.530 kg, GBP 705,420.50")
 
@@ -130,12 +126,8 @@ test "a correction abroad changes that list at once, and no declaration" {
   expect_harp_corrected_in_spain(edit window)
 }
 
-// The program wrote these files at step 6, before it could correct an item.
-const old_tour = embed "../test/old_tour/"
-
 test "a tour from before corrections can be corrected, and keeps its declarations" {
-  io.make_folders("tour/declarations")
-  for (name, bytes) in old_tour { io.save(system.any_path("tour/{name}"), bytes) }
+  unpack_old_tour()
   var window = Window.reopen()
   expect_harp_corrected_in_spain(edit window)
 }
@@ -218,10 +210,6 @@ fn Window.make(edit self, corrections: [Correction?]) {
   }
 }
 
-fn rows_on(name: Str) -> List<Text> {
-  page(name).lines().map(line => line.words().list().join(" "))
-}
-
 test "the warning names exactly the rows that differ between the entry page and the exit page" (
   at_home: [Correction?; 2],
   before_reissue: [Correction?; 2],
@@ -240,7 +228,8 @@ test "the warning names exactly the rows that differ between the entry page and 
   _ = window.press("cy")
 
   count = if is_reissued { 2 } else { 1 }
-  (entry, exit) = (rows_on("00{count}-1-truck.txt"), rows_on("00{count + 1}-1-truck.txt"))
+  entry = unpadded_lines(page("00{count}-1-truck.txt"))
+  exit = unpadded_lines(page("00{count + 1}-1-truck.txt"))
   differing = [1, 2, 3]
     .filter(number => exit.any(row => row.starts_with("{number} ") and not entry.has(row)))
     .map(number => Number(number))
@@ -257,7 +246,7 @@ test "a correction is kept if the list of items abroad can't be written, and w w
   expect folder.load("tour").entry(18).weight == 39.25
 
   io.remove("tour/still-abroad.txt")
-  expect window.press("w").contains("All of the pages") and abroad().contains("338.180 kg")
+  expect window.press("w").contains("All of the pages") and abroad_page().contains("338.180 kg")
 }
 
 test "Enter alone keeps any description, however long" (name: Name, repeats: u8) {

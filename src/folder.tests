@@ -1,22 +1,11 @@
 import file_details
 import system { FakeDisk, FakeLog }
 import ./ledger { Mode, Vehicle }
-import ./samples
+import ./samples { tour_in_france }
 
 with Fs, Disk, FileInfo, FileControl = FakeDisk.new(), Log = FakeLog.new()
 
 const first_page = "tour/declarations/001-1-truck.txt"
-
-fn tour_in_france() -> Tour {
-  var tour = samples.new_tour()
-  tour.form.border = samples.border("UK", "France")
-  tour.form.add_vehicle(Vehicle { name: "Truck", mode: :truck })
-  tour.form.add_vehicle(Vehicle { name: "AF 1281", mode: :air })
-  tour.form.load("Strings", "Truck")
-  tour.form.load("Brass", "AF 1281")
-  tour.complete()
-  tour
-}
 
 test "a new tour doesn't replace one that's there" {
   create("tour", tour_in_france())

@@ -1,7 +1,6 @@
 // What's marked as left behind when the paperwork is done out of order.
-import io
 import system { FakeDisk, FakeLog }
-import ./window { Window, abroad, down, erase, escape, home }
+import ./window { Window, abroad_summary, down, erase, escape, home, page }
 
 with Fs, Disk, FileInfo, FileControl = FakeDisk.new(), Log = FakeLog.new()
 
@@ -19,7 +18,7 @@ test "issuing an old declaration again keeps a true mark, and its note" {
   _ = window.correct(1, "\r\r{erase}190000\r")
   expect window.press_at("1.2", "vwrong value\ryecy").contains("6 items left behind")
   expect window.offers("Spain")
-  expect abroad()[1..8] == [
+  expect abroad_summary()[1..8] == [
     "LEFT BEHIND IN France",
     "Entered  crossing 3, UK to France, 2027-03-01",
     "Not on   crossing 2, France to Spain, {date}",
@@ -37,7 +36,7 @@ test "issuing an old declaration again doesn't mark what came after it" {
   _ = window.press("b\rFrance\r2027-03-06\ra\r{home}0x22\r{down}\r\rcy")
   expect window.press_at("2.2", "vsmudged\ryecy").contains("6 items left behind")
   expect window.offers("France")
-  expect abroad()[1..] == [
+  expect abroad_summary()[1..] == [
     "LEFT BEHIND IN Spain",
     "Entered  crossing 4, France to Spain, 2027-03-04",
     "Not on   crossing 3, Spain to France, 2027-03-06",
@@ -62,7 +61,7 @@ fn with_late_scores(date: Str) -> Window {
 test "an entry that's recorded late is marked, if it's dated before the others left" {
   var window = with_late_scores("2027-03-01")
   expect window.press("").contains("1 item left behind") and window.offers("Spain")
-  expect abroad()[1..5] == [
+  expect abroad_summary()[1..5] == [
     "LEFT BEHIND IN France",
     "Entered  crossing 3, UK to France, 2027-03-01",
     "Not on   crossing 2, France to Spain, 2027-03-04",
@@ -73,7 +72,7 @@ test "an entry that's recorded late is marked, if it's dated before the others l
 test "an entry that's recorded late isn't marked, if it's dated the day that the others left" {
   var window = with_late_scores("2027-03-04")
   expect not window.press("").contains("left behind") and window.offers("France")
-  expect abroad()[5..8]
+  expect abroad_summary()[5..8]
     == ["IN France", "Entered  crossing 3, UK to France, 2027-03-04", "Items    22"]
 }
 
@@ -82,7 +81,7 @@ test "two crossings that are issued again keep the one mark and its note, and ad
   window.do_steps(1, 6)
   for number in ["2.1", "1.1"] { _ = window.press_at(number, "vsmudged\ry") }
   for number in ["1.1", "2.1"] { _ = window.press_at(number, "ecy") }
-  expect abroad()[1..] == [
+  expect abroad_summary()[1..] == [
     "LEFT BEHIND IN France",
     "Entered  crossing 3, UK to France, 2027-03-01",
     "Not on   crossing 4, France to Spain, 2027-03-04",
@@ -101,9 +100,8 @@ test "an item that catches up loses its mark and its note" {
   window.do_steps(1, 6)
   screen = window.press("b{erase}France\rSpain\r2027-03-06\rx13\r{down}{down}\r\rcy")
   expect not screen.contains("left behind")
-  expect io.read_text("tour/declarations/003-1-air.txt")
-    .contains("Total    1 item, 3.400 kg, GBP 46,000.00\n\nLoose    13\n")
-  expect abroad()[1..] == [
+  expect page("003-1-air.txt").contains("Total    1 item, 3.400 kg, GBP 46,000.00\n\nLoose    13\n")
+  expect abroad_summary()[1..] == [
     "IN Spain",
     "Entered  crossing 2, France to Spain, 2027-03-04",
     "Items    1-12, 14-22",

@@ -4,7 +4,7 @@ import io
 import system { FakeDisk, FakeLog }
 import ./folder
 import ./names { Name }
-import ./window { Window, down, erase, escape, home, lines_from }
+import ./window { Window, abroad_page, down, erase, escape, home, lines_from, page, unpadded_lines }
 
 with Fs, Disk, FileInfo, FileControl = FakeDisk.new(), Log = FakeLog.new()
 
@@ -275,7 +275,7 @@ fn Model.void(edit self, edit window: Window, pick: Pick, reason: Reason) {
     expect screen.contains("Void {latest.number} first")
   } else {
     expect window.press("{reason.name}\ry").contains("{paper.number} VOID ")
-    expect without_layout(io.read_text("tour/declarations/{paper.file_stem}-void.txt"))
+    expect without_layout(page("{paper.file_stem}-void.txt"))
       == "VOID DECLARATION {paper.number}\n{paper.lines}\nReason {reason.name}"
     @papers[at].void_for = reason
     @live_through_tour()
@@ -530,9 +530,9 @@ fn Model.declare(edit self) {
     }
 
     expected.push("{paper.file_stem}.txt")
-    page = io.read_text("tour/declarations/{paper.file_stem}.txt")
-    expect expand(after_label(page, "Items")) == items
-    expect without_layout(page) == """
+    text = page("{paper.file_stem}.txt")
+    expect expand(after_label(text, "Items")) == items
+    expect without_layout(text) == """
       CUSTOMS DECLARATION {paper.number}
       {paper.lines}
       {@case_lines(plate, load)}
@@ -575,7 +575,7 @@ fn Model.expect_abroad(self, screen: Str) {
     }
   }
 
-  expect without_layout(io.read_text("tour/still-abroad.txt")) == lines.join("\n")
+  expect without_layout(abroad_page()) == lines.join("\n")
   left = away.filter(thing => thing.missed is not none)
   expect screen.lines()[0]
     .ends_with(if left.is_empty() { " Tyne Sinfonia" } else { " {count_of(left)} left behind" })
@@ -637,14 +637,11 @@ fn runs(things: [Thing]) -> Text {
 }
 
 // Drops the blank lines and the padding, which paperwork.tests checks.
-fn without_layout(page: Str) -> Text {
-  page.lines()
-    .filter(line => not line.is_blank())
-    .map(line => line.words().list().join(" "))
-    .join("\n")
+fn without_layout(text: Str) -> Text {
+  unpadded_lines(text).filter(line => not line.is_empty()).join("\n")
 }
 
-fn after_label(page: Str, label: Str) -> Str { (page.cut_text("\n{label}").1 else "").cut('\n').0 }
+fn after_label(text: Str, label: Str) -> Str { (text.cut_text("\n{label}").1 else "").cut('\n').0 }
 
 fn expand(printed: Str) -> List<Int> {
   var numbers = List<Int>()
@@ -664,13 +661,11 @@ test "random tours agree with the model, and no declaration or notice ever chang
   _ = window.press("w")
   for leg in legs {
     model.travel(edit window, leg)
-    for name in io.list_names("tour/declarations") {
-      _ = pages.get_or_insert(name, io.read_text("tour/declarations/{name}"))
-    }
+    for name in io.list_names("tour/declarations") { _ = pages.get_or_insert(name, page("{name}")) }
   }
 
   io.remove_tree("tour/declarations")
   window = Window.reopen()
   _ = window.press("w")
-  for name, text in pages { expect io.read_text("tour/declarations/{name}") == text }
+  for name, text in pages { expect page("{name}") == text }
 }

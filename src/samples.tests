@@ -17,8 +17,10 @@ pub const list_csv = """
 
 pub const demo_csv: Str = embed "../demo/list.csv"
 
-pub fn list_and_packing() -> (CustomsList, Packing) {
-  (items, packing, _) = customs_list.read_csv(list_csv) catch _ { panic("the sample is valid") }
+pub fn csv_of(rows: [Text]) -> Text { "number,description,weight,value,case\n{rows.join("\n")}" }
+
+pub fn list_and_packing(csv: Str = list_csv) -> (CustomsList, Packing) {
+  (items, packing, _) = customs_list.read_csv(csv) catch _ { panic("the sample is valid") }
   (CustomsList { holder: "Tyne Sinfonia", home: "UK", currency: "GBP", items }, packing)
 }
 
@@ -42,7 +44,27 @@ pub fn id(crossing_number: Int, vehicle_number: Int) -> DeclarationId {
   DeclarationId { crossing_at: crossing_number - 1, vehicle_at: vehicle_number - 1 }
 }
 
-pub fn new_tour() -> Tour {
-  (list, packing) = list_and_packing()
+pub fn new_tour(csv: Str = list_csv) -> Tour {
+  (list, packing) = list_and_packing(csv)
   Tour.new(list, packing)
+}
+
+pub const truck = Vehicle { name: "Truck", mode: :truck }
+pub const flight = Vehicle { name: "AF 1281", mode: :air }
+
+// The strings are in the truck and the brass in the flight, bound for France.
+pub fn loaded() -> Tour {
+  var tour = new_tour()
+  tour.form.border = border("UK", "France")
+  tour.form.add_vehicle(truck)
+  tour.form.add_vehicle(flight)
+  tour.form.load("Strings", "Truck")
+  tour.form.load("Brass", "AF 1281")
+  tour
+}
+
+pub fn tour_in_france() -> Tour {
+  var tour = loaded()
+  tour.complete()
+  tour
 }

@@ -1,8 +1,7 @@
 // What the screen says when the disk fails a save.
-import io
 import system { FakeDisk, FakeLog }
 import ./folder
-import ./window { Window, erase, escape, left, right }
+import ./window { Window, abroad_page, erase, escape, left, page, right }
 
 with Fs, Disk, FileInfo, FileControl = FakeDisk.new(), Log = FakeLog.new()
 
@@ -25,7 +24,7 @@ test "a voiding whose save fails late may have been kept, and can be tried again
   expect screen.contains(doubt) and screen.contains("try again or reopen")
 
   expect window.press("y").contains("Declaration 1.1 is void. Its notice")
-  expect io.read_text("tour/declarations/001-1-truck-void.txt").ends_with("Reason   strike\n")
+  expect page("001-1-truck-void.txt").ends_with("Reason   strike\n")
 }
 
 test "a voiding that was kept and then canceled holds up other changes, until the tour is reopened" {
@@ -41,7 +40,7 @@ test "a voiding that was kept and then canceled holds up other changes, until th
 
   window = Window.reopen()
   expect window.app.write_pages() and window.press_at("1.1", "").contains("1.1 VOID")
-  expect io.read_text("tour/declarations/001-1-truck-void.txt").ends_with("Reason   strike\n")
+  expect page("001-1-truck-void.txt").ends_with("Reason   strike\n")
 }
 
 test "a correction whose save fails late may have been kept, and can be tried again" {
@@ -52,7 +51,7 @@ test "a correction whose save fails late may have been kept, and can be tried ag
   expect folder.load("tour").entry(1).weight == 7 and screen.contains(doubt)
 
   expect window.press("\r").contains("Item 1 is corrected.")
-  expect io.read_text("tour/still-abroad.txt").contains("22 items, 342.480 kg")
+  expect abroad_page().contains("22 items, 342.480 kg")
 }
 
 test "a change that may have been kept still says so if trying again fails too" {

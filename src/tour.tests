@@ -1,20 +1,6 @@
 import ./form { Exception }
 import ./ledger { Declaration, Vehicle }
-import ./samples { border, id }
-
-const truck = Vehicle { name: "Truck", mode: :truck }
-const flight = Vehicle { name: "AF 1281", mode: :air }
-
-// The strings are in the truck and the brass in the flight, bound for France.
-fn loaded() -> Tour {
-  var tour = samples.new_tour()
-  tour.form.border = border("UK", "France")
-  tour.form.add_vehicle(truck)
-  tour.form.add_vehicle(flight)
-  tour.form.load("Strings", "Truck")
-  tour.form.load("Brass", "AF 1281")
-  tour
-}
+import ./samples { border, flight, id, loaded, tour_in_france, truck }
 
 fn declared(tour: Tour) -> List<(Text, List<Number>)> {
   crossing = tour.planned() else return []
@@ -103,8 +89,7 @@ test "a tour reads back as it was saved, with its half-filled form" {
 }
 
 test "a saved tour that was edited to break a rule is refused" {
-  var tour = loaded()
-  tour.complete()
+  var tour = tour_in_france()
   tour.form.load("Brass", "Truck")
   (before, after) = each(
     (`"from":"UK"`, `"from":"Spain"`),
@@ -122,8 +107,7 @@ test "a saved tour that was edited to break a rule is refused" {
 
 // The brass flew on to Spain, and then both of its flights were voided.
 fn with_void_flights() -> Tour {
-  var tour = loaded()
-  tour.complete()
+  var tour = tour_in_france()
   tour.form.border = border("France", "Spain")
   tour.form.load("Brass", "AF 1281")
   tour.complete()
@@ -149,16 +133,14 @@ test "a saved tour whose void declarations were edited to break a rule is refuse
 
 // Both vehicles were declared for France, and then both declarations were voided.
 fn wholly_void() -> Tour {
-  var tour = loaded()
-  tour.complete()
+  var tour = tour_in_france()
   tour.void(id(1, 1), "strike")
   tour.void(id(1, 2), "fog")
   tour
 }
 
 test "only a void declaration is issued again, and the other vehicles stay empty" {
-  var tour = loaded()
-  tour.complete()
+  var tour = tour_in_france()
   tour.void(id(1, 2), "fog")
   tour.form.load("Strings", "Truck")
   expect tour.reissue(id(1, 1)) fails :in_force(_)

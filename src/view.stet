@@ -63,7 +63,7 @@ pub fn show(edit app: App) {
     :crossing => crossing_tab(edit app)
     :items => items_tab(edit app)
     :declarations => declarations_tab(edit app)
-    :abroad => page("abroad", app.overview.abroad)
+    :abroad => show_page("abroad", app.overview.abroad)
   }
 
   if not app.notice.is_empty() { ui.text(app.notice, style: Style { color: :green }) }
@@ -211,7 +211,7 @@ fn declarations_tab(edit app: App) {
 
   count = app.overview.declarations.size
   if count == 0 {
-    return page("declaration", ["No crossing has been completed yet."])
+    return show_page("declaration", ["No crossing has been completed yet."])
   }
 
   app.selected_declaration = ui.list(
@@ -226,12 +226,12 @@ fn declarations_tab(edit app: App) {
   id = row.id
   shown = paperwork.notice_page(app.tour.ledger, id.crossing_at, id.vehicle_at)
     else paperwork.declaration_page(app.tour.ledger, id.crossing_at, id.vehicle_at)
-  page(row.title, shown.text.lines().map(line => copy line))
+  show_page(row.title, shown.text.lines().map(line => copy line))
   if ui.is_pressed(:char('v')) { app.ask_to_void(id) }
   if ui.is_pressed(:char('e')) { app.ask_to_reissue(id) }
 }
 
-fn page(name: Str, lines: [Text]) {
+fn show_page(name: Str, lines: [Text]) {
   ui.separator()
   ui.scroll_list(name, lines.size, at => ui.text(lines[at]))
   ui.separator()

@@ -1,12 +1,12 @@
 import io
 import system { FakeDisk, FakeLog }
-import ./customs_list { CustomsList }
 import ./folder
 import ./form { Form }
 import ./ledger { Vehicle }
 import ./samples
-import ./tour { Tour }
-import ./window { Window, down, erase, escape, home, left, page_down, right }
+import ./window {
+  Window, abroad_page, down, erase, escape, home, left, page, page_down, right, to_france,
+}
 
 with Fs, Disk, FileInfo, FileControl = FakeDisk.new(), Log = FakeLog.new()
 
@@ -52,9 +52,6 @@ test "a change that can't be saved isn't shown as made" {
   Fs.free_bytes = 1 << 20
   expect window.press("\r").contains("185,000.00 Box")
 }
-
-// Enters a crossing to France, with a truck and a flight.
-const to_france = "b\rFrance\r2027-03-01\rtNX21 ORC\rfAF 1281\r"
 
 test "a digit loads a case and goes on to the next" {
   var window = Window.new()
@@ -119,7 +116,7 @@ test "y completes a crossing, and the next starts where it ended" {
   expect window.app.tour.ledger.crossings.is_empty()
 
   expect window.press("y").contains("Crossing 1 is complete. Its pages")
-  expect io.read_text("tour/declarations/001-2-air.txt").contains("Items    4-5\n")
+  expect page("001-2-air.txt").contains("Items    4-5\n")
   back = window.press("b\ruk\r2027-03-02\ra\r")
   expect back.contains("Crossing 2: France to UK, 2027-03-02") and not back.contains("is new")
 }
@@ -214,17 +211,9 @@ test "a declaration that's left over from before a backup was restored is report
   expect screen.contains("declarations/001-1-air.txt isn't in the record")
 }
 
-// Opens a tour whose list has these rows.
-fn window_with(rows: [Text]) -> Window {
-  (items, packing, _) =
-    customs_list.read_csv("number,description,weight,value,case\n{rows.join("\n")}")
-  folder.create("tour", Tour.new(CustomsList { ..samples.list_and_packing().0, items }, packing))
-  Window.reopen()
-}
-
 // Opens a tour of the demo list, and takes all of its cases to France in one truck.
 fn demo_in_france() -> Window {
-  var window = window_with(samples.demo_csv.lines()[1..].map(row => copy row))
+  var window = Window.demo()
   expect window.press("b\rFrance\r2027-03-01\rtLorry\ra\rcy").contains("Its pages")
   window
 }
@@ -232,7 +221,7 @@ fn demo_in_france() -> Window {
 const all_to_spain = "b\rSpain\r2027-03-04\ra\rcy"
 
 fn is_all_in_spain() -> Bool {
-  io.read_text("tour/still-abroad.txt")
+  abroad_page()
     .contains("\nIN Spain\nEntered  crossing 2, France to Spain, 2027-03-04\nItems    1-21\n")
 }
 
@@ -245,7 +234,7 @@ test "an old declaration that can't be read doesn't hold up the new pages" {
 
   expect window.press(all_to_spain).contains("declarations/001-1-truck.txt")
   expect is_all_in_spain()
-  expect io.read_text("tour/declarations/002-1-truck.txt")
+  expect page("002-1-truck.txt")
     .contains("Items    1-21\nTotal    21 items, 304.680 kg, GBP 749,320.00\n")
 
   io.remove(first)
@@ -263,19 +252,20 @@ test "a file in place of the declarations doesn't hold up the list of items abro
 }
 
 // Neighbors are in different cases, so the ranges are long.
-fn scattered_rows(count: Size) -> List<Text> {
-  List.filled_by(count, at => "{at + 1},Stand,1,1,Case {at % 2}")
+fn scattered_list(count: Size) -> Text {
+  samples.csv_of(List.filled_by(count, at => "{at + 1},Stand,1,1,Case {at % 2}"))
 }
 
 test "a crossing that can't be saved says so, however much it has to declare" {
-  var window = window_with(scattered_rows(250))
+  var window = Window.new(scattered_list(250))
   _ = window.press("{to_france}12c")
   Fs.free_bytes = 0
   expect window.press("y").contains("Try that again: can't save")
 }
 
 test "long numbers aren't cut short in the tables" {
-  var window = window_with(["100001,Violin,0.45,1500000000,Box", "100002,Organ,12000,5,Box"])
+  list = samples.csv_of(["100001,Violin,0.45,1500000000,Box", "100002,Organ,12000,5,Box"])
+  var window = Window.new(list)
   expect window.press("").contains("Box 100001-100002 12,000.450 UK")
   screen = window.press(right)
   expect screen.contains("100001 Violin 0.450 1,500,000,000.00 Box UK")
@@ -321,7 +311,7 @@ test "no keys, in any order, panic or part the screen from the files" (picks: [u
   for pick in picks {
     _ = window.press(stray_keys[pick % stray_keys.size])
     expect folder.load("tour") == window.app.tour.value
-    expect io.read_text("tour/still-abroad.txt") == window.app.overview.abroad.join("\n") + "\n"
+    expect abroad_page() == window.app.overview.abroad.join("\n") + "\n"
     rows = window.app.overview.declarations
     expect io.list_names("tour/declarations").size
       == rows.size + rows.count(row => row.title.contains("VOID"))
@@ -388,7 +378,7 @@ test "every failed save is in sight, on a short screen and with a long list" (
   is_scrolled: Bool,
 ) {
   set_time_limit(120s)
-  var window = window_with(scattered_rows(Int(extra_items) + 2))
+  var window = Window.new(scattered_list(Int(extra_items) + 2))
   window.session.resize((80, rows))
   _ = window.press("{to_france}12cy{right}{right}{down}vfog\ry{left}{left}b\rSpain\r2027-03-02\r1")
   Fs.free_bytes = 0

@@ -3,7 +3,7 @@ import io
 import system { FakeDisk, FakeLog }
 import ./folder
 import ./names { Name }
-import ./window { Window, abroad, down, erase, escape, lines_from }
+import ./window { Window, abroad_summary, down, erase, escape, lines_from, page, unpack_old_tour }
 
 with Fs, Disk, FileInfo, FileControl = FakeDisk.new(), Log = FakeLog.new()
 
@@ -21,8 +21,6 @@ fn after_step_6() -> Window {
   window.do_steps(5, 6)
   window
 }
-
-fn page(name: Str) -> Text { io.read_text("tour/declarations/{name}") }
 
 const notice = """
   VOID DECLARATION 1.2
@@ -48,7 +46,7 @@ test "a canceled flight gets a notice, and its items are at home again" {
   expect screen.contains("VOID DECLARATION 1.2") and screen.contains("Reason flight canceled")
   expect page("001-2-air.txt") == declaration and page("001-2-air-void.txt") == notice
   expect window.press_on(0, "").contains("Violins 1-5, 21 46.350 UK")
-  expect abroad() == [
+  expect abroad_summary() == [
     "Tyne Sinfonia, after 1 crossing",
     "IN France",
     "Entered  crossing 1, UK to France, 2027-03-01",
@@ -83,7 +81,7 @@ fn expect_ferry_strike(edit window: Window) {
 
   expect window.press_at("2.1", "v   \r").contains("Type the reason")
   expect window.press("ferry strike\ry").contains("Declaration 2.1 is void. Its notice")
-  expect abroad() == [
+  expect abroad_summary() == [
     "Tyne Sinfonia, after 1 crossing",
     "IN France",
     "Entered  crossing 1, UK to France, 2027-03-01",
@@ -103,12 +101,8 @@ test "a crossing that's wholly void leaves only its notes" {
   expect_ferry_strike(edit window)
 }
 
-// The program wrote these files at step 6, before it could void a declaration.
-const old_tour = embed "../test/old_tour/"
-
 test "a tour from before voiding opens with its pages as they were, and can be voided" {
-  io.make_folders("tour/declarations")
-  for (name, bytes) in old_tour { io.save(system.any_path("tour/{name}"), bytes) }
+  unpack_old_tour()
   files = copy Fs.files
   var window = Window.reopen()
   expect files.size == 5 and window.app.write_pages() and Fs.files == files
@@ -162,7 +156,7 @@ test "an item that was repacked since is issued again in its new case" {
     Case     Hand: 3
 
     """)
-  expect abroad()[..7] == [
+  expect abroad_summary()[..7] == [
     "Tyne Sinfonia, after 2 crossings",
     "LEFT BEHIND IN France",
     "Entered  crossing 1, UK to France, 2027-03-01",
@@ -193,7 +187,7 @@ test "an item that went without its case is still loose when it's issued again" 
 test "a mistyped country is put right, and one declaration replaces two" {
   var window = after_step_4("Frnace")
   for number in ["1.1", "1.2"] { _ = window.press_at(number, "vmistyped\ry") }
-  expect abroad()
+  expect abroad_summary()
     == ["Tyne Sinfonia, after 0 crossings", "None. Every item was last recorded in UK."]
 
   screen = window.press_at("1.2", "e")
@@ -213,7 +207,7 @@ test "a declaration can't be issued again from a country that its items never re
   var window = after_step_4()
   _ = window.press("b\rSpain\r2027-03-04\r2a\rx22\r{down}\r\rcy")
   _ = window.press_at("2.2", "vflight canceled\ry")
-  expect abroad() == [
+  expect abroad_summary() == [
     "Tyne Sinfonia, after 2 crossings",
     "LEFT BEHIND IN France",
     "Entered  crossing 1, UK to France, 2027-03-01",

@@ -1,11 +1,10 @@
-// Runs the view on the sample tour, with no terminal.
+// Runs the view on the sample tour, with no terminal, and reads the files that it writes.
 import io
+import system
 import extra/term_ui as ui
 import ./app { App }
-import ./customs_list { CustomsList }
 import ./folder
 import ./samples
-import ./tour { Tour }
 import ./view
 
 pub const down = "\x1b[B"
@@ -16,29 +15,41 @@ pub const page_down = "\x1b[6~"
 pub const escape = "\x1b"
 pub const erase = "\x15"
 
+// Enters a crossing to France, with a truck and a flight.
+pub const to_france = "b\rFrance\r2027-03-01\rtNX21 ORC\rfAF 1281\r"
+
 pub data Window { app: App, session: ui.Session }
 
-pub fn Window.new() -> Window {
-  folder.create("tour", samples.new_tour())
+pub fn Window.new(csv: Str = samples.list_csv) -> Window {
+  folder.create("tour", samples.new_tour(csv))
   Window.reopen()
 }
 
 // Opens the new tour of README.md.
-pub fn Window.demo() -> Window {
-  (items, packing, _) = customs_list.read_csv(samples.demo_csv)
-  folder.create("tour", Tour.new(CustomsList { ..samples.list_and_packing().0, items }, packing))
-  Window.reopen()
-}
+pub fn Window.demo() -> Window { Window.new(samples.demo_csv) }
 
 pub fn Window.reopen() -> Window {
   Window { app: App.new("tour", folder.load("tour")), session: ui.Session.new((80, 24)) }
 }
 
-// Types the keys, and returns the screen with its runs of spaces shortened.
+// The program wrote these files at step 6 of README.md, before it could void or correct anything.
+const old_tour = embed "../test/old_tour/"
+
+pub fn unpack_old_tour() {
+  io.make_folders("tour/declarations")
+  for (name, bytes) in old_tour { io.save(system.any_path("tour/{name}"), bytes) }
+}
+
+// Returns the lines of a page or a screen, with their runs of spaces shortened.
+pub fn unpadded_lines(text: Str) -> List<Text> {
+  text.lines().map(line => line.words().list().join(" "))
+}
+
+// Types the keys, and returns the screen without its padding.
 pub fn Window.press(edit self, keys: Str) -> Text {
   @session.send_keys(keys)
   frame = @session.render((edit provider) => with ui.View = edit provider { view.show(edit @app) })
-  frame.text().lines().map(line => line.words().list().join(" ")).join("\n")
+  unpadded_lines(frame.text()).join("\n")
 }
 
 // Types the keys on the page at this position.
@@ -72,9 +83,13 @@ pub fn Window.do_steps(edit self, first: Int, last: Int) {
   _ = @press_on(0, readme_steps[first - 1..last].join(""))
 }
 
-// Returns the list of items abroad, without its tables and blank lines.
-pub fn abroad() -> List<Text> {
-  io.read_text("tour/still-abroad.txt")
+pub fn page(name: Str) -> Text { io.read_text("tour/declarations/{name}") }
+
+pub fn abroad_page() -> Text { io.read_text("tour/still-abroad.txt") }
+
+// Returns the lines of the list of items abroad, without its title, tables and blank lines.
+pub fn abroad_summary() -> List<Text> {
+  abroad_page()
     .lines()
     .filter(line => not line.is_empty() and line[0] != ' ' and not line.starts_with("No."))
     .map(line => copy line)[1..]
