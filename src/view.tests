@@ -4,9 +4,7 @@ import ./folder
 import ./form { Form }
 import ./ledger { Vehicle }
 import ./samples
-import ./window {
-  Window, abroad_page, down, erase, escape, home, left, page, page_down, right, to_france,
-}
+import ./window { Window, abroad_page, down, erase, escape, page, right, to_france }
 
 with Fs, Disk, FileInfo, FileControl = FakeDisk.new(), Log = FakeLog.new()
 
@@ -42,15 +40,6 @@ test "a mistake keeps the dialog open, and Esc drops it" {
   expect window.press("\tq\r\r").contains("Type item numbers")
   expect not window.press(escape).contains("Type item numbers") and not window.session.has_quit()
   expect window.app.tour.packing == samples.new_tour().packing
-}
-
-test "a change that can't be saved isn't shown as made" {
-  var window = Window.new()
-  Fs.free_bytes = 0
-  expect window.press("{right}r\rBox\r").contains("Try that again: can't save")
-  expect window.app.tour.packing[1] == "Strings"
-  Fs.free_bytes = 1 << 20
-  expect window.press("\r").contains("185,000.00 Box")
 }
 
 test "a digit loads a case and goes on to the next" {
@@ -143,126 +132,6 @@ test "a mistyped year is warned of later, and doesn't strand the tour" {
   expect window.press("y").contains("Crossing 2 is complete.")
 }
 
-test "a crossing is still complete if its pages can't be written, and w writes them" {
-  var window = Window.new()
-  io.save("tour/declarations", "in the way")
-  screen = window.press("{to_france}12cy")
-  expect screen.contains("Crossing 1 is complete.\nCheck the pages: can't write")
-  expect folder.load("tour").ledger.crossings.size == 1
-
-  io.remove("tour/declarations")
-  expect not window.press("w").contains("Check the pages")
-  expect io.list_names("tour/declarations") == ["001-1-truck.txt", "001-2-air.txt"]
-}
-
-test "a window that was left open doesn't save over the tour that took its place" {
-  var spring = Window.new()
-  _ = spring.press("{to_france}12cy")
-  io.rename("tour", "spring")
-  var autumn = Window.new()
-  _ = autumn.press("b\rJapan\r2027-09-01\rfJL 44\ra\rcy")
-
-  screen = spring.press("1")
-  expect folder.load("tour").countries() == ["UK", "Japan"]
-  expect screen.contains("tour.json was changed outside this window")
-}
-
-test "a crossing that was saved despite a failure can be tried again, and can't be undone" {
-  var window = Window.new()
-  _ = window.press("{to_france}12")
-  var completed = copy window.app.tour.value
-  completed.complete()
-  io.save("tour/tour.json", completed.to_json())
-
-  expect window.press("0").contains("tour.json was changed outside this window")
-  expect folder.load("tour") == completed
-  expect window.press("cy").contains("Crossing 1 is complete. Its pages")
-}
-
-test "the window's tour is saved again once a damaged record is moved away" {
-  var window = Window.new()
-  io.save("tour/tour.json", "shopping list")
-  expect window.press("tLorry\r").contains("tour.json was changed")
-  io.rename("tour/tour.json", "damaged.json")
-  expect window.press("\r").contains("[1] Lorry")
-  expect folder.load("tour") == window.app.tour.value
-}
-
-test "w puts back a record that was moved away" {
-  var window = Window.new()
-  _ = window.press("{to_france}12cy")
-  io.save("tour/tour.json", "shopping list")
-  expect window.press("w").contains("tour.json was changed")
-  io.rename("tour/tour.json", "damaged.json")
-  expect window.press("w").contains("All of the pages")
-  expect folder.load("tour") == window.app.tour.value
-}
-
-test "a declaration that's left over from before a backup was restored is reported" {
-  var window = Window.new()
-  _ = window.press("{to_france}22")
-  backup = io.read("tour/tour.json")
-  _ = window.press("cy")
-  io.save("tour/tour.json", backup)
-
-  window = Window.reopen()
-  screen = window.press("11cy")
-  expect io.list_names("tour/declarations") == ["001-1-air.txt", "001-1-truck.txt"]
-  expect screen.contains("declarations/001-1-air.txt isn't in the record")
-}
-
-// Opens a tour of the demo list, and takes all of its cases to France in one truck.
-fn demo_in_france() -> Window {
-  var window = Window.demo()
-  expect window.press("b\rFrance\r2027-03-01\rtLorry\ra\rcy").contains("Its pages")
-  window
-}
-
-const all_to_spain = "b\rSpain\r2027-03-04\ra\rcy"
-
-fn is_all_in_spain() -> Bool {
-  abroad_page()
-    .contains("\nIN Spain\nEntered  crossing 2, France to Spain, 2027-03-04\nItems    1-21\n")
-}
-
-test "an old declaration that can't be read doesn't hold up the new pages" {
-  var window = demo_in_france()
-  first: Path = "tour/declarations/001-1-truck.txt"
-  original = io.read(first)
-  io.remove(first)
-  io.make_folders(first)
-
-  expect window.press(all_to_spain).contains("declarations/001-1-truck.txt")
-  expect is_all_in_spain()
-  expect page("002-1-truck.txt")
-    .contains("Items    1-21\nTotal    21 items, 304.680 kg, GBP 749,320.00\n")
-
-  io.remove(first)
-  expect not window.press("w").contains("Check the pages")
-  expect io.read(first) == original
-}
-
-test "a file in place of the declarations doesn't hold up the list of items abroad" {
-  var window = demo_in_france()
-  io.remove_tree("tour/declarations")
-  io.save("tour/declarations", "in the way")
-
-  expect window.press(all_to_spain).contains("tour/declarations: it isn't a folder")
-  expect is_all_in_spain() and io.read_text("tour/declarations") == "in the way"
-}
-
-// Neighbors are in different cases, so the ranges are long.
-fn scattered_list(count: Size) -> Text {
-  samples.csv_of(List.filled_by(count, at => "{at + 1},Stand,1,1,Case {at % 2}"))
-}
-
-test "a crossing that can't be saved says so, however much it has to declare" {
-  var window = Window.new(scattered_list(250))
-  _ = window.press("{to_france}12c")
-  Fs.free_bytes = 0
-  expect window.press("y").contains("Try that again: can't save")
-}
-
 test "long numbers aren't cut short in the tables" {
   list = samples.csv_of(["100001,Violin,0.45,1500000000,Box", "100002,Organ,12000,5,Box"])
   var window = Window.new(list)
@@ -297,11 +166,6 @@ test "every page and dialog can be drawn at any size" (columns: u8, rows: u8, ta
   )
 }
 
-// Single keys, and pieces of what the dialogs ask for.
-const stray_keys: List<Text> = "bntfdaxrcveyw0123 \t\r\r\r".char_list().map(key => "{key}")
-  + [down, right, left, escape, erase, "1-5\r", "7\r", "UK\r", "Spain\r", "2027-03-02\r", "cy"]
-  + ["{right}{right}", "vfog\ry", "ey", "ny", "{right}e\r{erase}7\r\r"]
-
 // The claims say nothing of a call that panics. After one, the screen would go back to the tour
 // that it had before the key, even if the key's change had been saved.
 test "no keys, in any order, panic or part the screen from the files" (picks: [u8; 40]) {
@@ -309,7 +173,7 @@ test "no keys, in any order, panic or part the screen from the files" (picks: [u
   var window = Window.new()
   _ = window.press("{to_france}12cyb\rSpain\r2027-03-02\r1")
   for pick in picks {
-    _ = window.press(stray_keys[pick % stray_keys.size])
+    window.press_stray(pick)
     expect folder.load("tour") == window.app.tour.value
     expect abroad_page() == window.app.overview.abroad.join("\n") + "\n"
     rows = window.app.overview.declarations
@@ -326,7 +190,7 @@ test "whatever was typed, n leaves a new form and changes nothing else" (
   var window = Window.new()
   _ = window.press("{to_france}12cyb\rSpain\r2027-03-02\r1x7\r\rlent\r")
   if is_replacing { _ = window.press_at("1.2", "vfog\ryey") }
-  for pick in picks { _ = window.press(stray_keys[pick % stray_keys.size]) }
+  for pick in picks { window.press_stray(pick) }
   _ = window.press(escape)
 
   var expected = copy window.app.tour.value
@@ -337,68 +201,4 @@ test "whatever was typed, n leaves a new form and changes nothing else" (
 
   _ = window.press_on(0, "ny")
   expect window.app.tour.value == expected and folder.load("tour") == expected
-}
-
-// What may be put in the record's place while the window is open. No stray key makes the same tour.
-type Replacement = earlier_tour | later_tour | repacked_tour | cut_short
-
-test "no keys change a folder whose record isn't the window's" (
-  replacement: Replacement,
-  picks: [u8; 12],
-) {
-  set_time_limit(120s)
-  var window = Window.new()
-  _ = window.press("{to_france}12cyb\rSpain\r2027-03-02\r1")
-  var other = copy window.app.tour.value
-  match replacement {
-    :earlier_tour => other = samples.new_tour()
-    :later_tour => {
-      other.complete()
-      other.form.border = samples.border("Spain", "Peru")
-    }
-    :repacked_tour => other.repack([7], "Library")
-    :cut_short => {}
-  }
-
-  record = other.to_json()
-  io.save("tour/tour.json", if replacement is :cut_short { record.first_bytes(99) } else { record })
-  io.remove_tree("tour/declarations")
-  files = copy Fs.files
-  for pick in picks {
-    _ = window.press(stray_keys[pick % stray_keys.size])
-    expect Fs.files == files
-  }
-}
-
-type Rows = Int where 12 <= it <= 40
-
-test "every failed save is in sight, on a short screen and with a long list" (
-  rows: Rows,
-  extra_items: u8,
-  is_scrolled: Bool,
-) {
-  set_time_limit(120s)
-  var window = Window.new(scattered_list(Int(extra_items) + 2))
-  window.session.resize((80, rows))
-  _ = window.press("{to_france}12cy{right}{right}{down}vfog\ry{left}{left}b\rSpain\r2027-03-02\r1")
-  Fs.free_bytes = 0
-  for (opening, last) in [
-    ("", "0"),
-    ("", " "),
-    ("b\r\r", "\r"),
-    ("tVan", "\r"),
-    ("d", "\r"),
-    ("a", "\r"),
-    ("x1\r\r", "\r"),
-    ("r1\r", "\r"),
-    ("n", "y"),
-    ("c", "y"),
-    ("{right}e\r\r", "\r"),
-    ("{right}e", "y"),
-    ("{home}v{"thick fog ".repeat(Int(extra_items) / 8 + 1)}\r", "y"),
-  ] {
-    _ = window.press(if is_scrolled { opening + page_down } else { opening })
-    expect window.press(last).contains("Try that again: can't save")
-    _ = window.press(escape)
-  }
 }

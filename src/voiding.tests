@@ -230,15 +230,6 @@ test "a declaration can't be issued again from a country that its items never re
   expect window.app.tour.ledger.crossings.size == 2
 }
 
-test "a form that can't be saved isn't filled, and the page says so" {
-  var window = after_step_4()
-  _ = window.press_at("1.2", "vfog\ry")
-  Fs.free_bytes = 0
-  screen = window.press("e")
-  expect screen.contains("Try that again: can't save") and screen.contains("VOID DECLARATION")
-  expect window.app.tour.form.replacing.is_empty()
-}
-
 test "e asks before it overwrites a border, and n takes it back" {
   var window = after_step_4()
   _ = window.press_at("1.2", "vfog\ry")

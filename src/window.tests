@@ -70,6 +70,13 @@ pub fn Window.correct(edit self, number: Int, keys: Str) -> Text {
   @press_on(1, "{home}{down.repeat(number - 1)}e{keys}")
 }
 
+// Single keys, and pieces of what the dialogs ask for.
+const stray_keys: List<Text> = "bntfdaxrcveyw0123 \t\r\r\r".char_list().map(key => "{key}")
+  + [down, right, left, escape, erase, "1-5\r", "7\r", "UK\r", "Spain\r", "2027-03-02\r", "cy"]
+  + ["{right}{right}", "vfog\ry", "ey", "ny", "{right}e\r{erase}7\r\r"]
+
+pub fn Window.press_stray(edit self, pick: u8) { _ = @press(stray_keys[pick % stray_keys.size]) }
+
 const readme_steps: List<Text> = [
   "b\rFrance\r2027-03-01\r",
   "tNX21 ORC\rfAF 1281\r",
