@@ -100,6 +100,14 @@ test "on a full disk a change is just refused" {
   expect Fs.files == files
 }
 
+test "so is a dialog whose fields are left as they were, or blank" {
+  var window = Window.new()
+  _ = window.press(to_france)
+  Fs.free_bytes = 0
+  keys = each("b\r\r\r", "r1\r\r", "{right}e\r\r\r")
+  expect window.press(keys).contains("Try that again: can't save")
+}
+
 test "a change that can't be saved isn't shown as made" {
   var window = Window.new()
   Fs.free_bytes = 0
@@ -131,40 +139,47 @@ test "a form that can't be saved isn't filled, and the page says so" {
   expect window.app.tour.form.replacing.is_empty()
 }
 
-// The keys that lead up to each kind of change, and the one that makes it.
-const changes: List<(Text, Text)> = [
-  ("", "0"),
-  ("", " "),
-  ("b\r\r{erase}2027-03-03", "\r"),
-  ("tVan", "\r"),
-  ("d", "\r"),
-  ("a", "\r"),
-  ("x1\r\r", "\r"),
-  ("r1\rBox", "\r"),
-  ("n", "y"),
-  ("c", "y"),
-  ("{right}eX\r\r", "\r"),
-  ("{right}{right}\x1b[Be", "y"),
-  ("{right}{right}vstrike\r", "y"),
-]
+// The page that a change is made on, the keys that lead up to it, and the one that makes it.
+data Change { tab: Size = 0, opening: Text = "", last: Text = "\r" }
+
+// Returns each kind of change, for a form that's ready to complete, with 1.1 in force and 1.2 void.
+fn all_changes(void_reason: Str = "strike") -> List<Change> {
+  [
+    Change { last: "0" },
+    Change { last: " " },
+    Change { opening: "b\r\r{erase}2027-03-03" },
+    Change { opening: "tVan" },
+    Change { opening: "d" },
+    Change { opening: "a" },
+    Change { opening: "x1\r\r" },
+    Change { opening: "r1\rBox" },
+    Change { opening: "n", last: "y" },
+    Change { opening: "c", last: "y" },
+    Change { tab: 1, opening: "eX\r\r" },
+    Change { tab: 2, opening: "{home}{down}e", last: "y" },
+    Change { tab: 2, opening: "{home}v{void_reason}\r", last: "y" },
+  ]
+}
 
 test "whichever call of a save fails, a refusal says if the record isn't as it was" {
   set_time_limit(120s)
-  (opening, last) = changes[each(0..changes.size)]
+  changes = all_changes()
+  change = changes[each(0..changes.size)]
   var window = Window.new()
-  _ = window.press("b\rFrance\r2027-03-01\rtLorry\rfPlane\r11x1\r\x1b[B\x1b[B\r\rcy")
-  _ = window.press_at("1.2", "vfog\ry{left}{left}b\rSpain\r2027-03-02\rr1\r\r1\x1b[H{opening}")
+  _ = window.press("b\rFrance\r2027-03-01\rtLorry\rfPlane\r11x1\r{down}{down}\r\rcy")
+  _ = window.press_at("1.2", "vfog\ry{left}{left}b\rSpain\r2027-03-02\rr1\r\r1{home}")
+  _ = window.press_on(change.tab, change.opening)
   before = folder.load("tour")
 
   Fs.failing_calls = [each(0..30)]
-  screen = window.press(last)
+  screen = window.press(change.last)
   Fs.failing_calls = []
   is_refused = window.app.tour.value == before
   is_kept = folder.load("tour") != before
   expect screen.contains(doubt) == (is_refused and is_kept)
   expect screen.contains("Try that again") == not is_kept
 
-  if is_refused { _ = window.press(last) }
+  if is_refused { _ = window.press(change.last) }
   expect window.app.tour.value != before and folder.load("tour") == window.app.tour.value
 }
 
@@ -180,23 +195,10 @@ test "every failed save is in sight, on a short screen and with a long list" (
   window.session.resize((80, rows))
   _ = window.press("{to_france}12cy{right}{right}{down}vfog\ry{left}{left}b\rSpain\r2027-03-02\r1")
   Fs.free_bytes = 0
-  for (opening, last) in [
-    ("", "0"),
-    ("", " "),
-    ("b\r\r", "\r"),
-    ("tVan", "\r"),
-    ("d", "\r"),
-    ("a", "\r"),
-    ("x1\r\r", "\r"),
-    ("r1\r", "\r"),
-    ("n", "y"),
-    ("c", "y"),
-    ("{right}e\r\r", "\r"),
-    ("{right}e", "y"),
-    ("{home}v{"thick fog ".repeat(Int(extra_items) / 8 + 1)}\r", "y"),
-  ] {
-    _ = window.press(if is_scrolled { opening + page_down } else { opening })
-    expect window.press(last).contains("Try that again: can't save")
+  for change in all_changes(void_reason: "thick fog ".repeat(Int(extra_items) / 8 + 1)) {
+    _ = window.press_on(change.tab, change.opening)
+    if is_scrolled { _ = window.press(page_down) }
+    expect window.press(change.last).contains("Try that again: can't save")
     _ = window.press(escape)
   }
 }
