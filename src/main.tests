@@ -233,23 +233,40 @@ test "of two runs that start one tour at once, one wins" with scenarios {
   })
 }
 
+// What the screen said of a change, before the power failed.
+data Answer { was_confirmed: Bool, was_refused: Bool }
+
+// Types the key that makes a change while anything may fail, and then cuts the power.
+fn press_through_faults(process: HostProcess, key: Str, confirmation: Str) -> Answer {
+  var shown = ""
+  simulate(() => {
+    process.type_text(key)
+    wait(5s)
+    shown = screen(process)
+  })
+
+  power_loss()
+  Answer {
+    was_confirmed: shown.contains(confirmation),
+    was_refused: shown.contains("Try that again"),
+  }
+}
+
+// A change that was confirmed has to be kept, and one that was refused mustn't be.
+fn Answer.was_true(self, is_kept: Bool) -> Bool {
+  if is_kept { not @was_refused } else { not @was_confirmed }
+}
+
 test "whatever fails, a crossing has all of its pages or is still on the form" with scenarios {
   with_new_tour(() => {
     first = open_window()
     press(first, "b\rFrance\r2027-03-01\rtLorry\rfPlane\r12c", "Complete this crossing?")
-    var was_confirmed = false, was_refused = false
-    simulate(() => {
-      first.type_text("y")
-      wait(5s)
-      was_confirmed = screen(first).contains("Crossing 1 is complete.")
-      was_refused = screen(first).contains("Try that again")
-    })
+    answer = press_through_faults(first, "y", "Crossing 1 is complete.")
 
-    power_loss()
     shown = screen(open_window())
     is_complete = shown.contains("Crossing 2:")
-    expect is_complete or (not was_confirmed and shown.contains("[2] Plane (by air): 2 items"))
-    expect not (is_complete and was_refused)
+    expect answer.was_true(is_kept: is_complete)
+    expect is_complete or shown.contains("[2] Plane (by air): 2 items")
     for (file, items) in [
       ("declarations/001-1-truck", "1-3"),
       ("declarations/001-2-air", "4-5"),
@@ -266,20 +283,12 @@ test "whatever fails, a declaration is void with its notice or is still in force
     press(first, "b\rFrance\r2027-03-01\rtLorry\rfPlane\r12cy", "Crossing 1 is complete.")
     page = read_file("tour/declarations/001-1-truck.txt")
     press(first, "\x1b[C\x1b[Cvstrike\r", "Void declaration 1.1?")
-    var was_confirmed = false, was_refused = false
-    simulate(() => {
-      first.type_text("y")
-      wait(5s)
-      was_confirmed = screen(first).contains("Declaration 1.1 is void.")
-      was_refused = screen(first).contains("Try that again")
-    })
+    answer = press_through_faults(first, "y", "Declaration 1.1 is void.")
 
-    power_loss()
     second = open_window()
     press(second, "\x1b[C\x1b[C", "DECLARATION 1.1")
     is_void = screen(second).contains("VOID DECLARATION")
-    expect is_void or not was_confirmed
-    expect not (is_void and was_refused)
+    expect answer.was_true(is_kept: is_void)
     expect read_file("tour/declarations/001-1-truck.txt") == page
     notice = read_file("tour/declarations/001-1-truck-void.txt")
     expect if is_void { (notice else "").ends_with("Reason   strike\n") } else { notice is none }
@@ -295,19 +304,12 @@ test "whatever fails, a correction is on the list of items abroad or wasn't made
     press(first, "b\rFrance\r2027-03-01\rtLorry\r1cy", "Crossing 1 is complete.")
     page = read_file("tour/declarations/001-1-truck.txt")
     press(first, "\x1b[Ce\r\x157.5\r", "7.5")
-    var was_confirmed = false, was_refused = false
-    simulate(() => {
-      first.type_text("\r")
-      wait(5s)
-      was_confirmed = screen(first).contains("Item 1 is corrected.")
-      was_refused = screen(first).contains("Try that again")
-    })
+    answer = press_through_faults(first, "\r", "Item 1 is corrected.")
 
-    power_loss()
     shown = screen(open_window())
     is_corrected = shown.contains("11.010")
-    expect is_corrected or (not was_confirmed and shown.contains("3.960"))
-    expect not (is_corrected and was_refused)
+    expect answer.was_true(is_kept: is_corrected)
+    expect is_corrected or shown.contains("3.960")
     expect (read_file("tour/still-abroad.txt") else "").contains(
       if is_corrected { "11.010 kg" } else { "3.960 kg" }
     )
