@@ -11,7 +11,7 @@ import ./ranges
 import ./tour { Tour }
 
 const no_border = "Press b to enter the border first."
-const may_be_kept = "The change may have been kept, so try again or reopen the tour to see"
+const advice_in_doubt = "The change may have been kept, so try again or reopen the tour to see"
 const crossing_tab = 0
 
 // A dialog holds what has been typed into it so far.
@@ -48,7 +48,7 @@ pub type App {
   pub selected_declaration: Size = 0,
   pub dialog: Dialog? = none,
   // Why the last thing that the user asked for wasn't done.
-  pub readonly problem: Text = "",
+  pub readonly problem: Problem? = none,
   pub readonly notice: Text = "",
 }
   // The screen's summary is never that of an earlier tour.
@@ -85,13 +85,7 @@ fn App.change(edit self, apply: fn(edit Tour) fails Problem) {
 
   var changed = copy @tour.value
   apply(edit changed)
-  folder.save(@folder, changed, replacing: @tour.value) catch e {
-    fail match e {
-      Problem(refusal) => @failed_save(refusal.message, may_be_saved: false)
-      folder.MayBeSaved(doubt) => @failed_save(doubt.message, may_be_saved: true)
-    }
-  }
-
+  folder.save(@folder, changed, replacing: @tour.value) catch e { fail @failed_save(e) }
   @overview = Frozen.of(Overview.new(changed))
   @tour = Frozen.of(changed)
   @clear_messages()
@@ -99,12 +93,16 @@ fn App.change(edit self, apply: fn(edit Tour) fails Problem) {
 
 // A dialog's earlier try may have been kept even if this one wrote nothing. The advice comes first,
 // where a long path can't push it out of sight.
-fn App.failed_save(self, reason: Str, may_be_saved: Bool) -> Problem {
-  is_in_doubt = may_be_saved or (@dialog is not none and @problem.starts_with(may_be_kept))
-  Problem { message: "{if is_in_doubt { may_be_kept } else { "Try that again" }}: {reason}" }
+fn App.failed_save(self, cause: Problem) -> Problem {
+  was_in_doubt = @dialog is not none and @problem is some(earlier) and earlier.may_be_kept
+  may_be_kept = cause.may_be_kept or was_in_doubt
+  advice = if may_be_kept { advice_in_doubt } else { "Try that again" }
+  Problem { message: "{advice}: {cause.message}", may_be_kept }
 }
 
-fn App.clear_messages(edit self) { (@problem, @notice) = ("", "") }
+fn App.report(edit self, problem: Problem) { @problem = problem }
+
+fn App.clear_messages(edit self) { (@problem, @notice) = (none, "") }
 
 pub fn App.open(edit self, dialog: Dialog) {
   @dialog = dialog
@@ -139,7 +137,7 @@ pub fn App.submit(edit self) {
 
     @close_dialog()
   } catch e {
-    @problem = e.message
+    @report(e)
   }
 }
 
@@ -210,7 +208,7 @@ fn App.load_selected(edit self, vehicle_at: Size?) -> Bool {
 
     true
   } catch e {
-    @problem = e.message
+    @report(e)
     false
   }
 }
@@ -290,8 +288,11 @@ fn App.clear_form(edit self) {
 // A completed crossing can't be changed, so this only asks, and only if the ledger would accept it.
 pub fn App.ask_to_complete(edit self) {
   @clear_messages()
-  crossing = @tour.planned() else return @problem.add(no_border)
-  if @tour.ledger.refusal(crossing) is some(refusal) { return @problem.add(refusal.message()) }
+  crossing = @tour.planned() else return @report(Problem { message: no_border })
+  if @tour.ledger.refusal(crossing) is some(refusal) {
+    return @report(Problem { message: refusal.message() })
+  }
+
   @open(:complete)
 }
 
@@ -308,7 +309,10 @@ fn App.complete(edit self) {
 
 pub fn App.ask_to_void(edit self, id: DeclarationId) {
   @clear_messages()
-  if @tour.ledger.refusal_to_void(id) is some(refusal) { return @problem.add(refusal.message()) }
+  if @tour.ledger.refusal_to_void(id) is some(refusal) {
+    return @report(Problem { message: refusal.message() })
+  }
+
   @open(:void_reason(VoidEntry { id }))
 }
 
@@ -327,9 +331,12 @@ pub fn App.ask_to_reissue(edit self, id: DeclarationId) {
   claim (old @tour.form).is_blank() or identical(@tour.value, old @tour.value)
 
   @clear_messages()
-  if @tour.ledger.refusal_to_reissue(id) is some(refusal) { return @problem.add(refusal.message()) }
+  if @tour.ledger.refusal_to_reissue(id) is some(refusal) {
+    return @report(Problem { message: refusal.message() })
+  }
+
   if not @tour.form.is_blank() { return @open(:reissue(id)) }
-  @reissue(id) catch e { @problem = e.message }
+  @reissue(id) catch e { @report(e) }
 }
 
 fn App.reissue(edit self, id: DeclarationId) {
@@ -343,7 +350,7 @@ fn App.reissue(edit self, id: DeclarationId) {
 // Returns whether all of the pages are now in the folder.
 pub fn App.write_pages(edit self) -> Bool {
   folder.write_pages(@folder, @tour.value) catch e {
-    @problem = "Check the pages: {e.message}. Then press w."
+    @report(Problem { message: "Check the pages: {e.message}. Then press w." })
     return false
   }
 
@@ -353,7 +360,7 @@ pub fn App.write_pages(edit self) -> Bool {
 // The tour is saved as it is first, in case its record is missing too.
 pub fn App.write_pages_again(edit self) {
   @clear_messages()
-  @change((edit _tour) => {}) catch e { return @problem.add(e.message) }
+  @change((edit _tour) => {}) catch e { return @report(e) }
   if @write_pages() { @notice = "All of the pages are in the tour's folder." }
 }
 

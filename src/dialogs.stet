@@ -27,7 +27,7 @@ fn show_dialog(edit app: App) {
       }
     })
 
-    if not app.problem.is_empty() { ui.text(app.problem, style: alarm) }
+    if app.problem is some(problem) { ui.text(problem.message, style: alarm) }
     is_canceled = ui.is_pressed(:escape)
     ui.separator()
     key_help(

@@ -9,10 +9,6 @@ import ./tour { Tour }
 const changed_outside = "tour.json was changed outside this window, "
   + "so first quit and reopen the tour, or move that file away to keep what's here"
 
-// A save failed, and the record isn't known to be as it was. A disk can report an error after the
-// new file is in place.
-pub data MayBeSaved { message: Text }
-
 fn record_path(folder: Path) -> Path { "{folder}/tour.json" }
 
 // With `inside`, a save refuses a link, which might lead to a declaration or to the record.
@@ -32,6 +28,7 @@ pub fn create(folder: Path, tour: Tour) {
     if (io.exists(record_path(folder)) catch _ { true }) {
       fail Problem {
         message: "the tour may have been kept, so try again or open it to see: {problem.message}",
+        may_be_kept: true,
       }
     }
 
@@ -86,7 +83,7 @@ pub fn save(folder: Path, tour: Tour, replacing: Tour) {
 
   // **Refused is unchanged.** It's only a plain refusal if nothing was written, or the record was
   // found to be as it was afterward.
-  claim if fails Problem(_) {
+  claim if fails Problem { may_be_kept: false, .. } {
     io.save never called or last is_as_it_was(folder, replacing, _) returned true
   }
 
@@ -100,7 +97,7 @@ pub fn save(folder: Path, tour: Tour, replacing: Tour) {
   io.save(record_path(folder), tour.to_json()) catch e {
     problem = Problem.of_file("can't save the tour", e)
     if is_as_it_was(folder, replacing, had_record) { fail problem }
-    fail MayBeSaved { message: problem.message }
+    fail Problem { ..problem, may_be_kept: true }
   }
 }
 

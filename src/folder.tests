@@ -11,6 +11,7 @@ test "a new tour doesn't replace one that's there" {
   create("tour", tour_in_france())
   expect create("tour", samples.new_tour()) fails Problem {
     message: "that folder already has a tour",
+    may_be_kept: false,
   }
 
   expect load("tour").ledger.crossings.size == 1
@@ -34,6 +35,7 @@ test "a tour that's there already isn't taken for one that may have been started
   Fs.free_bytes = 0
   expect create("tour", samples.new_tour()) fails Problem {
     message: "that folder already has a tour",
+    may_be_kept: false,
   }
 }
 
@@ -43,14 +45,18 @@ test "a plain refusal leaves the record as it was, even if the disk fails again"
   record = Fs.files.get("tour/tour.json")
   Fs.failing_calls = [each(0..30), each(0..8)]
   save("tour", tour_in_france(), replacing: samples.new_tour()) catch e {
-    if e is Problem(_) { expect Fs.files.get("tour/tour.json") == record }
+    if e is Problem { may_be_kept: false, .. } { expect Fs.files.get("tour/tour.json") == record }
   }
 }
 
 test "a record is as it was if it's still missing, and not if it has gone missing" {
   io.make_folders("tour")
   Fs.free_bytes = 0
-  expect save("tour", tour_in_france(), replacing: samples.new_tour()) fails Problem { .. }
+  expect save("tour", tour_in_france(), replacing: samples.new_tour()) fails Problem {
+    may_be_kept: false,
+    ..,
+  }
+
   expect not is_as_it_was("tour", samples.new_tour(), had_record: true)
 }
 
@@ -80,6 +86,7 @@ test "a declaration that differs is reported and kept, and the others are still 
   io.save(first_page, "stamped")
   expect write_pages("tour", tour_in_france()) fails Problem {
     message: "declarations/001-1-truck.txt differs from the record, so move it away",
+    may_be_kept: false,
   }
 
   expect io.read_text(first_page) == "stamped"
@@ -108,6 +115,7 @@ test "a notice for a declaration that the record has in force is reported and ke
   write_pages("tour", voided)
   expect write_pages("tour", tour_in_france()) fails Problem {
     message: "declarations/001-2-air-void.txt isn't in the record, so move it away",
+    may_be_kept: false,
   }
 
   expect io.exists("tour/declarations/001-2-air-void.txt")

@@ -67,7 +67,7 @@ pub fn show(edit app: App) {
   }
 
   if not app.notice.is_empty() { ui.text(app.notice, style: Style { color: :green }) }
-  if app.dialog is none and not app.problem.is_empty() { ui.text(app.problem, style: alarm) }
+  if app.dialog is none and app.problem is some(problem) { ui.text(problem.message, style: alarm) }
   key_help("{tab.keys}, ←→ page, q quit")
   if ui.is_pressed(:char('w')) { app.write_pages_again() }
   if ui.is_pressed(:char('q')) { ui.quit() }
