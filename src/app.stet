@@ -3,11 +3,12 @@ import time
 import ./customs_list { Item, Kilograms, Money, Number, read_amount }
 import ./folder
 import ./form { Exception }
-import ./ledger { Border, DeclarationId, Mode, Refusal, Vehicle, continues }
+import ./ledger { Border, DeclarationId, Mode, Vehicle, continues }
 import ./names { Name }
 import ./overview { Overview }
 import ./problem { Problem }
 import ./ranges
+import ./refusal { Refusal }
 import ./tour { Tour }
 
 const no_border = "Press b to enter the border first."
@@ -68,7 +69,7 @@ pub fn App.new(folder: Path, tour: Tour) -> App {
 }
 
 // Every change to the tour goes through here, and is shown only once it's saved.
-fn App.change(edit self, apply: fn(edit Tour) fails Problem) {
+fn App.change(edit self, apply: fn(edit Tour) fails Refusal) {
   // What's saved has all of the earlier crossings, whatever `apply` does.
   claim before folder.save(place, saved, replaced) {
     place == old @folder
@@ -84,7 +85,7 @@ fn App.change(edit self, apply: fn(edit Tour) fails Problem) {
   claim if fails { identical(self, old self) }
 
   var changed = copy @tour.value
-  apply(edit changed)
+  apply(edit changed) catch refusal { fail refusal.problem() }
   folder.save(@folder, changed, replacing: @tour.value) catch e { fail @failed_save(e) }
   @overview = Frozen.of(Overview.new(changed))
   @tour = Frozen.of(changed)
@@ -154,7 +155,7 @@ fn App.set_border(edit self, entry: BorderEntry) {
   known = @tour.countries()
   from = names.as_known(read_name(entry.from, "country that's being left"), known)
   to = names.as_known(read_name(entry.to, "country that's being entered"), known + [from])
-  if from == to { fail Problem { message: Refusal.same_country.message() } }
+  if from == to { fail Refusal.same_country.problem() }
   date = time.Date.parse(entry.date.trim())
     else fail Problem { message: "Type a real date, as YYYY-MM-DD." }
   @change((edit tour) => tour.form.border = Border { date, from, to })
@@ -266,10 +267,7 @@ fn App.correct(edit self, entry: CorrectionEntry) {
   claim if succeeds { folder.write_pages(_, @tour.value) called }
 
   item = read_item(entry)
-  @change((edit tour) => tour.correct(entry.number, item) catch refusal {
-    fail Problem { message: refusal.message() }
-  })
-
+  @change((edit tour) => tour.correct(entry.number, item))
   @close_dialog()
   @notice = "Item {entry.number} is corrected."
   _ = @write_pages()
@@ -289,18 +287,12 @@ fn App.clear_form(edit self) {
 pub fn App.ask_to_complete(edit self) {
   @clear_messages()
   crossing = @tour.planned() else return @report(Problem { message: no_border })
-  if @tour.ledger.refusal(crossing) is some(refusal) {
-    return @report(Problem { message: refusal.message() })
-  }
-
+  if @tour.ledger.refusal(crossing) is some(refusal) { return @report(refusal.problem()) }
   @open(:complete)
 }
 
 fn App.complete(edit self) {
-  @change((edit tour) => tour.complete() catch refusal {
-    fail Problem { message: refusal.message() }
-  })
-
+  @change((edit tour) => tour.complete())
   @close_dialog()
   (@selected_case, @selected_declaration) = (0, 0)
   @notice = "Crossing {@tour.ledger.crossings.size} is complete."
@@ -309,18 +301,12 @@ fn App.complete(edit self) {
 
 pub fn App.ask_to_void(edit self, id: DeclarationId) {
   @clear_messages()
-  if @tour.ledger.refusal_to_void(id) is some(refusal) {
-    return @report(Problem { message: refusal.message() })
-  }
-
+  if @tour.ledger.refusal_to_void(id) is some(refusal) { return @report(refusal.problem()) }
   @open(:void_reason(VoidEntry { id }))
 }
 
 fn App.void(edit self, id: DeclarationId, reason: Name) {
-  @change((edit tour) => tour.void(id, reason) catch refusal {
-    fail Problem { message: refusal.message() }
-  })
-
+  @change((edit tour) => tour.void(id, reason))
   @close_dialog()
   @notice = "Declaration {id.number()} is void."
   if @write_pages() { @notice.add(" Its notice is in the folder declarations.") }
@@ -331,19 +317,13 @@ pub fn App.ask_to_reissue(edit self, id: DeclarationId) {
   claim (old @tour.form).is_blank() or identical(@tour.value, old @tour.value)
 
   @clear_messages()
-  if @tour.ledger.refusal_to_reissue(id) is some(refusal) {
-    return @report(Problem { message: refusal.message() })
-  }
-
+  if @tour.ledger.refusal_to_reissue(id) is some(refusal) { return @report(refusal.problem()) }
   if not @tour.form.is_blank() { return @open(:reissue(id)) }
   @reissue(id) catch e { @report(e) }
 }
 
 fn App.reissue(edit self, id: DeclarationId) {
-  @change((edit tour) => tour.reissue(id) catch refusal {
-    fail Problem { message: refusal.message() }
-  })
-
+  @change((edit tour) => tour.reissue(id))
   (@tab, @selected_case) = (crossing_tab, 0)
 }
 
@@ -366,7 +346,7 @@ pub fn App.write_pages_again(edit self) {
 
 fn App.read_numbers(self, typed: Str) -> List<Number> {
   parsed = ranges.parse(typed) else fail Problem { message: "Type item numbers, such as 3, 10-12." }
-  @tour.listed(parsed) catch refusal { fail Problem { message: refusal.message() } }
+  @tour.listed(parsed) catch refusal { fail refusal.problem() }
 }
 
 fn read_item(entry: CorrectionEntry) -> Item {

@@ -2,6 +2,7 @@
 import time
 import ./customs_list { Corrections, CustomsList, Number, Packing }
 import ./names { Name }
+import ./refusal { Refusal }
 
 pub type Mode = truck | air
 pub data Vehicle { name: Name, mode: Mode }
@@ -178,34 +179,6 @@ proof fn last_entry_decides(home: Name, crossings: [Crossing], number: Number, e
 
   if crossings.size > 0 and entry != some(crossings.size - 1) {
     last_entry_decides(home, crossings[..crossings.size - 1], number, entry)
-  }
-}
-
-pub type Refusal =
-  | same_country
-  | nothing_declared
-  | not_listed(Number)
-  | elsewhere(Number, Name)
-  | in_two_vehicles(Number)
-  | already_void(DeclarationId)
-  | declared_later(DeclarationId)
-  | in_force(DeclarationId)
-  | replaced(DeclarationId)
-  | totals_too_large
-
-pub fn Refusal.message(self) -> Text {
-  match self {
-    :same_country => "A crossing has to be between two countries."
-    :nothing_declared => "Nothing is loaded."
-    :not_listed(number) => "Item {number} isn't on the customs list."
-    :elsewhere(number, country) =>
-      "Item {number} can't leave from here: it was last recorded in {country}."
-    :in_two_vehicles(number) => "Item {number} is in two vehicles."
-    :already_void(id) => "Declaration {id.number()} is already void."
-    :declared_later(id) => "Void {id.number()} first: it's later, and has some of the same items."
-    :in_force(id) => "Declaration {id.number()} is in force. Only a void one can be issued again."
-    :replaced(id) => "Declaration {id.number()} has already been replaced."
-    :totals_too_large => "That would make the list's totals too large."
   }
 }
 

@@ -6,10 +6,11 @@ import ./customs_list {
 }
 import ./form { Form, has_one_each }
 import ./ledger {
-  Border, Crossing, Declaration, DeclarationId, Ledger, Refusal, continues, country_after, may_void,
+  Border, Crossing, Declaration, DeclarationId, Ledger, continues, country_after, may_void,
 }
 import ./names { Name }
 import ./ranges { Range }
+import ./refusal { Refusal }
 
 pub type Tour {
   pub readonly ledger: Ledger,
