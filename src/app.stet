@@ -68,7 +68,8 @@ pub fn App.new(folder: Path, tour: Tour) -> App {
   App { folder, overview: Frozen.of(Overview.new(tour)), tour: Frozen.of(tour) }
 }
 
-// Every change to the tour goes through here, and is shown only once it's saved.
+// Every change to the tour goes through here, and is shown only once it's saved. That also closes
+// the dialog that asked for it.
 fn App.change(edit self, apply: fn(edit Tour) fails Refusal) {
   // What's saved has all of the earlier crossings, whatever `apply` does.
   claim before folder.save(place, saved, replaced) {
@@ -89,7 +90,7 @@ fn App.change(edit self, apply: fn(edit Tour) fails Refusal) {
   folder.save(@folder, changed, replacing: @tour.value) catch e { fail @failed_save(e) }
   @overview = Frozen.of(Overview.new(changed))
   @tour = Frozen.of(changed)
-  @clear_messages()
+  @close_dialog()
 }
 
 // A dialog's earlier try may have been kept even if this one wrote nothing. The advice comes first,
@@ -128,15 +129,13 @@ pub fn App.submit(edit self) {
       :load_rest(choice) => @load_rest(choice)
       :exception(entry) => @set_exception(entry)
       :repack(entry) => @repack(entry)
-      :correct(entry) => return @correct(entry)
+      :correct(entry) => @correct(entry)
       :clear_form => @clear_form()
-      :complete => return @complete()
-      :void_reason(entry) => return @open(:void(entry.id, read_name(entry.reason, "reason")))
-      :void(id, reason) => return @void(id, reason)
+      :complete => @complete()
+      :void_reason(entry) => @open(:void(entry.id, read_name(entry.reason, "reason")))
+      :void(id, reason) => @void(id, reason)
       :reissue(id) => @reissue(id)
     }
-
-    @close_dialog()
   } catch e {
     @report(e)
   }
@@ -268,9 +267,7 @@ fn App.correct(edit self, entry: CorrectionEntry) {
 
   item = read_item(entry)
   @change((edit tour) => tour.correct(entry.number, item))
-  @close_dialog()
-  @notice = "Item {entry.number} is corrected."
-  _ = @write_pages()
+  @publish("Item {entry.number} is corrected.")
 }
 
 fn App.clear_form(edit self) {
@@ -293,10 +290,11 @@ pub fn App.ask_to_complete(edit self) {
 
 fn App.complete(edit self) {
   @change((edit tour) => tour.complete())
-  @close_dialog()
   (@selected_case, @selected_declaration) = (0, 0)
-  @notice = "Crossing {@tour.ledger.crossings.size} is complete."
-  if @write_pages() { @notice.add(" Its pages are in the folder declarations.") }
+  @publish(
+    "Crossing {@tour.ledger.crossings.size} is complete.",
+    if_written: " Its pages are in the folder declarations.",
+  )
 }
 
 pub fn App.ask_to_void(edit self, id: DeclarationId) {
@@ -307,9 +305,10 @@ pub fn App.ask_to_void(edit self, id: DeclarationId) {
 
 fn App.void(edit self, id: DeclarationId, reason: Name) {
   @change((edit tour) => tour.void(id, reason))
-  @close_dialog()
-  @notice = "Declaration {id.number()} is void."
-  if @write_pages() { @notice.add(" Its notice is in the folder declarations.") }
+  @publish(
+    "Declaration {id.number()} is void.",
+    if_written: " Its notice is in the folder declarations.",
+  )
 }
 
 pub fn App.ask_to_reissue(edit self, id: DeclarationId) {
@@ -325,6 +324,12 @@ pub fn App.ask_to_reissue(edit self, id: DeclarationId) {
 fn App.reissue(edit self, id: DeclarationId) {
   @change((edit tour) => tour.reissue(id))
   (@tab, @selected_case) = (crossing_tab, 0)
+}
+
+// Says that a change was made, and writes the pages that follow from it. The change stands even if
+// they can't be written.
+fn App.publish(edit self, done: Str, if_written: Str = "") {
+  @notice = if @write_pages() { done + if_written } else { done }
 }
 
 // Returns whether all of the pages are now in the folder.
