@@ -17,18 +17,18 @@ pub fn numbers(ledger: Ledger) -> List<Number> {
   ledger.list.items.keys().filter(number => ledger.country_of(number) != ledger.list.home)
 }
 
-// What a customs office would count: the item's entries into its country, less its exits.
-spec fn unmatched_entries(crossings: [Crossing], number: Number, country: Name) -> Int {
+// What a customs office would count: the item's arrivals in its country, less its exits.
+spec fn unmatched_arrivals(crossings: [Crossing], number: Number, country: Name) -> Int {
   crossings.count(crossing => crossing.border.to == country and crossing.carries(number))
     - crossings.count(crossing => crossing.border.from == country and crossing.carries(number))
 }
 
-// No foreign customs office can have an open entry for an item unless it's shown as being there,
+// No foreign customs office can be waiting for an item to leave unless it's shown as being there,
 // and none sees an item leave more often than it came.
 pub proof fn customs_agree(ledger: Ledger, number: Number, country: Name) {
   require country != ledger.list.home
 
-  claim unmatched_entries(ledger.crossings, number, country)
+  claim unmatched_arrivals(ledger.crossings, number, country)
     == if ledger.country_of(number) == country { 1 } else { 0 }
 
   customs_agree_so_far(ledger, ledger.crossings.size, number, country)
@@ -37,7 +37,7 @@ pub proof fn customs_agree(ledger: Ledger, number: Number, country: Name) {
 proof fn customs_agree_so_far(ledger: Ledger, count: Size, number: Number, country: Name) {
   require country != ledger.list.home, count <= ledger.crossings.size
 
-  claim unmatched_entries(ledger.crossings[..count], number, country)
+  claim unmatched_arrivals(ledger.crossings[..count], number, country)
     == if country_after(ledger.list.home, ledger.crossings[..count], number) == country {
       1
     } else {
@@ -52,7 +52,7 @@ proof fn customs_agree_so_far(ledger: Ledger, count: Size, number: Number, count
 
 // The items that one crossing took abroad and that are still there. `left_behind_by` is the first
 // crossing in force that left that country after they came. Both are positions in the ledger.
-pub data Stay { entry: Size, left_behind_by: Size?, numbers: List<Number> }
+pub data Stay { arrival: Size, left_behind_by: Size?, numbers: List<Number> }
 
 // Groups the items that are abroad, with those that were left behind first.
 pub fn stays(ledger: Ledger) -> List<Stay> {
@@ -68,27 +68,27 @@ pub fn stays(ledger: Ledger) -> List<Stay> {
 
   // It's under the crossing that last carried it, and so under the country that it's in.
   claim every stay in result {
-    stay.entry < ledger.crossings.size
+    stay.arrival < ledger.crossings.size
       and not stay.numbers.is_empty()
       and every number in stay.numbers {
-        ledger.last_entry(number) == some(stay.entry)
-          and ledger.country_of(number) == ledger.crossings[stay.entry].border.to
+        ledger.last_arrival(number) == some(stay.arrival)
+          and ledger.country_of(number) == ledger.crossings[stay.arrival].border.to
       }
   }
 
-  claim every stay in result { is_next_exit(ledger, stay.entry, stay.left_behind_by) }
+  claim every stay in result { is_next_exit(ledger, stay.arrival, stay.left_behind_by) }
 
   // Nothing is marked as missing a crossing that's dated before it came.
   claim every stay in result {
     if stay.left_behind_by is some(exit) {
-      ledger.crossings[exit].border.date >= ledger.crossings[stay.entry].border.date
+      ledger.crossings[exit].border.date >= ledger.crossings[stay.arrival].border.date
     }
   }
 
-  groups = by_entry(ledger)
-  unsorted = groups.map((entry, group) => Stay {
-    entry,
-    left_behind_by: next_exit(ledger, entry),
+  groups = by_arrival(ledger)
+  unsorted = groups.map((arrival, group) => Stay {
+    arrival: arrival,
+    left_behind_by: next_exit(ledger, arrival),
     numbers: group,
   })
 
@@ -97,27 +97,27 @@ pub fn stays(ledger: Ledger) -> List<Stay> {
       == groups.entry_list().sum(group => group.value.count_of(number))
   }
 
-  unsorted.sorted_by(stay => (stay.left_behind_by is none, stay.entry))
+  unsorted.sorted_by(stay => (stay.left_behind_by is none, stay.arrival))
 }
 
-fn by_entry(ledger: Ledger) -> Map<Size, List<Number>> {
+fn by_arrival(ledger: Ledger) -> Map<Size, List<Number>> {
   claim every number: Number {
     result.entry_list().sum(group => group.value.count_of(number))
       == numbers(ledger).count_of(number)
   }
 
-  claim every entry, group in result {
-    entry < ledger.crossings.size
+  claim every arrival, group in result {
+    arrival < ledger.crossings.size
       and not group.is_empty()
-      and every number in group { ledger.last_entry(number) == some(entry) }
+      and every number in group { ledger.last_arrival(number) == some(arrival) }
   }
 
   away = numbers(ledger)
-  groups = away.group_by(number => entry_of(ledger, number))
+  groups = away.group_by(number => arrival_of(ledger, number))
   prove every number: Number {
     groups.entry_list().sum(group => group.value.count_of(number)) == away.count_of(number)
   } by {
-    sum_by_groups(away, other => entry_of(ledger, other), groups, other => if other == number {
+    sum_by_groups(away, other => arrival_of(ledger, other), groups, other => if other == number {
       1
     } else {
       0
@@ -127,44 +127,44 @@ fn by_entry(ledger: Ledger) -> Map<Size, List<Number>> {
   groups
 }
 
-fn entry_of(ledger: Ledger, number: Number) -> Size {
-  ledger.last_entry(number) else panic("an item that's abroad has traveled")
+fn arrival_of(ledger: Ledger, number: Number) -> Size {
+  ledger.last_arrival(number) else panic("an item that's abroad has traveled")
 }
 
-// **Left behind.** `exit` is the first crossing to leave behind what came on `entry`, by date, turn
-// and number, or none if there isn't one.
-pub spec fn is_next_exit(ledger: Ledger, entry: Size, exit: Size?) -> Bool {
+// **Left behind.** `exit` is the first crossing to leave behind what came on `arrival`, by date,
+// turn and number, or none if there isn't one.
+pub spec fn is_next_exit(ledger: Ledger, arrival: Size, exit: Size?) -> Bool {
   if exit is some(first) {
-    leaves_behind(ledger, first, entry) and every at in 0..ledger.crossings.size {
-      if leaves_behind(ledger, at, entry) {
+    leaves_behind(ledger, first, arrival) and every at in 0..ledger.crossings.size {
+      if leaves_behind(ledger, at, arrival) {
         (ledger.crossings[first].border.date, ledger.turns[first], first)
           <= (ledger.crossings[at].border.date, ledger.turns[at], at)
       }
     }
   } else {
-    every at in 0..ledger.crossings.size { not leaves_behind(ledger, at, entry) }
+    every at in 0..ledger.crossings.size { not leaves_behind(ledger, at, arrival) }
   }
 }
 
-// `exit` is in force, and leaves the country that `entry` entered, on a later date or on the same
+// `exit` is in force, and leaves the country that `arrival` entered, on a later date or on the same
 // date in a later turn.
-spec fn leaves_behind(ledger: Ledger, exit: Size, entry: Size) -> Bool {
+spec fn leaves_behind(ledger: Ledger, exit: Size, arrival: Size) -> Bool {
   going = ledger.crossings.get(exit) else return false
-  coming = ledger.crossings.get(entry) else return false
+  coming = ledger.crossings.get(arrival) else return false
   going.border.from == coming.border.to
     and (any declaration in going.declarations { declaration.void_reason is none })
     and (going.border.date > coming.border.date
-      or (going.border.date == coming.border.date and ledger.turns[exit] > ledger.turns[entry]))
+      or (going.border.date == coming.border.date and ledger.turns[exit] > ledger.turns[arrival]))
 }
 
-fn next_exit(ledger: Ledger, entry: Size) -> Size? {
-  require entry < ledger.crossings.size
-  claim is_next_exit(ledger, entry, result)
+fn next_exit(ledger: Ledger, arrival: Size) -> Size? {
+  require arrival < ledger.crossings.size
+  claim is_next_exit(ledger, arrival, result)
 
   exits = ledger.positions().filter(at => {
     ledger.crossings[at].is_in_force()
-      and ledger.crossings[at].border.from == ledger.crossings[entry].border.to
-      and ledger.time_of(at) > ledger.time_of(entry)
+      and ledger.crossings[at].border.from == ledger.crossings[arrival].border.to
+      and ledger.time_of(at) > ledger.time_of(arrival)
   })
 
   exits.min_by(at => (ledger.time_of(at), at))
@@ -173,33 +173,33 @@ fn next_exit(ledger: Ledger, entry: Size) -> Size? {
 // Returns the latest reason that was given for an item's not traveling since it came. That goes by
 // turn and then number, whatever the dates.
 pub fn Stay.note(self, ledger: Ledger, number: Number) -> Name? {
-  require @entry < ledger.crossings.size
+  require @arrival < ledger.crossings.size
   claim (result is none)
-    == every at in 0..ledger.crossings.size { not has_later_note(ledger, at, @entry, number) }
+    == every at in 0..ledger.crossings.size { not has_later_note(ledger, at, @arrival, number) }
 
   claim result is none or any at in 0..ledger.crossings.size {
     result == ledger.crossings[at].note(number)
-      and has_later_note(ledger, at, @entry, number)
+      and has_later_note(ledger, at, @arrival, number)
       and every other in 0..ledger.crossings.size {
-        if has_later_note(ledger, other, @entry, number) {
+        if has_later_note(ledger, other, @arrival, number) {
           (ledger.turns[other], other) <= (ledger.turns[at], at)
         }
       }
   }
 
   // This runs for every item, so it goes backward and only looks up a note that would be later.
-  var latest: Size? = none, turn = ledger.turns[@entry]
+  var latest: Size? = none, turn = ledger.turns[@arrival]
   for at in reverse 0..ledger.crossings.size {
     invariant if latest is some(found) {
       at <= found < ledger.crossings.size
-        and has_later_note(ledger, found, @entry, number)
+        and has_later_note(ledger, found, @arrival, number)
         and turn == ledger.turns[found]
     } else {
-      turn == ledger.turns[@entry]
+      turn == ledger.turns[@arrival]
     }
 
     invariant every done in at..ledger.crossings.size {
-      if has_later_note(ledger, done, @entry, number) {
+      if has_later_note(ledger, done, @arrival, number) {
         latest is some(found) and (ledger.turns[done], done) <= (turn, found)
       }
     }
@@ -212,8 +212,8 @@ pub fn Stay.note(self, ledger: Ledger, number: Number) -> Name? {
   ledger.crossings[try latest].note(number)
 }
 
-spec fn has_later_note(ledger: Ledger, at: Size, entry: Size, number: Number) -> Bool {
-  ledger.turns[at] > ledger.turns[entry] and ledger.crossings[at].note(number) is not none
+spec fn has_later_note(ledger: Ledger, at: Size, arrival: Size, number: Number) -> Bool {
+  ledger.turns[at] > ledger.turns[arrival] and ledger.crossings[at].note(number) is not none
 }
 
 // **Paperwork moves no mark.** An item still came over the same border, is left behind just if it
@@ -223,17 +223,17 @@ pub proof fn issuing_again_keeps_marks(
   earlier: Ledger,
   id: DeclarationId,
   number: Number,
-  entry: Size,
+  arrival: Size,
 ) {
-  require is_issued_again(later, earlier, id), earlier.last_entry(number) == some(entry)
+  require is_issued_again(later, earlier, id), earlier.last_arrival(number) == some(arrival)
 
   spec count = earlier.crossings.size
-  spec new_entry = if earlier.declaration(id).items.has(number) { count } else { entry }
-  claim later.last_entry(number) == some(new_entry)
-  claim later.crossings[new_entry].border == earlier.crossings[entry].border
-  claim (next_exit(later, new_entry) is none) == (next_exit(earlier, entry) is none)
-  claim Stay { entry: new_entry, left_behind_by: none, numbers: [] }.note(later, number)
-    == Stay { entry, left_behind_by: none, numbers: [] }.note(earlier, number)
+  spec new_entry = if earlier.declaration(id).items.has(number) { count } else { arrival }
+  claim later.last_arrival(number) == some(new_entry)
+  claim later.crossings[new_entry].border == earlier.crossings[arrival].border
+  claim (next_exit(later, new_entry) is none) == (next_exit(earlier, arrival) is none)
+  claim Stay { arrival: new_entry, left_behind_by: none, numbers: [] }.note(later, number)
+    == Stay { arrival: arrival, left_behind_by: none, numbers: [] }.note(earlier, number)
 
   prove every at in 0..count {
     is_voided_in(later.crossings[..count], earlier, id)
@@ -241,23 +241,23 @@ pub proof fn issuing_again_keeps_marks(
       and later.turns[at] == earlier.turns[at]
   }
 
-  prove if earlier.declaration(id).items.has(number) { entry == id.crossing_at } by {
+  prove if earlier.declaration(id).items.has(number) { arrival == id.crossing_at } by {
     prove earlier.crossings[id.crossing_at].carries(number)
-    prove every at in 0..earlier.crossings[entry].declarations.size {
-      not stands_in_way(earlier, DeclarationId { crossing_at: entry, vehicle_at: at }, id)
+    prove every at in 0..earlier.crossings[arrival].declarations.size {
+      not stands_in_way(earlier, DeclarationId { crossing_at: arrival, vehicle_at: at }, id)
     }
   }
 
-  prove later.crossings[new_entry].border == earlier.crossings[entry].border
+  prove later.crossings[new_entry].border == earlier.crossings[arrival].border
 
   // The new crossing leaves behind just what the old one did.
-  prove leaves_behind(later, count, new_entry) == leaves_behind(earlier, id.crossing_at, entry)
+  prove leaves_behind(later, count, new_entry) == leaves_behind(earlier, id.crossing_at, arrival)
   prove every at in 0..count {
-    if leaves_behind(later, at, new_entry) { leaves_behind(earlier, at, entry) }
+    if leaves_behind(later, at, new_entry) { leaves_behind(earlier, at, arrival) }
   }
 
   prove every at in 0..count {
-    if at != id.crossing_at and leaves_behind(earlier, at, entry) {
+    if at != id.crossing_at and leaves_behind(earlier, at, arrival) {
       leaves_behind(later, at, new_entry)
     }
   }
@@ -265,13 +265,13 @@ pub proof fn issuing_again_keeps_marks(
   // The reason for voiding isn't from a later turn than the items that it's about.
   prove not has_later_note(later, count, new_entry, number)
   prove every at in 0..count {
-    if earlier.turns[at] > earlier.turns[entry] {
+    if earlier.turns[at] > earlier.turns[arrival] {
       later.crossings[at].note(number) == earlier.crossings[at].note(number)
     }
   }
 
   prove every at in 0..count {
-    has_later_note(later, at, new_entry, number) == has_later_note(earlier, at, entry, number)
+    has_later_note(later, at, new_entry, number) == has_later_note(earlier, at, arrival, number)
   }
 }
 

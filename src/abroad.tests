@@ -23,9 +23,9 @@ test "what a crossing left behind comes first" {
   ])
 
   expect stays(ledger) == [
-    Stay { entry: 1, left_behind_by: 2, numbers: [1, 4] },
-    Stay { entry: 0, left_behind_by: none, numbers: [7] },
-    Stay { entry: 2, left_behind_by: none, numbers: [2] },
+    Stay { arrival: 1, left_behind_by: 2, numbers: [1, 4] },
+    Stay { arrival: 0, left_behind_by: none, numbers: [7] },
+    Stay { arrival: 2, left_behind_by: none, numbers: [2] },
   ]
 }
 
@@ -36,7 +36,7 @@ test "an exit from an earlier visit doesn't count for a later one" {
     crossing("UK", "France", [[1]]),
   ])
 
-  expect stays(ledger) == [Stay { entry: 2, left_behind_by: none, numbers: [1] }]
+  expect stays(ledger) == [Stay { arrival: 2, left_behind_by: none, numbers: [1] }]
   expect stays(ledger)[0].note(ledger, 1) is none
 }
 
@@ -47,7 +47,7 @@ test "the reason for staying is kept through later crossings" {
     crossing("Spain", "UK", [[1]]),
   ])
 
-  expect stays(ledger) == [Stay { entry: 0, left_behind_by: 1, numbers: [2] }]
+  expect stays(ledger) == [Stay { arrival: 0, left_behind_by: 1, numbers: [2] }]
   expect stays(ledger)[0].note(ledger, 2) == "being mended"
 }
 
@@ -58,16 +58,16 @@ test "a later reason replaces an earlier one" {
     Crossing { ..crossing("France", "UK", [[3]]), notes: Map.of_pairs([(2, "lent")]) },
   ])
 
-  expect stays(ledger)[0] == Stay { entry: 0, left_behind_by: 1, numbers: [2] }
+  expect stays(ledger)[0] == Stay { arrival: 0, left_behind_by: 1, numbers: [2] }
   expect stays(ledger)[0].note(ledger, 2) == "lent"
 }
 
 test "a crossing leaves things behind only while it has a declaration in force" {
   var ledger = after([crossing("UK", "France", [[1, 2]]), crossing("France", "Spain", [[1], [2]])])
   ledger.void(id(2, 2), "fog")
-  expect stays(ledger)[0] == Stay { entry: 0, left_behind_by: 1, numbers: [2] }
+  expect stays(ledger)[0] == Stay { arrival: 0, left_behind_by: 1, numbers: [2] }
   ledger.void(id(2, 1), "strike")
-  expect stays(ledger) == [Stay { entry: 0, left_behind_by: none, numbers: [1, 2] }]
+  expect stays(ledger) == [Stay { arrival: 0, left_behind_by: none, numbers: [1, 2] }]
 }
 
 test "the reason for voiding is the note on a declaration's items, and other notes stay" {
@@ -162,7 +162,7 @@ fn marks(ledger: Ledger) -> Map<Number, (Border, Border?, Name?)> {
   for stay in stays(ledger) {
     missed = stay.left_behind_by.map(exit => copy ledger.crossings[exit].border)
     for number in stay.numbers {
-      found[number] = (ledger.crossings[stay.entry].border, missed, stay.note(ledger, number))
+      found[number] = (ledger.crossings[stay.arrival].border, missed, stay.note(ledger, number))
     }
   }
 

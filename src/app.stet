@@ -17,26 +17,26 @@ const crossing_tab = 0
 
 // A dialog holds what has been typed into it so far.
 pub type Dialog =
-  | border(BorderEntry)
-  | add_vehicle(VehicleEntry)
+  | border(BorderInput)
+  | add_vehicle(VehicleInput)
   | drop_vehicle(Choice)
   | load_rest(Choice)
-  | exception(ExceptionEntry)
-  | repack(RepackEntry)
-  | correct(CorrectionEntry)
+  | exception(ExceptionInput)
+  | repack(RepackInput)
+  | correct(CorrectionInput)
   | clear_form
   | complete
-  | void_reason(VoidEntry)
+  | void_reason(VoidInput)
   | void(DeclarationId, Name)
   | reissue(DeclarationId)
 
-pub data BorderEntry { from: Text, to: Text = "", date: Text = "" }
-pub data VehicleEntry { mode: Mode, name: Text = "" }
+pub data BorderInput { from: Text, to: Text = "", date: Text = "" }
+pub data VehicleInput { mode: Mode, name: Text = "" }
 pub data Choice { selected: Size = 0 }
-pub data ExceptionEntry { numbers: Text, choice: Choice = Choice {}, note: Text = "" }
-pub data RepackEntry { numbers: Text, case: Text = "" }
-pub data CorrectionEntry { number: Number, description: Text, weight: Text, value: Text }
-pub data VoidEntry { id: DeclarationId, reason: Text = "" }
+pub data ExceptionInput { numbers: Text, choice: Choice = Choice {}, note: Text = "" }
+pub data RepackInput { numbers: Text, case: Text = "" }
+pub data CorrectionInput { number: Number, description: Text, weight: Text, value: Text }
+pub data VoidInput { id: DeclarationId, reason: Text = "" }
 
 // The state is copied at every key, so its large parts are shared.
 pub type App {
@@ -123,16 +123,16 @@ pub fn App.submit(edit self) {
   dialog = @dialog else return
   {
     match dialog {
-      :border(entry) => @set_border(entry)
-      :add_vehicle(entry) => @add_vehicle(entry)
+      :border(input) => @set_border(input)
+      :add_vehicle(input) => @add_vehicle(input)
       :drop_vehicle(choice) => @drop_vehicle(choice)
       :load_rest(choice) => @load_rest(choice)
-      :exception(entry) => @set_exception(entry)
-      :repack(entry) => @repack(entry)
-      :correct(entry) => @correct(entry)
+      :exception(input) => @set_exception(input)
+      :repack(input) => @repack(input)
+      :correct(input) => @correct(input)
       :clear_form => @clear_form()
       :complete => @complete()
-      :void_reason(entry) => @open(:void(entry.id, read_name(entry.reason, "reason")))
+      :void_reason(input) => @open(:void(input.id, read_name(input.reason, "reason")))
       :void(id, reason) => @void(id, reason)
       :reissue(id) => @reissue(id)
     }
@@ -142,26 +142,26 @@ pub fn App.submit(edit self) {
 }
 
 // A new crossing most likely starts where the last one in force ended.
-pub fn App.border_entry(self) -> BorderEntry {
+pub fn App.border_input(self) -> BorderInput {
   if @tour.form.border is some(border) {
-    return BorderEntry { from: border.from, to: border.to, date: "{border.date}" }
+    return BorderInput { from: border.from, to: border.to, date: "{border.date}" }
   }
 
-  BorderEntry { from: @tour.ledger.latest_country() }
+  BorderInput { from: @tour.ledger.latest_country() }
 }
 
-fn App.set_border(edit self, entry: BorderEntry) {
+fn App.set_border(edit self, input: BorderInput) {
   known = @tour.countries()
-  from = names.as_known(read_name(entry.from, "country that's being left"), known)
-  to = names.as_known(read_name(entry.to, "country that's being entered"), known + [from])
+  from = names.as_known(read_name(input.from, "country that's being left"), known)
+  to = names.as_known(read_name(input.to, "country that's being entered"), known + [from])
   if from == to { fail Refusal.same_country.problem() }
-  date = time.Date.parse(entry.date.trim())
+  date = time.Date.parse(input.date.trim())
     else fail Problem { message: "Type a real date, as YYYY-MM-DD." }
   @change((edit tour) => tour.form.border = Border { date, from, to })
 }
 
-fn App.add_vehicle(edit self, entry: VehicleEntry) {
-  vehicle = Vehicle { name: read_name(entry.name, "vehicle's name"), mode: entry.mode }
+fn App.add_vehicle(edit self, input: VehicleInput) {
+  vehicle = Vehicle { name: read_name(input.name, "vehicle's name"), mode: input.mode }
   @change((edit tour) => tour.form.add_vehicle(vehicle))
 }
 
@@ -227,30 +227,30 @@ pub fn App.exception_choices(self) -> List<Text> {
   choices + ["with their cases (no exception)"]
 }
 
-fn App.set_exception(edit self, entry: ExceptionEntry) {
-  numbers = @read_numbers(entry.numbers)
-  selected = entry.choice.selected
+fn App.set_exception(edit self, input: ExceptionInput) {
+  numbers = @read_numbers(input.numbers)
+  selected = input.choice.selected
   if selected > @tour.form.vehicles.size {
     return @change((edit tour) => for number in numbers { tour.form.clear_exception(number) })
   }
 
   exception = Exception {
     vehicle: if selected == 0 { none } else { @vehicle_at(selected - 1) },
-    note: read_optional_name(entry.note, "note"),
+    note: read_optional_name(input.note, "note"),
   }
 
   @change((edit tour) => for number in numbers { tour.form.set_exception(number, exception) })
 }
 
-fn App.repack(edit self, entry: RepackEntry) {
-  numbers = @read_numbers(entry.numbers)
-  case = read_optional_name(entry.case, "case")
+fn App.repack(edit self, input: RepackInput) {
+  numbers = @read_numbers(input.numbers)
+  case = read_optional_name(input.case, "case")
   @change((edit tour) => tour.repack(numbers, case))
 }
 
-pub fn App.correction_entry(self, number: Number) -> CorrectionEntry {
-  item = @tour.entry(number)
-  CorrectionEntry {
+pub fn App.correction_input(self, number: Number) -> CorrectionInput {
+  item = @tour.details(number)
+  CorrectionInput {
     number,
     description: item.description,
     weight: item.weight.text(),
@@ -258,16 +258,16 @@ pub fn App.correction_entry(self, number: Number) -> CorrectionEntry {
   }
 }
 
-fn App.correct(edit self, entry: CorrectionEntry) {
+fn App.correct(edit self, input: CorrectionInput) {
   claim if fails { identical(self, old self) }
-  claim if succeeds { @tour.is_correction_of(old @tour.value, entry.number) }
+  claim if succeeds { @tour.is_correction_of(old @tour.value, input.number) }
 
   // The list of items abroad is written from the corrected tour.
   claim if succeeds { folder.write_pages(_, @tour.value) called }
 
-  item = read_item(entry)
-  @change((edit tour) => tour.correct(entry.number, item))
-  @publish("Item {entry.number} is corrected.")
+  item = read_item(input)
+  @change((edit tour) => tour.correct(input.number, item))
+  @publish("Item {input.number} is corrected.")
 }
 
 fn App.clear_form(edit self) {
@@ -300,7 +300,7 @@ fn App.complete(edit self) {
 pub fn App.ask_to_void(edit self, id: DeclarationId) {
   @clear_messages()
   if @tour.ledger.refusal_to_void(id) is some(refusal) { return @report(refusal.problem()) }
-  @open(:void_reason(VoidEntry { id }))
+  @open(:void_reason(VoidInput { id }))
 }
 
 fn App.void(edit self, id: DeclarationId, reason: Name) {
@@ -354,11 +354,11 @@ fn App.read_numbers(self, typed: Str) -> List<Number> {
   @tour.listed(parsed) catch refusal { fail refusal.problem() }
 }
 
-fn read_item(entry: CorrectionEntry) -> Item {
-  description = read_name(entry.description, "description")
-  weight = read_amount<Kilograms>(entry.weight) else fail bad_amount("weight", "three")
+fn read_item(input: CorrectionInput) -> Item {
+  description = read_name(input.description, "description")
+  weight = read_amount<Kilograms>(input.weight) else fail bad_amount("weight", "three")
   if weight < 0 { fail Problem { message: "The weight can't be negative." } }
-  value = read_amount<Money>(entry.value) else fail bad_amount("value", "two")
+  value = read_amount<Money>(input.value) else fail bad_amount("value", "two")
   if value < 0 { fail Problem { message: "The value can't be negative." } }
   Item { description, weight, value }
 }

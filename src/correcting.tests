@@ -15,7 +15,7 @@ with Fs, Disk, FileInfo, FileControl = FakeDisk.new(), Log = FakeLog.new()
 const new_harp = "\r{erase}39.25\r{erase}36500\r"
 const new_violin = "{erase}Violin, J.B. Vuillaume, Paris 1856\r\r{erase}190000.5\r"
 
-test "the dialog starts with the item's entry, and the screen follows its correction" {
+test "the dialog starts with the item's details, and the screen follows its correction" {
   var window = Window.demo()
   expect window.press_on(1, "").contains("e\u{a0}correct")
   asked = window.correct(18, "")
@@ -33,7 +33,7 @@ test "the dialog starts with the item's entry, and the screen follows its correc
   expect again.contains("Weight 39.250 ") and again.contains("Value 36500.00 ")
 }
 
-test "the next crossing declares the new entry" {
+test "the next crossing declares the new details" {
   var window = Window.demo()
   _ = window.correct(18, new_harp)
   window.do_steps(1, 4)
@@ -132,7 +132,7 @@ test "a tour from before corrections can be corrected, and keeps its declaration
   expect_harp_corrected_in_spain(edit window)
 }
 
-test "a notice has what was declared, and the declaration that replaces it has the new entry" {
+test "a notice has what was declared, and the declaration that replaces it has the new details" {
   var window = Window.demo()
   window.do_steps(1, 4)
   _ = window.correct(1, new_violin)
@@ -210,7 +210,7 @@ fn Window.make(edit self, corrections: [Correction?]) {
   }
 }
 
-test "the warning names exactly the rows that differ between the entry page and the exit page" (
+test "the warning names exactly the rows that differ between the arrival page and the exit page" (
   at_home: [Correction?; 2],
   before_reissue: [Correction?; 2],
   is_reissued: Bool,
@@ -228,10 +228,10 @@ test "the warning names exactly the rows that differ between the entry page and 
   _ = window.press("cy")
 
   count = if is_reissued { 2 } else { 1 }
-  entry = unpadded_lines(page("00{count}-1-truck.txt"))
+  arrival = unpadded_lines(page("00{count}-1-truck.txt"))
   exit = unpadded_lines(page("00{count + 1}-1-truck.txt"))
   differing = [1, 2, 3]
-    .filter(number => exit.any(row => row.starts_with("{number} ") and not entry.has(row)))
+    .filter(number => exit.any(row => row.starts_with("{number} ") and not arrival.has(row)))
     .map(number => Number(number))
   warning = "Corrected since entering France: {ranges.print(differing)}"
   expect lines_from(screen, "Corrected") == if differing.is_empty() { [] } else { [warning] }
@@ -243,7 +243,7 @@ test "a correction is kept if the list of items abroad can't be written, and w w
   io.remove("tour/still-abroad.txt")
   io.make_folders("tour/still-abroad.txt")
   expect window.correct(18, new_harp).contains("Item 18 is corrected.\nCheck the pages:")
-  expect folder.load("tour").entry(18).weight == 39.25
+  expect folder.load("tour").details(18).weight == 39.25
 
   io.remove("tour/still-abroad.txt")
   expect window.press("w").contains("All of the pages") and abroad_page().contains("338.180 kg")
@@ -252,7 +252,7 @@ test "a correction is kept if the list of items abroad can't be written, and w w
 test "Enter alone keeps any description, however long" (name: Name, repeats: u8) {
   var tour = samples.new_tour()
   description = names.tidy(Name(name.repeat(repeats % 8 + 1)))
-  tour.correct(1, Item { ..tour.entry(1), description })
+  tour.correct(1, Item { ..tour.details(1), description })
   folder.create("tour", tour)
   var window = Window.reopen()
   expect window.correct(1, "\r\r\r").contains("Item 1 is corrected.")

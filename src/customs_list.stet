@@ -18,18 +18,18 @@ pub data CustomsList { holder: Name, home: Name, currency: Name, items: Items }
 // Says which case each item is in. An item that's missing is loose.
 pub type Packing = Map<Number, Name>
 
-// The entries that stand in place of the list's own. The list is kept too, since the declarations
+// The details that stand in place of the list's own. The list is kept too, since the declarations
 // from before a correction are printed from it.
 pub type Corrections = Map<Number, Item>
 
-pub fn entry(items: Items, corrections: Corrections, number: Number) -> read Item {
-  claim entry_of(items, corrections, number) == some(result)
+pub fn details(items: Items, corrections: Corrections, number: Number) -> read Item {
+  claim details_of(items, corrections, number) == some(result)
 
   if corrections.has(number) { corrections[number] } else { items[number] }
 }
 
 // **A correction beats the list.**
-pub spec fn entry_of(items: Items, corrections: Corrections, number: Number) -> Item? {
+pub spec fn details_of(items: Items, corrections: Corrections, number: Number) -> Item? {
   corrections.get(number) else items.get(number)
 }
 
@@ -46,13 +46,13 @@ pub data Totals { count: Size = 0, weight: Kilograms = 0, value: Money = 0 }
 pub fn totals(items: Items, corrections: Corrections, numbers: [Number]) -> Totals {
   // The sums are exact, to the gram and the penny.
   claim result.count == numbers.size
-  claim result.weight.units == numbers.sum(number => grams(entry_of(items, corrections, number)))
-  claim result.value.units == numbers.sum(number => pence(entry_of(items, corrections, number)))
+  claim result.weight.units == numbers.sum(number => grams(details_of(items, corrections, number)))
+  claim result.value.units == numbers.sum(number => pence(details_of(items, corrections, number)))
 
   Totals {
     count: numbers.size,
-    weight: numbers.sum(number => entry(items, corrections, number).weight),
-    value: numbers.sum(number => entry(items, corrections, number).value),
+    weight: numbers.sum(number => details(items, corrections, number).weight),
+    value: numbers.sum(number => details(items, corrections, number).value),
   }
 }
 
@@ -62,10 +62,10 @@ pub fn can_be_totaled(items: Items, corrections: Corrections, numbers: [Number])
 
   var weight: Kilograms = 0, value: Money = 0
   for at, number in numbers {
-    invariant weight.units == numbers[..at].sum(done => grams(entry_of(items, corrections, done)))
-    invariant value.units == numbers[..at].sum(done => pence(entry_of(items, corrections, done)))
+    invariant weight.units == numbers[..at].sum(done => grams(details_of(items, corrections, done)))
+    invariant value.units == numbers[..at].sum(done => pence(details_of(items, corrections, done)))
 
-    item = entry(items, corrections, number)
+    item = details(items, corrections, number)
     weight = weight.checked_add(item.weight) else return false
     value = value.checked_add(item.value) else return false
   }
@@ -74,8 +74,8 @@ pub fn can_be_totaled(items: Items, corrections: Corrections, numbers: [Number])
 }
 
 spec fn totals_fit(items: Items, corrections: Corrections, numbers: [Number]) -> Bool {
-  numbers.sum(number => grams(entry_of(items, corrections, number))) <= Int.max_value()
-    and numbers.sum(number => pence(entry_of(items, corrections, number))) <= Int.max_value()
+  numbers.sum(number => grams(details_of(items, corrections, number))) <= Int.max_value()
+    and numbers.sum(number => pence(details_of(items, corrections, number))) <= Int.max_value()
 }
 
 pub fn weight_text(weight: Kilograms) -> Text { weight.text().with_commas() }

@@ -57,7 +57,7 @@ test "totals are exact" {
   expect weight_text(1234.5) == "1,234.500" and value_text(1234.5) == "1,234.50"
 }
 
-test "a corrected item counts with its new entry" {
+test "a corrected item counts with its new details" {
   (items, _, _) = read_csv("{header}1,A,0.1,0.1,\n2,B,0.2,0.2,\n3,C,1000,1000,\n")
   corrections: Corrections = Map.of_pairs([(2, Item { description: "D", weight: 5, value: 0 })])
   expect totals(items, corrections, [1, 2]) == Totals { count: 2, weight: 5.1, value: 0.1 }
@@ -137,7 +137,7 @@ const amount_parts: List<Text> = [
 
 type Picks = List<u8> where it.size <= 5
 
-// Returns the entry of a list with one row, unless that's refused.
+// Returns the item of a list with one row, unless that's refused.
 fn listed(weight: Str, value: Str) -> Item? {
   (items, _, _) = read_csv("{header}1,Harp,{weight},{value},") catch _ { return none }
   items[1]

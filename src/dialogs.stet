@@ -12,16 +12,16 @@ fn show_dialog(edit app: App) {
     // Only this part scrolls, so that a refusal and the keys are always in sight.
     ui.scroll("fields", takes_focus: action is not none, height: :fit, () => {
       is_submitted = match edit dialog {
-        :border(entry) => border_fields(edit entry, app.tour.countries())
-        :add_vehicle(entry) => field("Name", edit entry.name, "its registration or flight number")
+        :border(input) => border_fields(edit input, app.tour.countries())
+        :add_vehicle(input) => field("Name", edit input.name, "its registration or flight number")
         :drop_vehicle(choice) | :load_rest(choice) =>
           choose("Vehicle", app.tour.form.vehicles.keys(), edit choice.selected)
-        :exception(entry) => exception_fields(edit entry, app.exception_choices())
-        :repack(entry) => repack_fields(edit entry)
-        :correct(entry) => correction_fields(edit entry)
+        :exception(input) => exception_fields(edit input, app.exception_choices())
+        :repack(input) => repack_fields(edit input)
+        :correct(input) => correction_fields(edit input)
         :clear_form => confirm_clear(app)
         :complete => confirm_crossing(app)
-        :void_reason(entry) => field("Reason", edit entry.reason, "such as flight canceled")
+        :void_reason(input) => field("Reason", edit input.reason, "such as flight canceled")
         :void(id, reason) => confirm_void(app, id, reason)
         :reissue(_) => confirm_reissue()
       }
@@ -47,15 +47,15 @@ fn show_dialog(edit app: App) {
 fn dialog_title(dialog: Dialog) -> Text {
   match dialog {
     :border(_) => "Border"
-    :add_vehicle(entry) => if entry.mode is :air { "Add a flight" } else { "Add a truck" }
+    :add_vehicle(input) => if input.mode is :air { "Add a flight" } else { "Add a truck" }
     :drop_vehicle(_) => "Drop a vehicle, with its cases and exceptions"
     :load_rest(_) => "Load all the cases that are waiting"
     :exception(_) => "Exception for this crossing"
     :repack(_) => "Repack"
-    :correct(entry) => "Correct item {entry.number}"
+    :correct(input) => "Correct item {input.number}"
     :clear_form => "Clear the form?"
     :complete => "Complete this crossing?"
-    :void_reason(entry) => "Void declaration {entry.id.number()}"
+    :void_reason(input) => "Void declaration {input.id.number()}"
     :void(id, _) => "Void declaration {id.number()}?"
     :reissue(id) => "Issue declaration {id.number()} again?"
   }
@@ -73,30 +73,30 @@ fn action_at_y(dialog: Dialog) -> Text? {
   }
 }
 
-fn border_fields(edit entry: BorderEntry, countries: [Name]) -> Bool {
-  if field("From", edit entry.from, "the country that's being left") { ui.focus("To") }
-  if field("To", edit entry.to, "the country that's being entered") { ui.focus("Date") }
-  is_entered = field("Date", edit entry.date, "YYYY-MM-DD")
+fn border_fields(edit input: BorderInput, countries: [Name]) -> Bool {
+  if field("From", edit input.from, "the country that's being left") { ui.focus("To") }
+  if field("To", edit input.to, "the country that's being entered") { ui.focus("Date") }
+  is_entered = field("Date", edit input.date, "YYYY-MM-DD")
   ui.text("Countries so far: {countries.join(", ")}", style: faint)
   is_entered
 }
 
-fn exception_fields(edit entry: ExceptionEntry, choices: [Text]) -> Bool {
-  if field("Items", edit entry.numbers, "such as 3, 10-12") { ui.focus("Are") }
-  if choose("Are", choices, edit entry.choice.selected) { ui.focus("Note") }
-  field("Note", edit entry.note, "the reason, if you like")
+fn exception_fields(edit input: ExceptionInput, choices: [Text]) -> Bool {
+  if field("Items", edit input.numbers, "such as 3, 10-12") { ui.focus("Are") }
+  if choose("Are", choices, edit input.choice.selected) { ui.focus("Note") }
+  field("Note", edit input.note, "the reason, if you like")
 }
 
-fn repack_fields(edit entry: RepackEntry) -> Bool {
-  if field("Items", edit entry.numbers, "such as 3, 10-12") { ui.focus("Into case") }
-  field("Into case", edit entry.case, "a new or an existing case, or blank for loose")
+fn repack_fields(edit input: RepackInput) -> Bool {
+  if field("Items", edit input.numbers, "such as 3, 10-12") { ui.focus("Into case") }
+  field("Into case", edit input.case, "a new or an existing case, or blank for loose")
 }
 
-fn correction_fields(edit entry: CorrectionEntry) -> Bool {
+fn correction_fields(edit input: CorrectionInput) -> Bool {
   label_width = "Description ".size
-  if field("Description", edit entry.description, "what it is", label_width) { ui.focus("Weight") }
-  if field("Weight", edit entry.weight, "in kg, such as 39.25", label_width) { ui.focus("Value") }
-  field("Value", edit entry.value, "such as 36500", label_width)
+  if field("Description", edit input.description, "what it is", label_width) { ui.focus("Weight") }
+  if field("Weight", edit input.weight, "in kg, such as 39.25", label_width) { ui.focus("Value") }
+  field("Value", edit input.value, "such as 36500", label_width)
 }
 
 fn confirm_clear(app: App) -> Bool {

@@ -157,28 +157,28 @@ pub fn Ledger.declarations(self, ids: [DeclarationId]) -> List<Declaration> {
 }
 
 // Returns the position of the crossing that brought an item to where it is, if it has traveled.
-pub fn Ledger.last_entry(self, number: Number) -> Size? {
+pub fn Ledger.last_arrival(self, number: Number) -> Size? {
   @crossings.find_last_where(crossing => crossing.carries(number))
 }
 
 pub fn Ledger.country_of(self, number: Number) -> Name {
   claim result == country_after(@list.home, @crossings, number)
 
-  proof last_entry_decides(@list.home, @crossings, number, @last_entry(number))
-  if @last_entry(number) is some(at) { @crossings[at].border.to } else { @list.home }
+  proof last_arrival_decides(@list.home, @crossings, number, @last_arrival(number))
+  if @last_arrival(number) is some(at) { @crossings[at].border.to } else { @list.home }
 }
 
-proof fn last_entry_decides(home: Name, crossings: [Crossing], number: Number, entry: Size?) {
-  require if entry is some(at) { at < crossings.size and crossings[at].carries(number) }
+proof fn last_arrival_decides(home: Name, crossings: [Crossing], number: Number, arrival: Size?) {
+  require if arrival is some(at) { at < crossings.size and crossings[at].carries(number) }
   require every i in 0..crossings.size {
-    if crossings[i].carries(number) { entry is some(at) and i <= at }
+    if crossings[i].carries(number) { arrival is some(at) and i <= at }
   }
 
   claim country_after(home, crossings, number)
-    == if entry is some(at) { crossings[at].border.to } else { home }
+    == if arrival is some(at) { crossings[at].border.to } else { home }
 
-  if crossings.size > 0 and entry != some(crossings.size - 1) {
-    last_entry_decides(home, crossings[..crossings.size - 1], number, entry)
+  if crossings.size > 0 and arrival != some(crossings.size - 1) {
+    last_arrival_decides(home, crossings[..crossings.size - 1], number, arrival)
   }
 }
 

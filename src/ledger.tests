@@ -9,9 +9,9 @@ fn in_france() -> Ledger {
 test "an item is where its last crossing took it, or else at home" {
   var ledger = in_france()
   ledger.record(crossing("France", "Spain", [[2]]))
-  expect ledger.country_of(1) == "France" and ledger.last_entry(1) == 0
-  expect ledger.country_of(2) == "Spain" and ledger.last_entry(2) == 1
-  expect ledger.country_of(3) == "UK" and ledger.last_entry(3) is none
+  expect ledger.country_of(1) == "France" and ledger.last_arrival(1) == 0
+  expect ledger.country_of(2) == "Spain" and ledger.last_arrival(2) == 1
+  expect ledger.country_of(3) == "UK" and ledger.last_arrival(3) is none
 }
 
 test "an item can't leave a country that it isn't in, or leave one twice" {
@@ -34,7 +34,7 @@ test "a crossing needs two countries and something from the list" {
 test "voiding a declaration puts its items back, and no others" {
   var ledger = in_france()
   ledger.void(id(1, 1), "strike")
-  expect ledger.country_of(1) == "UK" and ledger.last_entry(1) is none
+  expect ledger.country_of(1) == "UK" and ledger.last_arrival(1) is none
   expect ledger.country_of(4) == "France"
   expect ledger.void(id(1, 1), "again") fails :already_void(_)
   expect ledger.declaration(id(1, 1)).void_reason == "strike"
@@ -52,7 +52,7 @@ test "the later declarations of its items have to be voided first, from the late
 
   ledger.void(id(1, 1), "strike")
   expect ledger.country_of(1) == "UK" and ledger.country_of(2) == "UK"
-  expect ledger.last_entry(4) == 2
+  expect ledger.last_arrival(4) == 2
 }
 
 test "a crossing shares the turn of what it replaces, if the countries and the date are the same" {

@@ -49,7 +49,7 @@ test "issuing an old declaration again doesn't mark what came after it" {
   ]
 }
 
-// The scores' entry into France is only recorded once the cases are in Spain.
+// The scores' arrival in France is only recorded once the cases are in Spain.
 fn with_late_scores(date: Str) -> Window {
   var window = Window.demo()
   window.do_steps(1, 3)
@@ -58,7 +58,7 @@ fn with_late_scores(date: Str) -> Window {
   window
 }
 
-test "an entry that's recorded late is marked, if it's dated before the others left" {
+test "an arrival that's recorded late is marked, if it's dated before the others left" {
   var window = with_late_scores("2027-03-01")
   expect window.press("").contains("1 item left behind") and window.offers("Spain")
   expect abroad_summary()[1..5] == [
@@ -69,7 +69,7 @@ test "an entry that's recorded late is marked, if it's dated before the others l
   ]
 }
 
-test "an entry that's recorded late isn't marked, if it's dated the day that the others left" {
+test "an arrival that's recorded late isn't marked, if it's dated the day that the others left" {
   var window = with_late_scores("2027-03-04")
   expect not window.press("").contains("left behind") and window.offers("France")
   expect abroad_summary()[5..8]

@@ -424,7 +424,7 @@ fn Model.travel(edit self, edit window: Window, leg: Leg) {
     if voiding is some((pick, reason)) { @take_step(edit window, :void(pick, reason)) }
   }
 
-  expect window.app.border_entry().from == (@trips_in_force().last()?.to else :uk).title
+  expect window.app.border_input().from == (@trips_in_force().last()?.to else :uk).title
 }
 
 // Returns the turn of a paper that this load replaces, with the same countries and date.

@@ -86,8 +86,8 @@ fn declaration_rows(ledger: Ledger) -> List<DeclarationRow> {
 // Says what each vehicle would declare, after the digit that loads it.
 fn load_lines(tour: Tour) -> List<Line> {
   var lines = List<Line>()
-  for at, entry in tour.form.vehicles.entry_list() {
-    vehicle = Vehicle { name: entry.key, mode: entry.value }
+  for at, name in tour.form.vehicles.keys() {
+    vehicle = Vehicle { name, mode: tour.form.vehicles[name] }
     numbers = tour.form.declaration(tour.ledger.list.items, tour.packing, vehicle).items.keys()
     load = if numbers.is_empty() {
       "empty"
@@ -132,8 +132,8 @@ fn warning_lines(tour: Tour, items: [ItemRow]) -> List<Line> {
   staying = items.filter(item => not is_loaded(tour, item) and item.country == border.from)
   early = items.filter(item => {
     is_loaded(tour, item)
-      and tour.ledger.last_entry(item.number) is some(entry)
-      and tour.ledger.crossings[entry].border.date > border.date
+      and tour.ledger.last_arrival(item.number) is some(arrival)
+      and tour.ledger.crossings[arrival].border.date > border.date
   })
 
   corrected = items.filter(item => {

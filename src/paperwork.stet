@@ -2,7 +2,7 @@
 // the list of items still abroad.
 import unicode
 import ./abroad { Stay }
-import ./customs_list { Corrections, CustomsList, Number, entry, totals, value_text, weight_text }
+import ./customs_list { Corrections, CustomsList, Number, details, totals, value_text, weight_text }
 import ./fields { field, lists, ranges_field, says }
 import ./ledger { Border, Declaration, DeclarationId, Ledger, Mode, Vehicle, continues }
 import ./names { Name }
@@ -211,7 +211,7 @@ pub fn abroad_text(ledger: Ledger, corrections: Corrections) -> Text {
 fn stay_section(ledger: Ledger, corrections: Corrections, stay: Stay) -> Text {
   // A stay's items are listed and totaled under its country, which is marked if they were left
   // there.
-  spec country = ledger.crossings[stay.entry].border.to
+  spec country = ledger.crossings[stay.arrival].border.to
   claim result.starts_with(
     if stay.left_behind_by is none { "IN {country}\n" } else { "LEFT BEHIND IN {country}\n" }
   )
@@ -229,8 +229,8 @@ fn stay_section(ledger: Ledger, corrections: Corrections, stay: Stay) -> Text {
 }
 
 fn stay_heading(ledger: Ledger, stay: Stay) -> Text {
-  border = ledger.crossings[stay.entry].border
-  entered = field("Entered", "crossing {stay.entry + 1}, {route(border)}")
+  border = ledger.crossings[stay.arrival].border
+  entered = field("Entered", "crossing {stay.arrival + 1}, {route(border)}")
   exit = stay.left_behind_by else return "IN {border.to}\n{entered}"
   missed = field("Not on", "crossing {exit + 1}, {route(ledger.crossings[exit].border)}")
   "LEFT BEHIND IN {border.to}\n{entered}{missed}"
@@ -265,13 +265,13 @@ fn item_table(list: CustomsList, corrections: Corrections, numbers: [Number]) ->
 }
 
 fn item_rows(list: CustomsList, corrections: Corrections, numbers: [Number]) -> List<List<Text>> {
-  // Below the titles there's one row for each item, with its own entry, as corrected.
+  // Below the titles there's one row for each item, with its own details, as corrected.
   claim result.size == numbers.size + 1
   claim every at, number in numbers {
     spec row = result[at + 1]
     row.size == 4
       and parsed_int(row[0].bytes) == some(number)
-      and customs_list.entry_of(list.items, corrections, number) is some(item)
+      and customs_list.details_of(list.items, corrections, number) is some(item)
       and row[1] == item.description
       and row[2] == weight_text(item.weight)
       and row[3] == value_text(item.value)
@@ -280,7 +280,7 @@ fn item_rows(list: CustomsList, corrections: Corrections, numbers: [Number]) -> 
   var rows = List<List<Text>>()
   rows.push(["No.", "Description", "kg", list.currency])
   for number in numbers {
-    item = entry(list.items, corrections, number)
+    item = details(list.items, corrections, number)
     rows.push(["{number}", item.description, weight_text(item.weight), value_text(item.value)])
   }
 

@@ -52,7 +52,7 @@ test "a correction whose save fails late may have been kept, and can be tried ag
   window.do_steps(1, 4)
   _ = window.correct(1, "\r{erase}7\r")
   screen = window.press_and_fail_late("\r")
-  expect folder.load("tour").entry(1).weight == 7 and screen.contains(doubt)
+  expect folder.load("tour").details(1).weight == 7 and screen.contains(doubt)
 
   expect window.press("\r").contains("Item 1 is corrected.")
   expect abroad_page().contains("22 items, 342.480 kg")

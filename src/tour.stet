@@ -25,22 +25,23 @@ pub fn Tour.new(list: CustomsList, packing: Packing) -> Tour {
   Tour { ledger: Ledger.new(list), packing, form: Form.new() }
 }
 
-// Returns an item's present entry.
-pub fn Tour.entry(self, number: Number) -> read Item {
-  customs_list.entry(@ledger.list.items, @corrections, number)
+// Returns an item's present details.
+pub fn Tour.details(self, number: Number) -> read Item {
+  customs_list.details(@ledger.list.items, @corrections, number)
 }
 
-spec fn Tour.entry_of(self, number: Number) -> Item? {
-  customs_list.entry_of(@ledger.list.items, @corrections, number)
+spec fn Tour.details_of(self, number: Number) -> Item? {
+  customs_list.details_of(@ledger.list.items, @corrections, number)
 }
 
-// Returns whether an item's entry differs from that on the declaration that brought it to where it
-// is.
+// Returns whether an item's details differ from those on the declaration that brought it to where
+// it is.
 pub fn Tour.is_corrected_since_arrival(self, number: Number) -> Bool {
-  at = @ledger.last_entry(number) else return false
+  at = @ledger.last_arrival(number) else return false
   @ledger.crossings[at].declarations.any(declaration => {
     declaration.items.has(number)
-      and customs_list.entry(@ledger.list.items, declaration.corrections, number) != @entry(number)
+      and customs_list.details(@ledger.list.items, declaration.corrections, number)
+        != @details(number)
   })
 }
 
@@ -109,7 +110,7 @@ pub fn Tour.repack(edit self, numbers: [Number], case: Name?) {
   }
 }
 
-// Gives an item a new entry, for the crossings that are still to come.
+// Gives an item new details, for the crossings that are still to come.
 pub fn Tour.correct(edit self, number: Number, item: Item) {
   require @ledger.list.items.has(number)
 
@@ -117,7 +118,7 @@ pub fn Tour.correct(edit self, number: Number, item: Item) {
   claim succeeds == (old self).has_room_for(number, item)
   claim if fails { identical(self, old self) }
   claim if succeeds {
-    @is_correction_of(old self, number) and @entry_of(number) == some(item)
+    @is_correction_of(old self, number) and @details_of(number) == some(item)
   }
 
   var corrections = copy @corrections
@@ -129,23 +130,23 @@ pub fn Tour.correct(edit self, number: Number, item: Item) {
   @corrections = corrections
 }
 
-// The list can still be totaled with this entry in place of the item's present one.
+// The list can still be totaled with these details in place of the item's present ones.
 spec fn Tour.has_room_for(self, number: Number, item: Item) -> Bool {
   numbers = @ledger.list.items.keys()
-  numbers.sum(other => grams(if other == number { item } else { @entry_of(other) }))
+  numbers.sum(other => grams(if other == number { item } else { @details_of(other) }))
       <= Int.max_value()
-    and numbers.sum(other => pence(if other == number { item } else { @entry_of(other) }))
+    and numbers.sum(other => pence(if other == number { item } else { @details_of(other) }))
       <= Int.max_value()
 }
 
-// **Just one entry.** No other item's has changed, and nothing is moved, repacked, loaded or
+// **Just one item.** No other's details have changed, and nothing is moved, repacked, loaded or
 // unloaded.
 pub spec fn Tour.is_correction_of(self, earlier: Tour, number: Number) -> Bool {
   identical(@ledger, earlier.ledger)
     and identical(@packing, earlier.packing)
     and identical(@form, earlier.form)
     and every other: Number {
-      other == number or @entry_of(other) == earlier.entry_of(other)
+      other == number or @details_of(other) == earlier.details_of(other)
     }
 }
 
@@ -235,13 +236,13 @@ pub fn Tour.complete(edit self) {
     }
   }
 
-  // Each item is declared with the entry that it has now, and keeps that entry.
+  // Each item is declared with the details that it has now, and keeps them.
   claim identical(@corrections, old @corrections)
   claim if succeeds {
     @ledger.crossings.last() is some(recorded) and every declaration in recorded.declarations {
       every number in declaration.items {
-        customs_list.entry_of(@ledger.list.items, declaration.corrections, number)
-          == @entry_of(number)
+        customs_list.details_of(@ledger.list.items, declaration.corrections, number)
+          == @details_of(number)
       }
     }
   }

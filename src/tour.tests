@@ -266,10 +266,10 @@ test "a saved form can only replace a void declaration" {
 const tuba = Item { description: "Tuba", weight: 9, value: 4000 }
 const priceless = Item { description: "Relic", weight: 0, value: 92233720368547758.07 }
 
-test "a correction changes one entry, and nothing else" {
+test "a correction changes one item's details, and nothing else" {
   var tour = loaded()
   tour.correct(4, tuba)
-  expect tour.entry(4) == tuba and tour.entry(5) == loaded().entry(5)
+  expect tour.details(4) == tuba and tour.details(5) == loaded().details(5)
   expect tour.ledger == loaded().ledger
   expect tour.packing == loaded().packing and tour.form == loaded().form
   expect Tour.from_json(tour.to_json()) == tour
@@ -298,7 +298,7 @@ test "a correction can take a total to its limit, and not past it" {
   expect tour.correct(5, Item { ..tuba, value: 3400.01 }) fails :totals_too_large
 }
 
-// The list's own entries and this declaration's corrections are too large to add up together.
+// The list's own details and this declaration's corrections are too large to add up together.
 test "a tour reads back with a huge value that the others were corrected to make room for" {
   var tour = loaded()
   for number in [1, 2, 3, 5, 7] { tour.correct(number, Item { ..tuba, value: 0 }) }

@@ -3,7 +3,7 @@
 import extra/term_ui as ui
 import extra/tui { Run, Style }
 import ./app {
-  App, BorderEntry, Choice, CorrectionEntry, Dialog, ExceptionEntry, RepackEntry, VehicleEntry,
+  App, BorderInput, Choice, CorrectionInput, Dialog, ExceptionInput, RepackInput, VehicleInput,
 }
 import ./customs_list { value_text, weight_text }
 import ./ledger { DeclarationId, continues }
@@ -77,8 +77,8 @@ pub fn show(edit app: App) {
 // Draws a list such as "r repack, q quit". The library's help has one row, which is too few.
 fn key_help(keys: Str) {
   var runs = List<Run>()
-  for entry in keys.split_text(", ") {
-    (key, action) = entry.cut(' ')
+  for hint in keys.split_text(", ") {
+    (key, action) = hint.cut(' ')
 
     // Spaces that don't break keep each key beside its words.
     words = " {action else ""}".replace(" ", "\u{a0}")
@@ -138,10 +138,10 @@ fn case_cell(app: App, row: Size, column: Size) -> Text {
 }
 
 fn crossing_keys(edit app: App) {
-  if ui.is_pressed(:char('b')) { app.open(:border(app.border_entry())) }
+  if ui.is_pressed(:char('b')) { app.open(:border(app.border_input())) }
   if ui.is_pressed(:char('n')) { app.open(:clear_form) }
-  if ui.is_pressed(:char('t')) { app.open(:add_vehicle(VehicleEntry { mode: :truck })) }
-  if ui.is_pressed(:char('f')) { app.open(:add_vehicle(VehicleEntry { mode: :air })) }
+  if ui.is_pressed(:char('t')) { app.open(:add_vehicle(VehicleInput { mode: :truck })) }
+  if ui.is_pressed(:char('f')) { app.open(:add_vehicle(VehicleInput { mode: :air })) }
   if ui.is_pressed(:char('d')) { app.open(:drop_vehicle(Choice {})) }
   if ui.is_pressed(:char('a')) { app.open(:load_rest(Choice {})) }
   item_keys(edit app, "")
@@ -184,18 +184,18 @@ fn items_tab(edit app: App) {
   selected = app.overview.items.get(app.selected_item) else return
   number = selected.number
   item_keys(edit app, "{number}")
-  if ui.is_pressed(:char('e')) { app.open(:correct(app.correction_entry(number))) }
+  if ui.is_pressed(:char('e')) { app.open(:correct(app.correction_input(number))) }
 }
 
 // The dialogs start with these numbers typed in.
 fn item_keys(edit app: App, numbers: Str) {
-  if ui.is_pressed(:char('x')) { app.open(:exception(ExceptionEntry { numbers })) }
-  if ui.is_pressed(:char('r')) { app.open(:repack(RepackEntry { numbers })) }
+  if ui.is_pressed(:char('x')) { app.open(:exception(ExceptionInput { numbers })) }
+  if ui.is_pressed(:char('r')) { app.open(:repack(RepackInput { numbers })) }
 }
 
 fn item_cell(app: App, row: Size, column: Size) -> Text {
   number = app.overview.items[row].number
-  item = app.tour.entry(number)
+  item = app.tour.details(number)
   match column {
     0 => "{number}"
     1 => item.description
