@@ -128,7 +128,7 @@ fn happen(edit tour: Tour, event: Event) {
     :travel(trip) => {
       listed = tour.ledger.list.items.keys()
       from = tour.ledger.country_of(listed[trip.start])
-      tour.form.start_next()
+      tour.form.clear()
       tour.form.border = border(from, if trip.to is :home { "UK" } else { trip.to.name }, trip.day)
       for at, (place, reason) in trip.places {
         travels = place is not :stays and tour.ledger.country_of(listed[at]) == from

@@ -13,7 +13,9 @@ import ./tour { Tour }
 
 const no_border = "Press b to enter the border first."
 const advice_in_doubt = "The change may have been kept, so try again or reopen the tour to see"
-const crossing_tab = 0
+
+// The pages of the screen, from left to right.
+pub type Tab = crossing | items | declarations | abroad
 
 // A dialog holds what has been typed into it so far.
 pub type Dialog =
@@ -43,14 +45,15 @@ pub type App {
   folder: Path,
   pub readonly tour: Frozen<Tour>,
   pub readonly overview: Frozen<Overview>,
-  pub tab: Size = crossing_tab,
+  pub tab: Tab = :crossing,
   pub selected_case: Size = 0,
   pub selected_item: Size = 0,
   pub selected_declaration: Size = 0,
   pub dialog: Dialog? = none,
   // Why the last thing that the user asked for wasn't done.
   pub readonly problem: Problem? = none,
-  pub readonly notice: Text = "",
+  // What was just done, such as "Item 3 is corrected."
+  pub readonly success: Text = "",
 }
   // The screen's summary is never that of an earlier tour.
   claim identical(@overview.value, Overview.new(@tour.value))
@@ -104,7 +107,7 @@ fn App.failed_save(self, cause: Problem) -> Problem {
 
 fn App.report(edit self, problem: Problem) { @problem = problem }
 
-fn App.clear_messages(edit self) { (@problem, @notice) = (none, "") }
+fn App.clear_messages(edit self) { (@problem, @success) = (none, "") }
 
 pub fn App.open(edit self, dialog: Dialog) {
   @dialog = dialog
@@ -277,7 +280,7 @@ fn App.clear_form(edit self) {
   claim identical(@tour.form.vehicles, old @tour.form.vehicles)
   claim if succeeds { @tour.form.is_blank() }
 
-  @change((edit tour) => tour.form.start_next())
+  @change((edit tour) => tour.form.clear())
 }
 
 // A completed crossing can't be changed, so this only asks, and only if the ledger would accept it.
@@ -323,13 +326,13 @@ pub fn App.ask_to_reissue(edit self, id: DeclarationId) {
 
 fn App.reissue(edit self, id: DeclarationId) {
   @change((edit tour) => tour.reissue(id))
-  (@tab, @selected_case) = (crossing_tab, 0)
+  (@tab, @selected_case) = (:crossing, 0)
 }
 
 // Says that a change was made, and writes the pages that follow from it. The change stands even if
 // they can't be written.
 fn App.publish(edit self, done: Str, if_written: Str = "") {
-  @notice = if @write_pages() { done + if_written } else { done }
+  @success = if @write_pages() { done + if_written } else { done }
 }
 
 // Returns whether all of the pages are now in the folder.
@@ -346,7 +349,7 @@ pub fn App.write_pages(edit self) -> Bool {
 pub fn App.write_pages_again(edit self) {
   @clear_messages()
   @change((edit _tour) => {}) catch e { return @report(e) }
-  if @write_pages() { @notice = "All of the pages are in the tour's folder." }
+  if @write_pages() { @success = "All of the pages are in the tour's folder." }
 }
 
 fn App.read_numbers(self, typed: Str) -> List<Number> {

@@ -17,15 +17,15 @@ const new_violin = "{erase}Violin, J.B. Vuillaume, Paris 1856\r\r{erase}190000.5
 
 test "the dialog starts with the item's details, and the screen follows its correction" {
   var window = Window.demo()
-  expect window.press_on(1, "").contains("e\u{a0}correct")
+  expect window.press_on(:items, "").contains("e\u{a0}correct")
   asked = window.correct(18, "")
   expect asked.contains("Description Harp, Lyon & Healy 23, no. 14480 ")
   expect asked.contains("Weight 37.000 ") and asked.contains("Value 34000.00 ")
 
   expect window.press(new_harp).contains("Item 18 is corrected.")
   for _ in 0..2 {
-    expect window.press_on(1, "").contains(" 39.250 36,500.00 Harp UK")
-    expect window.press_on(0, "").contains("Harp 18 39.250 UK")
+    expect window.press_on(:items, "").contains(" 39.250 36,500.00 Harp UK")
+    expect window.press_on(:crossing, "").contains("Harp 18 39.250 UK")
     window = Window.reopen()
   }
 
@@ -48,7 +48,8 @@ test "a half-filled form keeps its border and loads, and its totals follow" {
   before = copy window.app.tour.value
   _ = window.correct(1, new_violin)
   expect window.app.tour.form == before.form and window.app.tour.packing == before.packing
-  expect window.press_on(0, "").contains("AF 1281 (by air): 6 items, 46.350 kg, GBP 415,250.50")
+  expect window.press_on(:crossing, "")
+    .contains("AF 1281 (by air): 6 items, 46.350 kg, GBP 415,250.50")
 
   window.do_steps(4, 4)
   expect page("001-2-air.txt").contains("6 items, 46.350 kg, GBP 415,250.50\n")
@@ -112,7 +113,7 @@ fn expect_harp_corrected_in_spain(edit window: Window) {
   expect screen.contains("Item 18 is corrected.") and not screen.contains("Check the pages")
   expect abroad_page().contains("21 items, 334.780 kg, GBP 707,920.50\n")
   expect unpadded_lines(abroad_page()).has("18 Harp, Lyon & Healy 23, no. 14480 39.250 36,500.00")
-  expect window.press_on(3, "").contains("21 items, 334.780 kg, GBP 707,920.50")
+  expect window.press_on(:abroad, "").contains("21 items, 334.780 kg, GBP 707,920.50")
   expect window.press_at("2.1", "").contains("21 items, 332.530 kg, GBP 705,420.50")
 
   io.remove_tree("tour/declarations")
@@ -161,7 +162,7 @@ test "an item that was corrected abroad is warned of as it leaves, and isn't ref
   _ = window.correct(1, "\r\r{erase}1\r")
   _ = window.correct(13, "\r{erase}3.5\r\r")
   for weight in ["7", "6.2"] { _ = window.correct(9, "\r{erase}{weight}\r\r") }
-  _ = window.press_on(0, "b\rUK\r2027-03-04\ra\rx22\r{down}\r\r")
+  _ = window.press_on(:crossing, "b\rUK\r2027-03-04\ra\rx22\r{down}\r\r")
   if each(true, false) {
     return window.complete_with(["Corrected since entering France: 1, 13"])
   }
@@ -171,7 +172,7 @@ test "an item that was corrected abroad is warned of as it leaves, and isn't ref
   expect not page("002-1-truck.txt").contains("Corrected")
 
   _ = window.correct(1, "\r\r{erase}185000\r")
-  _ = window.press_on(0, "b\rFrance\r2027-03-09\r1")
+  _ = window.press_on(:crossing, "b\rFrance\r2027-03-09\r1")
   window.complete_with([])
 }
 
@@ -179,7 +180,7 @@ test "a corrected item that's loaded in another country than the one being left 
   var window = Window.demo()
   window.do_steps(1, 6)
   _ = window.correct(13, "\r{erase}3.5\r\r")
-  screen = window.press_on(0, "b\rUK\r2027-03-09\ra\r")
+  screen = window.press_on(:crossing, "b\rUK\r2027-03-09\ra\r")
   expect screen.contains("last recorded in France: 13") and not screen.contains("Corrected since")
 }
 
@@ -187,7 +188,7 @@ test "all four warnings come in order, and none stops the crossing" {
   var window = Window.demo()
   window.do_steps(1, 4)
   _ = window.correct(1, "\r\r{erase}1\r")
-  lines = lines_from(window.press_on(0, "b\rSpain\r2027-02-28\ra\r"), "")
+  lines = lines_from(window.press_on(:crossing, "b\rSpain\r2027-02-28\ra\r"), "")
   expect lines.join("\n").contains("""
     Staying in France: 22
     Leaving before the date they arrived: 1-21
@@ -220,11 +221,11 @@ test "the warning names exactly the rows that differ between the arrival page an
   set_time_limit(120s)
   var window = Window.new()
   window.make(at_home)
-  _ = window.press_on(0, "b\rFrance\r2027-03-01\rtLorry\r1cy")
+  _ = window.press_on(:crossing, "b\rFrance\r2027-03-01\rtLorry\r1cy")
   window.make(before_reissue)
   if is_reissued { _ = window.press_at("1.1", "vwrong\ryecy") }
   window.make(abroad_too)
-  screen = window.press_on(0, "b\rSpain\r2027-03-04\r1x{held_back}\r\r\r")
+  screen = window.press_on(:crossing, "b\rSpain\r2027-03-04\r1x{held_back}\r\r\r")
   _ = window.press("cy")
 
   count = if is_reissued { 2 } else { 1 }

@@ -1,9 +1,7 @@
 // The form for the next crossing: its border, its vehicles, and what goes in each.
 import json { Json }
 import ./customs_list { Items, Number, Packing }
-import ./ledger {
-  Border, Crossing, Declaration, DeclarationId, Mode, Vehicle, has_one_vehicle_each,
-}
+import ./ledger { Border, Crossing, Declaration, DeclarationId, Mode, Vehicle, no_item_is_repeated }
 import ./names { Name }
 
 // An item that doesn't simply go with its case. With no vehicle, it stays behind.
@@ -34,8 +32,8 @@ pub fn Form.is_blank(self) -> Bool {
   @border is none and @loads.is_empty() and @exceptions.is_empty() and @replacing.is_empty()
 }
 
-// Clears the form for the next crossing, which likely has the same vehicles.
-pub fn Form.start_next(edit self) {
+// Leaves just the vehicles, since they're likely to be used again.
+pub fn Form.clear(edit self) {
   claim identical(@vehicles, old @vehicles)
   claim @border is none and @loads.is_empty() and @exceptions.is_empty() and @replacing.is_empty()
 
@@ -106,8 +104,8 @@ spec fn only_moves_item(later: Form, earlier: Form, number: Number) -> Bool {
 
 // Empties the form, and loads it as these declarations were loaded, with today's packing.
 pub fn Form.fill_from(edit self, items: Items, packing: Packing, declarations: [Declaration]) {
-  claim if has_one_vehicle_each(declarations) { @holds_exactly(items, packing, declarations) }
-  claim if has_one_vehicle_each(declarations) {
+  claim if no_item_is_repeated(declarations) { @holds_exactly(items, packing, declarations) }
+  claim if no_item_is_repeated(declarations) {
     every declaration in declarations { @has_cases_of(packing, declaration) }
   }
 
@@ -117,7 +115,7 @@ pub fn Form.fill_from(edit self, items: Items, packing: Packing, declarations: [
     exception.note is none and exception.vehicle != @vehicle_of_case(packing, number)
   }
 
-  @start_next()
+  @clear()
   var wanted = Map<Number, Name>()
   for at, declaration in declarations {
     invariant every number, vehicle in wanted {
@@ -130,7 +128,7 @@ pub fn Form.fill_from(edit self, items: Items, packing: Packing, declarations: [
       every number in done.items { wanted.has(number) }
     }
 
-    invariant if has_one_vehicle_each(declarations) {
+    invariant if no_item_is_repeated(declarations) {
       every done in declarations[..at] { @has_cases_of(packing, done) }
     }
 
@@ -290,7 +288,7 @@ pub spec fn Form.names_cases(self, packing: Packing, declaration: Declaration) -
 }
 
 // **One declaration each.** No vehicle has two, and none that's empty has one.
-pub spec fn has_one_each(declarations: [Declaration]) -> Bool {
+pub spec fn no_vehicle_is_empty_or_repeated(declarations: [Declaration]) -> Bool {
   every i in 0..declarations.size {
     not declarations[i].items.is_empty()
       and every j in 0..i { declarations[j].vehicle.name != declarations[i].vehicle.name }
@@ -313,7 +311,7 @@ pub fn Form.declarations(self, items: Items, packing: Packing) -> List<Declarati
     }
   }
 
-  claim has_one_each(result)
+  claim no_vehicle_is_empty_or_repeated(result)
   claim every declaration in result { declaration.void_reason is none }
   claim every declaration in result {
     @vehicles.get(declaration.vehicle.name) == some(declaration.vehicle.mode)
@@ -322,7 +320,7 @@ pub fn Form.declarations(self, items: Items, packing: Packing) -> List<Declarati
 
   var declarations = List<Declaration>()
   for name, mode in @vehicles {
-    invariant has_one_each(declarations)
+    invariant no_vehicle_is_empty_or_repeated(declarations)
     invariant every declaration in declarations { not _rest.has(declaration.vehicle.name) }
     invariant every number, _ in items {
       if @vehicle_of(packing, number) is some(vehicle) and not _rest.has(vehicle) {

@@ -111,7 +111,7 @@ pub spec fn may_follow(list: CustomsList, earlier: [Crossing], crossing: Crossin
   crossing.border.from != crossing.border.to
     and crossing.declarations.size > 0
     and leaves_from_last_country(list, earlier, crossing)
-    and has_one_vehicle_each(crossing.declarations)
+    and no_item_is_repeated(crossing.declarations)
 }
 
 // **Last country.** Only listed items are declared, and a declaration in force takes them out of
@@ -132,7 +132,7 @@ spec fn leaves_from_last_country(
 }
 
 // **One vehicle.** No item is on two declarations of a crossing.
-pub spec fn has_one_vehicle_each(declarations: [Declaration]) -> Bool {
+pub spec fn no_item_is_repeated(declarations: [Declaration]) -> Bool {
   every i in 0..declarations.size {
     every j in 0..i {
       every number in declarations[i].items { not declarations[j].items.has(number) }

@@ -5,7 +5,7 @@ import ./window { Window, abroad_summary, down, erase, escape, home, page }
 with Fs, Disk, FileInfo, FileControl = FakeDisk.new(), Log = FakeLog.new()
 
 fn Window.offers(edit self, country: Str) -> Bool {
-  screen = @press_on(0, "b")
+  screen = @press_on(:crossing, "b")
   _ = @press(escape)
   screen.contains("From {country} ")
 }

@@ -236,7 +236,7 @@ fn Model.correct(edit self, edit window: Window, slot: Slot, correction: Correct
     keys.add(if retyped is some(text) { "{erase}{text}\r" } else { "\r" })
   }
 
-  screen = window.press_on(1, keys)
+  screen = window.press_on(:items, keys)
   if correction.grams == -1 or correction.pence == -1 {
     expect screen.contains("can't be negative")
     _ = window.press(escape)
@@ -250,7 +250,7 @@ fn Model.correct(edit self, edit window: Window, slot: Slot, correction: Correct
 
   listed = window.press("")
   for thing in @things { expect listed.contains("{row_of(thing)} ") }
-  @expect_abroad(window.press_on(0, ""))
+  @expect_abroad(window.press_on(:crossing, ""))
 }
 
 fn Model.paper_at(self, pick: Pick) -> Size? {
@@ -281,7 +281,7 @@ fn Model.void(edit self, edit window: Window, pick: Pick, reason: Reason) {
     @live_through_tour()
   }
 
-  @expect_abroad(window.press_on(0, ""))
+  @expect_abroad(window.press_on(:crossing, ""))
 }
 
 fn Paper.can_be_reissued(self) -> Bool { @void_for is not none and not @is_replaced }
@@ -292,7 +292,7 @@ fn Model.reissue(edit self, edit window: Window, pick: Pick) -> Bool {
   screen = window.press_at(chosen.number, "e")
   if not chosen.can_be_reissued() {
     expect screen.contains(if chosen.is_replaced { "already been replaced" } else { "is in force" })
-    _ = window.press_on(0, "")
+    _ = window.press_on(:crossing, "")
     return false
   }
 

@@ -1,6 +1,7 @@
 // What the window does when the disk fails, its record is replaced, or a page can't be written.
 import io
 import system { FakeDisk, FakeLog }
+import ./app { Tab }
 import ./folder
 import ./samples
 import ./window {
@@ -38,7 +39,7 @@ test "a voiding that was kept and then canceled holds up other changes, until th
   expect window.press_and_fail_late("y").contains(doubt)
   expect not window.press(escape).contains("VOID")
 
-  screen = window.press_on(0, "1")
+  screen = window.press_on(:crossing, "1")
   expect screen.contains("Try that again: tour.json was changed outside this window")
   expect not screen.contains(doubt)
 
@@ -140,7 +141,7 @@ test "a form that can't be saved isn't filled, and the page says so" {
 }
 
 // The page that a change is made on, the keys that lead up to it, and the one that makes it.
-data Change { tab: Size = 0, opening: Text = "", last: Text = "\r" }
+data Change { tab: Tab = :crossing, opening: Text = "", last: Text = "\r" }
 
 // Returns each kind of change, for a form that's ready to complete, with 1.1 in force and 1.2 void.
 fn all_changes(void_reason: Str = "strike") -> List<Change> {
@@ -155,9 +156,9 @@ fn all_changes(void_reason: Str = "strike") -> List<Change> {
     Change { opening: "r1\rBox" },
     Change { opening: "n", last: "y" },
     Change { opening: "c", last: "y" },
-    Change { tab: 1, opening: "eX\r\r" },
-    Change { tab: 2, opening: "{home}{down}e", last: "y" },
-    Change { tab: 2, opening: "{home}v{void_reason}\r", last: "y" },
+    Change { tab: :items, opening: "eX\r\r" },
+    Change { tab: :declarations, opening: "{home}{down}e", last: "y" },
+    Change { tab: :declarations, opening: "{home}v{void_reason}\r", last: "y" },
   ]
 }
 

@@ -4,7 +4,7 @@ import json { Json }
 import ./customs_list {
   Corrections, CustomsList, Item, Number, Packing, can_be_totaled, grams, pence,
 }
-import ./form { Form, has_one_each }
+import ./form { Form, no_vehicle_is_empty_or_repeated }
 import ./ledger {
   Border, Crossing, Declaration, DeclarationId, Ledger, continues, country_after, may_void,
 }
@@ -217,7 +217,7 @@ pub fn Tour.complete(edit self) {
     @ledger.crossings.size == old @ledger.crossings.size + 1
       and @ledger.crossings.last() is some(recorded)
       and old @form.border == some(recorded.border)
-      and has_one_each(recorded.declarations)
+      and no_vehicle_is_empty_or_repeated(recorded.declarations)
       and every declaration in recorded.declarations {
         (old @form).vehicles.get(declaration.vehicle.name) == some(declaration.vehicle.mode)
           and (old @form).names_cases(old @packing, declaration)
@@ -250,7 +250,7 @@ pub fn Tour.complete(edit self) {
   claim if fails { identical(self, old self) }
 
   @ledger.record(@planned() else panic("the form has a border"))
-  @form.start_next()
+  @form.clear()
 }
 
 pub fn Tour.void(edit self, id: DeclarationId, reason: Name) {

@@ -3,7 +3,7 @@
 import extra/term_ui as ui
 import extra/tui { Run, Style }
 import ./app {
-  App, BorderInput, Choice, CorrectionInput, Dialog, ExceptionInput, RepackInput, VehicleInput,
+  App, BorderInput, Choice, CorrectionInput, Dialog, ExceptionInput, RepackInput, Tab, VehicleInput,
 }
 import ./customs_list { value_text, weight_text }
 import ./ledger { DeclarationId, continues }
@@ -36,11 +36,18 @@ const case_columns = [
 const crossing_help = "b border, n clear, t truck, f flight, d drop vehicle, 1-9/Space load, "
   + "0 unload, a load all, x exception, r repack, Tab pane, c complete"
 
-table Tab      | title: Str     | keys: Str {
-  crossing     | "Crossing"     | crossing_help
-  items        | "Items"        | "x exception, r repack, e correct"
-  declarations | "Declarations" | "↑↓ move, Tab pane, v void, e issue again, w write pages"
-  abroad       | "Abroad"       | "↑↓ scroll, w write pages"
+table title_of(tab: Tab) -> Str {
+  :crossing     => "Crossing"
+  :items        => "Items"
+  :declarations => "Declarations"
+  :abroad       => "Abroad"
+}
+
+table keys_of(tab: Tab) -> Str {
+  :crossing     => crossing_help
+  :items        => "x exception, r repack, e correct"
+  :declarations => "↑↓ move, Tab pane, v void, e issue again, w write pages"
+  :abroad       => "↑↓ scroll, w write pages"
 }
 
 pub fn show(edit app: App) {
@@ -49,7 +56,9 @@ pub fn show(edit app: App) {
   claim never uses App.new
 
   ui.row(gap: 2, () => {
-    ui.tabs("tabs", Tab.all.map(tab => tab.title), edit app.tab, takes_focus: false)
+    var selected: Size = Int(app.tab)
+    ui.tabs("tabs", Tab.all.map(title_of), edit selected, takes_focus: false)
+    app.tab = Tab.all[selected]
     if app.overview.left_behind_count > 0 {
       count = app.overview.left_behind_count.with_noun("item", "items")
       ui.label("{count} left behind", style: style_of(:warning), align: :right, width: :fill)
@@ -58,7 +67,7 @@ pub fn show(edit app: App) {
     }
   })
 
-  tab = Tab.all[app.tab]
+  tab = app.tab
   match tab {
     :crossing => crossing_tab(edit app)
     :items => items_tab(edit app)
@@ -66,9 +75,9 @@ pub fn show(edit app: App) {
     :abroad => show_page("abroad", app.overview.abroad)
   }
 
-  if not app.notice.is_empty() { ui.text(app.notice, style: Style { color: :green }) }
+  if not app.success.is_empty() { ui.text(app.success, style: Style { color: :green }) }
   if app.dialog is none and app.problem is some(problem) { ui.text(problem.message, style: alarm) }
-  key_help("{tab.keys}, ←→ page, q quit")
+  key_help("{keys_of(tab)}, ←→ page, q quit")
   if ui.is_pressed(:char('w')) { app.write_pages_again() }
   if ui.is_pressed(:char('q')) { ui.quit() }
   show_dialog(edit app)

@@ -17,11 +17,11 @@ test "the list shows each item's case and country" {
 test "a new tour has nothing to void or issue again, and a needs a vehicle and then a border" {
   var window = Window.demo()
   files = copy Fs.files
-  screen = window.press_on(2, "")
+  screen = window.press_on(:declarations, "")
   expect screen.contains("No crossing has been completed yet.")
   for key in ["v", "e"] { expect window.press(key) == screen and Fs.files == files }
 
-  expect window.press_on(0, "a\r").contains("There's no vehicle 1.")
+  expect window.press_on(:crossing, "a\r").contains("There's no vehicle 1.")
   _ = window.press(escape)
   expect window.press("tLorry\ra\r").contains("Press b to enter the border first.")
 }
@@ -199,6 +199,6 @@ test "whatever was typed, n leaves a new form and changes nothing else" (
     expected.form.add_vehicle(Vehicle { name, mode })
   }
 
-  _ = window.press_on(0, "ny")
+  _ = window.press_on(:crossing, "ny")
   expect window.app.tour.value == expected and folder.load("tour") == expected
 }

@@ -45,7 +45,7 @@ test "a canceled flight gets a notice, and its items are at home again" {
   expect screen.contains("1.2 VOID UK to France") and screen.contains("1.1 UK to France")
   expect screen.contains("VOID DECLARATION 1.2") and screen.contains("Reason flight canceled")
   expect page("001-2-air.txt") == declaration and page("001-2-air-void.txt") == notice
-  expect window.press_on(0, "").contains("Violins 1-5, 21 46.350 UK")
+  expect window.press_on(:crossing, "").contains("Violins 1-5, 21 46.350 UK")
   expect abroad_summary() == [
     "Tyne Sinfonia, after 1 crossing",
     "IN France",
@@ -92,7 +92,7 @@ fn expect_ferry_strike(edit window: Window) {
   ]
 
   expect window.app.tour.packing[22] == "Stage"
-  expect window.press_on(0, "b").contains("From France")
+  expect window.press_on(:crossing, "b").contains("From France")
   expect window.press("\rSpain\r2027-03-05\r").contains("Spain is new to this tour")
 }
 
@@ -112,7 +112,7 @@ test "a tour from before voiding opens with its pages as they were, and can be v
 test "a canceled flight is issued again for the next day" {
   var window = after_step_4()
   _ = window.press_at("1.2", "vflight canceled\ry")
-  _ = window.press_on(0, "{down}1")
+  _ = window.press_on(:crossing, "{down}1")
   before = copy window.app.tour.value
   expect window.press_at("1.2", "e\r").contains("Issue declaration 1.2 again?")
   expect not window.press(escape).contains("again?") and folder.load("tour") == before
@@ -138,7 +138,7 @@ test "a canceled flight is issued again for the next day" {
 test "an item that was repacked since is issued again in its new case" {
   var window = after_step_6()
   _ = window.press_at("2.1", "vferry strike\ry")
-  _ = window.press_on(0, "r3\rHand\r")
+  _ = window.press_on(:crossing, "r3\rHand\r")
   screen = window.press_at("2.1", "e")
   cases = ["Violins", "Cellos", "Bass", "Winds", "Brass", "Timpani", "Harp", "Stage", "Hand"]
   loads = window.app.tour.form.loads
@@ -233,7 +233,7 @@ test "a declaration can't be issued again from a country that its items never re
 test "e asks before it overwrites a border, and n takes it back" {
   var window = after_step_4()
   _ = window.press_at("1.2", "vfog\ry")
-  _ = window.press_on(0, "b{erase}UK\rFrance\r2027-03-02\r2cyb\rSpain\r2027-03-04\r")
+  _ = window.press_on(:crossing, "b{erase}UK\rFrance\r2027-03-02\r2cyb\rSpain\r2027-03-04\r")
   expect window.press_at("1.2", "e").contains("Issue declaration 1.2 again?")
   expect lines_from(window.press("y"), "Replacing") == ["Replacing 1.2"]
 
@@ -260,7 +260,7 @@ test "the form doesn't replace a declaration that's voided after it was filled" 
   var window = after_step_4()
   _ = window.press_at("1.2", "vfog\rye")
   _ = window.press_at("1.1", "vstrike\ry")
-  expect lines_from(window.press_on(0, ""), "Replacing") == ["Replacing 1.2"]
+  expect lines_from(window.press_on(:crossing, ""), "Replacing") == ["Replacing 1.2"]
 
   _ = window.press("a\rx22\r{down}\r\rcy")
   expect page("002-2-air.txt").contains("\nReplaces 1.2\n")

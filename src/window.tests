@@ -2,7 +2,7 @@
 import io
 import system
 import extra/term_ui as ui
-import ./app { App }
+import ./app { App, Tab }
 import ./folder
 import ./samples
 import ./view
@@ -52,22 +52,23 @@ pub fn Window.press(edit self, keys: Str) -> Text {
   unpadded_lines(frame.text()).join("\n")
 }
 
-// Types the keys on the page at this position.
-pub fn Window.press_on(edit self, tab: Size, keys: Str) -> Text {
-  turns = left.repeat(max(@app.tab - tab, 0)) + right.repeat(max(tab - @app.tab, 0))
-  @press(turns + keys)
+// Goes to this page, and types the keys.
+pub fn Window.press_on(edit self, tab: Tab, keys: Str) -> Text {
+  distance = Int(tab) - Int(@app.tab)
+  arrow = if distance < 0 { left } else { right }
+  @press(arrow.repeat(distance.abs()) + keys)
 }
 
 // Selects the declaration with this number, and types the keys.
 pub fn Window.press_at(edit self, number: Str, keys: Str) -> Text {
   row = @app.overview.declarations.find_where(listed => listed.id.number() == number)
     else panic("there's no {number}")
-  @press_on(2, "{home}{down.repeat(row)}{keys}")
+  @press_on(:declarations, "{home}{down.repeat(row)}{keys}")
 }
 
 // Opens the dialog that corrects this item of the demo list, and types the keys.
 pub fn Window.correct(edit self, number: Int, keys: Str) -> Text {
-  @press_on(1, "{home}{down.repeat(number - 1)}e{keys}")
+  @press_on(:items, "{home}{down.repeat(number - 1)}e{keys}")
 }
 
 // Single keys, and pieces of what the dialogs ask for.
@@ -87,7 +88,7 @@ const readme_steps: List<Text> = [
 ]
 
 pub fn Window.do_steps(edit self, first: Int, last: Int) {
-  _ = @press_on(0, readme_steps[first - 1..last].join(""))
+  _ = @press_on(:crossing, readme_steps[first - 1..last].join(""))
 }
 
 pub fn page(name: Str) -> Text { io.read_text("tour/declarations/{name}") }
