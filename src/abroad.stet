@@ -1,8 +1,7 @@
 // Finds what entered a foreign country and wasn't recorded leaving it.
+import ./crossings { Crossing, DeclarationId }
 import ./customs_list { Number }
-import ./ledger {
-  Crossing, DeclarationId, Ledger, country_after, is_voided_in, may_follow, may_void, stands_in_way,
-}
+import ./ledger { Ledger, country_after, is_voided_in, may_follow, may_void, stands_in_way }
 import ./names { Name }
 
 pub fn numbers(ledger: Ledger) -> List<Number> {

@@ -1,5 +1,5 @@
+import ./crossings { Border, DeclarationId, Vehicle }
 import ./form { Exception }
-import ./ledger { Border, DeclarationId, Vehicle }
 import ./samples { border, crossing, id }
 import ./tour { Tour }
 

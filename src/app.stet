@@ -1,9 +1,10 @@
 // The state of the interface, and what the user can do to it.
 import time
+import ./crossings { Border, DeclarationId, Mode, Vehicle }
 import ./customs_list { Item, Kilograms, Money, Number, read_amount }
 import ./folder
 import ./form { Exception }
-import ./ledger { Border, DeclarationId, Mode, Vehicle, continues }
+import ./ledger { continues }
 import ./names { Name }
 import ./overview { Overview }
 import ./problem { Problem }

@@ -1,6 +1,6 @@
 import file_details
 import system { FakeDisk, FakeLog }
-import ./ledger { Mode, Vehicle }
+import ./crossings { Mode, Vehicle }
 import ./samples { tour_in_france }
 
 with Fs, Disk, FileInfo, FileControl = FakeDisk.new(), Log = FakeLog.new()

@@ -1,7 +1,8 @@
 // The form for the next crossing: its border, its vehicles, and what goes in each.
 import json { Json }
+import ./crossings { Border, Crossing, Declaration, DeclarationId, Mode, Vehicle }
 import ./customs_list { Items, Number, Packing }
-import ./ledger { Border, Crossing, Declaration, DeclarationId, Mode, Vehicle, no_item_is_repeated }
+import ./ledger { no_item_is_repeated }
 import ./names { Name }
 
 // An item that doesn't simply go with its case. With no vehicle, it stays behind.

@@ -1,8 +1,9 @@
 // What the screen says about a tour. It's worked out once for each change, and not at every key.
 import ./abroad
+import ./crossings { DeclarationId, Vehicle }
 import ./customs_list { Kilograms, Number, totals }
 import ./form { Exception }
-import ./ledger { DeclarationId, Ledger, Vehicle }
+import ./ledger { Ledger }
 import ./names { Name }
 import ./paperwork
 import ./ranges

@@ -2,9 +2,10 @@
 // the list of items still abroad.
 import unicode
 import ./abroad { Stay }
+import ./crossings { Border, Declaration, DeclarationId, Mode, Vehicle }
 import ./customs_list { Corrections, CustomsList, Number, details, totals, value_text, weight_text }
 import ./fields { field, lists, ranges_field, says }
-import ./ledger { Border, Declaration, DeclarationId, Ledger, Mode, Vehicle, continues }
+import ./ledger { Ledger, continues }
 import ./names { Name }
 import ./ranges
 import ./words

@@ -1,5 +1,5 @@
+import ./crossings { Crossing }
 import ./customs_list { Item, Items }
-import ./ledger { Crossing }
 import ./samples { border, crossing, id }
 
 fn sample_ledger() -> Ledger { Ledger.new(samples.list_and_packing().0) }

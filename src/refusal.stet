@@ -1,6 +1,6 @@
 // Why the rules of a tour refuse a change.
+import ./crossings { DeclarationId }
 import ./customs_list { Number }
-import ./ledger { DeclarationId }
 import ./names { Name }
 import ./problem { Problem }
 

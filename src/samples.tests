@@ -1,7 +1,7 @@
 // A small tour that the tests of several modules start from.
 import time
+import ./crossings { Border, Crossing, Declaration, DeclarationId, Vehicle }
 import ./customs_list { CustomsList, Number, Packing }
-import ./ledger { Border, Crossing, Declaration, DeclarationId, Vehicle }
 import ./names { Name }
 import ./tour { Tour }
 

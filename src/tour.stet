@@ -1,13 +1,12 @@
 // A whole tour: its completed crossings, how things are packed now, what has been corrected, and
 // the form being filled in.
 import json { Json }
+import ./crossings { Border, Crossing, Declaration, DeclarationId }
 import ./customs_list {
   Corrections, CustomsList, Item, Number, Packing, can_be_totaled, grams, pence,
 }
 import ./form { Form, no_vehicle_is_empty_or_repeated }
-import ./ledger {
-  Border, Crossing, Declaration, DeclarationId, Ledger, continues, country_after, may_void,
-}
+import ./ledger { Ledger, continues, country_after, may_void }
 import ./names { Name }
 import ./ranges { Range }
 import ./refusal { Refusal }

@@ -1,5 +1,5 @@
+import ./crossings { Declaration, Vehicle }
 import ./form { Exception }
-import ./ledger { Declaration, Vehicle }
 import ./samples { border, flight, id, loaded, tour_in_france, truck }
 
 fn declared(tour: Tour) -> List<(Text, List<Number>)> {

@@ -5,8 +5,9 @@ import extra/tui { Run, Style }
 import ./app {
   App, BorderInput, Choice, CorrectionInput, Dialog, ExceptionInput, RepackInput, Tab, VehicleInput,
 }
+import ./crossings { DeclarationId }
 import ./customs_list { value_text, weight_text }
-import ./ledger { DeclarationId, continues }
+import ./ledger { continues }
 import ./names { Name }
 import ./overview { Line, Tone }
 import ./paperwork

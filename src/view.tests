@@ -1,8 +1,8 @@
 import io
 import system { FakeDisk, FakeLog }
+import ./crossings { Vehicle }
 import ./folder
 import ./form { Form }
-import ./ledger { Vehicle }
 import ./samples
 import ./window { Window, abroad_page, down, erase, escape, page, right, to_france }
 
