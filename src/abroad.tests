@@ -108,17 +108,8 @@ data Trip { start: Slot, to: Country, day: Day, places: [(Place, Reason?); 6] }
 type Event = travel(Trip) | void(u8, Reason) | reissue(u8, Day?)
 type Events = List<Event> where it.size <= 12
 
-fn ids(ledger: Ledger) -> List<DeclarationId> {
-  var found = List<DeclarationId>()
-  for at, recorded in ledger.crossings {
-    for vehicle in 1..=recorded.declarations.size { found.push(id(at + 1, vehicle)) }
-  }
-
-  found
-}
-
 fn picked(ledger: Ledger, pick: u8) -> DeclarationId? {
-  all = ids(ledger)
+  all = ledger.ids()
   if all.is_empty() { none } else { all[Int(pick) % all.size] }
 }
 
@@ -173,7 +164,7 @@ test "voiding any declaration and issuing it again changes no mark or note" (eve
   var tour = samples.new_tour()
   for event in events {
     happen(edit tour, event) catch _ { continue }
-    for chosen in ids(tour.ledger) {
+    for chosen in tour.ledger.ids() {
       var again = copy tour
       again.void(chosen, "smudged") catch _ { continue }
       again.reissue(chosen)

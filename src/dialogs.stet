@@ -122,7 +122,7 @@ fn confirm_crossing(app: App) -> Bool {
 }
 
 fn confirm_void(app: App, id: DeclarationId, reason: Name) -> Bool {
-  border = app.tour.ledger.crossings[id.crossing_at].border
+  border = app.tour.ledger.border(id)
   ui.text(paperwork.route(border), style: Style { bold: true })
   ui.text(paperwork.vehicle_text(app.tour.ledger.declaration(id).vehicle))
   ui.text("Its items will be recorded in {border.from} again. This can't be undone.")

@@ -1,6 +1,7 @@
 // A tour's folder. tour.json is the record, and the pages beside it are written from that, so any
 // that a crash leaves out can be written later.
 import io
+import ./crossings { DeclarationId }
 import ./ledger { Ledger }
 import ./paperwork { Page }
 import ./problem { Problem }
@@ -122,8 +123,8 @@ pub fn write_pages(folder: Path, tour: Tour) {
 
   // **No page holds up another.** Each is tried, whatever became of the rest.
   claim after holds_other_than(_, _) returned false {
-    io.save called and every at, crossing in tour.ledger.crossings {
-      has_tried(tour.ledger, at, crossing.declarations.size)
+    io.save called and every id: DeclarationId {
+      if tour.ledger.has(id) { has_tried(tour.ledger, id) }
     }
   }
 
@@ -140,22 +141,17 @@ pub fn write_pages(folder: Path, tour: Tour) {
   declarations: Path = "{folder}/declarations"
   var recorded = Set<Text>(), faults = List<Problem>()
   io.make_folders(declarations) catch e { faults.push(cant_write(e)) }
-  for at in 0..ledger.crossings.size {
+  ids = ledger.ids()
+  for at, id in ids {
     invariant faults.size > 0 or write_once never failed
-    invariant every done in 0..at {
-      has_tried(ledger, done, ledger.crossings[done].declarations.size)
-    }
+    invariant every done in ids[..at] { has_tried(ledger, done) }
 
-    for vehicle_at in 0..ledger.crossings[at].declarations.size {
-      invariant has_tried(ledger, at, vehicle_at)
-
-      page = paperwork.declaration_page(ledger, at, vehicle_at)
-      recorded.add(page.file_name)
-      write_once(declarations, page) catch e { faults.push(e) }
-      if paperwork.notice_page(ledger, at, vehicle_at) is some(notice) {
-        recorded.add(notice.file_name)
-        write_once(declarations, notice) catch e { faults.push(e) }
-      }
+    page = paperwork.declaration_page(ledger, id)
+    recorded.add(page.file_name)
+    write_once(declarations, page) catch e { faults.push(e) }
+    if paperwork.notice_page(ledger, id) is some(notice) {
+      recorded.add(notice.file_name)
+      write_once(declarations, notice) catch e { faults.push(e) }
     }
   }
 
@@ -176,15 +172,10 @@ pub fn write_pages(folder: Path, tour: Tour) {
   if faults.first() is some(fault) { fail fault }
 }
 
-// This many of the crossing's declarations have been tried, each with its own page, and so have
-// their notices.
-spec fn has_tried(ledger: Ledger, crossing_at: Size, count: Size) -> Bool {
-  every vehicle_at in 0..count {
-    write_once(_, paperwork.declaration_page(ledger, crossing_at, vehicle_at)) called
-      and if paperwork.notice_page(ledger, crossing_at, vehicle_at) is some(notice) {
-        write_once(_, notice) called
-      }
-  }
+// The declaration's own page has been tried, and so has its notice if it has one.
+spec fn has_tried(ledger: Ledger, id: DeclarationId) -> Bool {
+  write_once(_, paperwork.declaration_page(ledger, id)) called
+    and if paperwork.notice_page(ledger, id) is some(notice) { write_once(_, notice) called }
 }
 
 // Fails unless the file now holds the page.

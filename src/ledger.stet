@@ -90,10 +90,36 @@ pub fn Ledger.has(self, id: DeclarationId) -> Bool {
   id.crossing_at < @crossings.size and id.vehicle_at < @crossings[id.crossing_at].declarations.size
 }
 
+// Returns every declaration's id, in order.
+pub fn Ledger.ids(self) -> List<DeclarationId> {
+  claim every id: DeclarationId { result.has(id) == @has(id) }
+
+  var ids = List<DeclarationId>()
+  for crossing_at, crossing in @crossings {
+    invariant every id: DeclarationId { ids.has(id) == (@has(id) and id.crossing_at < crossing_at) }
+
+    for vehicle_at in 0..crossing.declarations.size {
+      invariant every id: DeclarationId {
+        ids.has(id) == (@has(id) and (id.crossing_at, id.vehicle_at) < (crossing_at, vehicle_at))
+      }
+
+      ids.push(DeclarationId { crossing_at, vehicle_at })
+    }
+  }
+
+  ids
+}
+
 pub fn Ledger.declaration(self, id: DeclarationId) -> read Declaration {
   require @has(id)
 
   @crossings[id.crossing_at].declarations[id.vehicle_at]
+}
+
+pub fn Ledger.border(self, id: DeclarationId) -> read Border {
+  require @has(id)
+
+  @crossings[id.crossing_at].border
 }
 
 pub fn Ledger.declarations(self, ids: [DeclarationId]) -> List<Declaration> {

@@ -35,12 +35,11 @@ pub fn totals_text(list: CustomsList, corrections: Corrections, numbers: [Number
 
 // Returns the page for one vehicle of a completed crossing. It's made from the ledger alone, so it
 // comes out the same at any later time.
-pub fn declaration_page(ledger: Ledger, crossing_at: Size, vehicle_at: Size) -> Page {
-  require crossing_at < ledger.crossings.size
-  require vehicle_at < ledger.crossings[crossing_at].declarations.size
+pub fn declaration_page(ledger: Ledger, id: DeclarationId) -> Page {
+  require ledger.has(id)
 
   // **The page lists its own items.** The claims on these parts say what's in each.
-  spec declared = ledger.crossings[crossing_at].declarations[vehicle_at]
+  spec declared = ledger.declaration(id)
   claim result.text.ends_with(
     "\n{items_line(declared.numbers())}"
       + total_line(ledger.list, declared.corrections, declared.numbers())
@@ -48,18 +47,15 @@ pub fn declaration_page(ledger: Ledger, crossing_at: Size, vehicle_at: Size) -> 
       + "\n{item_table(ledger.list, declared.corrections, declared.numbers())}\n{signature}"
   )
 
-  crossing = ledger.crossings[crossing_at]
-  id = DeclarationId { crossing_at, vehicle_at }
-  page_of(ledger.list, crossing.border, crossing.declarations[vehicle_at], id)
+  page_of(ledger.list, ledger.border(id), ledger.declaration(id), id)
 }
 
 // Returns the notice that goes beside a declaration, if it's void.
-pub fn notice_page(ledger: Ledger, crossing_at: Size, vehicle_at: Size) -> Page? {
-  require crossing_at < ledger.crossings.size
-  require vehicle_at < ledger.crossings[crossing_at].declarations.size
+pub fn notice_page(ledger: Ledger, id: DeclarationId) -> Page? {
+  require ledger.has(id)
 
   // Exactly the void declarations have one, and it ends with their items, total and reason.
-  spec declared = ledger.crossings[crossing_at].declarations[vehicle_at]
+  spec declared = ledger.declaration(id)
   claim (result is none) == (declared.void_reason is none)
   claim if result is some(notice) and declared.void_reason is some(why) {
     notice.text.ends_with(
@@ -69,31 +65,27 @@ pub fn notice_page(ledger: Ledger, crossing_at: Size, vehicle_at: Size) -> Page?
     )
   }
 
-  crossing = ledger.crossings[crossing_at]
-  declaration = crossing.declarations[vehicle_at]
+  declaration = ledger.declaration(id)
   reason = try declaration.void_reason
-  id = DeclarationId { crossing_at, vehicle_at }
   Page {
     file_name: "{file_stem(id, declaration.vehicle.mode)}-void.txt",
     text: "VOID DECLARATION {id.number()}\n\n"
-      + holder_to_total(ledger.list, crossing.border, declaration)
+      + holder_to_total(ledger.list, ledger.border(id), declaration)
       + "\n{field("Reason", reason)}",
   }
 }
 
 // **Completed is final.** However the tour goes on, a declaration's page comes out the same, and so
 // does its notice once it has one.
-pub proof fn page_is_final(later: Ledger, earlier: Ledger, crossing_at: Size, vehicle_at: Size) {
-  require continues(later, earlier), crossing_at < earlier.crossings.size
-  require vehicle_at < earlier.crossings[crossing_at].declarations.size
+pub proof fn page_is_final(later: Ledger, earlier: Ledger, id: DeclarationId) {
+  require continues(later, earlier), earlier.has(id)
 
-  claim if declaration_page(earlier, crossing_at, vehicle_at) returns first
-      and declaration_page(later, crossing_at, vehicle_at) returns again {
+  claim if declaration_page(earlier, id) returns first
+      and declaration_page(later, id) returns again {
     again == first
   }
 
-  claim if notice_page(earlier, crossing_at, vehicle_at) returns first
-      and notice_page(later, crossing_at, vehicle_at) returns again {
+  claim if notice_page(earlier, id) returns first and notice_page(later, id) returns again {
     first is none or again == first
   }
 }

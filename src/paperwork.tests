@@ -14,7 +14,7 @@ test "a declaration has its vehicle's ranges, totals, cases and items" {
   var ledger = sample_ledger(), first = crossing("UK", "France", [[5]])
   first.declarations.push(flight)
   ledger.record(first)
-  page = declaration_page(ledger, 0, 1)
+  page = declaration_page(ledger, id(1, 2))
   expect page.file_name == "001-2-air.txt"
   expect page.text == """
     CUSTOMS DECLARATION 1.2
@@ -57,7 +57,7 @@ test "ranges that fill several lines are all there" {
 
   var ledger = Ledger.new(CustomsList { ..samples.list_and_packing().0, items })
   ledger.record(crossing("UK", "France", [numbers]))
-  text = declaration_page(ledger, 0, 0).text
+  text = declaration_page(ledger, id(1, 1)).text
   printed = (text.cut_text("\nItems").1 else "").cut_text("\nTotal").0
   expect printed.words().list().join(" ") == expected.join(", ")
   expect text.lines().all(line => line.size < 80)
@@ -111,13 +111,13 @@ test "a crossing is counted only while it has a declaration in force" {
 test "a void declaration gets a notice, and its own page stays the same" {
   var ledger = sample_ledger()
   ledger.record(crossing("UK", "France", [[1], [4, 5]]))
-  page = declaration_page(ledger, 0, 1)
+  page = declaration_page(ledger, id(1, 2))
   ledger.void(
     id(1, 2),
     "the ferry didn't sail, and the next one had no room for a truck of that length",
   )
-  expect declaration_page(ledger, 0, 1) == page and notice_page(ledger, 0, 0) is none
-  expect notice_page(ledger, 0, 1) == Page {
+  expect declaration_page(ledger, id(1, 2)) == page and notice_page(ledger, id(1, 1)) is none
+  expect notice_page(ledger, id(1, 2)) == Page {
     file_name: "001-2-truck-void.txt",
     text: """
       VOID DECLARATION 1.2
@@ -147,8 +147,8 @@ test "what a declaration replaces is below its vehicle, on its notice too" {
   ledger.void(id(2, 1), "fog")
 
   lines = "\nVehicle  Truck 1 (by truck)\nReplaces 1.1, 1.2\n\nItems    1-2\n"
-  expect declaration_page(ledger, 1, 0).text.contains(lines)
-  expect notice_page(ledger, 1, 0) is some(notice) and notice.text.contains(lines)
+  expect declaration_page(ledger, id(2, 1)).text.contains(lines)
+  expect notice_page(ledger, id(2, 1)) is some(notice) and notice.text.contains(lines)
 }
 
 test "a declaration and its notice have the corrections of their day, and the list abroad today's" {
@@ -156,7 +156,7 @@ test "a declaration and its notice have the corrections of their day, and the li
   first.declarations[0].corrections[2] = Item { description: "Viol", weight: 1, value: 500 }
   ledger.record(first)
   total = "Total    2 items, 1.450 kg, GBP 185,500.00\n"
-  page = declaration_page(ledger, 0, 0).text
+  page = declaration_page(ledger, id(1, 1)).text
   expect page.contains(total) and page.contains("  2  Viol         1.000      500.00\n")
 
   today: Corrections = Map.of_pairs([(4, Item { description: "Tuba", weight: 9, value: 70 })])
@@ -165,5 +165,5 @@ test "a declaration and its notice have the corrections of their day, and the li
   expect list.ends_with("  4  Tuba         9.000       70.00\n")
 
   ledger.void(id(1, 1), "strike")
-  expect notice_page(ledger, 0, 0) is some(notice) and notice.text.contains(total)
+  expect notice_page(ledger, id(1, 1)) is some(notice) and notice.text.contains(total)
 }

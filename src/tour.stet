@@ -280,7 +280,7 @@ pub fn Tour.reissue(edit self, id: DeclarationId) {
   @form.replacing = ids
 
   // A country that only void crossings entered may have been typed in other capitals since.
-  border = @ledger.crossings[id.crossing_at].border
+  border = @ledger.border(id)
   known = @countries()
   @form.border = Border {
     date: border.date,

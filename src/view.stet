@@ -234,8 +234,8 @@ fn declarations_tab(edit app: App) {
 
   row = app.overview.declarations[app.selected_declaration]
   id = row.id
-  shown = paperwork.notice_page(app.tour.ledger, id.crossing_at, id.vehicle_at)
-    else paperwork.declaration_page(app.tour.ledger, id.crossing_at, id.vehicle_at)
+  shown =
+    paperwork.notice_page(app.tour.ledger, id) else paperwork.declaration_page(app.tour.ledger, id)
   show_page(row.title, shown.text.lines().map(line => copy line))
   if ui.is_pressed(:char('v')) { app.ask_to_void(id) }
   if ui.is_pressed(:char('e')) { app.ask_to_reissue(id) }

@@ -28,7 +28,7 @@ fn Ledger.turn_for(self, crossing: Crossing) -> Size {
 // capitals by now, and an edited record may name a declaration that isn't there.
 fn Ledger.has_border(self, id: DeclarationId, border: Border) -> Bool {
   if not @has(id) { return false }
-  own = @crossings[id.crossing_at].border
+  own = @border(id)
   own.date == border.date
     and names.key(own.from) == names.key(border.from)
     and names.key(own.to) == names.key(border.to)
