@@ -155,7 +155,7 @@ pub fn App.border_input(self) -> BorderInput {
 }
 
 fn App.set_border(edit self, input: BorderInput) {
-  known = @tour.countries()
+  known = @tour.ledger.countries()
   from = names.as_known(read_name(input.from, "country that's being left"), known)
   to = names.as_known(read_name(input.to, "country that's being entered"), known + [from])
   if from == to { fail Refusal.same_country.problem() }

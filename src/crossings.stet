@@ -25,6 +25,11 @@ pub data Declaration {
 
 pub fn Declaration.is_in_force(self) -> Bool { @void_reason is none }
 
+// Returns whether the item is declared, and not as loose.
+pub fn Declaration.has_in_case(self, number: Number) -> Bool {
+  @items.has(number) and @packing.has(number)
+}
+
 pub fn Declaration.shares_item_with(self, other: Declaration) -> Bool {
   claim result == any number in @items { other.items.has(number) }
 

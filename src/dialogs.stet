@@ -12,7 +12,7 @@ fn show_dialog(edit app: App) {
     // Only this part scrolls, so that a refusal and the keys are always in sight.
     ui.scroll("fields", takes_focus: action is not none, height: :fit, () => {
       is_submitted = match edit dialog {
-        :border(input) => border_fields(edit input, app.tour.countries())
+        :border(input) => border_fields(edit input, app.tour.ledger.countries())
         :add_vehicle(input) => field("Name", edit input.name, "its registration or flight number")
         :drop_vehicle(choice) | :load_rest(choice) =>
           choose("Vehicle", app.tour.form.vehicles.keys(), edit choice.selected)

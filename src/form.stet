@@ -2,7 +2,7 @@
 import json { Json }
 import ./crossings { Border, Crossing, Declaration, DeclarationId, Mode, Vehicle }
 import ./customs_list { Items, Number, Packing }
-import ./ledger { no_item_is_repeated }
+import ./ledger { Ledger, no_item_is_repeated }
 import ./names { Name }
 
 // An item that doesn't simply go with its case. With no vehicle, it stays behind.
@@ -103,8 +103,28 @@ spec fn only_moves_item(later: Form, earlier: Form, number: Number) -> Bool {
   }
 }
 
-// Empties the form, and loads it as these declarations were loaded, with today's packing.
-pub fn Form.fill_from(edit self, items: Items, packing: Packing, declarations: [Declaration]) {
+// Fills the whole form from the declarations of this crossing that can be issued again.
+pub fn Form.fill_from(edit self, ledger: Ledger, packing: Packing, crossing_at: Size) {
+  require crossing_at < ledger.crossings.size
+  claim @replacing == ledger.to_reissue(crossing_at)
+  claim @holds_exactly(ledger.list.items, packing, ledger.declarations(@replacing))
+
+  ids = ledger.to_reissue(crossing_at)
+  @reload(ledger.list.items, packing, ledger.declarations(ids))
+  @replacing = ids
+
+  // A country that only void crossings entered may have been typed in other capitals since.
+  border = ledger.crossings[crossing_at].border
+  known = ledger.countries()
+  @border = Border {
+    date: border.date,
+    from: names.as_known(border.from, known),
+    to: names.as_known(border.to, known),
+  }
+}
+
+// Clears the form, and loads it as these declarations were loaded, with today's packing.
+fn Form.reload(edit self, items: Items, packing: Packing, declarations: [Declaration]) {
   claim if no_item_is_repeated(declarations) { @holds_exactly(items, packing, declarations) }
   claim if no_item_is_repeated(declarations) {
     every declaration in declarations { @has_cases_of(packing, declaration) }
@@ -154,8 +174,8 @@ pub fn Form.fill_from(edit self, items: Items, packing: Packing, declarations: [
   }
 }
 
-// Loads the cases that hold only what the declaration had in cases, and those that it names. What's
-// in a case counts for more than its name, so a name never takes one from another vehicle.
+// Loads a case by its contents, if the declaration had all of those in cases, or else by its name.
+// Contents count for more, so a name never takes a case from another vehicle.
 fn Form.load_cases(edit self, packing: Packing, declaration: Declaration, vehicle: Name) {
   require @vehicles.has(vehicle)
   claim identical(self, Form { ..old self, loads: @loads })
@@ -167,29 +187,25 @@ fn Form.load_cases(edit self, packing: Packing, declaration: Declaration, vehicl
     }
   }
 
-  others = packing.filter((number, _) => {
-    not (declaration.items.has(number) and declaration.packing.has(number))
-  })
-
-  mixed = Set.of(others.values())
-  prove every case: Name {
-    mixed.has(case) == not was_all_cased(packing, case, declaration)
-  }
-
   // A case may have been emptied since, and then filled again under another spelling.
   named = Set.of(declaration.packing.values().map(case => names.key(case)))
-  cases = Set.of(packing.values())
-  for case in cases {
-    invariant every done in cases {
-      if mixed.has(done) {
-        not (old @loads).has(done) or @loads.get(done) == (old @loads).get(done)
-      } else {
+  cases = packing.entry_list().group_by(packed => copy packed.value)
+  for case, contents in cases {
+    invariant every done, _ in cases {
+      if was_all_cased(packing, done, declaration) {
         _rest.has(done) or @loads.get(done) == some(vehicle)
+      } else {
+        not (old @loads).has(done) or @loads.get(done) == (old @loads).get(done)
       }
     }
 
-    if not mixed.has(case) or (named.has(names.key(case)) and not @loads.has(case)) {
+    prove contents.all(packed => declaration.has_in_case(packed.key))
+      == was_all_cased(packing, case, declaration)
+
+    if contents.all(packed => declaration.has_in_case(packed.key)) {
       @loads[case] = vehicle
+    } else if named.has(names.key(case)) {
+      _ = @loads.get_or_insert(case, vehicle)
     }
   }
 }

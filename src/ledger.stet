@@ -138,6 +138,16 @@ pub fn Ledger.country_of(self, number: Number) -> Name {
   if @last_arrival(number) is some(at) { @crossings[at].border.to } else { @list.home }
 }
 
+// Returns the countries that the tour has been to, starting with home.
+pub fn Ledger.countries(self) -> List<Name> {
+  var countries: List<Name> = [@list.home]
+  for crossing in @crossings {
+    if crossing.is_in_force() { countries.push_unique(crossing.border.to) }
+  }
+
+  countries
+}
+
 // Returns why this can't be the next crossing, or none if it can.
 pub fn Ledger.refusal(self, crossing: Crossing) -> Refusal? {
   claim (result is none) == may_follow(@list, @crossings, crossing)

@@ -156,7 +156,7 @@ fn warning_lines(tour: Tour, items: [ItemRow]) -> List<Line> {
     warnings.push("Corrected since entering {border.from}: {print_numbers(corrected)}")
   }
 
-  if not tour.countries().has(border.to) {
+  if not tour.ledger.countries().has(border.to) {
     warnings.push("{border.to} is new to this tour, so check its spelling.")
   }
 

@@ -212,7 +212,7 @@ test "a window that was left open doesn't save over the tour that took its place
   _ = autumn.press("b\rJapan\r2027-09-01\rfJL 44\ra\rcy")
 
   screen = spring.press("1")
-  expect folder.load("tour").countries() == ["UK", "Japan"]
+  expect folder.load("tour").ledger.countries() == ["UK", "Japan"]
   expect screen.contains("tour.json was changed outside this window")
 }
 

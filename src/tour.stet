@@ -1,7 +1,7 @@
 // A whole tour: its completed crossings, how things are packed now, what has been corrected, and
 // the form being filled in.
 import json { Json }
-import ./crossings { Border, Crossing, Declaration, DeclarationId }
+import ./crossings { Crossing, Declaration, DeclarationId }
 import ./customs_list {
   Corrections, CustomsList, Item, Number, Packing, can_be_totaled, grams, pence,
 }
@@ -59,16 +59,6 @@ pub fn Tour.listed(self, typed: [Range]) -> List<Number> {
 
 // Returns the cases that have something in them.
 pub fn Tour.cases(self) -> List<Name> { Set.of(@packing.values()).keys() }
-
-// Returns the countries that the tour has been to, starting with home.
-pub fn Tour.countries(self) -> List<Name> {
-  var countries: List<Name> = [@ledger.list.home]
-  for crossing in @ledger.crossings {
-    if crossing.is_in_force() { countries.push_unique(crossing.border.to) }
-  }
-
-  countries
-}
 
 // Moves items into a case, or leaves them loose.
 pub fn Tour.repack(edit self, numbers: [Number], case: Name?) {
@@ -275,18 +265,7 @@ pub fn Tour.reissue(edit self, id: DeclarationId) {
   }
 
   if @ledger.refusal_to_reissue(id) is some(refusal) { fail refusal }
-  ids = @ledger.to_reissue(id.crossing_at)
-  @form.fill_from(@ledger.list.items, @packing, @ledger.declarations(ids))
-  @form.replacing = ids
-
-  // A country that only void crossings entered may have been typed in other capitals since.
-  border = @ledger.border(id)
-  known = @countries()
-  @form.border = Border {
-    date: border.date,
-    from: names.as_known(border.from, known),
-    to: names.as_known(border.to, known),
-  }
+  @form.fill_from(@ledger, @packing, id.crossing_at)
 }
 
 data Saved {

@@ -117,7 +117,7 @@ fn with_void_flights() -> Tour {
 }
 
 test "a crossing with no declaration in force doesn't make its country known" {
-  expect with_void_flights().countries() == ["UK", "France"]
+  expect with_void_flights().ledger.countries() == ["UK", "France"]
 }
 
 test "a void declaration reads back, though it leaves a country that its items never reached" {
