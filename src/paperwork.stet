@@ -39,7 +39,7 @@ pub fn declaration_page(ledger: Ledger, id: DeclarationId) -> Page {
   require ledger.has(id)
 
   // **The page lists its own items.** The claims on these parts say what's in each.
-  spec declared = ledger.declaration(id)
+  spec declared = ledger.crossings[id.crossing_at].declarations[id.vehicle_at]
   claim result.text.ends_with(
     "\n{items_line(declared.numbers())}"
       + total_line(ledger.list, declared.corrections, declared.numbers())
@@ -55,7 +55,7 @@ pub fn notice_page(ledger: Ledger, id: DeclarationId) -> Page? {
   require ledger.has(id)
 
   // Exactly the void declarations have one, and it ends with their items, total and reason.
-  spec declared = ledger.declaration(id)
+  spec declared = ledger.crossings[id.crossing_at].declarations[id.vehicle_at]
   claim (result is none) == (declared.void_reason is none)
   claim if result is some(notice) and declared.void_reason is some(why) {
     notice.text.ends_with(
