@@ -55,7 +55,7 @@ pub fn stays(ledger: Ledger) -> List<Stay> {
 
   groups = by_arrival(ledger)
   unsorted = groups.map((arrival, group) => Stay {
-    arrival: arrival,
+    arrival,
     left_behind_by: next_exit(ledger, arrival),
     numbers: group,
   })

@@ -32,7 +32,7 @@ test "a voiding whose save fails late may have been kept, and can be tried again
   expect page("001-1-truck-void.txt").ends_with("Reason   strike\n")
 }
 
-test "a voiding that was kept and then canceled holds up other changes, until the tour is reopened" {
+test "a voiding that was kept and then canceled holds up other changes until the tour is reopened" {
   var window = Window.demo()
   window.do_steps(1, 4)
   _ = window.press_at("1.1", "vstrike\r")

@@ -81,7 +81,7 @@ pub proof fn issuing_again_keeps_marks(
   claim later.crossings[new_entry].border == earlier.crossings[arrival].border
   claim (next_exit(later, new_entry) is none) == (next_exit(earlier, arrival) is none)
   claim Stay { arrival: new_entry, left_behind_by: none, numbers: [] }.note(later, number)
-    == Stay { arrival: arrival, left_behind_by: none, numbers: [] }.note(earlier, number)
+    == Stay { arrival, left_behind_by: none, numbers: [] }.note(earlier, number)
 
   prove every at in 0..count {
     is_voided_in(later.crossings[..count], earlier, id)
