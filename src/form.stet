@@ -189,8 +189,8 @@ fn Form.load_cases(edit self, packing: Packing, declaration: Declaration, vehicl
 
   // A case may have been emptied since, and then filled again under another spelling.
   named = Set.of(declaration.packing.values().map(case => names.key(case)))
-  cases = packing.entry_list().group_by(packed => copy packed.value)
-  for case, contents in cases {
+  cases = match_contents(packing, declaration)
+  for case, goes_by_contents in cases {
     invariant every done, _ in cases {
       if was_all_cased(packing, done, declaration) {
         _rest.has(done) or @loads.get(done) == some(vehicle)
@@ -199,15 +199,32 @@ fn Form.load_cases(edit self, packing: Packing, declaration: Declaration, vehicl
       }
     }
 
-    prove contents.all(packed => declaration.has_in_case(packed.key))
-      == was_all_cased(packing, case, declaration)
-
-    if contents.all(packed => declaration.has_in_case(packed.key)) {
+    if goes_by_contents {
       @loads[case] = vehicle
     } else if named.has(names.key(case)) {
       _ = @loads.get_or_insert(case, vehicle)
     }
   }
+}
+
+// Says of each of today's cases whether the declaration had all of its contents in cases.
+fn match_contents(packing: Packing, declaration: Declaration) -> Map<Name, Bool> {
+  claim every _, case in packing { result.has(case) }
+  claim every case, is_match in result { is_match == was_all_cased(packing, case, declaration) }
+
+  var matches = Map<Name, Bool>()
+  for number, case in packing {
+    invariant every done, its_case in packing { _rest.has(done) or matches.has(its_case) }
+    invariant every seen, is_match in matches {
+      is_match == every done, its_case in packing {
+        if its_case == seen and not _rest.has(done) { declaration.has_in_case(done) }
+      }
+    }
+
+    matches[case] = (matches.get(case) else true) and declaration.has_in_case(number)
+  }
+
+  matches
 }
 
 // **Cased stays cased.** A case that holds only what the declaration had in cases is in that one's
