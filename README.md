@@ -1,37 +1,16 @@
 # crossings
 
-A full-screen form for an orchestra's stage manager. It records which instruments and cases cross each border, by truck or by air, writes a declaration for each vehicle, and finds anything that entered a country without being recorded leaving.
+This is a full-screen terminal form for the stage manager of a touring orchestra. It records which instruments and cases cross each border, by truck or by air, writes a customs declaration for each vehicle, and finds anything that entered a country without being recorded leaving.
 
-## Start a tour
+## An example
+
+Build the program, start a tour from the demo's customs list, and open it:
 
     stet build
     tmp/main new tour --list demo/list.csv --holder "Tyne Sinfonia" --home UK --currency GBP
     tmp/main open tour
 
-The customs list is a CSV file in UTF-8, with the columns `number`, `description`, `weight` (kg), `value` and, if you like, `case`. A row's weight and value are for the whole row, so a row of 40 music stands gives those of all 40. A row is one line, so a list is refused if any cell has a line break in it, even in a heading or in a column that isn't used. The list is copied into the folder. From then on its items can be corrected, but none can be added, removed or renumbered. Every change is saved as you make it, and one that can't be saved is refused. If the message says that it `may have been kept`, the disk failed too late to tell, so try again or reopen the tour to see.
-
-Other columns are allowed, and aren't used. `new` names them after the totals, and then lists the items that are in no case, so read these lines before you set out:
-
-    Columns not used: Quantity, Cases, column 7.
-    Loose items: 1-2, 4.
-
-A column with a blank heading is named by its place, and is left out if all of its cells are blank too.
-
-| Key | On the page Crossing |
-|-|-|
-| `b` | Enter the border: from, to and the date |
-| `t`, `f`, `d` | Add a truck, add a flight, or drop a vehicle |
-| `1` to `9`, `0` | Load the selected case in that vehicle, or unload it |
-| Space | Move the selected case to the next vehicle |
-| `a` | Load all the cases that are still waiting in the country being left |
-| `x` | Make an exception: some items stay behind, or go in a vehicle without their case |
-| `r` | Repack items into another case, or leave them loose |
-| `n`, then `y` | Clear the form's border, loads, exceptions and `Replacing`. The vehicles and the packing stay |
-| `c`, then `y` | Complete the crossing, and write its pages |
-
-Left and Right go to the pages Items, Declarations and Abroad. Tab moves between panes, `w` writes any missing files again, and `q` quits. If something is in the way of a page's file, it's left alone and named on the screen, and the other pages are still written.
-
-To try it, type these, with Enter at each ⏎:
+Then type these keys, with Enter at each ⏎:
 
 1. `b` ⏎ `France` ⏎ `2027-03-01` ⏎ enters the border.
 2. `t` `NX21 ORC` ⏎ `f` `AF 1281` ⏎ adds a truck and a flight.
@@ -51,14 +30,23 @@ The declarations are now in tour/declarations/, and tour/still-abroad.txt has th
 
 Until a crossing takes the bassoon out of France, the form won't declare it from anywhere else. If it did travel and nobody recorded that, enter that crossing now, with its real date and just that item.
 
-## What counts as left behind
+Press `q` to quit. Every change is saved as you make it.
 
-Crossings take *turns* in the order that they're completed. But one that replaces a declaration, with the same countries and date, shares that declaration's turn.
+## Fill in a crossing
 
-- An item abroad is left behind when a crossing in force leaves its country on a later date than it came, or on the same date in a later turn.
-- `Not on` names the first such crossing. `b` offers the country that the last crossing in force entered. Both go by date, then turn, then number.
-- An item's note is the last from a later turn than it came in, by turn and then number, whatever the dates.
-- Where an item is, and what can be voided, go by the order of completion.
+| Key | On the page Crossing |
+|-|-|
+| `b` | Enter the border: from, to and the date |
+| `t`, `f`, `d` | Add a truck, add a flight, or drop a vehicle |
+| `1` to `9`, `0` | Load the selected case in that vehicle, or unload it |
+| Space | Move the selected case to the next vehicle |
+| `a` | Load all the cases that are still waiting in the country being left |
+| `x` | Make an exception: some items stay behind, or go in a vehicle without their case |
+| `r` | Repack items into another case, or leave them loose |
+| `n`, then `y` | Clear the form's border, loads, exceptions and `Replacing`. The vehicles and the packing stay |
+| `c`, then `y` | Complete the crossing, and write its pages |
+
+Left and Right go to the pages Items, Declarations and Abroad. Tab moves between panes, `w` writes any missing files again, and `q` quits. If something is in the way of a page's file, it's left alone and named on the screen, and the other pages are still written.
 
 ## Correct an item
 
@@ -66,7 +54,7 @@ Crossings take *turns* in the order that they're completed. But one that replace
 |-|-|
 | `e` | Correct the selected item's description, weight or value |
 
-The fields start with the item's present entry, and take what the CSV list takes. Enter goes on to the next, and saves at the last. Esc cancels. The screen and still-abroad.txt follow at once, and the next crossing declares the new entry. Completed declarations and their notices keep what was declared, so to get a corrected page, void the declaration and issue it again. The CSV file isn't touched.
+The fields start with the item's present details, and take what the CSV list takes. Enter goes on to the next, and at the last it saves the correction, or names the first field that's wrong. Esc cancels. The screen and still-abroad.txt follow at once, and the next crossing declares the new details. Completed declarations and their notices keep what was declared, so to get a corrected page, void the declaration and issue it again. The CSV file isn't touched.
 
 When you leave a foreign country, the form and its confirmation warn, as in `Corrected since entering France: 1, 13`. That names the loaded items there whose description, weight or value differs from that on the declaration that brought them. Nothing is refused, and no page mentions it.
 
@@ -83,6 +71,30 @@ A declaration that isn't void is *in force*. Voiding one puts its items back whe
 
 To try it after step 6, Right Right `v` `ferry strike` ⏎ `y` voids 2.1, and `e` `c` `y` issues it again as 3.1.
 
+## What counts as left behind
+
+Crossings take *turns* in the order that they're completed. But one that replaces a declaration, with the same countries and date, shares that declaration's turn.
+
+- An item abroad is left behind when a crossing in force leaves its country on a later date than it came, or on the same date in a later turn.
+- `Not on` names the first such crossing. `b` offers the country that the last crossing in force entered. Both go by date, then turn, then number.
+- An item's note is the last from a later turn than it came in, by turn and then number, whatever the dates.
+- Where an item is, and what can be voided, go by the order of completion.
+
+## Use your own customs list
+
+The customs list is a CSV file in UTF-8, with the columns `number`, `description`, `weight` (kg), `value` and, if you like, `case`. A row's weight and value are for the whole row, so a row of 40 music stands gives those of all 40. A row is one line, so a list is refused if any cell has a line break in it, even in a heading or in a column that isn't used. The list is copied into the tour's folder. From then on its items can be corrected, but none can be added, removed or renumbered.
+
+Other columns are allowed, and aren't used. `new` names them after the totals, and then lists the *loose* items, which are in no case and travel only by an exception. Read these lines before you set out:
+
+    Columns not used: Quantity, Cases, column 7.
+    Loose items: 1-2, 4.
+
+A column with a blank heading is named by its place, and is left out if all of its cells are blank too.
+
+## If a change can't be saved
+
+The tour's *record* is the file tour.json in its folder, and is open in one window at a time. A change that can't be saved there is refused. If the message says that it `may have been kept`, the disk failed too late to tell, so try again or reopen the tour to see.
+
 ## Limits
 - A wrong date can give a wrong mark.
 - Sending one item ahead marks all the rest until they travel.
@@ -90,18 +102,13 @@ To try it after step 6, Right Right `v` `ferry strike` ⏎ `y` voids 2.1, and `e
 - A record that's replaced during a save is lost.
 
 ## What's proved
-These gaps apply to all of the rules below:
-- The proofs don't rule out a crash or a hang.
-- A change that the rules accept is still refused if it can't be saved.
-- Turning your keys and typing into the right change is only tested. That includes matching a typed name, such as `france`, to a known one.
-- What the screen shows is only tested, including its totals, its warnings and its count of items left behind.
-- On the pages, the titles are only tested, and so are the lines that give the holder, date, countries, vehicle and `Replaces`. So are the files' names, writing an amount as digits, and laying out a table.
+`stet prove` proves every point in this section, for all inputs. The proofs don't rule out a crash or a hang, and a change that these rules accept is still refused if it can't be saved. They stop short of the keys, the screen and whatever else is under "What's only tested".
 
 **Crossings**
 - Each declaration in force takes its items out of the country that they were last recorded in, whatever has been voided. In every completed crossing, an item is in just one vehicle. An edited tour.json that breaks either rule isn't opened.
 - An item with an exception goes where that says. Any other goes with its case, and stays if it's loose or its case isn't loaded.
-- Loading a case moves no other case. An exception changes no other item's exception, and repacking changes no other item's case. Which cases stay loaded after repacking is only tested.
-- Clearing the form leaves it with just its vehicles, and replacing nothing. It changes no completed crossing, no item's entry and no packing.
+- Loading a case moves no other case. An exception changes no other item's exception, and repacking changes no other item's case.
+- Clearing the form leaves it with just its vehicles, and replacing nothing. It changes no completed crossing, no item's details and no packing.
 - A form is accepted exactly when it has a border between two countries, something is loaded, and all of that was last recorded in the country being left. Each loaded vehicle then gets one declaration, with exactly its items and their cases. An empty one gets none.
 
 **Voiding and issuing again**
@@ -110,8 +117,8 @@ These gaps apply to all of the rules below:
 - Voiding puts the items back in the country that the declaration took them from. It moves no other item, and changes no other declaration, the packing or the form.
 - Every void declaration has a notice, with its ranges, total and reason. One in force has none.
 - The form can be filled from a declaration exactly when that's void and hasn't been replaced. It's filled from all such declarations of that crossing, and not without asking if it has more than vehicles on it.
-- Each of their items is then in a vehicle with its old vehicle's name, and nothing else is loaded. An item gets an exception, with no note, only where its case wouldn't take it to the right place. A case that holds only what one of them had in cases is in that one's vehicle. The rest of the filled form is only tested: its border, which other cases are loaded, whether a vehicle is a truck or a flight, and that no vehicle is there twice under two spellings.
-- A new declaration replaces exactly those old ones that the form is replacing and that share an item with it. That the form remembers them while you edit it, and forgets them afterward, is only tested.
+- Each of their items is then in a vehicle with its old vehicle's name, and nothing else is loaded. An item gets an exception, with no note, only where its case wouldn't take it to the right place. A case that holds only what one of them had in cases is in that one's vehicle.
+- A new declaration replaces exactly those old ones that the form is replacing and that share an item with it.
 
 **Correcting**
 - A correction gives its item the new description, weight and value. It changes no other item, no completed crossing, and neither the packing nor the form.
@@ -127,24 +134,54 @@ These gaps apply to all of the rules below:
 **Items abroad**
 - An item counts as abroad exactly when it was last recorded outside the home country. It's in a foreign country exactly when it has entered that country more often than it has left, on declarations in force.
 - The list has each such item once, under that country, with ranges, totals and a table as above, and with all of the corrections so far.
-- A crossing gets the next turn, unless it replaces a declaration with the same countries and date, and then it gets that one's. Voiding changes no turn. Comparing the two borders is only tested.
+- A crossing gets the next turn, unless it replaces a declaration with the same countries and date, and then it gets that one's. Voiding changes no turn.
 - An item is marked as left behind exactly when a crossing in force has left its country on a later date than it came, or on the same date in a later turn. So it never misses a crossing that's dated before it came.
-- The crossing that an item missed, its note and the country where the tour last arrived are chosen as "What counts as left behind" says. Which reason a crossing gives for an item is only tested, and so is that `b` offers that country.
-- If a declaration is voided and issued again unchanged, in the same turn, each item is left behind just if it was before, and has the same note. That `e`, `c` and `y` issue it in that way is only tested, and so is that `Not on` keeps its countries and date.
-- The count of crossings, the order of the sections, and printing the lines `Entered`, `Not on` and `Note` are only tested.
+- The crossing that an item missed, the crossing that gives its note, and the country where the tour last arrived are chosen as "What counts as left behind" says.
+- If a declaration is voided and issued again unchanged, in the same turn, each item is left behind just if it was before, and has the same note.
 
 **Saving**
 - No key changes the list that the tour started with. No key changes or removes a completed crossing, in the window or in what's saved, except to void a declaration that's in force.
-- The tour in the window changes only once the change is saved. A save that reports a failure may still have reached the disk. It counts as a plain refusal only if nothing was written, or a check afterward found the record as it was. That check, the message, and the same for `new` are only tested.
-- A saved tour is never read back with another list, corrections, crossings, packing or form. That it can be opened again, and by only one window at a time, is only tested.
-- Neither the tour nor its pages are written until tour.json has passed a check that it holds no other tour. The check itself is only tested, and misses a file that's replaced just after it.
-- Writing the pages replaces only still-abroad.txt, and never replaces or removes a declaration or a notice. That a link at that name isn't followed is only tested.
-- Once the check has passed, the program tries to write still-abroad.txt and every declaration and notice, whatever happens to the others. If any of them fails, the writing counts as failed. What's only tested is that a declaration's or a notice's file gets its text, that one that differs or isn't in the record is reported, and that the screen names the first trouble.
-- After a correction, the program tries to write the pages from the corrected tour. That it also writes them when you complete a crossing, void a declaration, open the tour or press `w` is only tested.
+- The tour in the window changes only once the change is saved. A save that reports a failure may still have reached the disk. It counts as a plain refusal only if nothing was written, or a check afterward found the record as it was.
+- A saved tour is never read back with another list, corrections, crossings, packing or form.
+- Neither the tour nor its pages are written until tour.json has passed a check that it holds no other tour.
+- Writing the pages replaces only still-abroad.txt, and never replaces or removes a declaration or a notice.
+- Once the check has passed, the program tries to write still-abroad.txt and every declaration and notice, whatever happens to the others. If any of them fails, the writing counts as failed.
+- After a correction, the program tries to write the pages from the corrected tour.
 
 ## What's only tested
-Besides the above, reading the CSV list and what `new` prints are only tested. These are the main tests:
+Nothing in this section is proved. `stet test --scripts` runs the tests.
 
+**The list, the keys and the screen**
+- The CSV list is read correctly, and `new` prints what it should.
+- Your keys and typing are turned into the right change. That includes matching a typed name, such as `france`, to a known one.
+- The screen shows what it should, including its totals, its warnings and its count of items left behind.
+
+**Crossings**
+- The right cases stay loaded after repacking.
+
+**Voiding and issuing again**
+- A form that's filled by `e` has the right border, and loads the right cases among those that go by name. Each vehicle is a truck or a flight as it was, and none is there twice under two spellings.
+- The form remembers what it's replacing while you edit it, and forgets that afterward.
+
+**Declarations, and the other pages**
+- The files' names and the pages' titles are right, and so are the lines that give the holder, date, countries, vehicle and `Replaces`.
+- Amounts are written as the right digits, and tables are laid out correctly.
+
+**Items abroad**
+- Two borders are compared correctly when a turn may be shared.
+- A crossing gives the right reason for an item, and `b` offers the country where the tour last arrived.
+- Pressing `e`, `c` and `y` issues a declaration again unchanged and in the same turn, and `Not on` then keeps its countries and date.
+- The count of crossings, the order of the sections, and the lines `Entered`, `Not on` and `Note` are printed correctly.
+
+**Saving**
+- The check after a failed save tells whether the record is as it was, and the message says so. The same goes for `new`.
+- A saved tour can be opened again, and by only one window at a time.
+- The check before writing notices another tour in tour.json. It misses a file that's replaced just after it.
+- A link in place of still-abroad.txt isn't followed.
+- A declaration's or a notice's file gets its text. One that differs or isn't in the record is reported, and the screen names the first trouble.
+- The pages are also written when you complete a crossing, void a declaration, open the tour or press `w`.
+
+### The main tests
 - Random tours are typed at the screen, with up to four vehicles, dates in any order, corrections, and declarations that are voided and issued again. Every word of their pages is compared with a plain model's, and so are the warnings of what stays, leaves early or was corrected.
 - At each step of other random tours, each declaration that can be voided is voided and issued again, and no mark or note may change.
 - Items are packed in any way, declared, repacked in any way and issued again, and the cases that `e` loads are compared.
