@@ -96,8 +96,6 @@ pub fn Ledger.ids(self) -> List<DeclarationId> {
 
   var ids = List<DeclarationId>()
   for crossing_at, crossing in @crossings {
-    invariant every id: DeclarationId { ids.has(id) == (@has(id) and id.crossing_at < crossing_at) }
-
     for vehicle_at in 0..crossing.declarations.size {
       invariant every id: DeclarationId {
         ids.has(id) == (@has(id) and (id.crossing_at, id.vehicle_at) < (crossing_at, vehicle_at))
