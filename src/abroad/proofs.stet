@@ -76,11 +76,11 @@ pub proof fn issuing_again_keeps_marks(
   require is_issued_again(later, earlier, id), earlier.last_arrival(number) == some(arrival)
 
   spec count = earlier.crossings.size
-  spec new_entry = if earlier.declaration(id).items.has(number) { count } else { arrival }
-  claim later.last_arrival(number) == some(new_entry)
-  claim later.crossings[new_entry].border == earlier.crossings[arrival].border
-  claim (next_exit(later, new_entry) is none) == (next_exit(earlier, arrival) is none)
-  claim Stay { arrival: new_entry, left_behind_by: none, numbers: [] }.note(later, number)
+  spec new_arrival = if earlier.declaration(id).items.has(number) { count } else { arrival }
+  claim later.last_arrival(number) == some(new_arrival)
+  claim later.crossings[new_arrival].border == earlier.crossings[arrival].border
+  claim (next_exit(later, new_arrival) is none) == (next_exit(earlier, arrival) is none)
+  claim Stay { arrival: new_arrival, left_behind_by: none, numbers: [] }.note(later, number)
     == Stay { arrival, left_behind_by: none, numbers: [] }.note(earlier, number)
 
   prove every at in 0..count {
@@ -96,22 +96,22 @@ pub proof fn issuing_again_keeps_marks(
     }
   }
 
-  prove later.crossings[new_entry].border == earlier.crossings[arrival].border
+  prove later.crossings[new_arrival].border == earlier.crossings[arrival].border
 
   // The new crossing leaves behind just what the old one did.
-  prove leaves_behind(later, count, new_entry) == leaves_behind(earlier, id.crossing_at, arrival)
+  prove leaves_behind(later, count, new_arrival) == leaves_behind(earlier, id.crossing_at, arrival)
   prove every at in 0..count {
-    if leaves_behind(later, at, new_entry) { leaves_behind(earlier, at, arrival) }
+    if leaves_behind(later, at, new_arrival) { leaves_behind(earlier, at, arrival) }
   }
 
   prove every at in 0..count {
     if at != id.crossing_at and leaves_behind(earlier, at, arrival) {
-      leaves_behind(later, at, new_entry)
+      leaves_behind(later, at, new_arrival)
     }
   }
 
   // The reason for voiding isn't from a later turn than the items that it's about.
-  prove not has_later_note(later, count, new_entry, number)
+  prove not has_later_note(later, count, new_arrival, number)
   prove every at in 0..count {
     if earlier.turns[at] > earlier.turns[arrival] {
       later.crossings[at].note(number) == earlier.crossings[at].note(number)
@@ -119,7 +119,7 @@ pub proof fn issuing_again_keeps_marks(
   }
 
   prove every at in 0..count {
-    has_later_note(later, at, new_entry, number) == has_later_note(earlier, at, arrival, number)
+    has_later_note(later, at, new_arrival, number) == has_later_note(earlier, at, arrival, number)
   }
 }
 
